@@ -1,0 +1,25 @@
+# Notes
+
+## Open questions
+SPEC.md is a short brief, so these were decided without the owner.
+- **Are the thresholds right for your sensors?** A clear spell is 12 hours with no new snow, an
+  outage is over 2 hours with no believable reading, and a change of up to 30 mm may be noise. So a
+  dusting of 30 mm or less isn't reported until more snow joins it.
+- **What does a hand measurement mean?** It's taken as the total depth at the station. While the
+  sensor works, it corrects the depth and isn't counted as snowfall, since the two may just differ
+  in their zero. During an outage it stands in for the sensor. Storm boards aren't recorded.
+- **Should a sensor that freezes on one believable value count as out?** It doesn't, since that
+  looks the same as a calm spell.
+- **Who may be a guide?** Anyone who can reach the service may sign up, and sees only their own
+  stations.
+
+## Rules that always hold
+1. Layer thicknesses add up to the cleaned snow depth, in whole millimeters.
+2. Settling never reduces a storm's recorded snowfall, and nor does melting.
+3. A total that spans a sensor outage is marked incomplete.
+4. No report ever rates a slope as safe.
+5. A sensor spike isn't counted as snowfall.
+6. A client can change nothing, and nobody sees or changes another guide's stations.
+7. A reading or a hand measurement that was accepted stays as it was, until its station is deleted.
+
+## Other rules
