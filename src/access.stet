@@ -1,10 +1,19 @@
 // Who may do what. Handlers look inside rows only through these functions, and don't test the
 // caller themselves.
-import server/private_rows { Reader }
+import error
+import server/http
+import server/private_rows { Private, Reader }
 import server/saved_state { Tx }
+import ./state { State, Station }
 
 // Who is asking. The fields are private, so that handlers can't test a role or read a row.
 pub check Viewer { reader: Reader }
+
+pub fn viewer_for(caller: http.SignedIn<Text>) -> Viewer {
+  claim result.reader.owner == caller.id
+
+  Viewer { reader: private_rows.read_as(caller.id) }
+}
 
 // Who a change is for, which a handler can't set.
 pub fn writer_for(tx: Tx) -> Viewer {
@@ -15,3 +24,13 @@ pub fn writer_for(tx: Tx) -> Viewer {
 
 // The id of the guide whose stations the viewer works with.
 pub fn Viewer.guide(self) -> Str { @reader.owner }
+
+// A row is only ever looked up under the viewer's guide, and the rules keep its owner the same.
+pub fn Viewer.open<T: Copy>(self, stored: Private<T>) -> T {
+  stored.read(@reader) else panic("a row belongs to the guide in its key")
+}
+
+// Another guide's station gets 404, as if it didn't exist.
+pub fn Viewer.station(self, state: State, id: Str) -> Station {
+  @open(error.found(state.stations.get((@guide(), id))))
+}

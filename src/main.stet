@@ -16,7 +16,7 @@ import ./state { database }
 import ./stations
 
 // A saved row can only be read through src/access.stet, which says for whom.
-claim never uses private_rows.read_as except [access.writer_for]
+claim never uses private_rows.read_as except [access.viewer_for, access.writer_for]
 
 fn add_routes(edit router: http.Router<Text>) {
   accounts.add_routes(edit router)

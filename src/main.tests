@@ -1,8 +1,10 @@
 // These tests run the real server on a simulated network, disk and clock, which starts just after
 // 09:00 UTC on 2027-03-01.
+import tasks
 import server/access_test { Customer }
 import server/request_search
 import server/scenarios { TestClient, anonymous, as_user, day, wait }
+import server/two_worlds
 
 fn with_server(scenario: fn()) { scenarios.run(main, scenario) }
 
@@ -50,5 +52,27 @@ test "a guide adds a station, whose season starts in September by default" with 
     expect ann.post("/stations", `{"name":"Ridge"}`).int_at("season_start_month") == 9
     expect ann.post("/stations", `{"name":"Ridge","season_start_month":13}`).status() == 400
     expect anonymous().post("/stations", `{"name":"Ridge"}`).status() == 401
+  })
+}
+
+test "when two requests delete the same station, only one succeeds" with scenarios {
+  with_server(() => {
+    ann = sign_up("ann")
+    station = add_station(ann)
+    expect ann.get("/stations").text_at("stations.0.name") == "Ridge"
+    statuses = simulate(only: [], () => tasks.map_index(2, _ => ann.delete(station).status()))
+    expect statuses.sorted() == [204, 404]
+    expect ann.get("/stations").int_at("stations.size") == 0
+  })
+}
+
+test "nobody else can tell that Ann has a station" with scenarios {
+  two_worlds.run(with_server, worlds => {
+    (ann, bo) = (set_up_customer("ann").people[0], set_up_customer("bo").people[0])
+    _ = worlds.secretly(
+      owner: ann,
+      outsiders: [bo, anonymous()],
+      () => ann.post("/stations", `{"name":"Secret bowl"}`),
+    )
   })
 }

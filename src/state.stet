@@ -16,6 +16,11 @@ pub State is store.Tables
 
 pub const database = saved_state.Database<State>.new()
 
+pub fn State.remove_station(edit self, guide: Str, id: Str) {
+  State { stations: _ } = self  // A new table won't compile until it's listed here.
+  @stations.remove((guide, id))
+}
+
 // Deletes a removed guide's data. The library calls it as that guide.
 pub fn State.remove_member(edit self, edit tx: Tx, _member_id: Str) {
   State { stations: _ } = self  // A new table won't compile until it's listed here.

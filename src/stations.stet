@@ -7,7 +7,11 @@ import server/verbs { Verbs }
 import ./access
 import ./state { database, Station, StationName }
 
-pub fn add_routes(edit router: http.Router<Text>) { router.write("POST /stations", create) }
+pub fn add_routes(edit router: http.Router<Text>) {
+  router.write("POST /stations", create)
+  router.read("GET /stations", list)
+  router.write("DELETE /stations/:id", delete)
+}
 
 data NewStation is Json { name: StationName, season_start_month: time.Month = 9 }
 data StationView is Json { id: Text, name: Text, season_start_month: Int }
@@ -23,5 +27,24 @@ fn create(caller: SignedIn<Text>, request: Request, new: NewStation) -> Response
     station = Station { name: new.name, season_start_month: new.season_start_month }
     state.stations.insert((viewer.guide(), id), Private(viewer.guide(), station))
     Created(view(id, station)).respond()
+  })
+}
+
+data StationList is Json { stations: List<StationView> }
+
+fn list(caller: SignedIn<Text>, request: Request) -> StationList {
+  database.read(request, state => {
+    viewer = access.viewer_for(caller)
+    rows = state.stations.all().under(viewer.guide()).to_list()
+    StationList { stations: rows.map((((_, id), stored)) => view(id, viewer.open(stored))) }
+  })
+}
+
+fn delete(caller: SignedIn<Text>, request: Request, id: Str) -> Response {
+  database.write(request, caller, (state, tx) => {
+    viewer = access.writer_for(tx)
+    _ = viewer.station(state, id)
+    state.remove_station(viewer.guide(), id)
+    http.empty(204)
   })
 }
