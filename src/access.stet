@@ -1,9 +1,11 @@
 // Who may do what. Handlers look inside rows only through these functions, and don't test the
 // caller themselves.
 import error
+import time
 import server/http
 import server/private_rows { Private, Reader }
 import server/saved_state { Tx }
+import ./day { Day }
 import ./state { State, Station }
 
 // Who is asking. The fields are private, so that handlers can't test a role or read a row.
@@ -33,4 +35,8 @@ pub fn Viewer.open<T: Copy>(self, stored: Private<T>) -> T {
 // Another guide's station gets 404, as if it didn't exist.
 pub fn Viewer.station(self, state: State, id: Str) -> Station {
   @open(error.found(state.stations.get((@guide(), id))))
+}
+
+pub fn Viewer.day(self, state: State, station: Str, date: time.Date) -> Day {
+  @open(state.days.get((@guide(), station, date)) else return Day())
 }

@@ -12,15 +12,21 @@ import server/private_rows
 import server/saved_state
 import ./access
 import ./accounts
+import ./readings
 import ./state { database }
 import ./stations
 
-// A saved row can only be read through src/access.stet, which says for whom.
-claim never uses private_rows.read_as except [access.viewer_for, access.writer_for]
+// A saved row can only be read through src/access.stet, which says for whom, or by the rules.
+claim never uses private_rows.read_as except [
+  access.viewer_for,
+  access.writer_for,
+  state.State.rules,
+]
 
 fn add_routes(edit router: http.Router<Text>) {
   accounts.add_routes(edit router)
   stations.add_routes(edit router)
+  readings.add_routes(edit router)
   router.health("/healthz", () => true)
 }
 

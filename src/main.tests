@@ -1,9 +1,10 @@
 // These tests run the real server on a simulated network, disk and clock, which starts just after
 // 09:00 UTC on 2027-03-01.
+import json
 import tasks
 import server/access_test { Customer }
 import server/request_search
-import server/scenarios { TestClient, anonymous, as_user, day, wait }
+import server/scenarios { Reply, TestClient, anonymous, as_user, day, wait }
 import server/two_worlds
 
 fn with_server(scenario: fn()) { scenarios.run(main, scenario) }
@@ -22,9 +23,25 @@ fn add_station(guide: TestClient) -> Text {
   "/stations/{guide.post("/stations", `{"name":"Ridge"}`).text_at("id")}"
 }
 
+// Posts a depth for each hour of 2027-02-28, starting at `first_hour`.
+fn post_depths(client: TestClient, station: Str, first_hour: Int, depths: [Int]) -> Reply {
+  readings = List.filled_by(depths.size, i => {
+    at = "2027-02-28T{(first_hour + i).zero_pad(2)}:00:00Z"
+    json.object().put("at", at).put("depth_mm", depths[i]).finish()
+  })
+
+  client.post("{station}/readings", `{"readings":[` + readings.join(",") + "]}")
+}
+
+fn stored_readings(client: TestClient, station: Str) -> Reply {
+  client.get("{station}/readings?date=2027-02-28")
+}
+
 fn set_up_customer(name: Str) -> Customer {
   (guide, spare) = (sign_up(name), log_in(name))
-  _ = add_station(guide)
+  station = add_station(guide)
+  _ = post_depths(guide, station, 0, [500, 500, 500, 525, 550])
+  _ = stored_readings(guide, station)
   Customer { people: [guide], leavers: [(spare, spare.new_request("POST", "/logout", ""))] }
 }
 
@@ -74,5 +91,67 @@ test "nobody else can tell that Ann has a station" with scenarios {
       outsiders: [bo, anonymous()],
       () => ann.post("/stations", `{"name":"Secret bowl"}`),
     )
+  })
+}
+
+test "readings may come late or twice, and a batch with a conflict saves nothing" with scenarios {
+  with_server(() => {
+    ann = sign_up("ann")
+    station = add_station(ann)
+    expect post_depths(ann, station, 2, [520, 530]).body == `{"added":2,"repeated":0}`
+    expect post_depths(ann, station, 1, [510, 520]).body == `{"added":1,"repeated":1}`
+
+    refused = post_depths(ann, station, 0, [500, 999])
+    expect refused.status() == 409 and refused.text_at("field") == "readings[1].at"
+    stored = stored_readings(ann, station)
+    expect stored.int_at("readings.size") == 3 and stored.int_at("readings.0.depth_mm") == 510
+  })
+}
+
+test "a reading that's out of range or from the future is refused" with scenarios {
+  with_server(() => {
+    ann = sign_up("ann")
+    station = add_station(ann)
+    for reading in [
+      `{"at":"2027-03-01T09:10:00Z","depth_mm":1}`,
+      `{"at":"1999-12-31T23:59:00Z","depth_mm":1}`,
+      `{"at":"2027-03-01T08:00:00Z","depth_mm":-6999}`,
+      `{"at":"2027-03-01T08:00:00Z","depth_mm":1.5}`,
+      `{"at":"2027-03-01T08:00:00Z","temperature_c":99}`,
+      `{"at":"2027-03-01T08:00:00Z","wind":{"speed_kmh":9,"from_degrees":361}}`,
+      `{"at":"2027-03-01T08:00:00Z","wind":{"speed_kmh":9}}`,
+    ] {
+      expect ann.post("{station}/readings", `{"readings":[` + reading + "]}").status() == 400
+    }
+  })
+}
+
+test "when two different readings race for one minute, only one is kept" with scenarios {
+  with_server(() => {
+    ann = sign_up("ann")
+    station = add_station(ann)
+    statuses = simulate(only: [], () => {
+      tasks.map_index(2, i => post_depths(ann, station, 0, [500 + i]).status())
+    })
+
+    expect statuses.sorted() == [200, 409]
+    expect statuses[stored_readings(ann, station).int_at("readings.0.depth_mm") - 500] == 200
+  })
+}
+
+// `simulate` tries a crash, a power loss, a full disk and a failed sync at each write in turn.
+test "whatever fails, an acknowledged reading is kept and a retry doesn't double it"
+    with scenarios {
+  with_server(() => {
+    ann = sign_up("ann")
+    station = add_station(ann)
+    replies = simulate(() => tasks.map_index(3, hour => post_depths(ann, station, hour, [500])))
+    for hour, reply in replies {
+      retry = post_depths(ann, station, hour, [500])
+      expect retry.status() == 200
+      if reply.end is :status(200) { expect retry.int_at("repeated") == 1 }
+    }
+
+    expect stored_readings(ann, station).int_at("readings.size") == 3
   })
 }

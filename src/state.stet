@@ -3,35 +3,43 @@ import time
 import server/private_rows { Private }
 import server/saved_state { Tx }
 import server/store
+import ./day { Day }
 
 pub type StationName = Text where 1 <= it.size <= 200
 
 pub data Station { name: StationName, season_start_month: time.Month }
 
 const max_stations = 100
+const max_days = 50_000
 
 // Every key of a station's data begins with its guide's id and then its own.
-pub type State { pub stations: store.Table<(Text, Text), Private<Station>> = store.Table() }
+pub type State {
+  pub stations: store.Table<(Text, Text), Private<Station>> = store.Table(),
+  pub days: store.Table<(Text, Text, time.Date), Private<Day>> = store.Table(),
+}
+
 pub State is store.Tables
 
 pub const database = saved_state.Database<State>.new()
 
 pub fn State.remove_station(edit self, guide: Str, id: Str) {
-  State { stations: _ } = self  // A new table won't compile until it's listed here.
+  State { stations: _, days: _ } = self  // A new table won't compile until it's listed here.
   @stations.remove((guide, id))
+  _ = @days.remove_range(:under((guide, id)))
 }
 
 // Deletes a removed guide's data. The library calls it as that guide.
 pub fn State.remove_member(edit self, edit tx: Tx, _member_id: Str) {
-  State { stations: _ } = self  // A new table won't compile until it's listed here.
+  State { stations: _, days: _ } = self  // A new table won't compile until it's listed here.
   _ = @stations.remove_range(:under(tx.user_id))
+  _ = @days.remove_range(:under(tx.user_id))
 }
 
 pub State is saved_state.Stored {
   keeps_members = true
 
   fn rules(before: State, after: State, edit tx: Tx) {
-    State { stations } = after  // A new table won't compile until it's listed here.
+    State { stations, days } = after  // A new table won't compile until it's listed here.
 
     own_stations = stations.all_changes(before.stations, ((guide, _), _, row) => {
       guide == tx.user_id and (row is none or row?.owner == guide)
@@ -39,10 +47,31 @@ pub State is saved_state.Stored {
 
     tx.guard_rule("only its guide changes a station", own_stations)
 
+    own_days = days.all_changes(before.days, ((guide, _, _), _, row) => {
+      guide == tx.user_id and (row is none or row?.owner == guide)
+    })
+
+    tx.guard_rule("only its guide changes a station's readings", own_days)
+
+    readings_stay = days.all_changes(before.days, ((guide, station, _), old_row, new_row) => {
+      if not stations.has((guide, station)) { return new_row is none }
+      reader = private_rows.read_as(guide)
+      earlier = old_row?.read(reader) else return true
+      new_row?.read(reader) is some(later) and later.has_all_of(earlier)
+    })
+
+    tx.guard_rule("a reading stays as it was for as long as its station does", readings_stay)
+
     tx.guard_rule(
       "a guide has at most 100 stations",
       stations.count_under(tx.user_id) <= max_stations,
       message: "You have too many stations.",
+    )
+
+    tx.guard_rule(
+      "a guide has at most 50,000 days of readings",
+      days.count_under(tx.user_id) <= max_days,
+      message: "Your stations have too many days of readings.",
     )
   }
 }

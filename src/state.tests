@@ -1,5 +1,6 @@
 // These tests break each rule in `State.rules` on purpose. The routes never do, so nothing else
 // would notice if a rule were weakened or removed.
+import ./snow/reading { Reading }
 
 // Returns whether the rules let `user_id` make this edit, starting from `sample_state`.
 fn is_allowed(user_id: Str, make_edit: fn(edit State)) -> Bool {
@@ -16,10 +17,27 @@ fn add_station(edit state: State, guide: Str, id: Str) {
   state.stations.put((guide, id), Private(guide, ridge))
 }
 
-// Ann and Bo each have a station "s".
+fn date(number: Int) -> time.Date { time.date(Moment.epoch() + 24h * number) }
+
+// Replaces a day of the guide's station "s" with one that has these depths, a minute apart.
+fn put_day(edit state: State, guide: Str, number: Int, depths: [u8]) {
+  var day = Day()
+  for minute, depth in depths {
+    at = date(number).start_of_day() + 1m * minute
+    _ = day.add(Reading { at, depth_mm: Int(depth), temperature_c: none, wind: none })
+  }
+
+  state.days.put((guide, "s", date(number)), Private(guide, day))
+}
+
+// Ann and Bo each have a station "s", with two readings.
 fn sample_state() -> State {
   var state = State {}
-  for guide in ["ann", "bo"] { add_station(edit state, guide, "s") }
+  for guide in ["ann", "bo"] {
+    add_station(edit state, guide, "s")
+    put_day(edit state, guide, 0, [10, 20])
+  }
+
   state
 }
 
@@ -38,4 +56,29 @@ test "a removed guide's data is deleted, and nobody else's is" {
   var state = sample_state(), tx = saved_state.fake_tx("ann", Moment.epoch())
   state.remove_member(edit tx, "ann")
   expect state.stations.all().keys() == [("bo", "s")]
+  expect state.days.all().keys() == [("bo", "s", date(0))]
+}
+
+test "only its guide changes a station's readings" {
+  expect is_allowed("ann", state => put_day(edit state, "ann", 1, [10]))
+  expect not is_allowed("bo", state => put_day(edit state, "ann", 1, [10]))
+}
+
+test "a reading stays as it was for as long as its station does" {
+  expect is_allowed("ann", state => put_day(edit state, "ann", 0, [10, 20, 30]))
+  expect not is_allowed("ann", state => put_day(edit state, "ann", 0, [10, 21]))
+  expect not is_allowed("ann", state => put_day(edit state, "ann", 0, [10]))
+  expect not is_allowed("ann", state => state.days.remove(("ann", "s", date(0))))
+}
+
+test "deleting a station deletes its data, and nobody else's" {
+  var state = sample_state()
+  state.remove_station("ann", "s")
+  expect state.days.all().keys() == [("bo", "s", date(0))]
+  expect is_allowed("ann", edited => edited.remove_station("ann", "s"))
+}
+
+test "a guide has at most 50,000 days of readings" {
+  expect is_allowed("ann", state => for i in 1..50_000 { put_day(edit state, "ann", i, []) })
+  expect not is_allowed("ann", state => for i in 1..50_001 { put_day(edit state, "ann", i, []) })
 }

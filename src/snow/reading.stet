@@ -1,0 +1,18 @@
+// What a station sends.
+import json { Json }
+
+// A sensor over bare ground may read a little below zero.
+pub type SensorDepth = Int where -500 <= it <= 20_000
+pub type Celsius = F64 where -90.0 <= it <= 60.0
+pub type Kmh = F64 where 0.0 <= it <= 500.0
+pub type Bearing = F64 where 0.0 <= it <= 360.0
+
+pub data Wind is Json { speed_kmh: Kmh, from_degrees: Bearing }
+
+// A sensor that has nothing to say is left out.
+pub data Reading is Json {
+  at: Moment,
+  depth_mm: SensorDepth?,
+  temperature_c: Celsius?,
+  wind: Wind?,
+}
