@@ -23,3 +23,8 @@ SPEC.md is a short brief, so these were decided without the owner.
 7. A reading or a hand measurement that was accepted stays as it was, until its station is deleted.
 
 ## Other rules
+- A depth more than 30 mm from the last believed one is held for 2 hours. It's a spike if the depth
+  comes back in that time, or if half of the readings disagree with it. So a false depth that's
+  physically possible and lasts over 2 hours is believed. A season's first depth is held too.
+- A change of more than 100 mm plus 200 mm an hour is impossible. A sensor that stays at such a
+  depth counts as out for 48 hours, and is then believed.

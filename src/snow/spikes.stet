@@ -1,0 +1,100 @@
+// Tells a depth sensor's spikes from real changes.
+//
+// A verdict waits for the readings that it needs, and is then final. A filter that looked again at
+// older readings could take a storm's peak for a spike once the snow had settled, and so take back
+// snowfall that had been reported.
+import ./reading { SensorDepth }
+
+pub data Sample { at: Moment, mm: SensorDepth }
+
+// A sensor's readings wander by up to this much while the snow stays as it is.
+pub const noise_mm = 30
+
+// A larger change has to last this long to be believed.
+const confirm_time = 2h
+
+// Snow can't come or go faster than this, however long the sensor says so.
+const max_step_mm = 100
+const max_mm_per_hour = 200
+
+// A sensor that stays at an impossible depth for this long has probably been moved.
+const max_stuck_time = 48h
+
+const settling_mm_per_hour = 10
+const heavy_snow_mm_per_hour = 50
+
+// `held` is the latest readings, which are still waiting for a verdict.
+pub data Screened { kept: List<Sample> = [], held: List<Sample> = [], spike_count: Size = 0 }
+
+type Verdict = real | spike | undecided
+
+// `samples` is in order of time.
+pub fn screen(samples: [Sample]) -> Screened {
+  var screened = Screened {}, stuck_at: Sample? = none
+  for index, sample in samples {
+    last = screened.kept.last()
+    if last is some(previous) and is_impossible(previous, sample, stuck_at) {
+      stuck_at = sample
+      screened.spike_count += 1
+      continue
+    }
+
+    is_waiting = not screened.held.is_empty()
+    match if is_waiting { Verdict.undecided } else { judge(last, sample, samples[index + 1..]) } {
+      :real => {
+        screened.kept.push(sample)
+        stuck_at = none
+      }
+      :spike => screened.spike_count += 1
+      :undecided => screened.held.push(sample)
+    }
+  }
+
+  screened
+}
+
+// `stuck_at` is the latest impossible reading since `last`. Without it, a rimed sensor would be
+// believed as soon as enough time had passed for that much snow to fall.
+fn is_impossible(last: Sample, sample: Sample, stuck_at: Sample?) -> Bool {
+  is_stuck = stuck_at is some(stuck)
+    and distance(stuck, sample) <= max_step_mm
+    and distance(last, sample) > max_step_mm
+    and sample.at - last.at < max_stuck_time
+  is_stuck or distance(last, sample) > max_step_mm + change_at(max_mm_per_hour, last, sample)
+}
+
+// A jump is a spike if the depth comes back, or if most of the readings after it disagree.
+fn judge(last: Sample?, sample: Sample, later: [Sample]) -> Verdict {
+  if is_near(last, sample) { return :real }
+
+  var agreeing = 0
+  for index, witness in later {
+    if is_near(last, witness) { return :spike }
+    if agrees(last, sample, witness) { agreeing += 1 }
+    if witness.at - sample.at >= confirm_time {
+      return if agreeing * 2 > index + 1 { :real } else { :spike }
+    }
+  }
+
+  :undecided
+}
+
+// A witness agrees with a jump if it has gone as far or farther, allowing for settling. The
+// season's first reading has nothing before it, so its witnesses have to be close on both sides.
+fn agrees(last: Sample?, jump: Sample, witness: Sample) -> Bool {
+  before = last else return distance(jump, witness)
+    <= noise_mm + change_at(heavy_snow_mm_per_hour, jump, witness)
+
+  retreat = if jump.mm > before.mm { jump.mm - witness.mm } else { witness.mm - jump.mm }
+  retreat <= noise_mm + change_at(settling_mm_per_hour, jump, witness)
+}
+
+fn is_near(last: Sample?, sample: Sample) -> Bool {
+  last is some(previous) and distance(previous, sample) <= noise_mm
+}
+
+fn distance(a: Sample, b: Sample) -> Int { (a.mm - b.mm).abs() }
+
+fn change_at(mm_per_hour: u8, from: Sample, to: Sample) -> Int {
+  (to.at - from.at).seconds() * mm_per_hour / 3_600
+}
