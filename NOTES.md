@@ -28,3 +28,6 @@ SPEC.md is a short brief, so these were decided without the owner.
   physically possible and lasts over 2 hours is believed. A season's first depth is held too.
 - A change of more than 100 mm plus 200 mm an hour is impossible. A sensor that stays at such a
   depth counts as out for 48 hours, and is then believed.
+- Depth that's lost above 0 °C melts off the top. Any other loss is settling, which squeezes the
+  least dense layer first. New snow is taken to be 100 kg/m³ and snow of unknown age 300. Once all of
+  it is at 500, a loss comes off the top.
