@@ -31,3 +31,6 @@ SPEC.md is a short brief, so these were decided without the owner.
 - Depth that's lost above 0 °C melts off the top. Any other loss is settling, which squeezes the
   least dense layer first. New snow is taken to be 100 kg/m³ and snow of unknown age 300. Once all of
   it is at 500, a loss comes off the top.
+- Believed depths are averaged over the last half hour. The cleaned depth follows that down at once,
+  and up once it's over 30 mm higher, when the whole rise is counted as snow. Within a storm, a dip
+  of up to 30 mm that comes back isn't new snow.

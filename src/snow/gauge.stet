@@ -1,0 +1,97 @@
+// Works out the cleaned snow depth from readings that have no spikes, and says what each change
+// was. Adding up every rise would turn a sensor's noise into meters of snow. So the cleaned depth
+// follows the sensor down at once, but follows it up only once the rise is more than noise.
+import ./reading { SensorDepth }
+import ./spikes { noise_mm, Sample }
+
+// This long without new snow ends a storm.
+pub const clear_spell = 12h
+
+const smoothing_time = 30m
+
+// A reading that's less than this far above the cleaned depth shows no sign of snow.
+const calm_mm = 10
+
+// Replaces each depth with the mean of the half hour up to it. The more often a sensor reports, the
+// farther its noise strays, and the more this takes out.
+pub fn smoothed(samples: [Sample]) -> List<Sample> {
+  var means = List<Sample>(), first = 0, sum = 0
+  for index, sample in samples {
+    sum += sample.mm
+    while sample.at - samples[first].at >= smoothing_time {
+      sum -= samples[first].mm
+      first += 1
+    }
+
+    means.push(Sample { at: sample.at, mm: sum / (index + 1 - first) })
+  }
+
+  means
+}
+
+// `fresh_mm` is new snow, which began to fall after `since`. `rebound_mm` just undoes a dip.
+pub data Rise { fresh_mm: Size, rebound_mm: Size, since: Moment }
+
+// `shifted` is a change in what's known of the depth, and not in the snow.
+pub type Change = steady | shifted(Int) | sank(Size) | rose(Rise)
+
+pub spec fn Change.net_mm(self) -> Int {
+  match self {
+    :steady => 0
+    :shifted(mm) => mm
+    :sank(mm) => -mm
+    :rose(rise) => rise.fresh_mm + rise.rebound_mm
+  }
+}
+
+// The depth after the latest new snow. While a storm keeps within noise of it, every millimeter
+// above it is new snow too.
+data Peak { at: Moment, mm: Size }
+
+pub type Gauge {
+  pub readonly depth_mm: Size = 0,
+  pub readonly read_at: Moment? = none,
+  calm_at: Moment = Moment.epoch(),
+  peak: Peak? = none,
+}
+
+pub fn Gauge.new() -> Gauge { Gauge {} }
+
+pub fn Gauge.read_sensor(edit self, at: Moment, mm: SensorDepth) -> Change {
+  claim @depth_mm == old @depth_mm + result.net_mm()
+
+  @follow(at, max(mm, 0))
+}
+
+fn Gauge.follow(edit self, at: Moment, mm: Size) -> Change {
+  claim @depth_mm == old @depth_mm + result.net_mm()
+  claim @depth_mm <= mm <= @depth_mm + 30
+
+  change = @change_to(mm)
+  if change is not :steady { @depth_mm = mm }
+  if change is :rose(rise) and rise.fresh_mm > 0 {
+    @peak = Peak { at, mm }
+  } else if @peak is some(peak) and (peak.mm - mm > noise_mm or at - peak.at >= clear_spell) {
+    @peak = none
+  }
+
+  if mm - @depth_mm < calm_mm { @calm_at = at }
+  @read_at = at
+  change
+}
+
+fn Gauge.change_to(self, mm: Size) -> Change {
+  previous_at = @read_at else return :shifted(mm - @depth_mm)
+  if mm < @depth_mm { return :sank(@depth_mm - mm) }
+
+  gain = mm - @depth_mm
+  if @peak is some(peak) {
+    fresh_mm = min(max(mm - peak.mm, 0), gain)
+    return :rose(Rise { fresh_mm, rebound_mm: gain - fresh_mm, since: previous_at })
+  }
+
+  if gain <= noise_mm { return :steady }
+
+  // A dusting may have lain for days before this snow joined it.
+  :rose(Rise { fresh_mm: gain, rebound_mm: 0, since: max(@calm_at, previous_at - clear_spell) })
+}

@@ -1,0 +1,35 @@
+// Returns the new snow that a gauge finds in each of these hourly depths.
+fn fresh_snow(depths: [Int]) -> List<Int> {
+  var gauge = Gauge(), found = List<Int>()
+  for hour, mm in depths {
+    change = gauge.read_sensor(Moment.epoch() + 1h * hour, mm)
+    found.push(if change is :rose(rise) { rise.fresh_mm } else { 0 })
+  }
+
+  found
+}
+
+test "snow counts once it's more than noise, and then to the millimeter" {
+  expect fresh_snow([500, 515, 530, 531, 533]) == [0, 0, 0, 31, 2]
+}
+
+test "a dip during a storm isn't counted twice" {
+  expect fresh_snow([500, 550, 540, 550, 535, 555]) == [0, 50, 0, 0, 0, 5]
+}
+
+test "snow that falls after real settling counts from where the depth had sunk to" {
+  expect fresh_snow([500, 700, 650, 690]) == [0, 200, 0, 40]
+}
+
+test "noise alone is never snow" (noise: List<u8>) {
+  expect fresh_snow(noise.map(it => 500 + Int(it) % 31)).all(mm => mm == 0)
+}
+
+test "a depth is averaged with those of the half hour before it" {
+  samples = [(0, 100), (10, 130), (20, 100), (30, 70), (60, 200)].map(((minute, mm)) => Sample {
+    at: Moment.epoch() + 1m * minute,
+    mm,
+  })
+
+  expect smoothed(samples).map(it => Int(it.mm)) == [100, 115, 110, 100, 200]
+}
