@@ -26,6 +26,10 @@ const heavy_snow_mm_per_hour = 50
 // `held` is the latest readings, which are still waiting for a verdict.
 pub data Screened { kept: List<Sample> = [], held: List<Sample> = [], spike_count: Size = 0 }
 
+pub fn Screened.unconfirmed_change_mm(self) -> Int? {
+  (try @held.last()).mm - (try @kept.last()).mm
+}
+
 type Verdict = real | spike | undecided
 
 // `samples` is in order of time.

@@ -1,0 +1,44 @@
+// Replays a season's readings. Nothing that's worked out here is stored, so readings can arrive in
+// any order, and one that's late just fills its gap.
+import ./coverage { Coverage, max_silence }
+import ./gauge
+import ./reading { Reading }
+import ./season { Season }
+import ./spikes { Sample }
+
+// `unconfirmed_change_mm` is how far the sensor has moved in readings that may yet be spikes.
+pub data History {
+  season: Season,
+  coverage: Coverage,
+  spike_count: Size,
+  unconfirmed_change_mm: Int?,
+}
+
+// `readings` is in order of time, and has none after `end`.
+pub fn replay(readings: [Reading], end: Moment) -> History {
+  samples = readings.filter_map(reading => Sample { at: reading.at, mm: try reading.depth_mm })
+  screened = spikes.screen(samples)
+  thaws = thaws_in(readings)
+  var season = Season()
+  for sample in gauge.smoothed(screened.kept) {
+    season.read_sensor(sample.at, sample.mm, is_thawing(thaws, sample.at))
+  }
+
+  History {
+    season,
+    coverage: Coverage((screened.kept + screened.held).map(sample => sample.at), end),
+    spike_count: screened.spike_count,
+    unconfirmed_change_mm: screened.unconfirmed_change_mm(),
+  }
+}
+
+// Whether it was above freezing, at each time that a temperature was read.
+fn thaws_in(readings: [Reading]) -> List<(Moment, Bool)> {
+  readings.filter_map(reading => (reading.at, (try reading.temperature_c) > 0.0))
+}
+
+// With no recent temperature, a loss is taken as settling, which keeps the buried surfaces.
+fn is_thawing(thaws: [(Moment, Bool)], at: Moment) -> Bool {
+  known = thaws[..thaws.partition_point(((read_at, _)) => read_at <= at)]
+  known.last() is some((read_at, is_warm)) and is_warm and at - read_at <= max_silence
+}

@@ -1,0 +1,80 @@
+import random
+
+fn minute(number: Int) -> Moment { Moment.epoch() + 1_000h + 1m * number }
+
+fn depth_at(number: Int, depth_mm: Int) -> Reading {
+  Reading { at: minute(number), depth_mm, temperature_c: none, wind: none }
+}
+
+fn replay_all(readings: [Reading]) -> History {
+  replay(readings, readings.last()?.at else minute(0))
+}
+
+fn History.snowfalls(self) -> List<Int> { @season.storms.map(storm => Int(storm.snowfall_mm)) }
+
+// How much of a steady change of `mm` has happened after this many minutes.
+fn ramp(minutes: Int, from_hour: Int, hours: Int, mm: Int) -> Int {
+  (minutes - from_hour * 60).clamp(0, hours * 60) * mm / (hours * 60)
+}
+
+// A made-up week, in which storms of 400 and 120 mm fall on a base of 1,000, and then settle.
+fn true_depth(minutes: Int) -> Int {
+  1_000
+    + ramp(minutes, 24, 10, 400)
+    - ramp(minutes, 36, 40, 120)
+    + ramp(minutes, 100, 12, 120)
+    - ramp(minutes, 114, 20, 40)
+}
+
+test "a noisy, spiky sensor gives the true storms, to within its noise" (seed: u32) {
+  var rng = random.new(Int(seed)), readings = List<Reading>(), next_spike = 300
+  step = [5, 10, 30, 60][rng.below(4)]
+  for minutes in 0..(168 * 60) by step {
+    var mm = true_depth(minutes) + rng.below(21) - 10
+    if minutes >= next_spike {
+      mm += (150 + rng.below(800)) * (if rng.below(2) == 0 { 1 } else { -1 })
+      next_spike = minutes + 240 + rng.below(1_200)
+    }
+
+    readings.push(depth_at(minutes, mm))
+  }
+
+  history = replay_all(readings)
+  [first, second] = history.snowfalls() else panic("found {history.snowfalls()}")
+  expect (first - 400).abs() <= 20 and (second - 120).abs() <= 20
+  expect (history.season.gauge.depth_mm - 1_360).abs() <= 10
+}
+
+// Each step is the minutes since the last reading, and the change in depth.
+test "no later reading reduces a storm's snowfall" (steps: List<(u8, i8)>) {
+  var readings = [0, 60, 120].map(number => depth_at(number, 10_000)), before = List<Int>()
+  var minutes = 120, mm = 10_000
+  for (wait, change) in steps.first_items(70) {
+    minutes += Int(wait) + 1
+    mm += change
+    readings.push(depth_at(minutes, mm))
+    after = replay_all(readings).snowfalls()
+    expect after.size >= before.size
+    for index, snowfall in before { expect after[index] >= snowfall }
+    before = after
+  }
+}
+
+test "a loss melts the top layer only if it was lately above freezing" {
+  depths = [0, 0, 0, 30, 60] + List.filled(12, 60) + [90, 120, 100]
+  (warm_hour, temperature_c, expected) =
+    each((19, 0.1, [60, 40]), (17, 5.0, [60, 40]), (16, 5.0, [50, 50]), (19, 0.0, [50, 50]))
+  var readings = List.filled_by(depths.size, hour => depth_at(hour * 60, depths[hour]))
+  readings[warm_hour].temperature_c = temperature_c
+  expect replay_all(readings).season.stack.layers.map(layer => Int(layer.mm)) == expected[..]
+}
+
+test "a jump that's held isn't an outage, and a long run of spikes is" {
+  calm = [0, 60, 120].map(number => depth_at(number, 500))
+  held = replay(calm + [depth_at(180, 560), depth_at(240, 620)], minute(290))
+  expect held.unconfirmed_change_mm == 120 and held.coverage.is_complete(minute(0), minute(290))
+
+  rimed = replay(calm + [depth_at(180, 5_000), depth_at(240, 5_000)], minute(290))
+  expect rimed.unconfirmed_change_mm is none and rimed.spike_count == 2
+  expect not rimed.coverage.is_complete(minute(0), minute(290))
+}
