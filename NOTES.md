@@ -37,3 +37,6 @@ SPEC.md is a short brief, so these were decided without the owner.
 - Depth and wind have their own outages. A spike isn't a reading, so a long run of spikes is an
   outage. So is the time before a season's first reading.
 - A wind reading speaks for the time since the one before it, unless that was an outage.
+- A storm's snowfall is also incomplete if the depth sensor was out in the 12 hours before or after
+  it, since the storm may have been longer. An outage is never taken for a clear spell.
+- Snow that fell during an outage is dated to the reading that ends it.

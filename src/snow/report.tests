@@ -1,0 +1,101 @@
+import time
+import ./history
+import ./reading { Reading, Wind }
+
+fn hour(number: Int) -> Moment { Moment.epoch() + 1h * (1_000 + number) }
+
+// A base of 1,000 mm gets 200 in hours 24 to 28, which settles to 150, and 100 in hours 80 to 82.
+fn depth(number: Int) -> Int {
+  1_000
+    + (number - 24).clamp(0, 4) * 50
+    - (number - 30).clamp(0, 10) * 5
+    + (number - 80).clamp(0, 2) * 50
+}
+
+// The wind is strong from the southwest in hours 80 to 86.
+fn sample_readings() -> List<Reading> {
+  List.filled_by(101, number => {
+    wind = Wind { speed_kmh: if 80 < number <= 86 { 45.0 } else { 5.0 }, from_degrees: 220.0 }
+    Reading { at: hour(number), depth_mm: depth(number), temperature_c: -8.0, wind }
+  })
+}
+
+fn report_on(readings: [Reading], end: Moment = hour(100)) -> Report {
+  Report(history.replay(readings, end), WindLog(readings, 30.0, end), hour(0))
+}
+
+test "a report has the storms, the layers and the depth of each old surface" {
+  report = report_on(sample_readings())
+  expect report.depth_mm == 1_250 and report.depth_outages.is_empty()
+  expect report.storms.map(storm => (storm.number, storm.totals.value.snowfall.mm))
+    == [(2, 100), (1, 200)]
+  expect report.layers.map(layer => (layer.storm, layer.thickness_mm))
+    == [(some(2), 100), (some(1), 150), (none, 1_000)]
+  expect report.surfaces == [
+    Surface { buried_by_storm: 2, buried_at: hour(80), depth_mm: 100, complete: true },
+    Surface { buried_by_storm: 1, buried_at: hour(24), depth_mm: 250, complete: true },
+  ]
+  expect report.last_24h.snowfall == Snowfall { mm: 100, complete: true }
+  expect report_on(sample_readings()[..99], hour(98)).last_72h.snowfall.mm == 200
+}
+
+test "the wind since the clear spell includes what blew after the snow stopped" {
+  report = report_on(sample_readings())
+  since = report.since_clear_spell else panic("there was a storm")
+  expect since.from == hour(80) and since.snowfall == Snowfall { mm: 100, complete: true }
+  expect since.strong_wind.hours.get("sw") == 6.00 and since.strong_wind.complete
+  expect report.storms[0].totals.value.strong_wind.hours.get("sw") == 2.00
+}
+
+test "an outage marks just the totals that it touches, and only for its own sensor" {
+  var readings = sample_readings()
+  for number in 55..58 { readings[number].depth_mm = none }
+  report = report_on(readings)
+  expect report.depth_outages == [OutageView { from: hour(54), to: hour(58) }]
+  expect not report.last_72h.snowfall.complete and report.last_72h.strong_wind.complete
+  expect report.last_24h.snowfall.complete
+  expect report.storms.all(storm => storm.totals.value.snowfall.complete)
+  expect report.surfaces.map(surface => surface.complete) == [true, false]
+}
+
+test "a storm is incomplete if the clear spell before or after it wasn't seen" {
+  var readings = sample_readings()
+  (first, last) = each((13, 15), (38, 40))
+  for number in first..=last { readings[number].depth_mm = none }
+  expect not report_on(readings).storms[1].totals.value.snowfall.complete
+}
+
+test "a station that has gone quiet doesn't report a complete zero" {
+  report = report_on(sample_readings(), hour(200))
+  expect report.last_24h.snowfall == Snowfall { mm: 0, complete: false }
+  expect report.since_clear_spell?.snowfall == Snowfall { mm: 100, complete: false }
+  expect report.depth_at == hour(100) and not report.last_24h.strong_wind.complete
+}
+
+test "a station with no readings has no depth" {
+  report = report_on([])
+  expect report.depth_mm is none and report.layers.is_empty() and report.since_clear_spell is none
+  expect report.last_24h.snowfall == Snowfall { mm: 0, complete: false }
+}
+
+// A new word in a report has to be added here, by someone who has read rule 4 in NOTES.md.
+const vocabulary = """
+  notice at season_start depth_mm depth_at unconfirmed_change_mm since_clear_spell last_24h last_72h
+  from to snowfall mm complete strong_wind hours n ne e se s sw w nw storms number layers storm
+  thickness_mm surfaces buried_by_storm buried_at depth_outages wind_outages spikes_removed
+  """
+
+test "no report rates a slope, since it has only measurements and the notice" (changes: List<i8>) {
+  var readings = sample_readings()
+  for index, change in changes.first_items(101) {
+    readings[index].depth_mm = if change % 3 == 0 { none } else { depth(index) + change }
+  }
+
+  strings = json.encode(report_on(readings)).split('"').list()
+  for index in 1..strings.size by 2 {
+    text = strings[index]
+    expect vocabulary.words().has(text)
+      or time.parse(text) is not none
+      or text == "These are measurements at one station. They are not an avalanche forecast."
+  }
+}
