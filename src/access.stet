@@ -6,6 +6,7 @@ import server/http
 import server/private_rows { Private, Reader }
 import server/saved_state { Tx }
 import ./day { Day }
+import ./snow/reading { Reading }
 import ./state { State, Station }
 
 // Who is asking. The fields are private, so that handlers can't test a role or read a row.
@@ -39,4 +40,23 @@ pub fn Viewer.station(self, state: State, id: Str) -> Station {
 
 pub fn Viewer.day(self, state: State, station: Str, date: time.Date) -> Day {
   @open(state.days.get((@guide(), station, date)) else return Day())
+}
+
+// Returns a station's readings in order, from `start`, which is a midnight, through `end`.
+pub fn Viewer.readings(
+  self,
+  state: State,
+  station: Str,
+  start: Moment,
+  end: Moment,
+) -> List<Reading> {
+  var found = List<Reading>()
+  first = (@guide(), station, time.date(start))
+  last = (@guide(), station, time.date(end))
+  for row in state.days.all().from(first).through(last) {
+    found.extend(@open(row.value()).readings)
+  }
+
+  found.retain(reading => reading.at <= end)
+  found
 }

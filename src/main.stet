@@ -13,6 +13,7 @@ import server/saved_state
 import ./access
 import ./accounts
 import ./readings
+import ./reports
 import ./state { database }
 import ./stations
 
@@ -27,6 +28,7 @@ fn add_routes(edit router: http.Router<Text>) {
   accounts.add_routes(edit router)
   stations.add_routes(edit router)
   readings.add_routes(edit router)
+  reports.add_routes(edit router)
   router.health("/healthz", () => true)
 }
 

@@ -4,7 +4,7 @@ import json
 import tasks
 import server/access_test { Customer }
 import server/request_search
-import server/scenarios { Reply, TestClient, anonymous, as_user, day, wait }
+import server/scenarios { Reply, TestClient, anonymous, as_user, day, kill, start, wait }
 import server/two_worlds
 
 fn with_server(scenario: fn()) { scenarios.run(main, scenario) }
@@ -37,11 +37,20 @@ fn stored_readings(client: TestClient, station: Str) -> Reply {
   client.get("{station}/readings?date=2027-02-28")
 }
 
+const windy_hour = """
+  \{"readings": [
+    \{"at": "2027-03-01T07:00:00Z", "temperature_c": -4.5, "wind": \{"speed_kmh": 9, "from_degrees": 0}},
+    \{"at": "2027-03-01T08:00:30Z", "wind": \{"speed_kmh": 35.5, "from_degrees": 270}}
+  ]}
+  """
+
 fn set_up_customer(name: Str) -> Customer {
   (guide, spare) = (sign_up(name), log_in(name))
   station = add_station(guide)
   _ = post_depths(guide, station, 0, [500, 500, 500, 525, 550])
+  _ = guide.post("{station}/readings", windy_hour)
   _ = stored_readings(guide, station)
+  _ = guide.get("{station}/report?at=2027-02-28T12:00:00Z")
   Customer { people: [guide], leavers: [(spare, spare.new_request("POST", "/logout", ""))] }
 }
 
@@ -153,5 +162,71 @@ test "whatever fails, an acknowledged reading is kept and a retry doesn't double
     }
 
     expect stored_readings(ann, station).int_at("readings.size") == 3
+  })
+}
+
+// Thirteen calm hours, and then a storm of 100 mm with a spike in it, which settles by 20.
+fn stormy_day() -> List<Int> {
+  List.filled(14, 500) + [525, 550, 2_400, 600, 600, 600, 590, 580]
+}
+
+const late_evening = "report?at=2027-02-28T21:00:00Z"
+
+test "a report has the new snow without the spike, and is the same after a crash" with scenarios {
+  with_server(() => {
+    ann = sign_up("ann")
+    station = add_station(ann)
+    _ = post_depths(ann, station, 0, stormy_day())
+    report = ann.get("{station}/{late_evening}")
+    expect report.json_at("since_clear_spell.snowfall") == `{"mm":100,"complete":true}`
+    expect report.int_at("depth_mm") == 580 and report.int_at("spikes_removed") == 1
+    expect report.json_at("layers")
+      == `[{"storm":1,"thickness_mm":80},{"storm":null,"thickness_mm":500}]`
+    expect report.int_at("surfaces.0.depth_mm") == 80
+    expect ann.get("{station}/report?at=2027-02-28T15:00:00Z").int_at("storms.0.snowfall.mm") == 50
+
+    // The station has been silent since then.
+    expect ann.get("{station}/report").json_at("storms.0.snowfall") == `{"mm":100,"complete":false}`
+
+    kill()
+    start([])
+    expect ann.get("{station}/{late_evening}").body == report.body
+  })
+}
+
+test "readings that arrive late fill an outage" with scenarios {
+  with_server(() => {
+    ann = sign_up("ann")
+    (in_order, late) = (add_station(ann), add_station(ann))
+    _ = post_depths(ann, in_order, 0, stormy_day())
+    _ = post_depths(ann, late, 18, stormy_day()[18..])
+    _ = post_depths(ann, late, 0, stormy_day()[..14])
+    expect ann.get("{late}/{late_evening}").json_at("storms.0.snowfall")
+      == `{"mm":100,"complete":false}`
+
+    _ = post_depths(ann, late, 14, stormy_day()[14..18])
+    expect ann.get("{late}/{late_evening}").body == ann.get("{in_order}/{late_evening}").body
+  })
+}
+
+test "the reader chooses what counts as strong wind" with scenarios {
+  with_server(() => {
+    ann = sign_up("ann")
+    station = add_station(ann)
+    _ = ann.post("{station}/readings", windy_hour)
+    west = "last_24h.strong_wind.hours.w"
+    expect ann.get("{station}/report").json_at(west) == "1.00"
+    expect ann.get("{station}/report?strong_kmh=40").json_at(west) == "0.00"
+  })
+}
+
+test "a new season starts afresh, and the future can't be asked about" with scenarios {
+  with_server(() => {
+    ann = sign_up("ann")
+    id = ann.post("/stations", `{"name":"Andes","season_start_month":3}`).text_at("id")
+    _ = post_depths(ann, "/stations/{id}", 0, stormy_day())
+    expect ann.get("/stations/{id}/{late_evening}").int_at("storms.size") == 1
+    expect ann.get("/stations/{id}/report").int_at("storms.size") == 0
+    expect ann.get("/stations/{id}/report?at=2027-03-02T00:00:00Z").status() == 400
   })
 }

@@ -1,0 +1,28 @@
+// The route for a station's report.
+import server/http { Request, SignedIn }
+import server/verbs { Verbs }
+import ./access
+import ./snow/history
+import ./snow/reading { Kmh }
+import ./snow/report { Report }
+import ./snow/wind { WindLog }
+import ./state { database }
+import ./times
+
+pub fn add_routes(edit router: http.Router<Text>) {
+  // A report replays up to a year of readings, which may be a minute apart.
+  router.with(http.Options { cpu: 5s }, group => group.read("GET /stations/:id/report", show))
+}
+
+data Wanted is http.Query { at: Moment?, strong_kmh: Kmh = 30.0 }
+
+fn show(caller: SignedIn<Text>, request: Request, id: Str, wanted: Wanted) -> Report {
+  now = Clock.now()
+  end = times.checked_minute(wanted.at else now, now, "at")
+  database.read(request, state => {
+    viewer = access.viewer_for(caller)
+    start = times.season_start(end, viewer.station(state, id).season_start_month)
+    readings = viewer.readings(state, id, start, end)
+    Report(history.replay(readings, end), WindLog(readings, wanted.strong_kmh, end), start)
+  })
+}
