@@ -40,3 +40,7 @@ SPEC.md is a short brief, so these were decided without the owner.
 - A storm's snowfall is also incomplete if the depth sensor was out in the 12 hours before or after
   it, since the storm may have been longer. An outage is never taken for a clear spell.
 - Snow that fell during an outage is dated to the reading that ends it.
+- A hand measurement within 3 hours after a believed reading sets the depth, by changing the bottom
+  layer. Later readings are shifted to match, until the next such measurement or the next season. An
+  upward shift also ends when the sensor comes down to bare ground. Hand measurements never make an
+  outage complete.

@@ -1,13 +1,17 @@
 // Works out the cleaned snow depth from readings that have no spikes, and says what each change
 // was. Adding up every rise would turn a sensor's noise into meters of snow. So the cleaned depth
 // follows the sensor down at once, but follows it up only once the rise is more than noise.
-import ./reading { SensorDepth }
+import ./reading { HandDepth, SensorDepth }
 import ./spikes { noise_mm, Sample }
 
 // This long without new snow ends a storm.
 pub const clear_spell = 12h
 
 const smoothing_time = 30m
+
+// A hand measurement and a sensor's reading that are this close in time are of the same snow. It
+// allows for an hourly sensor whose latest readings are still held as possible spikes.
+const comparison_time = 3h
 
 // A reading that's less than this far above the cleaned depth shows no sign of snow.
 const calm_mm = 10
@@ -46,11 +50,14 @@ pub spec fn Change.net_mm(self) -> Int {
 
 // The depth after the latest new snow. While a storm keeps within noise of it, every millimeter
 // above it is new snow too.
-data Peak { at: Moment, mm: Size }
+data Peak { at: Moment, mm: Int }
 
+// `offset_mm` is added to the sensor's readings, to make them agree with hand measurements.
 pub type Gauge {
   pub readonly depth_mm: Size = 0,
   pub readonly read_at: Moment? = none,
+  pub readonly offset_mm: Int = 0,
+  sensor: Sample? = none,
   calm_at: Moment = Moment.epoch(),
   peak: Peak? = none,
 }
@@ -60,7 +67,34 @@ pub fn Gauge.new() -> Gauge { Gauge {} }
 pub fn Gauge.read_sensor(edit self, at: Moment, mm: SensorDepth) -> Change {
   claim @depth_mm == old @depth_mm + result.net_mm()
 
-  @follow(at, max(mm, 0))
+  if @sensor is some(previous) {
+    // Without this, snow that a guide added would never melt away.
+    if previous.mm > noise_mm >= mm { @offset_mm = min(@offset_mm, 0) }
+  } else if @read_at is some(measured_at) and at - measured_at <= comparison_time {
+    @offset_mm = @depth_mm - mm
+  }
+
+  @sensor = Sample { at, mm }
+  @follow(at, max(mm + @offset_mm, 0))
+}
+
+// While the sensor works, a difference from it says that its zero is off, and not that snow fell.
+// Otherwise the measurement stands in for it.
+pub fn Gauge.read_hand(edit self, at: Moment, mm: HandDepth) -> Change {
+  claim @depth_mm == old @depth_mm + result.net_mm()
+  claim @depth_mm <= mm <= @depth_mm + 30
+
+  sensor = @sensor else return @follow(at, mm)
+  if at - sensor.at > comparison_time { return @follow(at, mm) }
+
+  // A rise that's too small to count yet may be the start of a storm, so it's kept.
+  uncounted_mm = max(sensor.mm + @offset_mm - @depth_mm, 0)
+  shift = mm - @depth_mm
+  @offset_mm = mm + uncounted_mm - sensor.mm
+  @depth_mm = mm
+  @read_at = at
+  if edit @peak is some(peak) { peak.mm += shift }
+  :shifted(shift)
 }
 
 fn Gauge.follow(edit self, at: Moment, mm: Size) -> Change {

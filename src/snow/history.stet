@@ -2,7 +2,7 @@
 // any order, and one that's late just fills its gap.
 import ./coverage { Coverage, max_silence }
 import ./gauge
-import ./reading { Reading }
+import ./reading { Measurement, Reading }
 import ./season { Season }
 import ./spikes { Sample }
 
@@ -14,21 +14,32 @@ pub data History {
   unconfirmed_change_mm: Int?,
 }
 
-// `readings` is in order of time, and has none after `end`.
-pub fn replay(readings: [Reading], end: Moment) -> History {
+// Both lists are in order of time, and have nothing after `end`.
+pub fn replay(readings: [Reading], measurements: [Measurement], end: Moment) -> History {
   samples = readings.filter_map(reading => Sample { at: reading.at, mm: try reading.depth_mm })
   screened = spikes.screen(samples)
   thaws = thaws_in(readings)
-  var season = Season()
+  var season = Season(), waiting = measurements
   for sample in gauge.smoothed(screened.kept) {
+    due = waiting.partition_point(measurement => measurement.at < sample.at)
+    read_hands(edit season, waiting[..due], thaws)
+    waiting = waiting[due..]
     season.read_sensor(sample.at, sample.mm, is_thawing(thaws, sample.at))
   }
+
+  read_hands(edit season, waiting, thaws)
 
   History {
     season,
     coverage: Coverage((screened.kept + screened.held).map(sample => sample.at), end),
     spike_count: screened.spike_count,
     unconfirmed_change_mm: screened.unconfirmed_change_mm(),
+  }
+}
+
+fn read_hands(edit season: Season, measurements: [Measurement], thaws: [(Moment, Bool)]) {
+  for hand in measurements {
+    season.read_hand(hand.at, hand.depth_mm, is_thawing(thaws, hand.at))
   }
 }
 

@@ -7,7 +7,7 @@ fn depth_at(number: Int, depth_mm: Int) -> Reading {
 }
 
 fn replay_all(readings: [Reading]) -> History {
-  replay(readings, readings.last()?.at else minute(0))
+  replay(readings, [], readings.last()?.at else minute(0))
 }
 
 fn History.snowfalls(self) -> List<Int> { @season.storms.map(storm => Int(storm.snowfall_mm)) }
@@ -71,10 +71,22 @@ test "a loss melts the top layer only if it was lately above freezing" {
 
 test "a jump that's held isn't an outage, and a long run of spikes is" {
   calm = [0, 60, 120].map(number => depth_at(number, 500))
-  held = replay(calm + [depth_at(180, 560), depth_at(240, 620)], minute(290))
+  held = replay(calm + [depth_at(180, 560), depth_at(240, 620)], [], minute(290))
   expect held.unconfirmed_change_mm == 120 and held.coverage.is_complete(minute(0), minute(290))
 
-  rimed = replay(calm + [depth_at(180, 5_000), depth_at(240, 5_000)], minute(290))
+  rimed = replay(calm + [depth_at(180, 5_000), depth_at(240, 5_000)], [], minute(290))
   expect rimed.unconfirmed_change_mm is none and rimed.spike_count == 2
   expect not rimed.coverage.is_complete(minute(0), minute(290))
+}
+
+test "hand measurements are read in their place, and don't end an outage" {
+  calm = [0, 60, 120].map(number => depth_at(number, 500))
+  measurements = [(60, 540), (400, 640)].map(((number, depth_mm)) => Measurement {
+    at: minute(number),
+    depth_mm,
+  })
+
+  history = replay(calm, measurements, minute(400))
+  expect history.snowfalls() == [100] and history.season.gauge.depth_mm == 640
+  expect not history.coverage.is_complete(minute(390), minute(400))
 }

@@ -1,4 +1,4 @@
-// What a station sends.
+// What stations and guides send.
 import json { Json }
 
 // A sensor over bare ground may read a little below zero.
@@ -16,3 +16,8 @@ pub data Reading is Json {
   temperature_c: Celsius?,
   wind: Wind?,
 }
+
+pub type HandDepth = Int where 0 <= it <= 20_000
+
+// The whole depth of snow at a station, as a guide measured it.
+pub data Measurement { at: Moment, depth_mm: HandDepth }

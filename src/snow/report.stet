@@ -40,6 +40,7 @@ pub data Report {
   depth_mm: Int?,
   depth_at: Moment?,
   unconfirmed_change_mm: Int?,
+  hand_correction_mm: Int,
   since_clear_spell: Totals?,
   last_24h: Totals,
   last_72h: Totals,
@@ -82,6 +83,7 @@ pub fn Report.new(history: History, wind: WindLog, season_start: Moment) -> Repo
     depth_mm: if season.gauge.read_at is none { none } else { season.gauge.depth_mm },
     depth_at: season.gauge.read_at,
     unconfirmed_change_mm: history.unconfirmed_change_mm,
+    hand_correction_mm: season.gauge.offset_mm,
     since_clear_spell: season.storms.last().map(storm => storm_totals(history, wind, storm, now)),
     last_24h: recent_totals(history, wind, 24h),
     last_72h: recent_totals(history, wind, 72h),

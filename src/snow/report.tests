@@ -1,6 +1,6 @@
 import time
 import ./history
-import ./reading { Reading, Wind }
+import ./reading { Measurement, Reading, Wind }
 
 fn hour(number: Int) -> Moment { Moment.epoch() + 1h * (1_000 + number) }
 
@@ -21,7 +21,7 @@ fn sample_readings() -> List<Reading> {
 }
 
 fn report_on(readings: [Reading], end: Moment = hour(100)) -> Report {
-  Report(history.replay(readings, end), WindLog(readings, 30.0, end), hour(0))
+  Report(history.replay(readings, [], end), WindLog(readings, 30.0, end), hour(0))
 }
 
 test "a report has the storms, the layers and the depth of each old surface" {
@@ -83,6 +83,7 @@ const vocabulary = """
   notice at season_start depth_mm depth_at unconfirmed_change_mm since_clear_spell last_24h last_72h
   from to snowfall mm complete strong_wind hours n ne e se s sw w nw storms number layers storm
   thickness_mm surfaces buried_by_storm buried_at depth_outages wind_outages spikes_removed
+  hand_correction_mm
   """
 
 test "no report rates a slope, since it has only measurements and the notice" (changes: List<i8>) {
@@ -98,4 +99,25 @@ test "no report rates a slope, since it has only measurements and the notice" (c
       or time.parse(text) is not none
       or text == "These are measurements at one station. They are not an avalanche forecast."
   }
+}
+
+// Each step is the minutes since the last one, a depth, and whether a guide measured it.
+test "any mix of readings and measurements gives a report that adds up" (
+  steps: List<(u8, u8, Bool)>,
+) {
+  var readings = List<Reading>(), measurements = List<Measurement>(), at = hour(0)
+  for (wait, depth_mm, is_by_hand) in steps {
+    at += 1m * (Int(wait) * 2 + 1)
+    if is_by_hand {
+      measurements.push(Measurement { at, depth_mm: Int(depth_mm) })
+    } else {
+      temperature_c = F64(wait % 3) - 1.0
+      readings.push(Reading { at, depth_mm: Int(depth_mm) - 20, temperature_c, wind: none })
+    }
+  }
+
+  report = Report(history.replay(readings, measurements, at), WindLog(readings, 30.0, at), hour(0))
+  expect report.layers.sum(layer => layer.thickness_mm) == (report.depth_mm else 0)
+  expect report.surfaces.map(surface => surface.depth_mm).is_sorted()
+  expect report.surfaces.all(surface => 0 < surface.depth_mm < (report.depth_mm else 0))
 }

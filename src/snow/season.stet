@@ -1,6 +1,6 @@
 // One station's season so far: its storms, and the layers that they left.
 import ./gauge { Change, clear_spell, Gauge }
-import ./reading { SensorDepth }
+import ./reading { HandDepth, SensorDepth }
 import ./stack { Stack }
 
 pub data Storm { started_at: Moment, last_snow_at: Moment, snowfall_mm: Size }
@@ -36,6 +36,13 @@ pub fn Season.read_sensor(edit self, at: Moment, mm: SensorDepth, is_thawing: Bo
   claim if @gauge.depth_mm <= old @gauge.depth_mm { @storms == old @storms }
 
   change = @gauge.read_sensor(at, mm)
+  apply(change, at, is_thawing, edit @stack, edit @storms, edit @falls)
+}
+
+pub fn Season.read_hand(edit self, at: Moment, mm: HandDepth, is_thawing: Bool) {
+  claim if @gauge.depth_mm <= old @gauge.depth_mm { @storms == old @storms }
+
+  change = @gauge.read_hand(at, mm)
   apply(change, at, is_thawing, edit @stack, edit @storms, edit @falls)
 }
 

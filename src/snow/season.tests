@@ -37,3 +37,43 @@ test "an outage isn't a clear spell" {
   season.read_sensor(hour(40), 1_000, false)
   expect season.snowfalls() == [200]
 }
+
+test "a hand measurement corrects a working sensor, without changing storms or surfaces" {
+  var season = hourly([800, 900])
+  mm = each(1_050, 700)
+  season.read_hand(hour(2), mm, false)
+  expect season.gauge.depth_mm == mm
+
+  season.read_sensor(hour(3), 920, false)
+  expect season.snowfalls() == [120] and season.thicknesses() == [mm - 100, 120]
+}
+
+test "a hand measurement doesn't lose the start of a storm" {
+  var season = hourly([800, 825])
+  season.read_hand(hour(1), 825, false)
+  season.read_sensor(hour(2), 850, false)
+  expect season.snowfalls() == [50]
+}
+
+test "a hand measurement stands in for a sensor that's out, and its snow is counted once" {
+  var season = hourly([800, 800])
+  season.read_hand(hour(10), 1_000, false)
+  expect season.snowfalls() == [200]
+
+  season.read_sensor(hour(12), 1_050, false)
+  expect season.snowfalls() == [250] and season.gauge.depth_mm == 1_050
+}
+
+test "a sensor that starts just after a hand measurement is set by it" {
+  var season = Season()
+  season.read_hand(hour(0), 800, false)
+  season.read_sensor(hour(1), 950, false)
+  expect season.storms.is_empty() and season.gauge.depth_mm == 800
+}
+
+test "corrected snow still melts away" {
+  var season = hourly([100])
+  season.read_hand(hour(1), 180, false)
+  season.read_sensor(hour(2), 0, true)
+  expect season.stack.layers.is_empty()
+}
