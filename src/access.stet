@@ -6,7 +6,7 @@ import server/http
 import server/private_rows { Private, Reader }
 import server/saved_state { Tx }
 import ./day { Day }
-import ./snow/reading { Reading }
+import ./snow/reading { Measurement, Reading }
 import ./state { State, Station }
 
 // Who is asking. The fields are private, so that handlers can't test a role or read a row.
@@ -58,5 +58,25 @@ pub fn Viewer.readings(
   }
 
   found.retain(reading => reading.at <= end)
+  found
+}
+
+// Returns a station's hand measurements in order, without those that were replaced or withdrawn.
+pub fn Viewer.measurements(
+  self,
+  state: State,
+  station: Str,
+  start: Moment,
+  end: Moment,
+) -> List<Measurement> {
+  var found = List<Measurement>()
+  for row in state.hand_entries.all()
+      .from((@guide(), station, start))
+      .through((@guide(), station, end)) {
+    (_, _, at, _) = row.key()
+    if found.last()?.at == at { _ = found.pop() }
+    if @open(row.value()).depth_mm is some(depth_mm) { found.push(Measurement { at, depth_mm }) }
+  }
+
   found
 }

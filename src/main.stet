@@ -12,6 +12,7 @@ import server/private_rows
 import server/saved_state
 import ./access
 import ./accounts
+import ./measurements
 import ./readings
 import ./reports
 import ./state { database }
@@ -28,6 +29,7 @@ fn add_routes(edit router: http.Router<Text>) {
   accounts.add_routes(edit router)
   stations.add_routes(edit router)
   readings.add_routes(edit router)
+  measurements.add_routes(edit router)
   reports.add_routes(edit router)
   router.health("/healthz", () => true)
 }

@@ -33,6 +33,11 @@ fn post_depths(client: TestClient, station: Str, first_hour: Int, depths: [Int])
   client.post("{station}/readings", `{"readings":[` + readings.join(",") + "]}")
 }
 
+// `depth_mm` is JSON.
+fn measure(client: TestClient, station: Str, depth_mm: Str) -> Reply {
+  client.post("{station}/measurements", `{"at":"2027-02-28T21:00:00Z","depth_mm":` + depth_mm + "}")
+}
+
 fn stored_readings(client: TestClient, station: Str) -> Reply {
   client.get("{station}/readings?date=2027-02-28")
 }
@@ -49,6 +54,7 @@ fn set_up_customer(name: Str) -> Customer {
   station = add_station(guide)
   _ = post_depths(guide, station, 0, [500, 500, 500, 525, 550])
   _ = guide.post("{station}/readings", windy_hour)
+  _ = measure(guide, station, "560")
   _ = stored_readings(guide, station)
   _ = guide.get("{station}/report?at=2027-02-28T12:00:00Z")
   Customer { people: [guide], leavers: [(spare, spare.new_request("POST", "/logout", ""))] }
@@ -228,5 +234,25 @@ test "a new season starts afresh, and the future can't be asked about" with scen
     expect ann.get("/stations/{id}/{late_evening}").int_at("storms.size") == 1
     expect ann.get("/stations/{id}/report").int_at("storms.size") == 0
     expect ann.get("/stations/{id}/report?at=2027-03-02T00:00:00Z").status() == 400
+  })
+}
+
+test "a hand measurement corrects the depth, and can be replaced or withdrawn" with scenarios {
+  with_server(() => {
+    ann = sign_up("ann")
+    station = add_station(ann)
+    _ = post_depths(ann, station, 0, stormy_day())
+    for (sent, depth_mm) in [("6200", 6_200), ("620", 620), ("null", 580)] {
+      expect measure(ann, station, sent).status() == 201
+      report = ann.get("{station}/{late_evening}")
+      expect report.int_at("depth_mm") == depth_mm and report.int_at("storms.0.snowfall.mm") == 100
+      expect report.int_at("hand_correction_mm") == depth_mm - 580
+    }
+
+    expect ann.post("{station}/measurements", `{"at":"2027-02-28T21:00:00Z"}`).status() == 400
+    page = ann.get("{station}/measurements?limit=2")
+    expect page.int_at("measurements.1.depth_mm") == 620
+    rest = ann.get("{station}/measurements?from={page.text_at("next")}")
+    expect rest.int_at("measurements.size") == 1 and rest.int_at("measurements.0.depth_mm") == 6_200
   })
 }

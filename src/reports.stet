@@ -23,6 +23,7 @@ fn show(caller: SignedIn<Text>, request: Request, id: Str, wanted: Wanted) -> Re
     viewer = access.viewer_for(caller)
     start = times.season_start(end, viewer.station(state, id).season_start_month)
     readings = viewer.readings(state, id, start, end)
-    Report(history.replay(readings, [], end), WindLog(readings, wanted.strong_kmh, end), start)
+    replayed = history.replay(readings, viewer.measurements(state, id, start, end), end)
+    Report(replayed, WindLog(readings, wanted.strong_kmh, end), start)
   })
 }

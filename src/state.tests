@@ -30,12 +30,18 @@ fn put_day(edit state: State, guide: Str, number: Int, depths: [u8]) {
   state.days.put((guide, "s", date(number)), Private(guide, day))
 }
 
-// Ann and Bo each have a station "s", with two readings.
+fn put_entry(edit state: State, guide: Str, id: Str, depth_mm: HandDepth) {
+  entry = HandEntry { depth_mm, recorded_at: Moment.epoch() }
+  state.hand_entries.put((guide, "s", Moment.epoch(), id), Private(guide, entry))
+}
+
+// Ann and Bo each have a station "s", with two readings and a hand measurement "m".
 fn sample_state() -> State {
   var state = State {}
   for guide in ["ann", "bo"] {
     add_station(edit state, guide, "s")
     put_day(edit state, guide, 0, [10, 20])
+    put_entry(edit state, guide, "m", 15)
   }
 
   state
@@ -57,6 +63,7 @@ test "a removed guide's data is deleted, and nobody else's is" {
   state.remove_member(edit tx, "ann")
   expect state.stations.all().keys() == [("bo", "s")]
   expect state.days.all().keys() == [("bo", "s", date(0))]
+  expect state.hand_entries.all().keys() == [("bo", "s", Moment.epoch(), "m")]
 }
 
 test "only its guide changes a station's readings" {
@@ -75,10 +82,32 @@ test "deleting a station deletes its data, and nobody else's" {
   var state = sample_state()
   state.remove_station("ann", "s")
   expect state.days.all().keys() == [("bo", "s", date(0))]
+  expect state.hand_entries.all().keys() == [("bo", "s", Moment.epoch(), "m")]
   expect is_allowed("ann", edited => edited.remove_station("ann", "s"))
 }
 
 test "a guide has at most 50,000 days of readings" {
   expect is_allowed("ann", state => for i in 1..50_000 { put_day(edit state, "ann", i, []) })
   expect not is_allowed("ann", state => for i in 1..50_001 { put_day(edit state, "ann", i, []) })
+}
+
+test "only its guide adds to a station's measurements" {
+  expect is_allowed("ann", state => put_entry(edit state, "ann", "n", 20))
+  expect not is_allowed("bo", state => put_entry(edit state, "ann", "n", 20))
+}
+
+test "a measurement stays as it was for as long as its station does" {
+  expect not is_allowed("ann", state => put_entry(edit state, "ann", "m", 20))
+  expect not is_allowed(
+    "ann",
+    state => state.hand_entries.remove(("ann", "s", Moment.epoch(), "m")),
+  )
+}
+
+test "a guide has at most 50,000 hand measurements" {
+  expect is_allowed("ann", state => for i in 1..50_000 { put_entry(edit state, "ann", "{i}", 0) })
+  expect not is_allowed(
+    "ann",
+    state => for i in 1..50_001 { put_entry(edit state, "ann", "{i}", 0) },
+  )
 }

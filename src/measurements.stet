@@ -1,0 +1,59 @@
+// The routes for guides' hand measurements. They can only be appended, so a mistake is put right by
+// another entry for the same minute, and both stay on record.
+import error
+import json { Json }
+import server/http { Created, Reply, Request, Response, SignedIn }
+import server/private_rows { Private }
+import server/verbs { Verbs }
+import ./access
+import ./snow/reading { HandDepth }
+import ./state { database, HandEntry }
+import ./times
+
+pub fn add_routes(edit router: http.Router<Text>) {
+  router.write("POST /stations/:id/measurements", append)
+  router.read("GET /stations/:id/measurements", list)
+}
+
+// The depth has to be sent. Null withdraws the measurement for that minute.
+data NewEntry is Json { at: Moment, depth_mm: HandDepth?? }
+
+data EntryView { id: Text, at: Moment, depth_mm: HandDepth?, recorded_at: Moment }
+EntryView is Json { writes_null = true }
+
+fn view(id: Str, at: Moment, entry: HandEntry) -> EntryView {
+  EntryView { id, at, depth_mm: entry.depth_mm, recorded_at: entry.recorded_at }
+}
+
+fn append(caller: SignedIn<Text>, request: Request, id: Str, new: NewEntry) -> Response {
+  depth_mm = error.check_field("depth_mm", new.depth_mm, "is needed")
+  database.write(request, caller, (state, tx) => {
+    viewer = access.writer_for(tx)
+    _ = viewer.station(state, id)
+    at = times.checked_minute(new.at, tx.now, "at")
+    entry_id = tx.new_id()
+    entry = HandEntry { depth_mm, recorded_at: tx.now }
+    state.hand_entries.insert((viewer.guide(), id, at, entry_id), Private(viewer.guide(), entry))
+    Created(view(entry_id, at, entry)).respond()
+  })
+}
+
+type PageSize = Int where 1 <= it <= 200
+data Wanted is http.Query { from: Text = "", limit: PageSize = 50 }
+
+data EntryPage { measurements: List<EntryView>, next: Text? }
+EntryPage is Json { writes_null = true }
+
+// The latest comes first.
+fn list(caller: SignedIn<Text>, request: Request, id: Str, wanted: Wanted) -> EntryPage {
+  database.read(request, state => {
+    viewer = access.viewer_for(caller)
+    _ = viewer.station(state, id)
+    rows = state.hand_entries.all().under((viewer.guide(), id)).reversed()
+    page = rows.page(wanted.from, wanted.limit, ((_, _, at, entry_id), stored) => {
+      view(entry_id, at, viewer.open(stored))
+    })
+
+    EntryPage { measurements: page.items, next: page.next }
+  })
+}
