@@ -44,3 +44,5 @@ SPEC.md is a short brief, so these were decided without the owner.
   layer. Later readings are shifted to match, until the next such measurement or the next season. An
   upward shift also ends when the sensor comes down to bare ground. Hand measurements never make an
   outage complete.
+- A key that can't use a route gets 403, or 401 on the routes that only take a session. Deleting a
+  station ends its keys, and deleting an account ends all of them.

@@ -7,22 +7,44 @@ import server/private_rows { Private, Reader }
 import server/saved_state { Tx }
 import ./day { Day }
 import ./snow/reading { Measurement, Reading }
-import ./state { State, Station }
+import ./state { Role, State, Station }
 
 // Who is asking. The fields are private, so that handlers can't test a role or read a row.
 pub check Viewer { reader: Reader }
 
-pub fn viewer_for(caller: http.SignedIn<Text>) -> Viewer {
-  claim result.reader.owner == caller.id
+// `post_readings` holds the station's id.
+pub type Action = read | post_readings(Str) | measure | manage
 
-  Viewer { reader: private_rows.read_as(caller.id) }
+fn may(role: Role, action: Action) -> Bool {
+  match role {
+    :owner => true
+    :guide => action is :read | :measure
+    :client => action is :read
+    :station(own) => action is :post_readings(id) and id == own
+  }
 }
 
-// Who a change is for, which a handler can't set.
-pub fn writer_for(tx: Tx) -> Viewer {
-  claim result.reader.owner == tx.user_id
+// The `Options` for a route that accepts keys as well as sessions.
+pub const with_keys = http.Options { caller_kinds: ["_", "team_key"] }
 
-  Viewer { reader: private_rows.read_as(tx.user_id) }
+// Fails with 403 unless the caller may do this.
+pub fn viewer_for(state: State, caller: http.SignedIn<Text>, action: Action) -> Viewer {
+  claim if succeeds { result.reader.owner == state.grant_for(caller.id).guide }
+
+  Viewer { reader: private_rows.read_as(permitted_guide(state, caller.id, action)) }
+}
+
+// The same for whoever a change is for, which a handler can't set.
+pub fn writer_for(state: State, tx: Tx, action: Action) -> Viewer {
+  claim if succeeds { result.reader.owner == state.grant_for(tx.user_id).guide }
+
+  Viewer { reader: private_rows.read_as(permitted_guide(state, tx.user_id, action)) }
+}
+
+fn permitted_guide(state: State, caller_id: Str, action: Action) -> Text {
+  grant = state.grant_for(caller_id)
+  if not may(grant.role, action) { fail error.forbidden(code: "not_allowed") }
+  grant.guide
 }
 
 // The id of the guide whose stations the viewer works with.

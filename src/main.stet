@@ -12,6 +12,7 @@ import server/private_rows
 import server/saved_state
 import ./access
 import ./accounts
+import ./keys
 import ./measurements
 import ./readings
 import ./reports
@@ -28,9 +29,13 @@ claim never uses private_rows.read_as except [
 fn add_routes(edit router: http.Router<Text>) {
   accounts.add_routes(edit router)
   stations.add_routes(edit router)
-  readings.add_routes(edit router)
-  measurements.add_routes(edit router)
-  reports.add_routes(edit router)
+  keys.add_routes(edit router)
+  router.with(access.with_keys, group => {
+    readings.add_routes(edit group)
+    measurements.add_routes(edit group)
+    reports.add_routes(edit group)
+  })
+
   router.health("/healthz", () => true)
 }
 

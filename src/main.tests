@@ -23,6 +23,17 @@ fn add_station(guide: TestClient) -> Text {
   "/stations/{guide.post("/stations", `{"name":"Ridge"}`).text_at("id")}"
 }
 
+// Returns a client who has a new key, and the key's path. `station` is a station's path.
+fn add_key(guide: TestClient, role: Str, station: Str? = none) -> (TestClient, Text) {
+  var body = json.object().put("label", "{guide.name}'s {role}").put("role", role)
+  body = body.put("password", "{guide.name} password")
+  if station is some(path) { body = body.put("station", path.trim_prefix("/stations/")) }
+  made = guide.post("/keys", body.finish())
+  holder =
+    as_user("{guide.name}-{role}").with_header("authorization", "Bearer {made.text_at("key")}")
+  (holder, "/keys/{made.text_at("id")}")
+}
+
 // Posts a depth for each hour of 2027-02-28, starting at `first_hour`.
 fn post_depths(client: TestClient, station: Str, first_hour: Int, depths: [Int]) -> Reply {
   readings = List.filled_by(depths.size, i => {
@@ -57,7 +68,16 @@ fn set_up_customer(name: Str) -> Customer {
   _ = measure(guide, station, "560")
   _ = stored_readings(guide, station)
   _ = guide.get("{station}/report?at=2027-02-28T12:00:00Z")
-  Customer { people: [guide], leavers: [(spare, spare.new_request("POST", "/logout", ""))] }
+  (client, colleague) = (add_key(guide, "client").0, add_key(guide, "guide").0)
+  (former, former_key) = add_key(guide, "guide")
+  Customer {
+    people: [guide, colleague, client, add_key(guide, "station", station).0],
+    refused: [(client, "POST DELETE /stations/*"), (client, "GET POST DELETE /keys/*")],
+    leavers: [
+      (spare, spare.new_request("POST", "/logout", "")),
+      (former, guide.new_request("DELETE", former_key, "")),
+    ],
+  }
 }
 
 test "each route keeps guides apart" with scenarios {
@@ -254,5 +274,72 @@ test "a hand measurement corrects the depth, and can be replaced or withdrawn" w
     expect page.int_at("measurements.1.depth_mm") == 620
     rest = ann.get("{station}/measurements?from={page.text_at("next")}")
     expect rest.int_at("measurements.size") == 1 and rest.int_at("measurements.0.depth_mm") == 6_200
+  })
+}
+
+test "each key can do its own job, and no other" with scenarios {
+  with_server(() => {
+    ann = sign_up("ann")
+    (station, other) = (add_station(ann), add_station(ann))
+    for (holder, expected) in [
+      (add_key(ann, "station", station).0, [200, 403, 403, 403, 403, 401, 401]),
+      (add_key(ann, "guide").0, [403, 403, 201, 200, 200, 401, 401]),
+      (add_key(ann, "client").0, [403, 403, 403, 200, 200, 401, 401]),
+    ] {
+      replies = [
+        post_depths(holder, station, 0, [500]),
+        post_depths(holder, other, 0, [500]),
+        measure(holder, station, "500"),
+        holder.get("{station}/report"),
+        holder.get("/stations"),
+        holder.delete(station),
+        holder.post("/keys", `{"label":"mine","role":"guide"}`),
+      ]
+
+      expect replies.map(reply => Int(reply.status())) == expected[..]
+    }
+
+    expect ann.post("/keys", `{"label":"a","role":"station"}`).status() == 400
+    expect ann.post("/keys", `{"label":"a","role":"station","station":"none"}`).status() == 404
+    expect ann.get("/keys").int_at("keys.size") == 3
+  })
+}
+
+test "a key ends when it's revoked, or its station or its guide is deleted" with scenarios {
+  with_server(() => {
+    ann = sign_up("ann")
+    station = add_station(ann)
+    (sensor, client) = (add_key(ann, "station", station).0, add_key(ann, "client").0)
+    (former, former_key) = add_key(ann, "client")
+    expect sign_up("bo").delete(former_key).status() == 404
+    expect ann.delete(former_key).status() == 204 and former.get("/stations").status() == 401
+    expect ann.delete(station).status() == 204
+    expect post_depths(sensor, station, 0, [500]).status() == 401
+    expect client.get("/stations").status() == 200
+    expect ann.delete("/me").status() == 204
+    wait(1m)
+    expect client.get("/stations").status() == 401
+  })
+}
+
+test "an old session needs the password to make a key" with scenarios {
+  with_server(() => {
+    ann = sign_up("ann")
+    wait(day)
+    expect ann.post("/keys", `{"label":"a","role":"client"}`).status() == 403
+    expect ann.post("/keys", `{"label":"a","role":"client","password":"ann password"}`).status()
+      == 201
+  })
+}
+
+// The access test looks for a guide's name in replies, and a report has no names.
+test "another guide and their client can't read a report" with scenarios {
+  with_server(() => {
+    (station, bo) = (add_station(sign_up("ann")), sign_up("bo"))
+    for outsider in [bo, add_key(bo, "client").0] {
+      expect outsider.get("{station}/report").status() == 404
+    }
+
+    expect anonymous().get("{station}/report").status() == 401
   })
 }

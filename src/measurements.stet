@@ -28,7 +28,7 @@ fn view(id: Str, at: Moment, entry: HandEntry) -> EntryView {
 fn append(caller: SignedIn<Text>, request: Request, id: Str, new: NewEntry) -> Response {
   depth_mm = error.check_field("depth_mm", new.depth_mm, "is needed")
   database.write(request, caller, (state, tx) => {
-    viewer = access.writer_for(tx)
+    viewer = access.writer_for(state, tx, :measure)
     _ = viewer.station(state, id)
     at = times.checked_minute(new.at, tx.now, "at")
     entry_id = tx.new_id()
@@ -47,7 +47,7 @@ EntryPage is Json { writes_null = true }
 // The latest comes first.
 fn list(caller: SignedIn<Text>, request: Request, id: Str, wanted: Wanted) -> EntryPage {
   database.read(request, state => {
-    viewer = access.viewer_for(caller)
+    viewer = access.viewer_for(state, caller, :read)
     _ = viewer.station(state, id)
     rows = state.hand_entries.all().under((viewer.guide(), id)).reversed()
     page = rows.page(wanted.from, wanted.limit, ((_, _, at, entry_id), stored) => {

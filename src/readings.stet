@@ -26,7 +26,7 @@ data Receipt is Json { added: Int = 0, repeated: Int = 0 }
 // Saves all of a batch or none of it. A station that got no reply can just send it again.
 fn add(caller: SignedIn<Text>, request: Request, id: Str, new: NewReadings) -> Response {
   database.write(request, caller, (state, tx) => {
-    viewer = access.writer_for(tx)
+    viewer = access.writer_for(state, tx, :post_readings(id))
     _ = viewer.station(state, id)
     var days = Map<time.Date, Day>(), receipt = Receipt {}
     for index, sent in new.readings {
@@ -58,7 +58,7 @@ data ReadingList is Json { readings: List<Reading> }
 // Returns a day's readings as they were sent, spikes and all.
 fn list(caller: SignedIn<Text>, request: Request, id: Str, wanted: WantedDay) -> ReadingList {
   database.read(request, state => {
-    viewer = access.viewer_for(caller)
+    viewer = access.viewer_for(state, caller, :read)
     _ = viewer.station(state, id)
     ReadingList { readings: viewer.day(state, id, wanted.date).readings }
   })

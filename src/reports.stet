@@ -20,7 +20,7 @@ fn show(caller: SignedIn<Text>, request: Request, id: Str, wanted: Wanted) -> Re
   now = Clock.now()
   end = times.checked_minute(wanted.at else now, now, "at")
   database.read(request, state => {
-    viewer = access.viewer_for(caller)
+    viewer = access.viewer_for(state, caller, :read)
     start = times.season_start(end, viewer.station(state, id).season_start_month)
     readings = viewer.readings(state, id, start, end)
     replayed = history.replay(readings, viewer.measurements(state, id, start, end), end)

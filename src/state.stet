@@ -1,5 +1,6 @@
 // The stored data, and the rules that every change to it has to pass.
 import time
+import server/api_keys
 import server/private_rows { Private }
 import server/saved_state { Tx }
 import server/store
@@ -14,42 +15,77 @@ pub data Station { name: StationName, season_start_month: time.Month }
 // and then its id. Ids rise, so the last entry for a time is the one that counts.
 pub data HandEntry { depth_mm: HandDepth?, recorded_at: Moment }
 
+// A guide who logs in is the owner of their own stations. The other roles are for their keys.
+pub type Role = owner | guide | client | station(Text)
+
+// Whose stations a caller works with, and how.
+pub data Grant { guide: Text, role: Role }
+
+data GrantIndexes { guide: store.Index<Text> }
+
+GrantIndexes is store.Indexes<Text, Grant> {
+  fn add_keys(edit self, _caller_id: Text, grant: Grant) { @guide.add(grant.guide) }
+}
+
+// server/api_keys names a key's caller by this and the key's id.
+const key_prefix = "key:"
+
+pub fn key_caller_id(key_id: Str) -> Text { key_prefix + key_id }
+
 const max_stations = 100
 const max_days = 50_000
 const max_hand_entries = 50_000
 
-// Every key of a station's data begins with its guide's id and then its own.
+// Every key of a station's data begins with its guide's id and then its own. A grant's is its
+// caller's id.
 pub type State {
   pub stations: store.Table<(Text, Text), Private<Station>> = store.Table(),
   pub days: store.Table<(Text, Text, time.Date), Private<Day>> = store.Table(),
   pub hand_entries: store.Table<(Text, Text, Moment, Text), Private<HandEntry>> = store.Table(),
+  pub grants: store.Table<Text, Grant, store.InMemory, GrantIndexes> = store.Table(),
 }
 
 pub State is store.Tables
 
 pub const database = saved_state.Database<State>.new()
 
+// A key that has just been revoked has no grant, and no stations under its own id.
+pub fn State.grant_for(self, caller_id: Str) -> Grant {
+  @grants.get(caller_id) else Grant { guide: caller_id, role: :owner }
+}
+
 // These two functions and the rules each list every table, so that a new one can't be forgotten.
-pub fn State.remove_station(edit self, guide: Str, id: Str) {
-  State { stations: _, days: _, hand_entries: _ } = self
+pub fn State.remove_station(edit self, edit tx: Tx, guide: Str, id: Str) {
+  State { stations: _, days: _, hand_entries: _, grants: _ } = self
   @stations.remove((guide, id))
   _ = @days.remove_range(:under((guide, id)))
   _ = @hand_entries.remove_range(:under((guide, id)))
+  for (caller_id, grant) in @grants.all_with_key(it => it.guide, guide).to_list() {
+    if grant.role != :station(id) { continue }
+    api_keys.revoke(edit tx, :team(guide), caller_id.trim_prefix(key_prefix))
+    @grants.remove(caller_id)
+  }
 }
 
 // Deletes a removed guide's data. The library calls it as that guide.
 pub fn State.remove_member(edit self, edit tx: Tx, _member_id: Str) {
-  State { stations: _, days: _, hand_entries: _ } = self
+  State { stations: _, days: _, hand_entries: _, grants: _ } = self
   _ = @stations.remove_range(:under(tx.user_id))
   _ = @days.remove_range(:under(tx.user_id))
   _ = @hand_entries.remove_range(:under(tx.user_id))
+  for caller_id in @grants.all_with_key(it => it.guide, tx.user_id).keys() {
+    @grants.remove(caller_id)
+  }
+
+  api_keys.revoke_team_keys(edit tx, copy tx.user_id)
 }
 
 pub State is saved_state.Stored {
   keeps_members = true
 
   fn rules(before: State, after: State, edit tx: Tx) {
-    State { stations, days, hand_entries } = after
+    State { stations, days, hand_entries, grants } = after
+    actor = before.grant_for(tx.user_id)
 
     own_stations = stations.all_changes(before.stations, ((guide, _), _, row) => {
       guide == tx.user_id and (row is none or row?.owner == guide)
@@ -57,11 +93,13 @@ pub State is saved_state.Stored {
 
     tx.guard_rule("only its guide changes a station", own_stations)
 
-    own_days = days.all_changes(before.days, ((guide, _, _), _, row) => {
-      guide == tx.user_id and (row is none or row?.owner == guide)
+    own_days = days.all_changes(before.days, ((guide, station, _), _, row) => {
+      guide == actor.guide
+        and (actor.role is :owner or actor.role == :station(station))
+        and (row is none or row?.owner == guide)
     })
 
-    tx.guard_rule("only its guide changes a station's readings", own_days)
+    tx.guard_rule("only a station and its owner change its readings", own_days)
 
     readings_stay = days.all_changes(before.days, ((guide, station, _), old_row, new_row) => {
       if not stations.has((guide, station)) { return new_row is none }
@@ -73,10 +111,12 @@ pub State is saved_state.Stored {
     tx.guard_rule("a reading stays as it was for as long as its station does", readings_stay)
 
     own_entries = hand_entries.all_changes(before.hand_entries, ((guide, _, _, _), _, row) => {
-      guide == tx.user_id and (row is none or row?.owner == guide)
+      guide == actor.guide
+        and (actor.role is :owner | :guide)
+        and (row is none or row?.owner == guide)
     })
 
-    tx.guard_rule("only its guide adds to a station's measurements", own_entries)
+    tx.guard_rule("only its guides add to a station's measurements", own_entries)
 
     entries_stay = hand_entries.all_changes(
       before.hand_entries,
@@ -90,6 +130,10 @@ pub State is saved_state.Stored {
     )
     tx.guard_rule("a measurement stays as it was for as long as its station does", entries_stay)
 
+    own_grants = grants.all_old_rows(before.grants, grant => grant.guide == tx.user_id)
+      and grants.all_new_values(before.grants, grant => grant.guide, id => id == tx.user_id)
+    tx.guard_rule("only a guide changes their own keys", own_grants)
+
     tx.guard_rule(
       "a guide has at most 100 stations",
       stations.count_under(tx.user_id) <= max_stations,
@@ -98,13 +142,13 @@ pub State is saved_state.Stored {
 
     tx.guard_rule(
       "a guide has at most 50,000 days of readings",
-      days.count_under(tx.user_id) <= max_days,
+      days.count_under(actor.guide) <= max_days,
       message: "Your stations have too many days of readings.",
     )
 
     tx.guard_rule(
       "a guide has at most 50,000 hand measurements",
-      hand_entries.count_under(tx.user_id) <= max_hand_entries,
+      hand_entries.count_under(actor.guide) <= max_hand_entries,
       message: "Your stations have too many hand measurements.",
     )
   }

@@ -35,7 +35,8 @@ fn put_entry(edit state: State, guide: Str, id: Str, depth_mm: HandDepth) {
   state.hand_entries.put((guide, "s", Moment.epoch(), id), Private(guide, entry))
 }
 
-// Ann and Bo each have a station "s", with two readings and a hand measurement "m".
+// Ann and Bo each have a station "s", with two readings and a hand measurement "m". Ann has
+// a key of each role, and one for a station "t".
 fn sample_state() -> State {
   var state = State {}
   for guide in ["ann", "bo"] {
@@ -44,12 +45,23 @@ fn sample_state() -> State {
     put_entry(edit state, guide, "m", 15)
   }
 
+  roles: List<(Text, Role)> = [
+    ("client", :client),
+    ("guide", :guide),
+    ("s", :station("s")),
+    ("t", :station("t")),
+  ]
+  for (key, role) in roles { state.grants.put("key:{key}", Grant { guide: "ann", role }) }
+
   state
 }
 
 test "only its guide changes a station" {
   expect is_allowed("ann", state => add_station(edit state, "ann", "t"))
-  expect not is_allowed("bo", state => add_station(edit state, "ann", "t"))
+  expect not is_allowed(
+    each("bo", "key:guide", "key:client"),
+    state => add_station(edit state, "ann", "t"),
+  )
   expect not is_allowed("bo", state => state.stations.insert(("bo", "t"), Private("ann", ridge)))
 }
 
@@ -61,14 +73,18 @@ test "a guide has at most 100 stations" {
 test "a removed guide's data is deleted, and nobody else's is" {
   var state = sample_state(), tx = saved_state.fake_tx("ann", Moment.epoch())
   state.remove_member(edit tx, "ann")
+  expect state.grants.size() == 0
   expect state.stations.all().keys() == [("bo", "s")]
   expect state.days.all().keys() == [("bo", "s", date(0))]
   expect state.hand_entries.all().keys() == [("bo", "s", Moment.epoch(), "m")]
 }
 
-test "only its guide changes a station's readings" {
-  expect is_allowed("ann", state => put_day(edit state, "ann", 1, [10]))
-  expect not is_allowed("bo", state => put_day(edit state, "ann", 1, [10]))
+test "only a station and its owner change its readings" {
+  expect is_allowed(each("ann", "key:s"), state => put_day(edit state, "ann", 1, [10]))
+  expect not is_allowed(
+    each("bo", "key:t", "key:guide", "key:client"),
+    state => put_day(edit state, "ann", 1, [10]),
+  )
 }
 
 test "a reading stays as it was for as long as its station does" {
@@ -79,11 +95,12 @@ test "a reading stays as it was for as long as its station does" {
 }
 
 test "deleting a station deletes its data, and nobody else's" {
-  var state = sample_state()
-  state.remove_station("ann", "s")
-  expect state.days.all().keys() == [("bo", "s", date(0))]
-  expect state.hand_entries.all().keys() == [("bo", "s", Moment.epoch(), "m")]
-  expect is_allowed("ann", edited => edited.remove_station("ann", "s"))
+  var state = sample_state(), tx = saved_state.fake_tx("bo", Moment.epoch())
+  state.remove_station(edit tx, "bo", "s")
+  expect state.days.all().keys() == [("ann", "s", date(0))]
+  expect state.hand_entries.all().keys() == [("ann", "s", Moment.epoch(), "m")]
+  expect state.grants.size() == 4
+  expect is_allowed("bo", edited => edited.remove_station(edit tx, "bo", "s"))
 }
 
 test "a guide has at most 50,000 days of readings" {
@@ -91,9 +108,12 @@ test "a guide has at most 50,000 days of readings" {
   expect not is_allowed("ann", state => for i in 1..50_001 { put_day(edit state, "ann", i, []) })
 }
 
-test "only its guide adds to a station's measurements" {
-  expect is_allowed("ann", state => put_entry(edit state, "ann", "n", 20))
-  expect not is_allowed("bo", state => put_entry(edit state, "ann", "n", 20))
+test "only its guides add to a station's measurements" {
+  expect is_allowed(each("ann", "key:guide"), state => put_entry(edit state, "ann", "n", 20))
+  expect not is_allowed(
+    each("bo", "key:s", "key:client"),
+    state => put_entry(edit state, "ann", "n", 20),
+  )
 }
 
 test "a measurement stays as it was for as long as its station does" {
@@ -110,4 +130,19 @@ test "a guide has at most 50,000 hand measurements" {
     "ann",
     state => for i in 1..50_001 { put_entry(edit state, "ann", "{i}", 0) },
   )
+}
+
+test "only a guide changes their own keys" {
+  other = each("bo", "key:client")
+  expect is_allowed("ann", state => state.grants.remove("key:client"))
+  expect not is_allowed(other, state => state.grants.remove("key:client"))
+  expect not is_allowed(other, state => state.grants.put("key:client", Grant {
+    guide: "ann",
+    role: :guide,
+  }))
+
+  expect not is_allowed(other, state => state.grants.put("key:new", Grant {
+    guide: "ann",
+    role: :guide,
+  }))
 }

@@ -9,7 +9,7 @@ import ./state { database, Station, StationName }
 
 pub fn add_routes(edit router: http.Router<Text>) {
   router.write("POST /stations", create)
-  router.read("GET /stations", list)
+  router.with(access.with_keys, group => group.read("GET /stations", list))
   router.write("DELETE /stations/:id", delete)
 }
 
@@ -22,7 +22,7 @@ fn view(id: Str, station: Station) -> StationView {
 
 fn create(caller: SignedIn<Text>, request: Request, new: NewStation) -> Response {
   database.write(request, caller, (state, tx) => {
-    viewer = access.writer_for(tx)
+    viewer = access.writer_for(state, tx, :manage)
     id = tx.new_id()
     station = Station { name: new.name, season_start_month: new.season_start_month }
     state.stations.insert((viewer.guide(), id), Private(viewer.guide(), station))
@@ -34,7 +34,7 @@ data StationList is Json { stations: List<StationView> }
 
 fn list(caller: SignedIn<Text>, request: Request) -> StationList {
   database.read(request, state => {
-    viewer = access.viewer_for(caller)
+    viewer = access.viewer_for(state, caller, :read)
     rows = state.stations.all().under(viewer.guide()).to_list()
     StationList { stations: rows.map((((_, id), stored)) => view(id, viewer.open(stored))) }
   })
@@ -42,9 +42,9 @@ fn list(caller: SignedIn<Text>, request: Request) -> StationList {
 
 fn delete(caller: SignedIn<Text>, request: Request, id: Str) -> Response {
   database.write(request, caller, (state, tx) => {
-    viewer = access.writer_for(tx)
+    viewer = access.writer_for(state, tx, :manage)
     _ = viewer.station(state, id)
-    state.remove_station(viewer.guide(), id)
+    state.remove_station(edit tx, viewer.guide(), id)
     http.empty(204)
   })
 }
