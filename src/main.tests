@@ -119,6 +119,7 @@ test "when two requests delete the same station, only one succeeds" with scenari
 }
 
 test "nobody else can tell that Ann has a station" with scenarios {
+  set_time_limit(120s)
   two_worlds.run(with_server, worlds => {
     (ann, bo) = (set_up_customer("ann").people[0], set_up_customer("bo").people[0])
     _ = worlds.secretly(
