@@ -25,7 +25,8 @@ SPEC.md is a short brief, so these were decided without the owner.
 ## Other rules
 - A depth more than 30 mm from the last believed one is held for 2 hours. It's a spike if the depth
   comes back in that time, or if half of the readings disagree with it. So a false depth that's
-  physically possible and lasts over 2 hours is believed. A season's first depth is held too.
+  physically possible and lasts over 2 hours is believed. A season's first depth is held too, and a
+  small dip right after a spike waits for the next reading.
 - A change of more than 100 mm plus 200 mm an hour is impossible. A sensor that stays at such a
   depth counts as out for 48 hours, and is then believed.
 - Depth that's lost above 0 °C melts off the top. Any other loss is settling, which squeezes the

@@ -34,17 +34,24 @@ type Verdict = real | spike | undecided
 
 // `samples` is in order of time.
 pub fn screen(samples: [Sample]) -> Screened {
-  var screened = Screened {}, stuck_at: Sample? = none
+  var screened = Screened {}, stuck_at: Sample? = none, follows_spike = false
   for index, sample in samples {
     last = screened.kept.last()
     if last is some(previous) and is_impossible(previous, sample, stuck_at) {
       stuck_at = sample
+      follows_spike = true
       screened.spike_count += 1
       continue
     }
 
-    is_waiting = not screened.held.is_empty()
-    match if is_waiting { Verdict.undecided } else { judge(last, sample, samples[index + 1..]) } {
+    verdict = if screened.held.is_empty() {
+      judge(last, sample, samples[index + 1..], follows_spike)
+    } else {
+      Verdict.undecided
+    }
+
+    follows_spike = verdict is :spike
+    match verdict {
       :real => {
         screened.kept.push(sample)
         stuck_at = none
@@ -68,8 +75,14 @@ fn is_impossible(last: Sample, sample: Sample, stuck_at: Sample?) -> Bool {
 }
 
 // A jump is a spike if the depth comes back, or if most of the readings after it disagree.
-fn judge(last: Sample?, sample: Sample, later: [Sample]) -> Verdict {
-  if is_near(last, sample) { return :real }
+fn judge(last: Sample?, sample: Sample, later: [Sample], follows_spike: Bool) -> Verdict {
+  if is_near(last, sample) {
+    // In heavy snow, a downward spike can pass for the depth coming back. If it were believed, the
+    // storm would be measured from too low.
+    if not (follows_spike and last is some(previous) and sample.mm < previous.mm) { return :real }
+    next = later.first() else return :undecided
+    return if is_near(sample, next) { :real } else { :spike }
+  }
 
   var agreeing = 0
   for index, witness in later {

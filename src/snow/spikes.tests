@@ -5,7 +5,7 @@ fn spaced(step: Duration, depths: [Int]) -> List<Sample> {
 fn kept_hourly(depths: [Int]) -> List<Int> { screen(spaced(1h, depths)).kept.map(it => Int(it.mm)) }
 
 test "spikes up and down are removed, even two in a row or the very first reading" {
-  expect kept_hourly([500, 500, 500, 700, 502, 300, 498]) == [500, 500, 500, 502, 498]
+  expect kept_hourly([500, 500, 500, 700, 502, 300, 498, 499]) == [500, 500, 500, 502, 498, 499]
   expect kept_hourly([500, 500, 500, 700, 700, 505]) == [500, 500, 500, 505]
   expect kept_hourly([each(0, 300, 3_000), 500, 500, 500]) == [500, 500, 500]
 }
@@ -39,4 +39,9 @@ test "a later reading never changes a verdict" (depths: List<u8>, cut: u8, minut
   later = screen(samples)
   expect later.kept.first_items(earlier.kept.size) == earlier.kept[..]
   expect later.kept.size + later.held.size + later.spike_count == samples.size
+}
+
+test "a downward spike in heavy snow isn't taken for the depth coming back" {
+  expect kept_hourly([1_000, 1_006, 1_003, 1_044, 1_073, 975, 1_160, 1_198, 1_249])
+    == [1_000, 1_006, 1_003, 1_160]
 }
