@@ -16,6 +16,12 @@ pub data History {
 
 // Both lists are in order of time, and have nothing after `end`.
 pub fn replay(readings: [Reading], measurements: [Measurement], end: Moment) -> History {
+  // Only a depth from the sensor shows that it was working.
+  claim result.coverage.end == end
+  claim every at in result.coverage.times {
+    any reading in readings { reading.at == at and reading.depth_mm is not none }
+  }
+
   samples = readings.filter_map(reading => Sample { at: reading.at, mm: try reading.depth_mm })
   screened = spikes.screen(samples)
   thaws = thaws_in(readings)

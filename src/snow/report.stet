@@ -64,6 +64,10 @@ pub fn Report.new(history: History, wind: WindLog, season_start: Moment) -> Repo
       == history.season.storms[result.storms.size - 1 - index].snowfall_mm
   }
 
+  claim every surface in result.surfaces {
+    not (surface.complete and history.coverage.has_silence(surface.buried_at, result.at))
+  }
+
   claim is_marked(result.last_24h, history, wind) and is_marked(result.last_72h, history, wind)
   claim if result.since_clear_spell is some(totals) { is_marked(totals, history, wind) }
   claim every storm in result.storms { is_marked(storm.totals.value, history, wind) }

@@ -34,6 +34,9 @@ type Verdict = real | spike | undecided
 
 // `samples` is in order of time.
 pub fn screen(samples: [Sample]) -> Screened {
+  claim every sample in result.kept { samples.has(sample) }
+  claim every sample in result.held { samples.has(sample) }
+
   var screened = Screened {}, stuck_at: Sample? = none, follows_spike = false
   for index, sample in samples {
     last = screened.kept.last()

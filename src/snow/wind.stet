@@ -17,6 +17,11 @@ pub type WindLog { blows: List<Blow>, pub readonly coverage: Coverage }
 // `readings` is in order of time. Each one speaks for the time since the wind reading before it,
 // unless that was an outage.
 pub fn WindLog.new(readings: [Reading], strong_kmh: Kmh, end: Moment) -> WindLog {
+  claim result.coverage.end == end
+  claim every at in result.coverage.times {
+    any reading in readings { reading.at == at and reading.wind is not none }
+  }
+
   var blows = List<Blow>(), times = List<Moment>()
   for reading in readings {
     wind = reading.wind else continue
