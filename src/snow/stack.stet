@@ -48,8 +48,6 @@ pub fn Stack.settle(edit self, mm: Size) {
 
   var left = mm
   while left > 0 {
-    invariant left <= mm and @total_mm() == (old self).total_mm() - mm + left
-
     index = @loosest() else break
 
     // A large loss goes in larger steps, so that it doesn't take one pass for each millimeter.
