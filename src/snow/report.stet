@@ -64,6 +64,7 @@ pub fn Report.new(history: History, wind: WindLog, season_start: Moment) -> Repo
       == history.season.storms[result.storms.size - 1 - index].snowfall_mm
   }
 
+  claim result.at == history.coverage.end
   claim every surface in result.surfaces {
     not (surface.complete and history.coverage.has_silence(surface.buried_at, result.at))
   }
