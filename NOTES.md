@@ -45,5 +45,8 @@ SPEC.md is a short brief, so these were decided without the owner.
   layer. Later readings are shifted to match, until the next such measurement or the next season. An
   upward shift also ends when the sensor comes down to bare ground. Hand measurements never make an
   outage complete.
+- A hand measurement that follows a held reading only sets the depth until that reading has its
+  verdict. If the sensor goes out first, the reading is thrown out and counted with the spikes, and
+  the measurement stands in for it.
 - A key that can't use a route gets 403, or 401 on the routes that only take a session. Deleting a
   station ends its keys, and deleting an account ends all of them.

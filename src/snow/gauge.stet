@@ -84,20 +84,34 @@ pub fn Gauge.read_hand(edit self, at: Moment, mm: HandDepth) -> Change {
   claim @depth_mm == old @depth_mm + result.net_mm()
   claim @depth_mm <= mm <= @depth_mm + 30
 
-  sensor = @sensor else return @follow(at, mm)
-  if at - sensor.at > comparison_time { return @follow(at, mm) }
+  if @sensor_near(at) is none { @follow(at, mm) } else { @correct(at, mm) }
+}
 
-  // A rise that's too small to count yet may be the start of a storm, so it's kept.
-  uncounted_mm = max(sensor.mm + @offset_mm - @depth_mm, 0)
+// Sets the depth, without taking the difference for snow that fell or settled.
+pub fn Gauge.correct(edit self, at: Moment, mm: HandDepth) -> Change {
+  claim @depth_mm == mm and result == :shifted(mm - old @depth_mm)
+
+  if @sensor_near(at) is some(sensor) {
+    // A rise that's too small to count yet may be the start of a storm, so it's kept.
+    uncounted_mm = max(sensor.mm + @offset_mm - @depth_mm, 0)
+    @offset_mm = mm + uncounted_mm - sensor.mm
+  }
+
   shift = mm - @depth_mm
-  @offset_mm = mm + uncounted_mm - sensor.mm
   @depth_mm = mm
   @read_at = at
   if edit @peak is some(peak) { peak.mm += shift }
   :shifted(shift)
 }
 
-fn Gauge.follow(edit self, at: Moment, mm: Size) -> Change {
+// The sensor's latest reading, if it's of the same snow as a hand measurement at this time.
+fn Gauge.sensor_near(self, at: Moment) -> Sample? {
+  sensor = try @sensor
+  if at - sensor.at <= comparison_time { sensor } else { none }
+}
+
+// Takes any difference from this depth for a change in the snow.
+pub fn Gauge.follow(edit self, at: Moment, mm: Size) -> Change {
   claim @depth_mm == old @depth_mm + result.net_mm()
   claim @depth_mm <= mm <= @depth_mm + 30
 

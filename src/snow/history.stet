@@ -2,6 +2,7 @@
 // any order, and one that's late just fills its gap.
 import ./coverage { Coverage, max_silence }
 import ./gauge
+import ./order { has_between }
 import ./reading { Measurement, Reading }
 import ./season { Season }
 import ./spikes { Sample }
@@ -23,17 +24,14 @@ pub fn replay(readings: [Reading], measurements: [Measurement], end: Moment) -> 
   }
 
   samples = readings.filter_map(reading => Sample { at: reading.at, mm: try reading.depth_mm })
-  screened = spikes.screen(samples)
-  thaws = thaws_in(readings)
-  var season = Season(), waiting = measurements
-  for sample in gauge.smoothed(screened.kept) {
-    due = waiting.partition_point(measurement => measurement.at < sample.at)
-    read_hands(edit season, waiting[..due], thaws)
-    waiting = waiting[due..]
-    season.read_sensor(sample.at, sample.mm, is_thawing(thaws, sample.at))
-  }
+  screened = spikes.screen(samples, measurements.map(hand => hand.at), end)
+  ready = measurements.partition_point(hand => screened.is_decided(hand.at))
+  depths = gauge.smoothed(screened.kept)
+  var season = season_of(depths, measurements[..ready], screened.overtaken, thaws_in(readings))
 
-  read_hands(edit season, waiting, thaws)
+  // What these mean depends on readings that are still held. If one were taken for snowfall now, a
+  // later report might have to take that back.
+  for hand in measurements[ready..] { season.correct(hand.at, hand.depth_mm) }
 
   History {
     season,
@@ -43,10 +41,34 @@ pub fn replay(readings: [Reading], measurements: [Measurement], end: Moment) -> 
   }
 }
 
-fn read_hands(edit season: Season, measurements: [Measurement], thaws: [(Moment, Bool)]) {
-  for hand in measurements {
-    season.read_hand(hand.at, hand.depth_mm, is_thawing(thaws, hand.at))
+// Reads the sensor's depths and the hand measurements in order of time, the sensor's first in a
+// tie.
+fn season_of(
+  depths: [Sample],
+  hands: [Measurement],
+  overtaken: [Moment],
+  thaws: [(Moment, Bool)],
+) -> Season {
+  var season = Season(), depths_read: Size = 0
+  for step in 0..(depths.size + hands.size) {
+    next_hand = hands.get(step - depths_read)
+    if depths.get(depths_read) is some(depth)
+        and not (next_hand is some(hand) and hand.at < depth.at) {
+      season.read_sensor(depth.at, depth.mm, is_thawing(thaws, depth.at))
+      depths_read += 1
+      continue
+    }
+
+    // If a jump has been thrown out since the sensor's last depth, that depth may be far behind.
+    hand = hands[step - depths_read]
+    if depths.get(depths_read - 1) is some(last) and has_between(overtaken, last.at, hand.at) {
+      season.stand_in(hand.at, hand.depth_mm, is_thawing(thaws, hand.at))
+    } else {
+      season.read_hand(hand.at, hand.depth_mm, is_thawing(thaws, hand.at))
+    }
   }
+
+  season
 }
 
 // Whether it was above freezing, at each time that a temperature was read.

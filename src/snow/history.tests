@@ -1,4 +1,5 @@
 import random
+import ./season { Storm }
 
 fn minute(number: Int) -> Moment { Moment.epoch() + 1_000h + 1m * number }
 
@@ -56,6 +57,75 @@ test "no later reading reduces a storm's snowfall" (steps: List<(u8, i8)>) {
     after = replay_all(readings).snowfalls()
     expect after.size >= before.size
     for index, snowfall in before { expect after[index] >= snowfall }
+    before = after
+  }
+}
+
+// The history as it was known at this minute.
+fn replay_until(readings: [Reading], measurements: [Measurement], number: Int) -> History {
+  end = minute(number)
+  replay(readings.filter(it => it.at <= end), measurements.filter(it => it.at <= end), end)
+}
+
+fn hourly(first_hour: Int, depths: [Int]) -> List<Reading> {
+  List.filled_by(depths.size, index => depth_at((first_hour + index) * 60, depths[index]))
+}
+
+fn by_hand(number: Int, depth_mm: Int) -> Measurement {
+  Measurement { at: minute(number), depth_mm }
+}
+
+test "a measurement that follows a held jump sets the depth, and adds no snow to take back" {
+  readings = hourly(0, List.filled(21, 1_000)) + hourly(30, [1_200, 1_200, 1_200])
+  measurements = [by_hand(30 * 60 + 30, 1_300)]
+  waiting = replay_until(readings, measurements, 31 * 60)
+  expect waiting.snowfalls().is_empty() and waiting.season.gauge.depth_mm == 1_300
+  expect waiting.unconfirmed_change_mm == 200
+
+  decided = replay_until(readings, measurements, 32 * 60)
+  expect decided.snowfalls() == [200] and decided.season.gauge.depth_mm == 1_300
+}
+
+test "a measurement stands in for a sensor that went out while its jump was held" {
+  readings = hourly(0, [1_000, 1_000, 1_000, 1_100]) + hourly(20, [1_090, 1_090, 1_090])
+  measurements = [by_hand(each(180, 210, 301), 1_090)]
+  expect replay_until(readings, measurements, 300).snowfalls().is_empty()
+
+  // The sensor's first reading when it's back is a jump too, so it's held in its turn.
+  for (number, unconfirmed_mm) in [(301, 0), (20 * 60, 90), (22 * 60, 0)] {
+    history = replay_until(readings, measurements, number)
+    expect history.snowfalls() == [90] and history.season.gauge.depth_mm == 1_090
+    expect history.spike_count == 1 and (history.unconfirmed_change_mm else 0) == unconfirmed_mm
+  }
+}
+
+test "with no measurement since, a jump is still judged by the reading after an outage" {
+  readings = hourly(0, [1_000, 1_000, 1_000, 1_100]) + hourly(20, [1_090])
+  expect replay_until(readings, [by_hand(179, 1_000)], 20 * 60).snowfalls() == [100]
+}
+
+// Few values, so that ties and the exact limits of two and three hours are common.
+test "no later report has less of a storm, whatever guides measure" (seed: u32) {
+  var rng = random.new(Int(seed)), readings = hourly(0, [5_000, 5_000, 5_000])
+  var measurements = List<Measurement>(), minutes = 120, mm = 5_000, before = List<Storm>()
+  for _ in 0..40 {
+    minutes += [1, 30, 60, 60, 120, 121, 600][rng.below(7)]
+    mm += [0, 0, 20, -20, 60, -60, 120][rng.below(7)]
+    if rng.below(4) > 0 {
+      readings.push(depth_at(minutes, mm + [0, 0, 0, 0, 100, -100, 900][rng.below(7)]))
+    }
+
+    if rng.below(4) == 0 {
+      measurements.push(by_hand(minutes, mm + 100 * (rng.below(3) - 1)))
+    }
+
+    after = replay(readings, measurements, minute(minutes)).season.storms
+    expect after.size >= before.size
+    for index, storm in before {
+      expect after[index].started_at == storm.started_at
+      expect after[index].snowfall_mm >= storm.snowfall_mm
+    }
+
     before = after
   }
 }

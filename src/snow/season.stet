@@ -46,6 +46,22 @@ pub fn Season.read_hand(edit self, at: Moment, mm: HandDepth, is_thawing: Bool) 
   apply(change, at, is_thawing, edit @stack, edit @storms, edit @falls)
 }
 
+// Reads a hand measurement as if the sensor were out, however lately it was believed.
+pub fn Season.stand_in(edit self, at: Moment, mm: HandDepth, is_thawing: Bool) {
+  claim if @gauge.depth_mm <= old @gauge.depth_mm { @storms == old @storms }
+
+  change = @gauge.follow(at, mm)
+  apply(change, at, is_thawing, edit @stack, edit @storms, edit @falls)
+}
+
+// Sets the depth to a hand measurement that can't be taken for snowfall yet.
+pub fn Season.correct(edit self, at: Moment, mm: HandDepth) {
+  claim @gauge.depth_mm == mm and @storms == old @storms
+
+  change = @gauge.correct(at, mm)
+  apply(change, at, false, edit @stack, edit @storms, edit @falls)
+}
+
 // This takes the season's parts, since a whole Season's layers always match its gauge.
 fn apply(
   change: Change,

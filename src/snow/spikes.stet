@@ -3,6 +3,8 @@
 // A verdict waits for the readings that it needs, and is then final. A filter that looked again at
 // older readings could take a storm's peak for a spike once the snow had settled, and so take back
 // snowfall that had been reported.
+import ./coverage { max_silence }
+import ./order { has_between }
 import ./reading { SensorDepth }
 
 pub data Sample { at: Moment, mm: SensorDepth }
@@ -23,17 +25,29 @@ const max_stuck_time = 48h
 const settling_mm_per_hour = 10
 const heavy_snow_mm_per_hour = 50
 
-// `held` is the latest readings, which are still waiting for a verdict.
-pub data Screened { kept: List<Sample> = [], held: List<Sample> = [], spike_count: Size = 0 }
+// `held` is the latest readings, which are still waiting for a verdict. `overtaken` is the times of
+// those that were thrown out in favor of a hand measurement, which `spike_count` includes.
+pub data Screened {
+  kept: List<Sample> = [],
+  held: List<Sample> = [],
+  overtaken: List<Moment> = [],
+  spike_count: Size = 0,
+}
+
+// Whether every reading up to this time has its verdict.
+pub fn Screened.is_decided(self, at: Moment) -> Bool {
+  not (@held.first() is some(first) and first.at <= at)
+}
 
 pub fn Screened.unconfirmed_change_mm(self) -> Int? {
   (try @held.last()).mm - (try @kept.last()).mm
 }
 
-type Verdict = real | spike | undecided
+type Verdict = real | spike | overtaken | undecided
 
-// `samples` is in order of time.
-pub fn screen(samples: [Sample]) -> Screened {
+// `measured` is when guides measured the snow. Both lists are in order of time, and have nothing
+// after `end`.
+pub fn screen(samples: [Sample], measured: [Moment], end: Moment) -> Screened {
   claim every sample in result.kept { samples.has(sample) }
   claim every sample in result.held { samples.has(sample) }
 
@@ -48,7 +62,7 @@ pub fn screen(samples: [Sample]) -> Screened {
     }
 
     verdict = if screened.held.is_empty() {
-      judge(last, sample, samples[index + 1..], follows_spike)
+      judge(last, sample, samples[index + 1..], follows_spike, measured, end)
     } else {
       Verdict.undecided
     }
@@ -60,6 +74,10 @@ pub fn screen(samples: [Sample]) -> Screened {
         stuck_at = none
       }
       :spike => screened.spike_count += 1
+      :overtaken => {
+        screened.overtaken.push(sample.at)
+        screened.spike_count += 1
+      }
       :undecided => screened.held.push(sample)
     }
   }
@@ -78,25 +96,44 @@ fn is_impossible(last: Sample, sample: Sample, stuck_at: Sample?) -> Bool {
 }
 
 // A jump is a spike if the depth comes back, or if most of the readings after it disagree.
-fn judge(last: Sample?, sample: Sample, later: [Sample], follows_spike: Bool) -> Verdict {
-  if is_near(last, sample) {
-    // In heavy snow, a downward spike can pass for the depth coming back. If it were believed, the
-    // storm would be measured from too low.
-    if not (follows_spike and last is some(previous) and sample.mm < previous.mm) { return :real }
-    next = later.first() else return :undecided
-    return if is_near(sample, next) { :real } else { :spike }
+fn judge(
+  last: Sample?,
+  sample: Sample,
+  later: [Sample],
+  follows_spike: Bool,
+  measured: [Moment],
+  end: Moment,
+) -> Verdict {
+  // In heavy snow, a downward spike can pass for the depth coming back. If it were believed, the
+  // storm would be measured from too low. So a dip after a spike waits for the next reading.
+  is_small = is_near(last, sample)
+  if is_small and not (follows_spike and last is some(previous) and sample.mm < previous.mm) {
+    return :real
   }
 
-  var agreeing = 0
+  var agreeing = 0, heard_at = sample.at
   for index, witness in later {
+    if is_overtaken(sample, heard_at, witness.at, measured) { return :overtaken }
+    if is_small {
+      return if is_near(sample, witness) { :real } else { :spike }
+    }
+
     if is_near(last, witness) { return :spike }
     if agrees(last, sample, witness) { agreeing += 1 }
     if witness.at - sample.at >= confirm_time {
       return if agreeing * 2 > index + 1 { :real } else { :spike }
     }
+
+    heard_at = witness.at
   }
 
-  :undecided
+  if is_overtaken(sample, heard_at, end, measured) { :overtaken } else { :undecided }
+}
+
+// A hand measurement waits for the verdicts on earlier readings, but a sensor that has gone out may
+// never give them. So if it was silent from `heard_at` to `until`, the guide's word is taken.
+fn is_overtaken(sample: Sample, heard_at: Moment, until: Moment, measured: [Moment]) -> Bool {
+  until - heard_at > max_silence and has_between(measured, sample.at, until)
 }
 
 // A witness agrees with a jump if it has gone as far or farther, allowing for settling. The

@@ -2,7 +2,13 @@ fn spaced(step: Duration, depths: [Int]) -> List<Sample> {
   List.filled_by(depths.size, i => Sample { at: Moment.epoch() + step * i, mm: depths[i] })
 }
 
-fn kept_hourly(depths: [Int]) -> List<Int> { screen(spaced(1h, depths)).kept.map(it => Int(it.mm)) }
+fn screen_all(samples: [Sample]) -> Screened {
+  screen(samples, [], samples.last()?.at else Moment.epoch())
+}
+
+fn kept_hourly(depths: [Int]) -> List<Int> {
+  screen_all(spaced(1h, depths)).kept.map(it => Int(it.mm))
+}
 
 test "spikes up and down are removed, even two in a row or the very first reading" {
   expect kept_hourly([500, 500, 500, 700, 502, 300, 498, 499]) == [500, 500, 500, 502, 498, 499]
@@ -16,7 +22,7 @@ test "heavy snow is kept with its peak, and a spike in the middle of it isn't" {
 }
 
 test "a jump is held until it has lasted for two hours" {
-  waiting = screen(spaced(1h, [500, 500, 500, 600, 600]))
+  waiting = screen_all(spaced(1h, [500, 500, 500, 600, 600]))
   expect waiting.kept.size == 3 and waiting.held.size == 2 and waiting.spike_count == 0
   expect kept_hourly([500, 500, 500, 600, 600, 600]) == [500, 500, 500, 600, 600, 600]
   expect kept_hourly([500, 500, 500, 400, 400, 400]) == [500, 500, 500, 400, 400, 400]
@@ -30,13 +36,13 @@ test "a sensor that sticks at an impossible depth isn't believed for two days" {
 
 test "snow that fell during an outage is believed" {
   after = [24, 25, 26].map(hour => Sample { at: Moment.epoch() + 1h * hour, mm: 1_400 })
-  expect screen(spaced(1h, [500, 500, 500]) + after).kept.size == 6
+  expect screen_all(spaced(1h, [500, 500, 500]) + after).kept.size == 6
 }
 
 test "a later reading never changes a verdict" (depths: List<u8>, cut: u8, minutes: u8) {
   samples = spaced(1m * (Int(minutes) + 1), depths.map(depth => Int(depth) * 2))
-  earlier = screen(samples.first_items(cut))
-  later = screen(samples)
+  earlier = screen_all(samples.first_items(cut))
+  later = screen_all(samples)
   expect later.kept.first_items(earlier.kept.size) == earlier.kept[..]
   expect later.kept.size + later.held.size + later.spike_count == samples.size
 }
