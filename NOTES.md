@@ -5,6 +5,10 @@ SPEC.md is a short brief, so these were decided without the owner.
 - **Are the thresholds right for your sensors?** A clear spell is 12 hours with no new snow, an
   outage is over 2 hours with no believable reading, and a change of up to 30 mm may be noise. So a
   dusting of 30 mm or less isn't reported until more snow joins it.
+- **Is 50 mm from one spike acceptable?** A reading that's up to 50 mm above the next one looks the
+  same as snow that fell and settled, so it isn't taken for a spike, and is counted. For a season's
+  first believed depth, which has nothing before it, that's 130 mm.
+  A smaller margin would cut off the peaks of real storms.
 - **What does a hand measurement mean?** It's taken as the total depth at the station. While the
   sensor works, it corrects the depth and isn't counted as snowfall, since the two may just differ
   in their zero. During an outage it stands in for the sensor. Storm boards aren't recorded.
@@ -24,9 +28,12 @@ SPEC.md is a short brief, so these were decided without the owner.
 
 ## Other rules
 - A depth more than 30 mm from the last believed one is held for 2 hours. It's a spike if the depth
-  comes back in that time, or if half of the readings disagree with it. So a false depth that's
-  physically possible and lasts over 2 hours is believed. A season's first depth is held too, and a
-  small dip right after a spike waits for the next reading.
+  comes back in that time, or if the next reading or half of the readings disagree with it. So a
+  false depth that's physically possible and lasts over 2 hours is believed. A small dip right after
+  a spike waits for the next reading.
+- A reading disagrees with a jump if it has gone back by more than 30 mm plus 10 mm an hour. A
+  season's first depth is held too, and its margin is 30 mm plus 50 mm an hour, either way. Neither
+  margin grows after 2 hours.
 - A change of more than 100 mm plus 200 mm an hour is impossible. A sensor that stays at such a
   depth counts as out for 48 hours, and is then believed.
 - Depth that's lost above 0 °C melts off the top. Any other loss is settling, which squeezes the

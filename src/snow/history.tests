@@ -130,6 +130,55 @@ test "no later report has less of a storm, whatever guides measure" (seed: u32) 
   }
 }
 
+fn snowfall_in(minutes_apart: Int, depths: [Int]) -> Int {
+  readings = List.filled_by(depths.size, index => depth_at(index * minutes_apart, depths[index]))
+  replay_all(readings).snowfalls().sum()
+}
+
+test "a peak that's within noise and settling of the next readings is believed, and no higher one" {
+  (peak, snowfall_mm) = each((1_080, 110), (1_160, 160), (1_161, 120))
+  depths = List.filled(24, 1_000) + [1_040, peak, 1_120, 1_110, 1_100, 1_090]
+  expect snowfall_in(60, depths) == snowfall_mm
+}
+
+test "a spike that only later snow catches up with isn't counted, and nor is that snow twice" {
+  depths = List.filled(7, 3_000) + [3_048, 3_096, 3_284, 3_192, 3_240] + List.filled(5, 3_234)
+  expect snowfall_in(45, depths) == 240
+}
+
+// Snow falls at up to 100 mm an hour, and then settles at up to 40. The spike is up or down. One
+// in the first two readings may become the season's first believed depth, whose margin is wider.
+test "one spike adds at most 50 mm to the snow that really fell" (seed: u32) {
+  var rng = random.new(Int(seed)), mm = 3_000
+  step = [1, 5, 10, 20, 30, 45, 60, 90, 120, 360][rng.below(10)]
+  calm_count = 240 / step + 2
+  var depths = List.filled(calm_count, mm)
+  for _ in 0..rng.below(360 / step + 2) {
+    mm += rng.below(101) * step / 60
+    depths.push(mm)
+  }
+
+  fallen_mm = mm - 3_000
+  for _ in 0..rng.below(360 / step + 2) {
+    mm -= rng.below(41) * step / 60
+    depths.push(mm)
+  }
+
+  place = rng.below(depths.size + 2)
+  depths.grow_by(calm_count, mm)
+  true_mm = depths[place]
+  for error_mm in -400..=400 by 10 {
+    depths[place] = true_mm + error_mm
+    expect snowfall_in(step, depths) <= fallen_mm + (if place < 2 { 130 } else { 50 })
+  }
+}
+
+test "a season's first depth is believed up to 130 mm from the next, since snow may be falling" {
+  (first, snowfall_mm) = each((870, 130), (869, 0))
+  expect snowfall_in(each(120, 600), [first, 1_000, 1_000, 1_000]) == snowfall_mm
+  expect snowfall_in(360, [1_150, first, 1_000, 1_000, 1_000]) == snowfall_mm
+}
+
 test "a loss melts the top layer only if it was lately above freezing" {
   depths = [0, 0, 0, 30, 60] + List.filled(12, 60) + [90, 120, 100]
   (warm_hour, temperature_c, expected) =

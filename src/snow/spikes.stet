@@ -92,10 +92,11 @@ fn is_impossible(last: Sample, sample: Sample, stuck_at: Sample?) -> Bool {
     and distance(stuck, sample) <= max_step_mm
     and distance(last, sample) > max_step_mm
     and sample.at - last.at < max_stuck_time
-  is_stuck or distance(last, sample) > max_step_mm + change_at(max_mm_per_hour, last, sample)
+  is_stuck or distance(last, sample) > max_step_mm + change_in(sample.at - last.at, max_mm_per_hour)
 }
 
-// A jump is a spike if the depth comes back, or if most of the readings after it disagree.
+// A jump is a spike if the depth comes back, or if the next reading or most of those after it
+// disagree.
 fn judge(
   last: Sample?,
   sample: Sample,
@@ -119,7 +120,7 @@ fn judge(
     }
 
     if is_near(last, witness) { return :spike }
-    if agrees(last, sample, witness) { agreeing += 1 }
+    if agrees(last, sample, witness) { agreeing += 1 } else if index == 0 { return :spike }
     if witness.at - sample.at >= confirm_time {
       return if agreeing * 2 > index + 1 { :real } else { :spike }
     }
@@ -139,11 +140,13 @@ fn is_overtaken(sample: Sample, heard_at: Moment, until: Moment, measured: [Mome
 // A witness agrees with a jump if it has gone as far or farther, allowing for settling. The
 // season's first reading has nothing before it, so its witnesses have to be close on both sides.
 fn agrees(last: Sample?, jump: Sample, witness: Sample) -> Bool {
-  before = last else return distance(jump, witness)
-    <= noise_mm + change_at(heavy_snow_mm_per_hour, jump, witness)
+  // With no limit on this, a reading that came days later would agree with any spike.
+  wait = min(witness.at - jump.at, confirm_time)
+  before =
+    last else return distance(jump, witness) <= noise_mm + change_in(wait, heavy_snow_mm_per_hour)
 
   retreat = if jump.mm > before.mm { jump.mm - witness.mm } else { witness.mm - jump.mm }
-  retreat <= noise_mm + change_at(settling_mm_per_hour, jump, witness)
+  retreat <= noise_mm + change_in(wait, settling_mm_per_hour)
 }
 
 fn is_near(last: Sample?, sample: Sample) -> Bool {
@@ -152,6 +155,4 @@ fn is_near(last: Sample?, sample: Sample) -> Bool {
 
 fn distance(a: Sample, b: Sample) -> Int { (a.mm - b.mm).abs() }
 
-fn change_at(mm_per_hour: u8, from: Sample, to: Sample) -> Int {
-  (to.at - from.at).seconds() * mm_per_hour / 3_600
-}
+fn change_in(time: Duration, mm_per_hour: u8) -> Int { time.seconds() * mm_per_hour / 3_600 }

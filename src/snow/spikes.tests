@@ -39,6 +39,15 @@ test "snow that fell during an outage is believed" {
   expect screen_all(spaced(1h, [500, 500, 500]) + after).kept.size == 6
 }
 
+test "a spike just before an outage isn't taken for snow that then settled" {
+  calm = spaced(1h, [1_000, 1_000, 1_000])
+  after = [27, 28, 29].map(hour => Sample { at: Moment.epoch() + 1h * hour, mm: 1_040 })
+  for (mm, is_kept) in [(1_280, false), (1_091, false), (1_090, true)] {
+    jump = Sample { at: Moment.epoch() + 3h, mm }
+    expect screen_all(calm + [jump] + after).kept.has(jump) == is_kept
+  }
+}
+
 test "a later reading never changes a verdict" (depths: List<u8>, cut: u8, minutes: u8) {
   samples = spaced(1m * (Int(minutes) + 1), depths.map(depth => Int(depth) * 2))
   earlier = screen_all(samples.first_items(cut))
