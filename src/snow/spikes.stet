@@ -4,7 +4,7 @@
 // older readings could take a storm's peak for a spike once the snow had settled, and so take back
 // snowfall that had been reported.
 import ./coverage { max_silence }
-import ./order { has_between }
+import ./order { has_between, in_order }
 import ./reading { SensorDepth }
 
 pub data Sample { at: Moment, mm: SensorDepth }
@@ -43,6 +43,33 @@ pub fn Screened.unconfirmed_change_mm(self) -> Int? {
   (try @held.last()).mm - (try @kept.last()).mm
 }
 
+pub spec fn Screened.is_in_order(self) -> Bool {
+  in_order(@kept, it => it.at)
+    and in_order(@held, it => it.at)
+    and in_order(@overtaken, at => at)
+    and (every sample in @kept {
+      every waiting in @held { sample.at < waiting.at }
+    })
+}
+
+// What makes a depth believable, given the last one that was believed and the reading after it. It
+// has its own numbers, so that a change to the filter's thresholds has to be made here too.
+pub spec fn is_borne_out(last: Sample?, sample: Sample, next: Sample?) -> Bool {
+  if last is some(before) and (sample.mm - before.mm).abs() <= 30 { return true }
+  after = next else return false
+  before = last else return (sample.mm - after.mm).abs() <= 130
+  overshoot_mm = if sample.mm > before.mm { sample.mm - after.mm } else { after.mm - sample.mm }
+  (after.mm - before.mm).abs() > 30 and overshoot_mm <= 50
+}
+
+pub spec fn has_no_spike(kept: [Sample], samples: [Sample]) -> Bool {
+  every k in 0..kept.size {
+    any i in 0..samples.size {
+      samples[i] == kept[k] and is_borne_out(kept.get(k - 1), kept[k], samples.get(i + 1))
+    }
+  }
+}
+
 type Verdict = real | spike | overtaken | undecided
 
 // `measured` is when guides measured the snow. Both lists are in order of time, and have nothing
@@ -51,8 +78,28 @@ pub fn screen(samples: [Sample], measured: [Moment], end: Moment) -> Screened {
   claim every sample in result.kept { samples.has(sample) }
   claim every sample in result.held { samples.has(sample) }
 
+  // Each reading is believed, held or counted as a spike, and only one of those.
+  claim result.kept.size + result.held.size + result.spike_count == samples.size
+  claim if in_order(samples, it => it.at) { result.is_in_order() }
+
+  // No spike is believed.
+  claim has_no_spike(result.kept, samples)
+
+  // A reading isn't held once there's another from two hours later.
+  claim if result.held.first() is some(first) and in_order(samples, it => it.at) {
+    every sample in samples { sample.at - first.at < 2h }
+  }
+
   var screened = Screened {}, stuck_at: Sample? = none, follows_spike = false
   for index, sample in samples {
+    invariant if in_order(samples, it => it.at) {
+      screened.is_in_order() and every i in index..samples.size {
+        (every earlier in screened.kept { earlier.at < samples[i].at })
+          and (every earlier in screened.held { earlier.at < samples[i].at })
+          and (every at in screened.overtaken { at < samples[i].at })
+      }
+    }
+
     last = screened.kept.last()
     if last is some(previous) and is_impossible(previous, sample, stuck_at) {
       stuck_at = sample
@@ -105,6 +152,11 @@ fn judge(
   measured: [Moment],
   end: Moment,
 ) -> Verdict {
+  claim if result is :real { is_borne_out(last, sample, later.first()) }
+  claim if result is :undecided {
+    every witness in later { witness.at - sample.at < 2h }
+  }
+
   // In heavy snow, a downward spike can pass for the depth coming back. If it were believed, the
   // storm would be measured from too low. So a dip after a spike waits for the next reading.
   is_small = is_near(last, sample)
