@@ -1,4 +1,5 @@
 // When a sensor was working, and when it was out.
+import ./order { runs_until }
 
 // A longer wait between two readings is an outage.
 pub const max_silence = 2h
@@ -14,6 +15,11 @@ pub type Coverage {
 }
   claim every a: Moment, b: Moment {
     if is_silence(@times, a, b) and b <= @end { lies_in(@outages, a, b) }
+  }
+
+  // No outage is made up.
+  claim every outage in @outages {
+    is_silence(@times, outage.from, outage.to) and outage.to <= @end
   }
 
 // Whether over two hours passed from `a` to `b`, with no reading between them.
@@ -33,6 +39,7 @@ pub spec fn Coverage.has_silence(self, from: Moment, to: Moment) -> Bool {
 }
 
 pub fn Coverage.new(take times: List<Moment>, end: Moment) -> Coverage {
+  proved require runs_until(times, at => at, end)
   claim result.times == old times and result.end == end
 
   var outages = List<Outage>(), previous = Moment.epoch()
@@ -40,6 +47,8 @@ pub fn Coverage.new(take times: List<Moment>, end: Moment) -> Coverage {
     invariant every a: Moment, b: Moment {
       if is_silence(times[..index], a, b) { previous <= a or lies_in(outages, a, b) }
     }
+
+    invariant previous == if index == 0 { Moment.epoch() } else { times[index - 1] }
 
     if at - previous > max_silence { outages.push(Outage { from: previous, to: at }) }
     previous = at
@@ -50,7 +59,7 @@ pub fn Coverage.new(take times: List<Moment>, end: Moment) -> Coverage {
 }
 
 pub fn Coverage.is_complete(self, from: Moment, to: Moment) -> Bool {
-  claim if @has_silence(from, to) { not result }
+  claim result == not @has_silence(from, to)
 
   not @outages.any(outage => outage.from < to and from < outage.to)
 }

@@ -1,29 +1,34 @@
 // Replays a season's readings. Nothing that's worked out here is stored, so readings can arrive in
 // any order, and one that's late just fills its gap.
-import ./coverage { Coverage, max_silence }
+import ./coverage { Coverage, is_silence, max_silence }
 import ./gauge
-import ./order { has_between }
+import ./order { has_between, is_timeline }
 import ./reading { Measurement, Reading }
 import ./season { Season }
-import ./spikes { Sample }
+import ./spikes { has_no_spike, Sample, Screened }
 
-// `unconfirmed_change_mm` is how far the sensor has moved in readings that may yet be spikes.
-pub data History {
-  season: Season,
-  coverage: Coverage,
-  spike_count: Size,
-  unconfirmed_change_mm: Int?,
-}
+pub data History { season: Season, screened: Screened, coverage: Coverage }
 
-// Both lists are in order of time, and have nothing after `end`.
 pub fn replay(readings: [Reading], measurements: [Measurement], end: Moment) -> History {
+  require is_timeline(readings, it => it.at, end), is_timeline(measurements, it => it.at, end)
+
   // Only a depth from the sensor shows that it was working.
   claim result.coverage.end == end
   claim every at in result.coverage.times {
     any reading in readings { reading.at == at and reading.depth_mm is not none }
   }
 
-  samples = readings.filter_map(reading => Sample { at: reading.at, mm: try reading.depth_mm })
+  // A spike doesn't, though a held reading does until it has its verdict.
+  claim has_no_spike(result.screened.kept, samples_in(readings))
+  claim result.coverage.times == (result.screened.kept + result.screened.held).map(it => it.at)
+  claim result.coverage.times.size + result.screened.spike_count == samples_in(readings).size
+
+  // So held readings can put off an outage, but not for long.
+  claim if result.screened.kept.last() is some(believed) and end - believed.at >= 6h {
+    result.coverage.has_silence(believed.at, end)
+  }
+
+  samples = samples_in(readings)
   screened = spikes.screen(samples, measurements.map(hand => hand.at), end)
   ready = measurements.partition_point(hand => screened.is_decided(hand.at))
   depths = gauge.smoothed(screened.kept)
@@ -33,12 +38,12 @@ pub fn replay(readings: [Reading], measurements: [Measurement], end: Moment) -> 
   // later report might have to take that back.
   for hand in measurements[ready..] { season.correct(hand.at, hand.depth_mm) }
 
-  History {
-    season,
-    coverage: Coverage((screened.kept + screened.held).map(sample => sample.at), end),
-    spike_count: screened.spike_count,
-    unconfirmed_change_mm: screened.unconfirmed_change_mm(),
-  }
+  coverage = Coverage((screened.kept + screened.held).map(sample => sample.at), end)
+  History { season, screened, coverage }
+}
+
+pub fn samples_in(readings: [Reading]) -> List<Sample> {
+  readings.filter_map(reading => Sample { at: reading.at, mm: try reading.depth_mm })
 }
 
 // Reads the sensor's depths and the hand measurements in order of time, the sensor's first in a

@@ -7,6 +7,25 @@ pub spec fn in_order<T: Exact>(items: [T], time_of: fn(T) -> Moment) -> Bool {
   }
 }
 
+// The same, with nothing before 1970 or after `end`.
+pub spec fn runs_until<T: Exact>(items: [T], time_of: fn(T) -> Moment, end: Moment) -> Bool {
+  in_order(items, time_of) and every item in items { Moment.epoch() <= time_of(item) <= end }
+}
+
+// Tests `runs_until` in one pass.
+pub fn is_timeline<T>(items: [T], time_of: fn(T) -> Moment, end: Moment) -> Bool {
+  claim result == runs_until(items, time_of, end)
+
+  for index, item in items {
+    invariant runs_until(items[..index], time_of, end)
+
+    if not (Moment.epoch() <= time_of(item) <= end) { return false }
+    if index > 0 and time_of(items[index - 1]) >= time_of(item) { return false }
+  }
+
+  true
+}
+
 // Whether any of `times`, which are in order, is `from`, `to` or between them.
 pub fn has_between(times: [Moment], from: Moment, to: Moment) -> Bool {
   claim if in_order(times, at => at) {

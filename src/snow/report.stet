@@ -87,7 +87,7 @@ pub fn Report.new(history: History, wind: WindLog, season_start: Moment) -> Repo
     season_start,
     depth_mm: if season.gauge.read_at is none { none } else { season.gauge.depth_mm },
     depth_at: season.gauge.read_at,
-    unconfirmed_change_mm: history.unconfirmed_change_mm,
+    unconfirmed_change_mm: history.screened.unconfirmed_change_mm(),
     hand_correction_mm: season.gauge.offset_mm,
     since_clear_spell: season.storms.last().map(storm => storm_totals(history, wind, storm, now)),
     last_24h: recent_totals(history, wind, 24h),
@@ -99,7 +99,7 @@ pub fn Report.new(history: History, wind: WindLog, season_start: Moment) -> Repo
     surfaces: surfaces(history),
     depth_outages: outages(history.coverage, season_start),
     wind_outages: outages(wind.coverage, season_start),
-    spikes_removed: history.spike_count,
+    spikes_removed: history.screened.spike_count,
   }
 }
 

@@ -75,29 +75,29 @@ type Verdict = real | spike | overtaken | undecided
 // `measured` is when guides measured the snow. Both lists are in order of time, and have nothing
 // after `end`.
 pub fn screen(samples: [Sample], measured: [Moment], end: Moment) -> Screened {
+  proved require in_order(samples, it => it.at)
   claim every sample in result.kept { samples.has(sample) }
   claim every sample in result.held { samples.has(sample) }
 
   // Each reading is believed, held or counted as a spike, and only one of those.
   claim result.kept.size + result.held.size + result.spike_count == samples.size
-  claim if in_order(samples, it => it.at) { result.is_in_order() }
+  claim result.is_in_order()
 
   // No spike is believed.
   claim has_no_spike(result.kept, samples)
 
   // A reading isn't held once there's another from two hours later.
-  claim if result.held.first() is some(first) and in_order(samples, it => it.at) {
+  claim if result.held.first() is some(first) {
     every sample in samples { sample.at - first.at < 2h }
   }
 
   var screened = Screened {}, stuck_at: Sample? = none, follows_spike = false
   for index, sample in samples {
-    invariant if in_order(samples, it => it.at) {
-      screened.is_in_order() and every i in index..samples.size {
-        (every earlier in screened.kept { earlier.at < samples[i].at })
-          and (every earlier in screened.held { earlier.at < samples[i].at })
-          and (every at in screened.overtaken { at < samples[i].at })
-      }
+    invariant screened.is_in_order()
+    invariant every i in index..samples.size {
+      (every earlier in screened.kept { earlier.at < samples[i].at })
+        and (every earlier in screened.held { earlier.at < samples[i].at })
+        and (every at in screened.overtaken { at < samples[i].at })
     }
 
     last = screened.kept.last()

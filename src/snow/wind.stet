@@ -1,5 +1,6 @@
 // How long strong wind blew from each direction.
 import ./coverage { Coverage, max_silence }
+import ./order { is_timeline, runs_until }
 import ./reading { Bearing, Kmh, Reading }
 
 pub type Direction = n | ne | e | se | s | sw | w | nw
@@ -14,16 +15,23 @@ data Blow { from: Moment, to: Moment, direction: Direction }
 
 pub type WindLog { blows: List<Blow>, pub readonly coverage: Coverage }
 
-// `readings` is in order of time. Each one speaks for the time since the wind reading before it,
-// unless that was an outage.
+// Each reading speaks for the time since the wind reading before it, unless that was an outage.
 pub fn WindLog.new(readings: [Reading], strong_kmh: Kmh, end: Moment) -> WindLog {
+  require is_timeline(readings, it => it.at, end)
   claim result.coverage.end == end
   claim every at in result.coverage.times {
     any reading in readings { reading.at == at and reading.wind is not none }
   }
 
+  claim every reading in readings {
+    if reading.wind is not none { result.coverage.times.has(reading.at) }
+  }
+
   var blows = List<Blow>(), times = List<Moment>()
-  for reading in readings {
+  for index, reading in readings {
+    invariant runs_until(times, at => at, end)
+    invariant every at in times { index > 0 and at <= readings[index - 1].at }
+
     wind = reading.wind else continue
     if times.last() is some(from)
         and reading.at - from <= max_silence
