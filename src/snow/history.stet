@@ -1,11 +1,13 @@
 // Replays a season's readings. Nothing that's worked out here is stored, so readings can arrive in
 // any order, and one that's late just fills its gap.
+part proofs/history
+
 import ./coverage { Coverage, is_silence, max_silence }
 import ./gauge
-import ./order { has_between, is_timeline }
-import ./reading { Measurement, Reading }
-import ./season { Season }
-import ./spikes { has_no_spike, Sample, Screened }
+import ./order { has_between, in_order, is_cut_at, is_timeline, runs_until }
+import ./reading { HandDepth, Measurement, Reading, SensorDepth }
+import ./season { keeps_snowfall, Season }
+import ./spikes { Evidence, has_no_spike, Sample, Screened }
 
 pub data History { season: Season, screened: Screened, coverage: Coverage }
 
@@ -28,61 +30,124 @@ pub fn replay(readings: [Reading], measurements: [Measurement], end: Moment) -> 
     result.coverage.has_silence(believed.at, end)
   }
 
-  samples = samples_in(readings)
-  screened = spikes.screen(samples, measurements.map(hand => hand.at), end)
-  ready = measurements.partition_point(hand => screened.is_decided(hand.at))
-  depths = gauge.smoothed(screened.kept)
-  var season = season_of(depths, measurements[..ready], screened.overtaken, thaws_in(readings))
+  // Storms come from the readings that have their verdicts. proofs/history.stet starts from this.
+  claim result.screened == screen_depths(readings, measurements, end)
+  claim decided_season(readings, measurements, result.screened) returns _
+  claim result.season.storms == decided_season(readings, measurements, result.screened).storms
+
+  screened = screen_depths(readings, measurements, end)
+  var season = decided_season(readings, measurements, screened)
 
   // What these mean depends on readings that are still held. If one were taken for snowfall now, a
   // later report might have to take that back.
-  for hand in measurements[ready..] { season.correct(hand.at, hand.depth_mm) }
+  for hand in measurements[ready_count(measurements, screened)..] {
+    season.correct(hand.at, hand.depth_mm)
+  }
+
+  History { season, screened, coverage: coverage_of(screened, end) }
+}
+
+fn coverage_of(screened: Screened, end: Moment) -> Coverage {
+  proved require screened.is_in_order(), screened.is_within(end), screened.is_held_briefly()
+  claim result.end == end and result.times == (screened.kept + screened.held).map(it => it.at)
+  claim if screened.kept.last() is some(believed) and end - believed.at >= 6h {
+    result.has_silence(believed.at, end)
+  }
 
   coverage = Coverage((screened.kept + screened.held).map(sample => sample.at), end)
-  History { season, screened, coverage }
+
+  // The silence is either before the held readings or after them.
+  prove if screened.kept.last() is some(believed) and end - believed.at >= 6h {
+    is_silence(coverage.times, believed.at, screened.held.first()?.at else end)
+      or is_silence(coverage.times, screened.held.last()?.at else end, end)
+  }
+
+  coverage
+}
+
+fn screen_depths(readings: [Reading], measurements: [Measurement], end: Moment) -> Screened {
+  proved require runs_until(readings, it => it.at, end)
+
+  measured = measurements.map(hand => hand.at)
+  spikes.screen(Evidence { samples: samples_in(readings), measured, end })
+}
+
+fn decided_season(readings: [Reading], measurements: [Measurement], screened: Screened) -> Season {
+  proved require screened.is_in_order()
+
+  season_of(Decided {
+    depths: gauge.smoothed(screened.kept),
+    hands: measurements[..ready_count(measurements, screened)],
+    overtaken: screened.overtaken,
+    thaws: thaws_in(readings),
+  })
+}
+
+// How many of the measurements come before any held reading.
+fn ready_count(measurements: [Measurement], screened: Screened) -> Size {
+  measurements.partition_point(hand => screened.is_decided(hand.at))
 }
 
 pub fn samples_in(readings: [Reading]) -> List<Sample> {
   readings.filter_map(reading => Sample { at: reading.at, mm: try reading.depth_mm })
 }
 
-// Reads the sensor's depths and the hand measurements in order of time, the sensor's first in a
-// tie.
-fn season_of(
-  depths: [Sample],
-  hands: [Measurement],
-  overtaken: [Moment],
-  thaws: [(Moment, Bool)],
-) -> Season {
-  var season = Season(), depths_read: Size = 0
-  for step in 0..(depths.size + hands.size) {
-    next_hand = hands.get(step - depths_read)
-    if depths.get(depths_read) is some(depth)
-        and not (next_hand is some(hand) and hand.at < depth.at) {
-      season.read_sensor(depth.at, depth.mm, is_thawing(thaws, depth.at))
-      depths_read += 1
-      continue
-    }
+// Whether it was above freezing, at a time that a temperature was read.
+data Thaw { at: Moment, is_warm: Bool }
 
-    // If a jump has been thrown out since the sensor's last depth, that depth may be far behind.
-    hand = hands[step - depths_read]
-    if depths.get(depths_read - 1) is some(last) and has_between(overtaken, last.at, hand.at) {
-      season.stand_in(hand.at, hand.depth_mm, is_thawing(thaws, hand.at))
-    } else {
-      season.read_hand(hand.at, hand.depth_mm, is_thawing(thaws, hand.at))
-    }
+// What a season is made from. Newer data can only add to the ends of these lists.
+data Decided { depths: [Sample], hands: [Measurement], overtaken: [Moment], thaws: [Thaw] }
+
+type Depth = sensor(SensorDepth) | hand(HandDepth) | stand_in(HandDepth)
+data Step { at: Moment, depth: Depth, is_thawing: Bool }
+
+fn season_of(decided: Decided) -> Season {
+  var season = Season(), depths_read: Size = 0
+  for count in 0..(decided.depths.size + decided.hands.size) {
+    step = decided.step_after(depths_read, count - depths_read)
+    if step.depth is :sensor(_) { depths_read += 1 }
+    read_step(edit season, step)
   }
 
   season
 }
 
-// Whether it was above freezing, at each time that a temperature was read.
-fn thaws_in(readings: [Reading]) -> List<(Moment, Bool)> {
-  readings.filter_map(reading => (reading.at, (try reading.temperature_c) > 0.0))
+// The next of the sensor's depths and the hand measurements. The sensor's goes first in a tie.
+fn Decided.step_after(self, depths_read: Size, hands_read: Int) -> Step {
+  if @depths.get(depths_read) is some(sample)
+      and not (@hands.get(hands_read) is some(hand) and hand.at < sample.at) {
+    return Step {
+      at: sample.at,
+      depth: :sensor(sample.mm),
+      is_thawing: is_thawing(@thaws, sample.at),
+    }
+  }
+
+  // If a jump has been thrown out since the sensor's last depth, that depth may be far behind.
+  hand = @hands[hands_read]
+  is_behind =
+    @depths.get(depths_read - 1) is some(last) and has_between(@overtaken, last.at, hand.at)
+  depth: Depth = if is_behind { :stand_in(hand.depth_mm) } else { :hand(hand.depth_mm) }
+  Step { at: hand.at, depth, is_thawing: is_thawing(@thaws, hand.at) }
+}
+
+fn read_step(edit season: Season, step: Step) {
+  match step.depth {
+    :sensor(mm) => season.read_sensor(step.at, mm, step.is_thawing)
+    :hand(mm) => season.read_hand(step.at, mm, step.is_thawing)
+    :stand_in(mm) => season.stand_in(step.at, mm, step.is_thawing)
+  }
+}
+
+fn thaws_in(readings: [Reading]) -> List<Thaw> {
+  readings.filter_map(reading => Thaw {
+    at: reading.at,
+    is_warm: (try reading.temperature_c) > 0.0,
+  })
 }
 
 // With no recent temperature, a loss is taken as settling, which keeps the buried surfaces.
-fn is_thawing(thaws: [(Moment, Bool)], at: Moment) -> Bool {
-  known = thaws[..thaws.partition_point(((read_at, _)) => read_at <= at)]
-  known.last() is some((read_at, is_warm)) and is_warm and at - read_at <= max_silence
+fn is_thawing(thaws: [Thaw], at: Moment) -> Bool {
+  known = thaws[..thaws.partition_point(thaw => thaw.at <= at)]
+  known.last() is some(thaw) and thaw.is_warm and at - thaw.at <= max_silence
 }

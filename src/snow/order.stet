@@ -34,3 +34,14 @@ pub fn has_between(times: [Moment], from: Moment, to: Moment) -> Bool {
 
   times.get(times.partition_point(at => at < from)) is some(at) and at <= to
 }
+
+// Whether `earlier` is all that `later` has up to `end`, so that nothing arrived late.
+pub spec fn is_cut_at<T: Exact>(
+  earlier: [T],
+  later: [T],
+  time_of: fn(T) -> Moment,
+  end: Moment,
+) -> Bool {
+  earlier.is_prefix_of(later)
+    and every i in 0..later.size { (i < earlier.size) == (time_of(later[i]) <= end) }
+}

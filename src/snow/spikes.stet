@@ -3,8 +3,10 @@
 // A verdict waits for the readings that it needs, and is then final. A filter that looked again at
 // older readings could take a storm's peak for a spike once the snow had settled, and so take back
 // snowfall that had been reported.
+part proofs/spikes
+
 import ./coverage { max_silence }
-import ./order { has_between, in_order }
+import ./order { has_between, in_order, is_cut_at, runs_until }
 import ./reading { SensorDepth }
 
 pub data Sample { at: Moment, mm: SensorDepth }
@@ -47,9 +49,18 @@ pub spec fn Screened.is_in_order(self) -> Bool {
   in_order(@kept, it => it.at)
     and in_order(@held, it => it.at)
     and in_order(@overtaken, at => at)
-    and (every sample in @kept {
-      every waiting in @held { sample.at < waiting.at }
-    })
+    and (every sample in @kept { @is_decided(sample.at) })
+    and (every at in @overtaken { @is_decided(at) })
+}
+
+pub spec fn Screened.is_held_briefly(self) -> Bool {
+  every sample in @held { sample.at - @held[0].at < 2h }
+}
+
+pub spec fn Screened.is_within(self, end: Moment) -> Bool {
+  (every sample in @kept { Moment.epoch() <= sample.at <= end })
+    and (every sample in @held { Moment.epoch() <= sample.at <= end })
+    and (every at in @overtaken { at <= end })
 }
 
 // What makes a depth believable, given the last one that was believed and the reading after it. It
@@ -72,32 +83,34 @@ pub spec fn has_no_spike(kept: [Sample], samples: [Sample]) -> Bool {
 
 type Verdict = real | spike | overtaken | undecided
 
-// `measured` is when guides measured the snow. Both lists are in order of time, and have nothing
-// after `end`.
-pub fn screen(samples: [Sample], measured: [Moment], end: Moment) -> Screened {
-  proved require in_order(samples, it => it.at)
-  claim every sample in result.kept { samples.has(sample) }
-  claim every sample in result.held { samples.has(sample) }
+// All that's known at `end`. `measured` is when guides measured the snow.
+pub data Evidence { samples: [Sample], measured: [Moment], end: Moment }
+
+pub fn screen(evidence: Evidence) -> Screened {
+  proved require runs_until(evidence.samples, it => it.at, evidence.end)
+  claim every sample in result.kept { evidence.samples.has(sample) }
+  claim every sample in result.held { evidence.samples.has(sample) }
 
   // Each reading is believed, held or counted as a spike, and only one of those.
-  claim result.kept.size + result.held.size + result.spike_count == samples.size
-  claim result.is_in_order()
+  claim result.kept.size + result.held.size + result.spike_count == evidence.samples.size
+  claim result.is_in_order() and result.is_within(evidence.end)
 
   // No spike is believed.
-  claim has_no_spike(result.kept, samples)
+  claim has_no_spike(result.kept, evidence.samples)
 
-  // A reading isn't held once there's another from two hours later.
-  claim if result.held.first() is some(first) {
-    every sample in samples { sample.at - first.at < 2h }
-  }
+  claim result.is_held_briefly()
 
   var screened = Screened {}, stuck_at: Sample? = none, follows_spike = false
-  for index, sample in samples {
+  for index, sample in evidence.samples {
     invariant screened.is_in_order()
-    invariant every i in index..samples.size {
-      (every earlier in screened.kept { earlier.at < samples[i].at })
-        and (every earlier in screened.held { earlier.at < samples[i].at })
-        and (every at in screened.overtaken { at < samples[i].at })
+    invariant every i in index..evidence.samples.size {
+      (every earlier in screened.kept { earlier.at < evidence.samples[i].at })
+        and (every earlier in screened.held { earlier.at < evidence.samples[i].at })
+        and (every at in screened.overtaken { at < evidence.samples[i].at })
+    }
+
+    invariant if screened.held.first() is some(first) {
+      every other in evidence.samples { other.at - first.at < 2h }
     }
 
     last = screened.kept.last()
@@ -109,7 +122,7 @@ pub fn screen(samples: [Sample], measured: [Moment], end: Moment) -> Screened {
     }
 
     verdict = if screened.held.is_empty() {
-      judge(last, sample, samples[index + 1..], follows_spike, measured, end)
+      judge(evidence, index, last, follows_spike)
     } else {
       Verdict.undecided
     }
@@ -144,18 +157,19 @@ fn is_impossible(last: Sample, sample: Sample, stuck_at: Sample?) -> Bool {
 
 // A jump is a spike if the depth comes back, or if the next reading or most of those after it
 // disagree.
-fn judge(
-  last: Sample?,
-  sample: Sample,
-  later: [Sample],
-  follows_spike: Bool,
-  measured: [Moment],
-  end: Moment,
-) -> Verdict {
-  claim if result is :real { is_borne_out(last, sample, later.first()) }
-  claim if result is :undecided {
-    every witness in later { witness.at - sample.at < 2h }
+fn judge(evidence: Evidence, place: Size, last: Sample?, follows_spike: Bool) -> Verdict {
+  require place < evidence.samples.size
+  claim if result is :real {
+    is_borne_out(last, evidence.samples[place], evidence.samples.get(place + 1))
   }
+
+  claim if result is :undecided {
+    every i in place..evidence.samples.size {
+      evidence.samples[i].at - evidence.samples[place].at < 2h
+    }
+  }
+
+  sample = evidence.samples[place]
 
   // In heavy snow, a downward spike can pass for the depth coming back. If it were believed, the
   // storm would be measured from too low. So a dip after a spike waits for the next reading.
@@ -165,8 +179,8 @@ fn judge(
   }
 
   var agreeing = 0, heard_at = sample.at
-  for index, witness in later {
-    if is_overtaken(sample, heard_at, witness.at, measured) { return :overtaken }
+  for index, witness in evidence.samples[place + 1..] {
+    if is_overtaken(sample, heard_at, witness.at, evidence.measured) { return :overtaken }
     if is_small {
       return if is_near(sample, witness) { :real } else { :spike }
     }
@@ -180,7 +194,11 @@ fn judge(
     heard_at = witness.at
   }
 
-  if is_overtaken(sample, heard_at, end, measured) { :overtaken } else { :undecided }
+  if is_overtaken(sample, heard_at, evidence.end, evidence.measured) {
+    :overtaken
+  } else {
+    :undecided
+  }
 }
 
 // A hand measurement waits for the verdicts on earlier readings, but a sensor that has gone out may

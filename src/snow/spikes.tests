@@ -3,7 +3,7 @@ fn spaced(step: Duration, depths: [Int]) -> List<Sample> {
 }
 
 fn screen_all(samples: [Sample]) -> Screened {
-  screen(samples, [], samples.last()?.at else Moment.epoch())
+  screen(Evidence { samples, measured: [], end: samples.last()?.at else Moment.epoch() })
 }
 
 fn kept_hourly(depths: [Int]) -> List<Int> {

@@ -1,0 +1,121 @@
+// Proves that a verdict is final.
+part of spikes
+
+// Whether `later` has the same verdicts, and has only added some for readings that were held, or
+// that came after `end`.
+pub spec fn Screened.leads_to(self, later: Screened, end: Moment) -> Bool {
+  @kept.is_prefix_of(later.kept)
+    and (every sample in later.held { sample.at > end or not @is_decided(sample.at) })
+    and @overtaken.is_prefix_of(later.overtaken)
+    and (every i in @kept.size..later.kept.size {
+      later.kept[i].at > end or not @is_decided(later.kept[i].at)
+    })
+    and (every i in @overtaken.size..later.overtaken.size {
+      later.overtaken[i] > end or not @is_decided(later.overtaken[i])
+    })
+}
+
+// Whether `later` is the same evidence, with nothing added up to this one's end.
+pub spec fn Evidence.grows_into(self, later: Evidence) -> Bool {
+  @end <= later.end
+    and runs_until(later.samples, it => it.at, later.end)
+    and in_order(later.measured, at => at)
+    and is_cut_at(@samples, later.samples, it => it.at, @end)
+    and is_cut_at(@measured, later.measured, at => at, @end)
+}
+
+pub proof fn screening_is_final(earlier: Evidence, later: Evidence) {
+  require earlier.grows_into(later), screen(earlier) returns _, screen(later) returns _
+  claim screen(earlier).leads_to(screen(later), earlier.end)
+
+  prove every n in 0..earlier.samples.size + 1 {
+    screen.given(earlier)
+        .after(n).screened
+        .leads_to(screen.given(later).after(n).screened, earlier.end)
+      and if screen.given(earlier).after(n).screened.held.is_empty() {
+        screen.given(earlier).after(n).screened == screen.given(later).after(n).screened
+          and screen.given(earlier).after(n).stuck_at == screen.given(later).after(n).stuck_at
+          and screen.given(earlier).after(n).follows_spike
+            == screen.given(later).after(n).follows_spike
+      } else {
+        n > 0 and screen.given(earlier).after(n).screened.held[0].at <= earlier.samples[n - 1].at
+      }
+  } by {
+    if n > 0 {
+      verdict_is_final(
+        earlier,
+        later,
+        n - 1,
+        screen.given(earlier).after(n - 1).screened.kept.last(),
+        screen.given(earlier).after(n - 1).follows_spike,
+      )
+    }
+  }
+
+  prove every n in earlier.samples.size..later.samples.size + 1 {
+    screen(earlier).leads_to(screen.given(later).after(n).screened, earlier.end)
+  }
+}
+
+proof fn verdict_is_final(
+  earlier: Evidence,
+  later: Evidence,
+  place: Size,
+  last: Sample?,
+  follows_spike: Bool,
+) {
+  require earlier.grows_into(later), place < earlier.samples.size
+  claim if judge(earlier, place, last, follows_spike) returns verdict
+      and verdict is not :undecided
+      and judge(later, place, last, follows_spike) returns again {
+    again == verdict
+  }
+
+  prove every n in 0..earlier.samples.size - place {
+    if judge.given(earlier, place, last, follows_spike).reaches(n) {
+      judge.given(later, place, last, follows_spike).reaches(n)
+        and judge.given(earlier, place, last, follows_spike).after(n).agreeing
+          == judge.given(later, place, last, follows_spike).after(n).agreeing
+        and judge.given(earlier, place, last, follows_spike).after(n).heard_at
+          == judge.given(later, place, last, follows_spike).after(n).heard_at
+    }
+  }
+
+  // If the earlier loop ran out of witnesses, the next one, if any, ends the same silence.
+  spec count = earlier.samples.size - place - 1
+  prove if judge.given(earlier, place, last, follows_spike).reaches(count) {
+    judge.given(later, place, last, follows_spike).after(count).heard_at
+      == earlier.samples[earlier.samples.size - 1].at
+  }
+
+  prove every until: Moment {
+    if until >= earlier.end
+        and has_between(earlier.measured, earlier.samples[place].at, earlier.end) {
+      has_between(later.measured, earlier.samples[place].at, until)
+    }
+  }
+
+  prove if judge(earlier, place, last, follows_spike) returns verdict
+      and verdict is not :undecided
+      and judge(later, place, last, follows_spike) returns again
+      and judge.given(earlier, place, last, follows_spike).reaches(count) {
+    again == verdict
+  }
+
+  prove every n in 0..count {
+    if judge(earlier, place, last, follows_spike) returns verdict
+        and judge(later, place, last, follows_spike) returns again
+        and judge.given(earlier, place, last, follows_spike).reaches(n)
+        and not judge.given(earlier, place, last, follows_spike).reaches(n + 1) {
+      again == verdict
+    }
+  }
+
+  prove every n in 0..count + 1 {
+    if judge(earlier, place, last, follows_spike) returns verdict
+        and judge(later, place, last, follows_spike) returns again
+        and not judge.given(earlier, place, last, follows_spike).reaches(n) {
+      again == verdict
+    }
+  }
+}
