@@ -71,6 +71,10 @@ pub spec fn Change.net_mm(self) -> Int {
   }
 }
 
+pub spec fn Change.fresh_mm(self) -> Int {
+  if self is :rose(rise) { rise.fresh_mm } else { 0 }
+}
+
 // The depth after the latest new snow. While a storm keeps within noise of it, every millimeter
 // above it is new snow too.
 data Peak { at: Moment, mm: Int }
@@ -84,11 +88,27 @@ pub type Gauge {
   calm_at: Moment = Moment.epoch(),
   peak: Peak? = none,
 }
+  claim @calm_at <= @time()
+  claim if @peak is some(peak) { peak.mm - @depth_mm <= 30 }
 
 pub fn Gauge.new() -> Gauge { Gauge {} }
 
+// When the latest depth was read, or 1970 before the first.
+pub fn Gauge.time(self) -> Moment { @read_at else Moment.epoch() }
+
+// Whether `change` says how the depth went from `before` to this. If it's new snow, that began to
+// fall before now.
+pub spec fn Gauge.is_after(self, before: Gauge, change: Change) -> Bool {
+  @depth_mm == before.depth_mm + change.net_mm()
+    and @time() >= before.time()
+    and if change is :rose(rise) { rise.since <= before.time() < @time() }
+}
+
 pub fn Gauge.read_sensor(edit self, at: Moment, mm: SensorDepth) -> Change {
-  claim @depth_mm == old @depth_mm + result.net_mm()
+  claim @is_after(old self, result) and @read_at == at
+
+  // All of a rise is new snow, but for the part that may be noise.
+  claim if old @read_at is not none { result.fresh_mm() >= result.net_mm() - 30 }
 
   if @sensor is some(previous) {
     // Without this, snow that a guide added would never melt away.
@@ -104,7 +124,7 @@ pub fn Gauge.read_sensor(edit self, at: Moment, mm: SensorDepth) -> Change {
 // While the sensor works, a difference from it says that its zero is off, and not that snow fell.
 // Otherwise the measurement stands in for it.
 pub fn Gauge.read_hand(edit self, at: Moment, mm: HandDepth) -> Change {
-  claim @depth_mm == old @depth_mm + result.net_mm()
+  claim @is_after(old self, result) and @read_at == at
   claim @depth_mm <= mm <= @depth_mm + 30
 
   if @sensor_near(at) is none { @follow(at, mm) } else { @correct(at, mm) }
@@ -112,6 +132,8 @@ pub fn Gauge.read_hand(edit self, at: Moment, mm: HandDepth) -> Change {
 
 // Sets the depth, without taking the difference for snow that fell or settled.
 pub fn Gauge.correct(edit self, at: Moment, mm: HandDepth) -> Change {
+  require at >= @time()
+  claim @is_after(old self, result) and @read_at == at
   claim @depth_mm == mm and result == :shifted(mm - old @depth_mm)
 
   if @sensor_near(at) is some(sensor) {
@@ -135,7 +157,8 @@ fn Gauge.sensor_near(self, at: Moment) -> Sample? {
 
 // Takes any difference from this depth for a change in the snow.
 pub fn Gauge.follow(edit self, at: Moment, mm: Size) -> Change {
-  claim @depth_mm == old @depth_mm + result.net_mm()
+  require at >= @time() and @read_at != at
+  claim @is_after(old self, result) and @read_at == at
   claim @depth_mm <= mm <= @depth_mm + 30
 
   change = @change_to(mm)

@@ -20,8 +20,27 @@ pub type Season {
   // All new snow belongs to just one storm.
   claim @storms.sum(storm => storm.snowfall_mm) == @falls.sum(fall => fall.mm)
 
+  // A storm's snowfall is the new snow between its own times.
+  claim is_dated(@storms, @falls, @gauge.time())
+
   // Nothing that happens later takes back a storm, or any of its snowfall.
   claim every method { keeps_snowfall(old @storms, @storms) }
+
+// The new snow that was seen after `from`, and no later than `to`.
+pub spec fn snow_between(falls: [Fall], from: Moment, to: Moment) -> Int {
+  falls.sum(fall => if from < fall.at <= to { fall.mm } else { 0 })
+}
+
+pub spec fn is_dated(storms: [Storm], falls: [Fall], now: Moment) -> Bool {
+  (every storm in storms {
+    storm.started_at < storm.last_snow_at <= now
+      and storm.snowfall_mm == snow_between(falls, storm.started_at, storm.last_snow_at)
+  })
+    and (every i in 1..storms.size { storms[i].started_at - storms[i - 1].last_snow_at >= 12h })
+    and (every fall in falls {
+      storms.last() is some(latest) and fall.at <= latest.last_snow_at
+    })
+}
 
 pub spec fn keeps_snowfall(before: [Storm], after: [Storm]) -> Bool {
   before.size <= after.size and every i in 0..before.size {
@@ -31,16 +50,38 @@ pub spec fn keeps_snowfall(before: [Storm], after: [Storm]) -> Bool {
 
 pub fn Season.new() -> Season { Season {} }
 
+pub spec fn Season.total_snow_mm(self) -> Int { @falls.sum(fall => fall.mm) }
+
+// Whether this is `before` with one more depth. Only a rise in the cleaned depth is new snow, which
+// is dated to that depth's time.
+pub spec fn Season.follows(self, before: Season, at: Moment) -> Bool {
+  gain_mm = @gauge.depth_mm - before.gauge.depth_mm
+  @gauge.read_at == at
+    and if @falls.size == before.falls.size {
+      @falls == before.falls and @storms == before.storms
+    } else {
+      @falls.last() is some(fall)
+        and @falls == before.falls + [fall]
+        and fall.at == at
+        and 0 < fall.mm <= gain_mm
+    }
+}
+
 // Depths have to be given in order of time.
 pub fn Season.read_sensor(edit self, at: Moment, mm: SensorDepth, is_thawing: Bool) {
-  claim if @gauge.depth_mm <= old @gauge.depth_mm { @storms == old @storms }
+  claim @follows(old self, at)
+
+  // A rise is counted, but for the part that may be noise.
+  claim if old @gauge.read_at is not none {
+    @total_snow_mm() - (old self).total_snow_mm() >= @gauge.depth_mm - old @gauge.depth_mm - 30
+  }
 
   change = @gauge.read_sensor(at, mm)
   apply(change, at, is_thawing, edit @stack, edit @storms, edit @falls)
 }
 
 pub fn Season.read_hand(edit self, at: Moment, mm: HandDepth, is_thawing: Bool) {
-  claim if @gauge.depth_mm <= old @gauge.depth_mm { @storms == old @storms }
+  claim @follows(old self, at)
 
   change = @gauge.read_hand(at, mm)
   apply(change, at, is_thawing, edit @stack, edit @storms, edit @falls)
@@ -48,7 +89,7 @@ pub fn Season.read_hand(edit self, at: Moment, mm: HandDepth, is_thawing: Bool) 
 
 // Reads a hand measurement as if the sensor were out, however lately it was believed.
 pub fn Season.stand_in(edit self, at: Moment, mm: HandDepth, is_thawing: Bool) {
-  claim if @gauge.depth_mm <= old @gauge.depth_mm { @storms == old @storms }
+  claim @follows(old self, at)
 
   change = @gauge.follow(at, mm)
   apply(change, at, is_thawing, edit @stack, edit @storms, edit @falls)
@@ -56,6 +97,7 @@ pub fn Season.stand_in(edit self, at: Moment, mm: HandDepth, is_thawing: Bool) {
 
 // Sets the depth to a hand measurement that can't be taken for snowfall yet.
 pub fn Season.correct(edit self, at: Moment, mm: HandDepth) {
+  claim @follows(old self, at)
   claim @gauge.depth_mm == mm and @storms == old @storms
 
   change = @gauge.correct(at, mm)
@@ -72,6 +114,10 @@ fn apply(
   edit falls: List<Fall>,
 ) {
   proved require stack.total_mm() + change.net_mm() >= 0
+  proved require is_dated(storms, falls, at)
+  proved require if change is :rose(rise) {
+    rise.since < at and every storm in storms { storm.last_snow_at < at }
+  }
 
   match change {
     :steady => {}
@@ -80,15 +126,27 @@ fn apply(
     :rose(rise) => {
       if rise.rebound_mm > 0 { stack.rebound(rise.rebound_mm) }
       if rise.fresh_mm == 0 { return }
-      if not (storms.last() is some(latest) and rise.since - latest.last_snow_at < clear_spell) {
-        storms.push(Storm { started_at: rise.since, last_snow_at: at, snowfall_mm: 0 })
-      }
-
-      current = storms.size - 1
-      storms[current].last_snow_at = at
-      storms[current].snowfall_mm += rise.fresh_mm
-      falls.push(Fall { at, mm: rise.fresh_mm })
-      stack.add_snow(current, rise.fresh_mm)
+      record_fall(edit storms, edit falls, Fall { at, mm: rise.fresh_mm }, rise.since)
+      stack.add_snow(storms.size - 1, rise.fresh_mm)
     }
   }
+}
+
+// Adds new snow to the latest storm, or starts another if there was a clear spell before `since`.
+fn record_fall(edit storms: List<Storm>, edit falls: List<Fall>, fall: Fall, since: Moment) {
+  proved require is_dated(storms, falls, fall.at), since < fall.at
+  proved require every storm in storms { storm.last_snow_at < fall.at }
+  claim is_dated(storms, falls, fall.at) and falls == old falls + [fall]
+  claim keeps_snowfall(old storms, storms) and storms.size > 0
+  claim storms.sum(storm => storm.snowfall_mm)
+    == (old storms).sum(storm => storm.snowfall_mm) + fall.mm
+
+  if not (storms.last() is some(latest) and since - latest.last_snow_at < clear_spell) {
+    storms.push(Storm { started_at: since, last_snow_at: fall.at, snowfall_mm: 0 })
+  }
+
+  current = storms.size - 1
+  storms[current].last_snow_at = fall.at
+  storms[current].snowfall_mm += fall.mm
+  falls.push(fall)
 }
