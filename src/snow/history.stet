@@ -9,9 +9,15 @@ import ./reading { HandDepth, Measurement, Reading, SensorDepth }
 import ./season { keeps_snowfall, Season }
 import ./spikes { Evidence, has_no_spike, Sample, Screened }
 
-pub data History { season: Season, screened: Screened, coverage: Coverage }
+pub type History {
+  pub readonly season: Season,
+  pub readonly screened: Screened,
+  pub readonly coverage: Coverage,
+}
+  claim @season.gauge.time() <= @coverage.end and @coverage.end >= Moment.epoch()
 
 pub fn replay(readings: [Reading], measurements: [Measurement], end: Moment) -> History {
+  require end >= Moment.epoch()
   require is_timeline(readings, it => it.at, end), is_timeline(measurements, it => it.at, end)
 
   // Only a depth from the sensor shows that it was working.
@@ -102,6 +108,10 @@ type Depth = sensor(SensorDepth) | hand(HandDepth) | stand_in(HandDepth)
 data Step { at: Moment, depth: Depth, is_thawing: Bool }
 
 fn season_of(decided: Decided) -> Season {
+  claim result.gauge.read_at is none
+    or (any sample in decided.depths { result.gauge.read_at == sample.at })
+    or (any hand in decided.hands { result.gauge.read_at == hand.at })
+
   var season = Season(), depths_read: Size = 0
   for count in 0..(decided.depths.size + decided.hands.size) {
     step = decided.step_after(depths_read, count - depths_read)

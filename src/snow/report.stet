@@ -7,7 +7,7 @@ import json { Json }
 import ./coverage { Coverage }
 import ./gauge { clear_spell }
 import ./history { History }
-import ./season { Storm }
+import ./season { snow_between, Storm }
 import ./wind { Direction, WindLog }
 
 const notice = "These are measurements at one station. They are not an avalanche forecast."
@@ -56,22 +56,36 @@ pub Report is Json { writes_null = true }
 pub LayerView is Json { writes_null = true }
 
 pub fn Report.new(history: History, wind: WindLog, season_start: Moment) -> Report {
+  require wind.coverage.end == history.coverage.end
   claim result.layers.sum(layer => layer.thickness_mm) == history.season.gauge.depth_mm
   claim if result.depth_mm is some(mm) { mm == history.season.gauge.depth_mm }
   claim result.storms.size == history.season.storms.size
   claim every index, storm in result.storms {
-    storm.totals.value.snowfall.mm
-      == history.season.storms[result.storms.size - 1 - index].snowfall_mm
+    storm.number == result.storms.size - index
+      and storm.totals.value.is_of(history.season.storms[storm.number - 1])
   }
 
+  // Each total covers the time that its name says.
   claim result.at == history.coverage.end
-  claim every surface in result.surfaces {
-    not (surface.complete and history.coverage.has_silence(surface.buried_at, result.at))
+  claim result.last_24h.to == result.at and result.last_24h.from == result.at - 24h
+  claim result.last_72h.to == result.at and result.last_72h.from == result.at - 72h
+  claim (result.since_clear_spell is none) == result.storms.is_empty()
+  claim if result.since_clear_spell is some(totals) {
+    totals.from == result.storms[0].totals.value.from and totals.to == result.at
   }
 
-  claim is_marked(result.last_24h, history, wind) and is_marked(result.last_72h, history, wind)
-  claim if result.since_clear_spell is some(totals) { is_marked(totals, history, wind) }
-  claim every storm in result.storms { is_marked(storm.totals.value, history, wind) }
+  claim is_true(result.last_24h, history, wind) and is_true(result.last_72h, history, wind)
+  claim if result.since_clear_spell is some(totals) { is_true(totals, history, wind) }
+  claim every storm in result.storms { is_true(storm.totals.value, history, wind) }
+
+  // Unbroken data is marked complete. For a storm, that includes the clear spells around it.
+  claim is_watched(result.last_24h, history, 0s) and is_watched(result.last_72h, history, 0s)
+  claim if result.since_clear_spell is some(totals) { is_watched(totals, history, 12h) }
+  claim every storm in result.storms { is_watched(storm.totals.value, history, 12h) }
+
+  claim every surface in result.surfaces {
+    surface.complete == not history.coverage.has_silence(surface.buried_at, result.at)
+  }
 
   season = history.season
   now = history.coverage.end
@@ -103,13 +117,40 @@ pub fn Report.new(history: History, wind: WindLog, season_start: Moment) -> Repo
   }
 }
 
-// Whether these totals are marked incomplete, if their sensors were out for any of their time.
-pub spec fn is_marked(totals: Totals, history: History, wind: WindLog) -> Bool {
-  not (totals.snowfall.complete and history.coverage.has_silence(totals.from, totals.to))
-    and not (totals.strong_wind.complete and wind.coverage.has_silence(totals.from, totals.to))
+pub spec fn Totals.is_of(self, storm: Storm) -> Bool {
+  @from == storm.started_at and @to == storm.last_snow_at and @snowfall.mm == storm.snowfall_mm
+}
+
+// Whether these are the amounts between `from` and `to`, and are marked incomplete if their sensors
+// were out for any of that time.
+pub spec fn is_true(totals: Totals, history: History, wind: WindLog) -> Bool {
+  totals.snowfall.mm == snow_between(history.season.falls, totals.from, totals.to)
+    and not (totals.snowfall.complete and history.coverage.has_silence(totals.from, totals.to))
+    and totals.strong_wind.is_true(wind, totals.from, totals.to)
+}
+
+pub spec fn is_watched(totals: Totals, history: History, margin: Duration) -> Bool {
+  totals.snowfall.complete
+    == not history.coverage.has_silence(totals.from - margin, totals.to + margin)
+}
+
+// Hours are rounded to hundredths, which are 36 seconds. So each of the eight may be 18 seconds
+// out, and a span that was all strong wind may seem to be overfilled by as much.
+pub spec fn StrongWind.is_true(self, wind: WindLog, from: Moment, to: Moment) -> Bool {
+  @complete == not wind.coverage.has_silence(from, to)
+    and @hours.size == 8
+    and (every direction: Direction {
+      @hours.get(direction.name) is some(hours)
+        and (hours.units * 36 - wind.strong_micros(direction, from, to) / 1_000_000).abs() <= 18
+    })
+    and @hours.values().sum(hours => hours.units * 36) <= (to - from).seconds() + 8 * 18
 }
 
 fn recent_totals(history: History, wind: WindLog, length: Duration) -> Totals {
+  require length >= 0s
+  claim is_true(result, history, wind) and is_watched(result, history, 0s)
+  claim result.to == history.coverage.end and result.from == result.to - length
+
   to = history.coverage.end
   from = to - length
   mm = history.season.falls.filter(fall => fall.at > from).sum(fall => fall.mm)
@@ -126,12 +167,36 @@ fn storm_totals(history: History, wind: WindLog, storm: Storm, to: Moment) -> To
 }
 
 fn strong_wind(wind: WindLog, from: Moment, to: Moment) -> StrongWind {
-  times = wind.strong_time(from, to)
-  hours = Map.of(Direction.all, direction => ("{direction.name}", in_hours(times[Int(direction)])))
+  claim result.is_true(wind, from, to)
+
+  hours = by_direction(wind.strong_time(from, to))
   StrongWind { hours, complete: wind.coverage.is_complete(from, to) }
 }
 
+fn by_direction(times: [Duration; 8]) -> Map<Text, Hours> {
+  claim result.size == 8
+  claim every direction: Direction {
+    result.get(direction.name) is some(hours)
+      and (hours.units * 36 - times[Int(direction)].seconds()).abs() <= 18
+  }
+
+  claim result.values().sum(hours => hours.units * 36) <= times.sum(time => time.seconds()) + 8 * 18
+
+  hours = Map.of(Direction.all, direction => ("{direction.name}", in_hours(times[Int(direction)])))
+  prove hours.size == 8
+  prove every i in 0..8 {
+    hours.entry_list()[i].key == Direction.all[i].name
+      and hours.entry_list()[i].value == in_hours(times[i])
+  }
+
+  prove every i in 0..8 { hours.values()[i] == in_hours(times[i]) }
+  prove every i in 0..8 { hours.get(Direction.all[i].name) == in_hours(times[i]) }
+  hours
+}
+
 fn in_hours(time: Duration) -> Hours {
+  claim (result.units * 36 - time.seconds()).abs() <= 18
+
   Hours.from_ratio(time.seconds(), 3_600, :half_even) else panic("a season's hours fit")
 }
 

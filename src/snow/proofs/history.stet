@@ -11,7 +11,7 @@ pub proof fn later_history_keeps_snowfall(
   more_measurements: [Measurement],
   later_end: Moment,
 ) {
-  require end <= later_end
+  require Moment.epoch() <= end <= later_end
   require is_cut_at(readings, more_readings, it => it.at, end)
   require is_cut_at(measurements, more_measurements, it => it.at, end)
   require runs_until(more_readings, it => it.at, later_end)
