@@ -279,6 +279,21 @@ test "a hand measurement corrects the depth, and can be replaced or withdrawn" w
   })
 }
 
+test "a storm doesn't shrink when a jump that a guide measured after is believed" with scenarios {
+  with_server(() => {
+    ann = sign_up("ann")
+    station = add_station(ann)
+    _ = post_depths(ann, station, 0, List.filled(11, 1_000))
+    _ = post_depths(ann, station, 20, [1_200, 1_200, 1_200])
+    _ = measure(ann, station, "1300")
+    waiting = ann.get("{station}/{late_evening}")
+    expect waiting.int_at("storms.size") == 0 and waiting.int_at("unconfirmed_change_mm") == 200
+    decided = ann.get("{station}/report?at=2027-02-28T22:00:00Z")
+    expect decided.int_at("storms.0.snowfall.mm") == 200
+    expect waiting.int_at("depth_mm") == 1_300 and decided.int_at("depth_mm") == 1_300
+  })
+}
+
 test "each key can do its own job, and no other" with scenarios {
   with_server(() => {
     ann = sign_up("ann")

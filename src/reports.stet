@@ -2,10 +2,8 @@
 import server/http { Request, SignedIn }
 import server/verbs { Verbs }
 import ./access
-import ./snow/history
 import ./snow/reading { Kmh }
-import ./snow/report { Report }
-import ./snow/wind { WindLog }
+import ./snow/report { Report, report_at }
 import ./state { database }
 import ./times
 
@@ -23,7 +21,7 @@ fn show(caller: SignedIn<Text>, request: Request, id: Str, wanted: Wanted) -> Re
     viewer = access.viewer_for(state, caller, :read)
     start = times.season_start(end, viewer.station(state, id).season_start_month)
     readings = viewer.readings(state, id, start, end)
-    replayed = history.replay(readings, viewer.measurements(state, id, start, end), end)
-    Report(replayed, WindLog(readings, wanted.strong_kmh, end), start)
+    measurements = viewer.measurements(state, id, start, end)
+    report_at(end, readings, measurements, wanted.strong_kmh, start)
   })
 }

@@ -2,11 +2,15 @@
 //
 // A report has only measurements, and one fixed notice. It has no field for a verdict, and no text
 // that a user wrote, not even the station's name. So it can't rate a slope as safe.
+part proofs/report
+
 import format
 import json { Json }
 import ./coverage { Coverage }
 import ./gauge { clear_spell }
 import ./history { History }
+import ./order { is_cut_at, runs_until }
+import ./reading { Kmh, Measurement, Reading }
 import ./season { snow_between, Storm }
 import ./wind { Direction, WindLog }
 
@@ -55,6 +59,18 @@ pub data Report {
 pub Report is Json { writes_null = true }
 pub LayerView is Json { writes_null = true }
 
+// Both lists are in order of time, and have nothing after `end`.
+pub fn report_at(
+  end: Moment,
+  readings: [Reading],
+  measurements: [Measurement],
+  strong_kmh: Kmh,
+  season_start: Moment,
+) -> Report {
+  replayed = history.replay(readings, measurements, end)
+  Report(replayed, WindLog(readings, strong_kmh, end), season_start)
+}
+
 pub fn Report.new(history: History, wind: WindLog, season_start: Moment) -> Report {
   require wind.coverage.end == history.coverage.end
   claim result.layers.sum(layer => layer.thickness_mm) == history.season.gauge.depth_mm
@@ -83,9 +99,22 @@ pub fn Report.new(history: History, wind: WindLog, season_start: Moment) -> Repo
   claim if result.since_clear_spell is some(totals) { is_watched(totals, history, 12h) }
   claim every storm in result.storms { is_watched(storm.totals.value, history, 12h) }
 
+  // A surface lies under each layer but the bottom one, as deep as the layers above it are thick.
+  claim result.surfaces.size == max(result.layers.size - 1, 0)
+  claim every index, surface in result.surfaces {
+    surface.depth_mm == result.layers[..index + 1].sum(layer => layer.thickness_mm)
+      and result.layers[index].storm == surface.buried_by_storm
+      and surface.buried_at
+        == result.storms[result.storms.size - surface.buried_by_storm].totals.value.from
+  }
+
   claim every surface in result.surfaces {
     surface.complete == not history.coverage.has_silence(surface.buried_at, result.at)
   }
+
+  // Its only text is this notice and the names of the directions.
+  claim result.notice
+    == "These are measurements at one station. They are not an avalanche forecast."
 
   season = history.season
   now = history.coverage.end
@@ -93,6 +122,10 @@ pub fn Report.new(history: History, wind: WindLog, season_start: Moment) -> Repo
     storm = season.storms[index]
     totals = storm_totals(history, wind, storm, storm.last_snow_at)
     StormTotals { number: index + 1, totals: format.Flat(totals) }
+  })
+
+  layers = season.stack.layers.reversed().map(layer => {
+    LayerView { storm: layer.storm.map(index => index + 1), thickness_mm: layer.mm }
   })
 
   Report {
@@ -107,10 +140,8 @@ pub fn Report.new(history: History, wind: WindLog, season_start: Moment) -> Repo
     last_24h: recent_totals(history, wind, 24h),
     last_72h: recent_totals(history, wind, 72h),
     storms: storms.reversed(),
-    layers: season.stack.layers.reversed().map(layer => {
-      LayerView { storm: layer.storm.map(index => index + 1), thickness_mm: layer.mm }
-    }),
-    surfaces: surfaces(history),
+    layers,
+    surfaces: surfaces(history, layers),
     depth_outages: outages(history.coverage, season_start),
     wind_outages: outages(wind.coverage, season_start),
     spikes_removed: history.screened.spike_count,
@@ -201,15 +232,16 @@ fn in_hours(time: Duration) -> Hours {
 }
 
 // Each layer but the bottom one lies on an old surface.
-fn surfaces(history: History) -> List<Surface> {
-  layers = history.season.stack.layers
+fn surfaces(history: History, layers: [LayerView]) -> List<Surface> {
   var found = List<Surface>(), depth_mm = 0
-  for index in reverse 1..layers.size {
+  for index in 0..(layers.size - 1) {
+    invariant depth_mm == layers[..index].sum(layer => layer.thickness_mm)
+
     storm = layers[index].storm else panic("only the bottom layer has no storm")
-    buried_at = history.season.storms[storm].started_at
-    depth_mm += layers[index].mm
+    buried_at = history.season.storms[storm - 1].started_at
+    depth_mm += layers[index].thickness_mm
     complete = history.coverage.is_complete(buried_at, history.coverage.end)
-    found.push(Surface { buried_by_storm: storm + 1, buried_at, depth_mm, complete })
+    found.push(Surface { buried_by_storm: storm, buried_at, depth_mm, complete })
   }
 
   found

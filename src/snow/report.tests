@@ -1,6 +1,5 @@
 import time
-import ./history
-import ./reading { Measurement, Reading, Wind }
+import ./reading { Wind }
 
 fn hour(number: Int) -> Moment { Moment.epoch() + 1h * (1_000 + number) }
 
@@ -21,7 +20,7 @@ fn sample_readings() -> List<Reading> {
 }
 
 fn report_on(readings: [Reading], end: Moment = hour(100)) -> Report {
-  Report(history.replay(readings, [], end), WindLog(readings, 30.0, end), hour(0))
+  report_at(end, readings, [], 30.0, hour(0))
 }
 
 test "a report has the storms, the layers and the depth of each old surface" {
@@ -116,7 +115,7 @@ test "any mix of readings and measurements gives a report that adds up" (
     }
   }
 
-  report = Report(history.replay(readings, measurements, at), WindLog(readings, 30.0, at), hour(0))
+  report = report_at(at, readings, measurements, 30.0, hour(0))
   expect report.layers.sum(layer => layer.thickness_mm) == (report.depth_mm else 0)
   expect report.surfaces.map(surface => surface.depth_mm).is_sorted()
   expect report.surfaces.all(surface => 0 < surface.depth_mm < (report.depth_mm else 0))

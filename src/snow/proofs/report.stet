@@ -1,0 +1,39 @@
+// Proves rule 2 of the reports themselves.
+part of report
+
+// Unless something arrived late, a later report has each storm of an earlier one, with the same
+// number and start, and no less snow.
+pub proof fn later_report_keeps_snowfall(
+  readings: [Reading],
+  measurements: [Measurement],
+  end: Moment,
+  more_readings: [Reading],
+  more_measurements: [Measurement],
+  later_end: Moment,
+  strong_kmh: Kmh,
+  season_start: Moment,
+) {
+  require Moment.epoch() <= end <= later_end
+  require is_cut_at(readings, more_readings, it => it.at, end)
+  require is_cut_at(measurements, more_measurements, it => it.at, end)
+  require runs_until(more_readings, it => it.at, later_end)
+  require runs_until(more_measurements, it => it.at, later_end)
+  claim if report_at(end, readings, measurements, strong_kmh, season_start) returns earlier
+      and report_at(
+        later_end, more_readings, more_measurements, strong_kmh, season_start,
+      ) returns later {
+    earlier.storms.size <= later.storms.size and every storm in earlier.storms {
+      later.storms[later.storms.size - storm.number].is_no_less_than(storm)
+    }
+  }
+
+  history.later_history_keeps_snowfall(
+    readings, measurements, end, more_readings, more_measurements, later_end,
+  )
+}
+
+pub spec fn StormTotals.is_no_less_than(self, earlier: StormTotals) -> Bool {
+  @number == earlier.number
+    and @totals.value.from == earlier.totals.value.from
+    and @totals.value.snowfall.mm >= earlier.totals.value.snowfall.mm
+}
