@@ -24,19 +24,31 @@ fn may(role: Role, action: Action) -> Bool {
   }
 }
 
+// Who must be refused, whatever `may` says: a client changes nothing, a station's key only posts
+// its own readings, and only an owner manages stations and keys.
+pub spec fn is_barred(role: Role, action: Action) -> Bool {
+  (role is :client and action is not :read)
+    or (role is :station(own) and not (action is :post_readings(id) and id == own))
+    or (role is :guide and action is :post_readings(_))
+    or (role is not :owner and action is :manage)
+}
+
 // The `Options` for a route that accepts keys as well as sessions.
 pub const with_keys = http.Options { caller_kinds: ["_", "team_key"] }
 
 // Fails with 403 unless the caller may do this.
 pub fn viewer_for(state: State, caller: http.SignedIn<Text>, action: Action) -> Viewer {
   claim if succeeds { result.reader.owner == state.grant_for(caller.id).guide }
+  claim fails == is_barred(state.grant_for(caller.id).role, action)
 
   Viewer { reader: private_rows.read_as(permitted_guide(state, caller.id, action)) }
 }
 
 // The same for whoever a change is for, which a handler can't set.
 pub fn writer_for(state: State, tx: Tx, action: Action) -> Viewer {
+  proved require action is not :read
   claim if succeeds { result.reader.owner == state.grant_for(tx.user_id).guide }
+  claim fails == is_barred(state.grant_for(tx.user_id).role, action)
 
   Viewer { reader: private_rows.read_as(permitted_guide(state, tx.user_id, action)) }
 }
@@ -58,6 +70,30 @@ pub fn Viewer.open<T: Copy>(self, stored: Private<T>) -> T {
 // Another guide's station gets 404, as if it didn't exist.
 pub fn Viewer.station(self, state: State, id: Str) -> Station {
   @open(error.found(state.stations.get((@guide(), id))))
+}
+
+type Lookup = found(Station) | refused(error.Error)
+
+fn Viewer.look_up(self, state: State, id: Str) -> Lookup {
+  :found(@station(state, id) catch refusal { return :refused(refusal) })
+}
+
+// Adding, changing or removing another guide's station makes no difference to what a viewer gets
+// for any id, or to how they're refused. Nothing calls this, since it's only here to be proved.
+pub fn Viewer.is_blind_to(
+  self,
+  edit state: State,
+  asked_id: Str,
+  key: (Text, Text),
+  row: Private<Station>?,
+) -> ProofOnly<Bool> fails nothing {
+  claim result
+
+  if key.0 == @guide() { return proof_only(true) }
+  before = @look_up(state, asked_id)
+  if row is some(station) { state.stations.put(key, station) } else { state.stations.remove(key) }
+  after = @look_up(state, asked_id)
+  proof_only(identical(before, after))
 }
 
 pub fn Viewer.day(self, state: State, station: Str, date: time.Date) -> Day {

@@ -1,6 +1,7 @@
 // One station's readings for one UTC day. They're stored together, so that a season is a few
 // hundred rows however often the station posts.
 import server/store
+import ./snow/order { in_order }
 import ./snow/reading { Reading }
 
 // The readings are in order of time, with one at most for each time.
@@ -12,6 +13,21 @@ pub fn Day.new() -> Day { Day {} }
 pub type Outcome = added | repeated | conflict
 
 pub fn Day.add(edit self, reading: Reading) -> Outcome {
+  // Nothing that a day has is lost or changed, and nothing else comes in.
+  claim if result is :added {
+    any place in 0..@readings.size {
+      identical(@readings[place], reading) and identical(@readings.without(place), old @readings)
+    }
+  } else {
+    identical(@readings, old @readings)
+  }
+
+  claim if in_order(old @readings, it => it.at) {
+    in_order(@readings, it => it.at)
+      and (result is :added) == (old @readings).all(stored => stored.at != reading.at)
+      and (result is :repeated) == (old @readings).any(stored => stored == reading)
+  }
+
   place = @place_for(reading.at)
   if @readings.get(place) is some(stored) and stored.at == reading.at {
     return if stored == reading { :repeated } else { :conflict }
@@ -22,6 +38,13 @@ pub fn Day.add(edit self, reading: Reading) -> Outcome {
 }
 
 pub fn Day.has_all_of(self, other: Day) -> Bool {
+  // The rule that readings stay as they were relies on this.
+  claim if result {
+    every reading in other.readings {
+      any kept in @readings { kept == reading }
+    }
+  }
+
   other.readings.all(reading => @readings.get(@place_for(reading.at)) == reading)
 }
 

@@ -128,7 +128,9 @@ pub State is saved_state.Stored {
         }
       },
     )
-    tx.guard_rule("a measurement stays as it was for as long as its station does", entries_stay)
+    kept_entries_stay =
+      tx.keeps_rule("a measurement stays as it was for as long as its station does", entries_stay)
+    proved require kept_entries_stay
 
     own_grants = grants.all_old_rows(before.grants, grant => grant.guide == tx.user_id)
       and grants.all_new_values(before.grants, grant => grant.guide, id => id == tx.user_id)
