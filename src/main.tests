@@ -131,6 +131,27 @@ test "nobody else can tell that Ann has a station" with scenarios {
   })
 }
 
+// The access test can't check a report, which has no names in it, but this compares every byte.
+test "nobody else can tell what Ann's station or her guides measured" with scenarios {
+  set_time_limit(5m)
+  is_by_hand = each(false, true)
+  two_worlds.run(with_server, worlds => {
+    (ann, bo) = (sign_up("ann"), sign_up("bo"))
+    (station, _) = (add_station(ann), add_station(bo))
+    _ = worlds.secretly(
+      owner: ann,
+      outsiders: [bo, add_key(bo, "client").0, add_key(bo, "guide").0, anonymous()],
+      () => if is_by_hand {
+        measure(ann, station, "560")
+      } else {
+        post_depths(ann, station, 0, stormy_day())
+      },
+    )
+
+    worlds.also_get(["{station}/{late_evening}", "{station}/readings?date=2027-02-28"])
+  })
+}
+
 test "readings may come late or twice, and a batch with a conflict saves nothing" with scenarios {
   with_server(() => {
     ann = sign_up("ann")
