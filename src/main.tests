@@ -1,11 +1,15 @@
 // These tests run the real server on a simulated network, disk and clock, which starts just after
 // 09:00 UTC on 2027-03-01.
 import json
+import random
 import tasks
+import time
 import server/access_test { Customer }
 import server/request_search
 import server/scenarios { Reply, TestClient, anonymous, as_user, day, kill, start, wait }
 import server/two_worlds
+import ./snow/reading { Measurement, Reading }
+import ./snow/report { report_at }
 
 fn with_server(scenario: fn()) { scenarios.run(main, scenario) }
 
@@ -312,6 +316,56 @@ test "a storm doesn't shrink when a jump that a guide measured after is believed
     decided = ann.get("{station}/report?at=2027-02-28T22:00:00Z")
     expect decided.int_at("storms.0.snowfall.mm") == 200
     expect waiting.int_at("depth_mm") == 1_300 and decided.int_at("depth_mm") == 1_300
+  })
+}
+
+// The proofs start from two lists, so this checks how those are found. The data comes in any order,
+// from either side of a midnight that starts one station's season and not the other's.
+test "a report is of just its station's data, from the season's start to its time" (seed: u32)
+    with scenarios {
+  set_time_limit(120s)
+  with_server(() => {
+    var rng = random.new(Int(seed))
+    ann = sign_up("ann")
+    midnight = time.Date { year: 2027, month: 3, day: 1 }.start_of_day()
+    for (month, season_start) in [(3, midnight), (2, midnight - 24h * 28)] {
+      made = ann.post(
+        "/stations",
+        json.object().put("name", "a").put("season_start_month", month).finish(),
+      )
+      station = "/stations/{made.text_at("id")}"
+      var depths = Map<Moment, Int>(), hands = Map<Moment, Int?>()
+      for _ in 0..24 {
+        at = midnight + 1h * (rng.below(9) - 4)
+        mm = 500 + 20 * rng.below(4)
+        sent = json.object().put("at", "{at + 1s * rng.below(60)}")
+        if rng.below(3) > 0 {
+          body = `{"readings":[` + sent.put("depth_mm", mm).finish() + "]}"
+          is_first = depths.get_or_insert(at, mm) == mm
+          expect ann.post("{station}/readings", body).status() == if is_first { 200 } else { 409 }
+        } else {
+          depth_mm = if rng.below(3) == 0 { none } else { some(mm) }
+          body = sent.put("depth_mm", depth_mm).finish()
+          expect ann.post("{station}/measurements", body).status() == 201
+          hands[at] = depth_mm
+        }
+      }
+
+      end = midnight + 1h * rng.below(5)
+      moments = List
+        .filled_by(9, hour => midnight + 1h * (hour - 4))
+        .filter(at => season_start <= at <= end)
+      readings = moments.filter_map(at => Reading {
+        at,
+        depth_mm: try depths.get(at),
+        temperature_c: none,
+        wind: none,
+      })
+
+      measurements = moments.filter_map(at => Measurement { at, depth_mm: try (try hands.get(at)) })
+      expect ann.get("{station}/report?at={end}").body
+        == json.encode(report_at(end, readings, measurements, 30.0, season_start))
+    }
   })
 }
 
