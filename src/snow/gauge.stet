@@ -107,6 +107,9 @@ pub spec fn Gauge.is_after(self, before: Gauge, change: Change) -> Bool {
 pub fn Gauge.read_sensor(edit self, at: Moment, mm: SensorDepth) -> Change {
   claim @is_after(old self, result) and @read_at == at
 
+  // The cleaned depth is the sensor's, with any hand correction, or is below it by noise at most.
+  claim @depth_mm <= max(mm + @offset_mm, 0) <= @depth_mm + 30
+
   // All of a rise is new snow, but for the part that may be noise.
   claim if old @read_at is not none { result.fresh_mm() >= result.net_mm() - 30 }
 

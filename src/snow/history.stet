@@ -142,6 +142,8 @@ fn Decided.step_after(self, depths_read: Size, hands_read: Int) -> Step {
 }
 
 fn read_step(edit season: Season, step: Step) {
+  claim keeps_snowfall(old season.storms, season.storms) and season.gauge.read_at == step.at
+
   match step.depth {
     :sensor(mm) => season.read_sensor(step.at, mm, step.is_thawing)
     :hand(mm) => season.read_hand(step.at, mm, step.is_thawing)
