@@ -38,7 +38,6 @@ pub fn smoothed(samples: [Sample]) -> List<Sample> {
     sum += sample.mm
     while sample.at - samples[first].at >= smoothing_time {
       invariant 0 <= first <= index and sum == samples[first..index + 1].sum(it => it.mm)
-      invariant every i in 0..first { sample.at - samples[i].at >= 30m }
 
       sum -= samples[first].mm
       first += 1

@@ -17,8 +17,6 @@ pub fn is_timeline<T>(items: [T], time_of: fn(T) -> Moment, end: Moment) -> Bool
   claim result == runs_until(items, time_of, end)
 
   for index, item in items {
-    invariant runs_until(items[..index], time_of, end)
-
     if not (Moment.epoch() <= time_of(item) <= end) { return false }
     if index > 0 and time_of(items[index - 1]) >= time_of(item) { return false }
   }

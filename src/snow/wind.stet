@@ -53,7 +53,6 @@ pub fn WindLog.new(readings: [Reading], strong_kmh: Kmh, end: Moment) -> WindLog
 
   var blows = List<Blow>(), times = List<Moment>()
   for index, reading in readings {
-    invariant runs_until(times, at => at, end)
     invariant every at in times { index > 0 and at <= readings[index - 1].at }
     invariant every blow in blows { times.last() is some(latest) and blow.to <= latest }
 

@@ -32,7 +32,6 @@ pub proof fn later_history_keeps_snowfall(
         end: later_end,
       },
     )
-    prove earlier.screened.leads_to(later.screened, end)
     decided_season_grows(
       readings, measurements, earlier.screened, end, more_readings, more_measurements,
       later.screened,
@@ -72,7 +71,6 @@ proof fn decided_season_grows(
 
   spec cut = if screened.held.first() is some(first) { first.at - 1us } else { end }
   samples_are_cut(readings, more_readings, end)
-  prove is_cut_at(screened.kept, later.kept, it => it.at, cut)
   prove is_cut_at(gauge.smoothed(screened.kept), gauge.smoothed(later.kept), it => it.at, cut)
   prove is_cut_at(
     measurements[..ready_count(measurements, screened)],
@@ -108,13 +106,6 @@ spec fn Decided.grows_into(self, later: Decided, cut: Moment) -> Bool {
     and every i in @thaws.size..later.thaws.size { later.thaws[i].at > cut }
 }
 
-proof fn thawing_is_final(earlier: Decided, later: Decided, cut: Moment) {
-  require earlier.grows_into(later, cut)
-  claim every at: Moment {
-    if at <= cut { is_thawing(earlier.thaws, at) == is_thawing(later.thaws, at) }
-  }
-}
-
 proof fn step_is_final(
   earlier: Decided,
   later: Decided,
@@ -126,8 +117,6 @@ proof fn step_is_final(
   require depths_read <= earlier.depths.size, 0 <= hands_read <= earlier.hands.size
   require depths_read + hands_read < earlier.depths.size + earlier.hands.size
   claim earlier.step_after(depths_read, hands_read) == later.step_after(depths_read, hands_read)
-
-  thawing_is_final(earlier, later, cut)
 }
 
 proof fn season_grows(earlier: Decided, later: Decided, cut: Moment) {
