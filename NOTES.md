@@ -9,6 +9,9 @@ SPEC.md is a short brief, so these were decided without the owner.
   same as snow that fell and settled, so it isn't taken for a spike, and is counted. For a season's
   first believed depth, which has nothing before it, that's 130 mm.
   A smaller margin would cut off the peaks of real storms.
+- **Should a held reading count as a working sensor?** It does, or every heavy storm would show an
+  outage. So if held readings turn out to be spikes, a total that was marked complete becomes
+  incomplete, up to 4 hours later than it would have.
 - **What does a hand measurement mean?** It's taken as the total depth at the station. While the
   sensor works, it corrects the depth and isn't counted as snowfall, since the two may just differ
   in their zero. During an outage it stands in for the sensor. Storm boards aren't recorded.
@@ -47,7 +50,10 @@ SPEC.md is a short brief, so these were decided without the owner.
 - A wind reading speaks for the time since the one before it, unless that was an outage.
 - A storm's snowfall is also incomplete if the depth sensor was out in the 12 hours before or after
   it, since the storm may have been longer. An outage is never taken for a clear spell.
-- Snow that fell during an outage is dated to the reading that ends it.
+- New snow is dated to the depth that shows it, so snow that fell during an outage is dated to the
+  reading that ends it. A total has what's dated after its `from`, up to and including its `to`.
+- Each direction's hours of wind are rounded to the nearest hundredth, so together they may be up to
+  0.04 more than their span.
 - A hand measurement within 3 hours after a believed reading sets the depth, by changing the bottom
   layer. Later readings are shifted to match, until the next such measurement or the next season. An
   upward shift also ends when the sensor comes down to bare ground. Hand measurements never make an

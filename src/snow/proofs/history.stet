@@ -69,6 +69,7 @@ proof fn decided_season_grows(
     decided_season(more_readings, more_measurements, later).storms,
   )
 
+  // Up to this time, both have the same verdicts.
   spec cut = if screened.held.first() is some(first) { first.at - 1us } else { end }
   samples_are_cut(readings, more_readings, end)
   prove is_cut_at(gauge.smoothed(screened.kept), gauge.smoothed(later.kept), it => it.at, cut)
@@ -123,6 +124,7 @@ proof fn season_grows(earlier: Decided, later: Decided, cut: Moment) {
   require earlier.grows_into(later, cut), season_of(earlier) returns _, season_of(later) returns _
   claim keeps_snowfall(season_of(earlier).storms, season_of(later).storms)
 
+  // The later run starts with the same steps, and no step after those takes any snow back.
   spec steps = earlier.depths.size + earlier.hands.size
   prove every n in 0..steps + 1 {
     season_of.given(earlier).after(n).depths_read <= earlier.depths.size

@@ -28,6 +28,7 @@ pub proof fn screening_is_final(earlier: Evidence, later: Evidence) {
   require earlier.grows_into(later), screen(earlier) returns _, screen(later) returns _
   claim screen(earlier).leads_to(screen(later), earlier.end)
 
+  // The two runs are the same until the earlier one holds a reading, and then it decides no more.
   prove every n in 0..earlier.samples.size + 1 {
     screen.given(earlier)
         .after(n).screened
@@ -71,6 +72,7 @@ proof fn verdict_is_final(
     again == verdict
   }
 
+  // Both hear the same witnesses, for as long as the earlier one has any.
   prove every n in 0..earlier.samples.size - place {
     if judge.given(earlier, place, last, follows_spike).reaches(n) {
       judge.given(later, place, last, follows_spike).reaches(n)
@@ -102,6 +104,7 @@ proof fn verdict_is_final(
     again == verdict
   }
 
+  // Otherwise both stop at the same witness.
   prove every n in 0..count {
     if judge(earlier, place, last, follows_spike) returns verdict
         and judge(later, place, last, follows_spike) returns again
