@@ -77,3 +77,11 @@ test "corrected snow still melts away" {
   season.read_sensor(hour(2), 0, true)
   expect season.stack.layers.is_empty()
 }
+
+test "a storm on bare ground is counted, though a guide lowered the depth before the melt" {
+  var season = hourly([300])
+  season.read_hand(hour(0), 100, false)
+  season.read_sensor(hour(1), 0, true)
+  season.read_sensor(hour(2), 200, false)
+  expect season.snowfalls() == [200] and season.thicknesses() == [200]
+}
