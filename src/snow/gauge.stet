@@ -90,6 +90,9 @@ pub type Gauge {
   claim @calm_at <= @time()
   claim if @peak is some(peak) { peak.mm - @depth_mm <= 30 }
 
+  // A correction never takes off more snow than the sensor sees, or it would hide the next storm.
+  claim if @sensor is some(sensor) { max(sensor.mm, 0) + @offset_mm >= 0 }
+
 pub fn Gauge.new() -> Gauge { Gauge {} }
 
 // When the latest depth was read, or 1970 before the first.
