@@ -56,8 +56,8 @@ SPEC.md is a short brief, so these were decided without the owner.
   0.04 more than their span.
 - A hand measurement within 3 hours after a believed reading sets the depth, by changing the bottom
   layer. Later readings are shifted to match, until the next such measurement or the next season. An
-  upward shift also ends when the sensor comes down to bare ground. Hand measurements never make an
-  outage complete.
+  upward shift also ends when the sensor comes down to bare ground, and a downward one shrinks to
+  the least depth that the sensor has seen since. Hand measurements never make an outage complete.
 - A hand measurement that follows a held reading only sets the depth until that reading has its
   verdict. If the sensor goes out first, the reading is thrown out and counted with the spikes, and
   the measurement stands in for it.

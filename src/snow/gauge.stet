@@ -91,7 +91,7 @@ pub type Gauge {
   claim if @peak is some(peak) { peak.mm - @depth_mm <= 30 }
 
   // A correction never takes off more snow than the sensor sees, or it would hide the next storm.
-  claim if @sensor is some(sensor) { max(sensor.mm, 0) + @offset_mm >= 0 }
+  claim @offset_mm >= 0 or (@sensor is some(sensor) and sensor.mm + @offset_mm >= 0)
 
 pub fn Gauge.new() -> Gauge { Gauge {} }
 
@@ -118,6 +118,9 @@ pub fn Gauge.read_sensor(edit self, at: Moment, mm: SensorDepth) -> Change {
   if @sensor is some(previous) {
     // Without this, snow that a guide added would never melt away.
     if previous.mm > noise_mm >= mm { @offset_mm = min(@offset_mm, 0) }
+
+    // Snow that a guide took off has melted too, once the sensor no longer sees that much.
+    @offset_mm = max(@offset_mm, -max(mm, 0))
   } else if @read_at is some(measured_at) and at - measured_at <= comparison_time {
     @offset_mm = @depth_mm - mm
   }
