@@ -217,3 +217,9 @@ test "a timeline has no tie, and nothing that's out of order or after its end" {
   numbers = each([0, 60, 60], [0, 120, 60], [0, 60, 121], [-60_001, 0, 60])
   expect not is_timeline(numbers.map(number => depth_at(number, 1))[..], it => it.at, minute(120))
 }
+
+test "snow that a guide measures early in an outage is new snow, and isn't in the depth twice" {
+  readings = hourly(0, [1_000, 1_000, 1_000]) + hourly(12, [1_150, 1_150, 1_150])
+  history = replay_until(readings, [by_hand(270, 1_150)], each(14 * 60, 270))
+  expect history.snowfalls() == [150] and history.season.gauge.depth_mm == 1_150
+}
