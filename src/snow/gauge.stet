@@ -135,6 +135,14 @@ pub fn Gauge.read_hand(edit self, at: Moment, mm: HandDepth) -> Change {
   claim @is_after(old self, result) and @read_at == at
   claim @depth_mm <= mm <= @depth_mm + 30
 
+  // A sensor that's out isn't corrected, and what the guide finds on top of its depth is new snow.
+  claim if old @read_at is not none and not (@sensor is some(sensor) and at - sensor.at <= 2h) {
+    @offset_mm == old @offset_mm and result.fresh_mm() >= result.net_mm() - 30
+  }
+
+  // Beside one that works, a measurement is never taken for snow that fell or settled.
+  claim if @sensor is some(sensor) and at - sensor.at <= 2h { result is :shifted(_) }
+
   if @sensor_near(at) is none { @follow(at, mm) } else { @correct(at, mm) }
 }
 
