@@ -54,7 +54,7 @@ SPEC.md is a short brief, so these were decided without the owner.
   reading that ends it. A total has what's dated after its `from`, up to and including its `to`.
 - Each direction's hours of wind are rounded to the nearest hundredth, so together they may be up to
   0.04 more than their span.
-- A hand measurement within 3 hours after a believed reading sets the depth, by changing the bottom
+- A hand measurement within 2 hours after a believed reading sets the depth, by changing the bottom
   layer. Later readings are shifted to match, until the next such measurement or the next season. An
   upward shift also ends when the sensor comes down to bare ground, and a downward one shrinks to
   the least depth that the sensor has seen since. Hand measurements never make an outage complete.

@@ -1,6 +1,7 @@
 // Works out the cleaned snow depth from readings that have no spikes, and says what each change
 // was. Adding up every rise would turn a sensor's noise into meters of snow. So the cleaned depth
 // follows the sensor down at once, but follows it up only once the rise is more than noise.
+import ./coverage { max_silence }
 import ./order { in_order }
 import ./reading { HandDepth, SensorDepth }
 import ./spikes { noise_mm, Sample }
@@ -10,9 +11,8 @@ pub const clear_spell = 12h
 
 const smoothing_time = 30m
 
-// A hand measurement and a sensor's reading that are this close in time are of the same snow. It
-// allows for an hourly sensor whose latest readings are still held as possible spikes.
-const comparison_time = 3h
+// A hand measurement and a sensor's reading are of the same snow, unless an outage lies between.
+const comparison_time = max_silence
 
 // A reading that's less than this far above the cleaned depth shows no sign of snow.
 const calm_mm = 10

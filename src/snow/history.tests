@@ -105,7 +105,7 @@ test "with no measurement since, a jump is still judged by the reading after an 
   expect replay_until(readings, [by_hand(179, 1_000)], 20 * 60).snowfalls() == [100]
 }
 
-// Few values, so that ties and the exact limits of two and three hours are common.
+// Few values, so that ties and the exact limit of two hours are common.
 test "no later report has less of a storm, whatever guides measure" (seed: u32) {
   var rng = random.new(Int(seed)), readings = hourly(0, [5_000, 5_000, 5_000])
   var measurements = List<Measurement>(), minutes = 120, mm = 5_000, before = List<Storm>()
