@@ -120,3 +120,22 @@ test "any mix of readings and measurements gives a report that adds up" (
   expect report.surfaces.map(surface => surface.depth_mm).is_sorted()
   expect report.surfaces.all(surface => 0 < surface.depth_mm < (report.depth_mm else 0))
 }
+
+fn steady(first_hour: Int, hours: Size, depth_mm: Int) -> List<Reading> {
+  List.filled_by(hours, number => {
+    Reading { at: hour(first_hour + number), depth_mm, temperature_c: none, wind: none }
+  })
+}
+
+test "snow that a guide measured in an outage isn't unconfirmed when the sensor comes back" {
+  readings = steady(0, 3, 1_000) + steady(20, 1, 1_300)
+  measured = Measurement { at: hour(15), depth_mm: 1_300 }
+  report = report_at(hour(20), readings, [measured], 30.0, hour(0))
+  expect report.last_24h.snowfall.mm == 300 and report.unconfirmed_change_mm == 0
+}
+
+test "a guide who agrees with a held reading hasn't corrected the sensor" {
+  readings = steady(0, 3, 1_000) + steady(3, 1, 1_200)
+  measured = Measurement { at: hour(3), depth_mm: 1_200 }
+  expect report_at(hour(3), readings, [measured], 30.0, hour(0)).hand_correction_mm == 0
+}
