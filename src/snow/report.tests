@@ -1,3 +1,4 @@
+import random
 import time
 import ./reading { Wind }
 
@@ -138,4 +139,27 @@ test "a guide who agrees with a held reading hasn't corrected the sensor" {
   readings = steady(0, 3, 1_000) + steady(3, 1, 1_200)
   measured = Measurement { at: hour(3), depth_mm: 1_200 }
   expect report_at(hour(3), readings, [measured], 30.0, hour(0)).hand_correction_mm == 0
+}
+
+// Guides may measure while the sensor works, while it's out, and while its jump is held.
+test "what a report calls unconfirmed is what the jump adds once it's believed" (seed: u32) {
+  var rng = random.new(Int(seed)), measurements = List<Measurement>()
+  jump_hour = 3 + rng.below(8)
+  readings = steady(0, 3, 1_000) + steady(jump_hour, 3, 1_031 + rng.below(270))
+  for number in 0..jump_hour {
+    if rng.below(3) > 0 { continue }
+    measurements.push(Measurement { at: hour(number), depth_mm: 800 + rng.below(600) })
+  }
+
+  before = report_at(hour(jump_hour - 1), readings[..3], measurements, 30.0, hour(0))
+  believed = report_at(hour(jump_hour + 2), readings, measurements, 30.0, hour(0))
+  (some(before_mm), some(believed_mm)) = (before.depth_mm, believed.depth_mm) else panic("no depth")
+  if rng.below(2) == 0 {
+    measurements.push(Measurement { at: hour(jump_hour), depth_mm: believed_mm })
+  }
+
+  waiting = report_at(hour(jump_hour), readings[..4], measurements, 30.0, hour(0))
+  expect waiting.last_24h.snowfall.mm == before.last_24h.snowfall.mm
+  expect waiting.unconfirmed_change_mm == believed_mm - before_mm
+  expect waiting.hand_correction_mm == believed.hand_correction_mm
 }
