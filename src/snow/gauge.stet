@@ -129,6 +129,14 @@ pub fn Gauge.read_sensor(edit self, at: Moment, mm: SensorDepth) -> Change {
   @follow(at, max(mm + @offset_mm, 0))
 }
 
+// How far the depth would move if this reading were believed, or none if there's no depth yet.
+pub fn Gauge.change_if_believed(self, sample: Sample) -> Int? {
+  if @read_at is none { return none }
+  var after = copy self
+  _ = after.read_sensor(sample.at, sample.mm)
+  after.depth_mm - @depth_mm
+}
+
 // While the sensor works, a difference from it says that its zero is off, and not that snow fell.
 // Otherwise the measurement stands in for it.
 pub fn Gauge.read_hand(edit self, at: Moment, mm: HandDepth) -> Change {
@@ -143,7 +151,12 @@ pub fn Gauge.read_hand(edit self, at: Moment, mm: HandDepth) -> Change {
   // Beside one that works, a measurement is never taken for snow that fell or settled.
   claim if @sensor is some(sensor) and at - sensor.at <= 2h { result is :shifted(_) }
 
-  if @sensor_near(at) is none { @follow(at, mm) } else { @correct(at, mm) }
+  sensor = @sensor_near(at) else return @follow(at, mm)
+
+  // A rise that's too small to count yet may be the start of a storm, so it's kept.
+  uncounted_mm = max(sensor.mm + @offset_mm - @depth_mm, 0)
+  @offset_mm = mm + uncounted_mm - sensor.mm
+  @correct(at, mm)
 }
 
 // Sets the depth, without taking the difference for snow that fell or settled.
@@ -151,12 +164,6 @@ pub fn Gauge.correct(edit self, at: Moment, mm: HandDepth) -> Change {
   require at >= @time()
   claim @is_after(old self, result) and @read_at == at
   claim @depth_mm == mm and result == :shifted(mm - old @depth_mm)
-
-  if @sensor_near(at) is some(sensor) {
-    // A rise that's too small to count yet may be the start of a storm, so it's kept.
-    uncounted_mm = max(sensor.mm + @offset_mm - @depth_mm, 0)
-    @offset_mm = mm + uncounted_mm - sensor.mm
-  }
 
   shift = mm - @depth_mm
   @depth_mm = mm

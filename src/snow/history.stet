@@ -13,6 +13,7 @@ pub type History {
   pub readonly season: Season,
   pub readonly screened: Screened,
   pub readonly coverage: Coverage,
+  pub readonly unconfirmed_change_mm: Int?,
 }
   claim @season.gauge.time() <= @coverage.end and @coverage.end >= Moment.epoch()
 
@@ -43,6 +44,11 @@ pub fn replay(readings: [Reading], measurements: [Measurement], end: Moment) -> 
 
   screened = screen_depths(readings, measurements, end)
   var season = decided_season(readings, measurements, screened)
+  unconfirmed_change_mm = if screened.held.last() is some(held) {
+    season.gauge.change_if_believed(held)
+  } else {
+    none
+  }
 
   // What these mean depends on readings that are still held. If one were taken for snowfall now, a
   // later report might have to take that back.
@@ -50,7 +56,7 @@ pub fn replay(readings: [Reading], measurements: [Measurement], end: Moment) -> 
     season.correct(hand.at, hand.depth_mm)
   }
 
-  History { season, screened, coverage: coverage_of(screened, end) }
+  History { season, screened, coverage: coverage_of(screened, end), unconfirmed_change_mm }
 }
 
 fn coverage_of(screened: Screened, end: Moment) -> Coverage {

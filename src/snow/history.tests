@@ -80,7 +80,7 @@ test "a measurement that follows a held jump sets the depth, and adds no snow to
   measurements = [by_hand(30 * 60 + 30, 1_300)]
   waiting = replay_until(readings, measurements, 31 * 60)
   expect waiting.snowfalls().is_empty() and waiting.season.gauge.depth_mm == 1_300
-  expect waiting.screened.unconfirmed_change_mm() == 200
+  expect waiting.unconfirmed_change_mm == 200
 
   decided = replay_until(readings, measurements, 32 * 60)
   expect decided.snowfalls() == [200] and decided.season.gauge.depth_mm == 1_300
@@ -92,11 +92,10 @@ test "a measurement stands in for a sensor that went out while its jump was held
   expect replay_until(readings, measurements, 300).snowfalls().is_empty()
 
   // The sensor's first reading when it's back is a jump too, so it's held in its turn.
-  for (number, unconfirmed_mm) in [(301, 0), (20 * 60, 90), (22 * 60, 0)] {
+  for (number, unconfirmed_mm) in [(301, none), (20 * 60, some(0)), (22 * 60, none)] {
     history = replay_until(readings, measurements, number)
     expect history.snowfalls() == [90] and history.season.gauge.depth_mm == 1_090
-    expect history.screened.spike_count == 1
-      and (history.screened.unconfirmed_change_mm() else 0) == unconfirmed_mm
+    expect history.screened.spike_count == 1 and history.unconfirmed_change_mm == unconfirmed_mm
   }
 }
 
@@ -192,11 +191,10 @@ test "a loss melts the top layer only if it was lately above freezing" {
 test "a jump that's held isn't an outage, and a long run of spikes is" {
   calm = [0, 60, 120].map(number => depth_at(number, 500))
   held = replay(calm + [depth_at(180, 560), depth_at(240, 620)], [], minute(290))
-  expect held.screened.unconfirmed_change_mm() == 120
-    and held.coverage.is_complete(minute(0), minute(290))
+  expect held.unconfirmed_change_mm == 120 and held.coverage.is_complete(minute(0), minute(290))
 
   rimed = replay(calm + [depth_at(180, 5_000), depth_at(240, 5_000)], [], minute(290))
-  expect rimed.screened.unconfirmed_change_mm() is none and rimed.screened.spike_count == 2
+  expect rimed.unconfirmed_change_mm is none and rimed.screened.spike_count == 2
   expect not rimed.coverage.is_complete(minute(0), minute(290))
 }
 

@@ -134,7 +134,7 @@ pub fn Report.new(history: History, wind: WindLog, season_start: Moment) -> Repo
     season_start,
     depth_mm: if season.gauge.read_at is none { none } else { season.gauge.depth_mm },
     depth_at: season.gauge.read_at,
-    unconfirmed_change_mm: history.screened.unconfirmed_change_mm(),
+    unconfirmed_change_mm: history.unconfirmed_change_mm,
     hand_correction_mm: season.gauge.offset_mm,
     since_clear_spell: season.storms.last().map(storm => storm_totals(history, wind, storm, now)),
     last_24h: recent_totals(history, wind, 24h),

@@ -41,10 +41,6 @@ pub fn Screened.is_decided(self, at: Moment) -> Bool {
   not (@held.first() is some(first) and first.at <= at)
 }
 
-pub fn Screened.unconfirmed_change_mm(self) -> Int? {
-  (try @held.last()).mm - (try @kept.last()).mm
-}
-
 pub spec fn Screened.is_in_order(self) -> Bool {
   in_order(@kept, it => it.at)
     and in_order(@held, it => it.at)
