@@ -221,3 +221,8 @@ test "snow that a guide measures early in an outage is new snow, and isn't in th
   history = replay_until(readings, [by_hand(270, 1_150)], each(14 * 60, 270))
   expect history.snowfalls() == [150] and history.season.gauge.depth_mm == 1_150
 }
+
+test "a spike doesn't make a rimed sensor believable" {
+  rimed = List.filled(10, 2_000)
+  expect snowfall_in(60, List.filled(3, 1_000) + rimed + [5_000] + rimed) == 0
+}
