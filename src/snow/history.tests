@@ -226,3 +226,22 @@ test "a spike doesn't make a rimed sensor believable" {
   rimed = List.filled(10, 2_000)
   expect snowfall_in(60, List.filled(3, 1_000) + rimed + [5_000] + rimed) == 0
 }
+
+// The snow stays at 10,000 mm. Each false depth is impossible when the sensor first gives it.
+test "a sensor that wanders among impossible depths for two days adds no snow" (seed: u32) {
+  var rng = random.new(Int(seed)), false_depths = List<Int>()
+  step = [10, 30, 60, 120][rng.below(4)]
+  calm = List.filled(240 / step + 2, 10_000)
+  var depths = copy calm
+  for count in 1..=rng.below(47 * 60 / step) {
+    if false_depths.is_empty() or rng.below(10) == 0 {
+      error_mm = 200 + count * step * 200 / 60 + rng.below(300)
+      false_depths.push(10_000 + error_mm * [1, -1][rng.below(2)])
+      depths.push(false_depths[false_depths.size - 1])
+    } else {
+      depths.push(false_depths[rng.below(false_depths.size)] + rng.below(201) - 100)
+    }
+  }
+
+  expect snowfall_in(step, depths + calm) == 0
+}
