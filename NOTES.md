@@ -37,8 +37,9 @@ SPEC.md is a short brief, so these were decided without the owner.
 - A reading disagrees with a jump if it has gone back by more than 30 mm plus 10 mm an hour. A
   season's first depth is held too, and its margin is 30 mm plus 50 mm an hour, either way. Neither
   margin grows after 2 hours.
-- A change of more than 100 mm plus 200 mm an hour is impossible. A sensor that stays at such a
-  depth counts as out for 48 hours, and is then believed.
+- A change of more than 100 mm plus 200 mm an hour is impossible. Depths within 100 mm of such a one
+  are thrown out too, until the sensor is next believed, or for 48 hours at most. So a sensor that
+  stays there counts as out for that long, and is then believed.
 - Depth that's lost above 0 °C melts off the top. Any other loss is settling, which squeezes the
   least dense layer first. New snow is taken to be 100 kg/m³ and snow of unknown age 300. Once all of
   it is at 500, a loss comes off the top.

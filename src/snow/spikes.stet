@@ -96,7 +96,7 @@ pub fn screen(evidence: Evidence) -> Screened {
 
   claim result.is_held_briefly()
 
-  var screened = Screened {}, stuck_at: Sample? = none, follows_spike = false
+  var screened = Screened {}, faults = Faults {}, follows_spike = false
   for index, sample in evidence.samples {
     invariant screened.is_in_order()
     invariant every i in index..evidence.samples.size {
@@ -110,8 +110,8 @@ pub fn screen(evidence: Evidence) -> Screened {
     }
 
     last = screened.kept.last()
-    if last is some(previous) and is_impossible(previous, sample, stuck_at) {
-      stuck_at = sample
+    if last is some(previous) and is_impossible(previous, sample, faults) {
+      faults.add(sample)
       follows_spike = true
       screened.spike_count += 1
       continue
@@ -127,7 +127,7 @@ pub fn screen(evidence: Evidence) -> Screened {
     match verdict {
       :real => {
         screened.kept.push(sample)
-        stuck_at = none
+        faults = Faults {}
       }
       :spike => screened.spike_count += 1
       :overtaken => {
@@ -141,14 +141,23 @@ pub fn screen(evidence: Evidence) -> Screened {
   screened
 }
 
-// `stuck_at` is the latest impossible reading since `last`. Without it, a rimed sensor would be
-// believed as soon as enough time had passed for that much snow to fall.
-fn is_impossible(last: Sample, sample: Sample, stuck_at: Sample?) -> Bool {
-  is_stuck = stuck_at is some(stuck)
-    and distance(stuck, sample) <= max_step_mm
-    and distance(last, sample) > max_step_mm
-    and sample.at - last.at < max_stuck_time
-  is_stuck or distance(last, sample) > max_step_mm + change_in(sample.at - last.at, max_mm_per_hour)
+// The impossible depths that a sensor has given since it was last believed, lowest first. Without
+// them, a rimed sensor would be believed once enough time had passed for that much snow to fall.
+data Faults { depths: List<SensorDepth> = [] }
+
+fn Faults.add(edit self, sample: Sample) { @depths.insert(@count_below(sample.mm), sample.mm) }
+
+fn Faults.count_below(self, mm: Int) -> Size { @depths.partition_point(depth => depth < mm) }
+
+// How many of them suggest that the sensor is stuck at this sample's depth.
+fn Faults.count_against(self, last: Sample, sample: Sample) -> Int {
+  if distance(last, sample) <= max_step_mm or sample.at - last.at >= max_stuck_time { return 0 }
+  @count_below(sample.mm + max_step_mm + 1) - @count_below(sample.mm - max_step_mm)
+}
+
+fn is_impossible(last: Sample, sample: Sample, faults: Faults) -> Bool {
+  faults.count_against(last, sample) > 0
+    or distance(last, sample) > max_step_mm + change_in(sample.at - last.at, max_mm_per_hour)
 }
 
 // A jump is a spike if the depth comes back, or if the next reading or most of those after it

@@ -35,7 +35,7 @@ pub proof fn screening_is_final(earlier: Evidence, later: Evidence) {
         .leads_to(screen.given(later).after(n).screened, earlier.end)
       and if screen.given(earlier).after(n).screened.held.is_empty() {
         screen.given(earlier).after(n).screened == screen.given(later).after(n).screened
-          and screen.given(earlier).after(n).stuck_at == screen.given(later).after(n).stuck_at
+          and screen.given(earlier).after(n).faults == screen.given(later).after(n).faults
           and screen.given(earlier).after(n).follows_spike
             == screen.given(later).after(n).follows_spike
       } else {
