@@ -245,3 +245,14 @@ test "a sensor that wanders among impossible depths for two days adds no snow" (
 
   expect snowfall_in(step, depths + calm) == 0
 }
+
+test "spikes don't confirm a spike" {
+  calm = List.filled(3, 1_000)
+  spikes = each([1_250, 3_900, 3_900], [750, 0, 0], [1_250, 1_700, 1_700])
+  expect snowfall_in(60, calm + spikes + calm) == 0
+}
+
+test "a rimed sensor doesn't confirm a spike that's on the way to its depth" {
+  rimed = List.filled(10, 2_000)
+  expect snowfall_in(60, List.filled(3, 1_000) + rimed + [1_800] + rimed) == 0
+}
