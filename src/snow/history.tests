@@ -256,3 +256,35 @@ test "a rimed sensor doesn't confirm a spike that's on the way to its depth" {
   rimed = List.filled(10, 2_000)
   expect snowfall_in(60, List.filled(3, 1_000) + rimed + [1_800] + rimed) == 0
 }
+
+// The false depths that could be real last for less than an hour. The sensor may have been stuck
+// before them, and afterward is either stuck again or impossibly far from them.
+test "false depths that only impossible ones follow add no snow" (seed: u32) {
+  var rng = random.new(Int(seed))
+  (step, sign) = ([5, 10, 30, 60, 120][rng.below(5)], [1, -1][rng.below(2)])
+  calm = List.filled(240 / step + 2, 10_000)
+  var depths = copy calm, spike_mm = 31 + rng.below(70 + step * 200 / 60)
+  var wild_mm = spike_mm + 501 + rng.below(3_000)
+  if rng.below(2) == 0 {
+    depths.grow_by((240 + rng.below(1_200)) / step, 10_000 + sign * wild_mm)
+    spike_mm = wild_mm - rng.below(400)
+  }
+
+  depths.grow_by(1 + rng.below(60.ceil_div(step)), 10_000 + sign * spike_mm)
+  depths.grow_by(rng.below(600 / step), 10_000 + sign * wild_mm)
+  expect snowfall_in(step, depths + calm) == 0
+}
+
+// The tests of spikes would all pass if nothing were believed.
+test "one or two impossible spikes in heavy snow take none of it away" (seed: u32) {
+  var rng = random.new(Int(seed))
+  step = [5, 10, 30, 60, 120][rng.below(5)]
+  (calm_count, count, gain_mm) = (240 / step + 2, 600 / step, (12 + rng.below(89)) * step / 60)
+  var depths = List.filled_by(2 * calm_count + count, i => {
+    5_000 + (i - calm_count).clamp(0, count) * gain_mm
+  })
+
+  (place, error_mm) = (calm_count + rng.below(count), 1_000 + rng.below(3_000))
+  for i in 0..=rng.below(2) { depths[place + i] += error_mm }
+  expect snowfall_in(step, depths) == count * gain_mm
+}
