@@ -31,9 +31,10 @@ SPEC.md is a short brief, so these were decided without the owner.
 
 ## Other rules
 - A depth more than 30 mm from the last believed one is held for 2 hours. It's a spike if the depth
-  comes back in that time, or if the next reading or half of the readings disagree with it. So a
-  false depth that's physically possible and lasts over 2 hours is believed. A small dip right after
-  a spike waits for the next reading.
+  comes back in that time, or if the next reading or half of the readings disagree with it. It's
+  also one if most of them would be impossible even after it, or are back where the sensor was
+  stuck. So a false depth that's physically possible and lasts over 2 hours is believed. A small dip
+  right after a spike waits for the next reading.
 - A reading disagrees with a jump if it has gone back by more than 30 mm plus 10 mm an hour. A
   season's first depth is held too, and its margin is 30 mm plus 50 mm an hour, either way. Neither
   margin grows after 2 hours.

@@ -264,7 +264,7 @@ test "false depths that only impossible ones follow add no snow" (seed: u32) {
   (step, sign) = ([5, 10, 30, 60, 120][rng.below(5)], [1, -1][rng.below(2)])
   calm = List.filled(240 / step + 2, 10_000)
   var depths = copy calm, spike_mm = 31 + rng.below(70 + step * 200 / 60)
-  var wild_mm = spike_mm + 501 + rng.below(3_000)
+  var wild_mm = max(spike_mm + 501, 101 + 2 * step * 200 / 60) + rng.below(3_000)
   if rng.below(2) == 0 {
     depths.grow_by((240 + rng.below(1_200)) / step, 10_000 + sign * wild_mm)
     spike_mm = wild_mm - rng.below(400)
@@ -273,6 +273,10 @@ test "false depths that only impossible ones follow add no snow" (seed: u32) {
   depths.grow_by(1 + rng.below(60.ceil_div(step)), 10_000 + sign * spike_mm)
   depths.grow_by(rng.below(600 / step), 10_000 + sign * wild_mm)
   expect snowfall_in(step, depths + calm) == 0
+}
+
+test "a depth that's possible and lasts is believed, even just after a spike" {
+  expect snowfall_in(120, List.filled(4, 10_000) + [10_059] + List.filled(3, 10_726)) == 726
 }
 
 // The tests of spikes would all pass if nothing were believed.

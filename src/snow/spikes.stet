@@ -118,7 +118,7 @@ pub fn screen(evidence: Evidence) -> Screened {
     }
 
     verdict = if screened.held.is_empty() {
-      judge(evidence, index, last, follows_spike)
+      judge(evidence, index, last, follows_spike, faults)
     } else {
       Verdict.undecided
     }
@@ -160,9 +160,15 @@ fn is_impossible(last: Sample, sample: Sample, faults: Faults) -> Bool {
     or distance(last, sample) > max_step_mm + change_in(sample.at - last.at, max_mm_per_hour)
 }
 
-// A jump is a spike if the depth comes back, or if the next reading or most of those after it
-// disagree.
-fn judge(evidence: Evidence, place: Size, last: Sample?, follows_spike: Bool) -> Verdict {
+// A jump is a spike if the depth comes back, if the next reading disagrees, or if most of those
+// after it disagree or are impossible.
+fn judge(
+  evidence: Evidence,
+  place: Size,
+  last: Sample?,
+  follows_spike: Bool,
+  faults: Faults,
+) -> Verdict {
   require place < evidence.samples.size
   claim if result is :real {
     is_borne_out(last, evidence.samples[place], evidence.samples.get(place + 1))
@@ -193,7 +199,10 @@ fn judge(evidence: Evidence, place: Size, last: Sample?, follows_spike: Bool) ->
     if is_near(last, witness) { return :spike }
     if agrees(last, sample, witness) { agreeing += 1 } else if index == 0 { return :spike }
     if witness.at - sample.at >= confirm_time {
-      return if agreeing * 2 > index + 1 { :real } else { :spike }
+      witnesses = evidence.samples[place + 1..place + index + 2]
+      is_confirmed = agreeing * 2 > witnesses.size
+        and count_impossible(witnesses, sample, last, faults) * 2 <= witnesses.size
+      return if is_confirmed { :real } else { :spike }
     }
 
     heard_at = witness.at
@@ -204,6 +213,23 @@ fn judge(evidence: Evidence, place: Size, last: Sample?, follows_spike: Bool) ->
   } else {
     :undecided
   }
+}
+
+// How many witnesses would be impossible even if the jump were real, or are at a depth where the
+// sensor was stuck before it. One earlier spike doesn't show that, since snow may rise past it.
+fn count_impossible(witnesses: [Sample], jump: Sample, last: Sample?, earlier: Faults) -> Size {
+  var count: Size = 0, faults = Faults {}
+  for witness in witnesses {
+    if is_impossible(jump, witness, faults)
+        or (last is some(before) and earlier.count_against(before, witness) > 1) {
+      faults.add(witness)
+      count += 1
+    } else {
+      faults = Faults {}
+    }
+  }
+
+  count
 }
 
 // A hand measurement waits for the verdicts on earlier readings, but a sensor that has gone out may

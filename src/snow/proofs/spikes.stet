@@ -49,6 +49,7 @@ pub proof fn screening_is_final(earlier: Evidence, later: Evidence) {
         n - 1,
         screen.given(earlier).after(n - 1).screened.kept.last(),
         screen.given(earlier).after(n - 1).follows_spike,
+        screen.given(earlier).after(n - 1).faults,
       )
     }
   }
@@ -64,29 +65,30 @@ proof fn verdict_is_final(
   place: Size,
   last: Sample?,
   follows_spike: Bool,
+  faults: Faults,
 ) {
   require earlier.grows_into(later), place < earlier.samples.size
-  claim if judge(earlier, place, last, follows_spike) returns verdict
+  claim if judge(earlier, place, last, follows_spike, faults) returns verdict
       and verdict is not :undecided
-      and judge(later, place, last, follows_spike) returns again {
+      and judge(later, place, last, follows_spike, faults) returns again {
     again == verdict
   }
 
   // Both hear the same witnesses, for as long as the earlier one has any.
   prove every n in 0..earlier.samples.size - place {
-    if judge.given(earlier, place, last, follows_spike).reaches(n) {
-      judge.given(later, place, last, follows_spike).reaches(n)
-        and judge.given(earlier, place, last, follows_spike).after(n).agreeing
-          == judge.given(later, place, last, follows_spike).after(n).agreeing
-        and judge.given(earlier, place, last, follows_spike).after(n).heard_at
-          == judge.given(later, place, last, follows_spike).after(n).heard_at
+    if judge.given(earlier, place, last, follows_spike, faults).reaches(n) {
+      judge.given(later, place, last, follows_spike, faults).reaches(n)
+        and judge.given(earlier, place, last, follows_spike, faults).after(n).agreeing
+          == judge.given(later, place, last, follows_spike, faults).after(n).agreeing
+        and judge.given(earlier, place, last, follows_spike, faults).after(n).heard_at
+          == judge.given(later, place, last, follows_spike, faults).after(n).heard_at
     }
   }
 
   // If the earlier loop ran out of witnesses, the next one, if any, ends the same silence.
   spec count = earlier.samples.size - place - 1
-  prove if judge.given(earlier, place, last, follows_spike).reaches(count) {
-    judge.given(later, place, last, follows_spike).after(count).heard_at
+  prove if judge.given(earlier, place, last, follows_spike, faults).reaches(count) {
+    judge.given(later, place, last, follows_spike, faults).after(count).heard_at
       == earlier.samples[earlier.samples.size - 1].at
   }
 
@@ -97,27 +99,27 @@ proof fn verdict_is_final(
     }
   }
 
-  prove if judge(earlier, place, last, follows_spike) returns verdict
+  prove if judge(earlier, place, last, follows_spike, faults) returns verdict
       and verdict is not :undecided
-      and judge(later, place, last, follows_spike) returns again
-      and judge.given(earlier, place, last, follows_spike).reaches(count) {
+      and judge(later, place, last, follows_spike, faults) returns again
+      and judge.given(earlier, place, last, follows_spike, faults).reaches(count) {
     again == verdict
   }
 
   // Otherwise both stop at the same witness.
   prove every n in 0..count {
-    if judge(earlier, place, last, follows_spike) returns verdict
-        and judge(later, place, last, follows_spike) returns again
-        and judge.given(earlier, place, last, follows_spike).reaches(n)
-        and not judge.given(earlier, place, last, follows_spike).reaches(n + 1) {
+    if judge(earlier, place, last, follows_spike, faults) returns verdict
+        and judge(later, place, last, follows_spike, faults) returns again
+        and judge.given(earlier, place, last, follows_spike, faults).reaches(n)
+        and not judge.given(earlier, place, last, follows_spike, faults).reaches(n + 1) {
       again == verdict
     }
   }
 
   prove every n in 0..count + 1 {
-    if judge(earlier, place, last, follows_spike) returns verdict
-        and judge(later, place, last, follows_spike) returns again
-        and not judge.given(earlier, place, last, follows_spike).reaches(n) {
+    if judge(earlier, place, last, follows_spike, faults) returns verdict
+        and judge(later, place, last, follows_spike, faults) returns again
+        and not judge.given(earlier, place, last, follows_spike, faults).reaches(n) {
       again == verdict
     }
   }
