@@ -85,3 +85,9 @@ test "a storm on bare ground is counted, though a guide lowered the depth before
   season.read_sensor(hour(2), 200, false)
   expect season.snowfalls() == [200] and season.thicknesses() == [200]
 }
+
+test "one low reading in a clear spell doesn't join two storms" {
+  season = hourly([1_000, 1_200, 1_160, 1_148] + List.filled(16, 1_160) + [1_260])
+  expect season.snowfalls() == [200, 112] and season.thicknesses() == [1_000, 148, 112]
+  expect season.storms[1].started_at == hour(19)
+}
