@@ -1,3 +1,5 @@
+import random
+
 fn hour(number: Int) -> Moment { Moment.epoch() + 1h * number }
 
 fn hourly(depths: [Int], is_thawing: Bool = false) -> Season {
@@ -90,4 +92,27 @@ test "one low reading in a clear spell doesn't join two storms" {
   season = hourly([1_000, 1_200, 1_160, 1_148] + List.filled(16, 1_160) + [1_260])
   expect season.snowfalls() == [200, 112] and season.thicknesses() == [1_000, 148, 112]
   expect season.storms[1].started_at == hour(19)
+}
+
+test "whatever came before, twelve hours with no rise end a storm and leave a surface" (seed: u32) {
+  var rng = random.new(Int(seed)), depths = List<Int>(), mm = 5_000
+  for _ in 0..=rng.below(30) {
+    mm += [0, 1, -1, 12, -12, 25, -25, 60, -60][rng.below(9)]
+    depths.push(mm)
+  }
+
+  for _ in 0..(12 + rng.below(20)) {
+    mm -= [0, 0, 0, 1][rng.below(4)]
+    depths.push(mm)
+  }
+
+  season = hourly(depths + [mm + 100])
+  expect season.storms.size == hourly(depths).storms.size + 1
+  expect season.stack.layers.size == hourly(depths).stack.layers.size + 1
+  expect season.storms.last()?.started_at == hour(depths.size - 1)
+}
+
+test "light snow that never stops is one storm" {
+  mm_per_hour = each(1..=10)
+  expect hourly(List.filled_by(73, i => 500 + i * mm_per_hour)).snowfalls() == [72 * mm_per_hour]
 }
