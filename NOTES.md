@@ -47,6 +47,9 @@ SPEC.md is a short brief, so these were decided without the owner.
 - Believed depths are averaged over the last half hour. The cleaned depth follows that down at once,
   and up once it's over 30 mm higher, when the whole rise is counted as snow. Within a storm, a dip
   of up to 30 mm that comes back isn't new snow.
+- A storm starts at the last depth with no sign of snow, and at most 12 hours before the reading that
+  precedes its first counted snow. An uncounted rise of 10 mm is such a sign, until 12 hours pass
+  without another 10.
 - Depth and wind have their own outages. A spike isn't a reading, so a long run of spikes is an
   outage. So is the time before a season's first reading.
 - A wind reading speaks for the time since the one before it, unless that was an outage.

@@ -14,7 +14,7 @@ const smoothing_time = 30m
 // A hand measurement and a sensor's reading are of the same snow, unless an outage lies between.
 const comparison_time = max_silence
 
-// A reading that's less than this far above the cleaned depth shows no sign of snow.
+// A smaller rise than this is no sign of snow.
 const calm_mm = 10
 
 // Replaces each depth with the mean of the half hour up to it. The more often a sensor reports, the
@@ -78,6 +78,9 @@ pub spec fn Change.fresh_mm(self) -> Int {
 // above it is new snow too.
 data Peak { at: Moment, mm: Int }
 
+// A rise above the cleaned depth that's too small to count yet, and when it last grew.
+data Dusting { at: Moment, mm: Int }
+
 // `offset_mm` is added to the sensor's readings, to make them agree with hand measurements.
 pub type Gauge {
   pub readonly depth_mm: Size = 0,
@@ -86,6 +89,7 @@ pub type Gauge {
   sensor: Sample? = none,
   calm_at: Moment = Moment.epoch(),
   peak: Peak? = none,
+  dusting: Dusting? = none,
 }
   claim @calm_at <= @time()
   claim if @peak is some(peak) { peak.mm - @depth_mm <= 30 }
@@ -192,7 +196,15 @@ pub fn Gauge.follow(edit self, at: Moment, mm: Size) -> Change {
     @peak = none
   }
 
-  if mm - @depth_mm < calm_mm { @calm_at = at }
+  uncounted_mm = mm - @depth_mm
+  if uncounted_mm < calm_mm {
+    @dusting = none
+  } else if uncounted_mm >= (@dusting?.mm else 0) + calm_mm {
+    @dusting = Dusting { at, mm: uncounted_mm }
+  }
+
+  // A dusting may be the start of a storm, until it has lain through a clear spell.
+  if not (@dusting is some(dusting) and at - dusting.at < clear_spell) { @calm_at = at }
   @read_at = at
   change
 }
@@ -209,6 +221,6 @@ fn Gauge.change_to(self, mm: Size) -> Change {
 
   if gain <= noise_mm { return :steady }
 
-  // A dusting may have lain for days before this snow joined it.
+  // A dusting may have grown for days before this snow joined it.
   :rose(Rise { fresh_mm: gain, rebound_mm: 0, since: max(@calm_at, previous_at - clear_spell) })
 }
