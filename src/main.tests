@@ -409,7 +409,6 @@ test "a key ends when it's revoked, or its station or its guide is deleted" with
     expect post_depths(sensor, station, 0, [500]).status() == 401
     expect client.get("/stations").status() == 200
     expect ann.delete("/me").status() == 204
-    wait(1m)
     expect client.get("/stations").status() == 401
   })
 }
