@@ -413,6 +413,26 @@ test "a key ends when it's revoked, or its station or its guide is deleted" with
   })
 }
 
+test "however a key ends, its very next request to any route is refused" with scenarios {
+  (role, is_revoked, route) = (each("station", "guide", "client"), each(true, false), each(0..6))
+  with_server(() => {
+    ann = sign_up("ann")
+    station = add_station(ann)
+    (holder, key) = if role == "station" { add_key(ann, role, station) } else { add_key(ann, role) }
+    expect ann.delete(if is_revoked { key } else { "/me" }).status() == 204
+    reply = match route {
+      0 => holder.get("/stations")
+      1 => holder.get("{station}/report")
+      2 => holder.get("{station}/measurements")
+      3 => stored_readings(holder, station)
+      4 => measure(holder, station, "500")
+      else => post_depths(holder, station, 0, [500])
+    }
+
+    expect reply.status() == 401
+  })
+}
+
 test "an old session needs the password to make a key" with scenarios {
   with_server(() => {
     ann = sign_up("ann")
