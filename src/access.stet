@@ -2,12 +2,26 @@
 // caller themselves.
 import error
 import time
+import server/auth
 import server/http
+import server/members
 import server/private_rows { Private, Reader }
 import server/saved_state { Tx }
 import ./day { Day }
 import ./snow/reading { Measurement, Reading }
-import ./state { Role, State, Station }
+import ./state { database, Role, State, Station }
+
+// A guide's keys are deleted a little after their account is, and mustn't work in between.
+pub fn sign_in(request: http.SignInRequest) -> auth.SignIn<Text> {
+  guides = database.members()
+  found = members.identify_caller(request, guides)
+  if found is :known(caller)
+      and guides.get(database.state().grant_for(caller.caller_id).guide) is none {
+    return :bad
+  }
+
+  found
+}
 
 // Who is asking. The fields are private, so that handlers can't test a role or read a row.
 pub check Viewer { reader: Reader }

@@ -4,10 +4,8 @@
 import cores
 import settings
 import system
-import server/auth
 import server/config
 import server/http
-import server/members
 import server/private_rows
 import server/saved_state
 import ./access
@@ -39,10 +37,6 @@ fn add_routes(edit router: http.Router<Text>) {
   router.health("/healthz", () => true)
 }
 
-fn sign_in(request: http.SignInRequest) -> auth.SignIn<Text> {
-  members.identify_caller(request, database.members())
-}
-
 // HOSTS lists the names that the server answers to, and DATA is the folder for its data.
 fn main() {
   system.private_file_modes()  // so that this machine's other users can't read what it saves
@@ -64,7 +58,7 @@ fn main() {
         host,
         port,
         http_config,
-        sign_in,
+        access.sign_in,
         http.coded_errors,
         add_routes,
         store: database.upkeep(),
