@@ -92,6 +92,7 @@ pub type Gauge {
   dusting: Dusting? = none,
 }
   claim @calm_at <= @time()
+  claim if @read_at is none { @depth_mm == 0 }
   claim if @peak is some(peak) { peak.mm - @depth_mm <= 30 }
 
   // A correction never takes off more snow than the sensor sees, or it would hide the next storm.

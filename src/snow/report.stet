@@ -67,6 +67,16 @@ pub fn report_at(
   strong_kmh: Kmh,
   season_start: Moment,
 ) -> Report {
+  // So all that's claimed of these three is true of this station's data.
+  claim identical(
+    result,
+    Report(
+      history.replay(readings, measurements, end),
+      WindLog(readings, strong_kmh, end),
+      season_start,
+    ),
+  )
+
   replayed = history.replay(readings, measurements, end)
   Report(replayed, WindLog(readings, strong_kmh, end), season_start)
 }
@@ -74,7 +84,7 @@ pub fn report_at(
 pub fn Report.new(history: History, wind: WindLog, season_start: Moment) -> Report {
   require wind.coverage.end == history.coverage.end
   claim result.layers.sum(layer => layer.thickness_mm) == history.season.gauge.depth_mm
-  claim if result.depth_mm is some(mm) { mm == history.season.gauge.depth_mm }
+  claim (result.depth_mm else 0) == history.season.gauge.depth_mm
   claim result.storms.size == history.season.storms.size
   claim every index, storm in result.storms {
     storm.number == result.storms.size - index
