@@ -292,3 +292,13 @@ test "one or two impossible spikes in heavy snow take none of it away" (seed: u3
   for i in 0..=rng.below(2) { depths[place + i] += error_mm }
   expect snowfall_in(step, depths) == count * gain_mm
 }
+
+test "real snow just before a run of spikes still shows that they're impossible" {
+  depths = List.filled(3, 3_000) + [3_080, 3_400, 3_400, 3_400] + List.filled(3, 3_080)
+  expect snowfall_in(60, depths) == 80
+}
+
+test "snow is believed when it reaches a depth that a passing spike gave" {
+  depths = List.filled(3, 3_000) + [3_350, 5_000, 5_000] + List.filled(3, 3_300)
+  expect snowfall_in(60, depths) == 300
+}
