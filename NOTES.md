@@ -31,16 +31,17 @@ SPEC.md is a short brief, so these were decided without the owner.
 
 ## Other rules
 - A depth more than 30 mm from the last believed one is held for 2 hours. It's a spike if the depth
-  comes back in that time, or if the next reading or half of the readings disagree with it. It's
-  also one if most of them would be impossible even after it, or are back where the sensor was
-  stuck. So a false depth that's physically possible and lasts over 2 hours is believed. A small dip
-  right after a spike waits for the next reading.
+  comes back in that time, or if the next reading or half of the readings disagree with it. So a
+  false depth that's physically possible and lasts 2 hours is believed. A small dip right after a
+  spike waits for the next reading.
+- A reading can't confirm a jump if it would be impossible even after it, or is back where the sensor
+  was stuck. The jump then waits for other readings, however long that takes.
 - A reading disagrees with a jump if it has gone back by more than 30 mm plus 10 mm an hour. A
   season's first depth is held too, and its margin is 30 mm plus 50 mm an hour, either way. Neither
   margin grows after 2 hours.
-- A change of more than 100 mm plus 200 mm an hour is impossible. Depths within 100 mm of such a one
-  are thrown out too, until the sensor is next believed, or for 48 hours at most. So a sensor that
-  stays there counts as out for that long, and is then believed.
+- A change of more than 100 mm plus 200 mm an hour is impossible. A sensor that stays at such a
+  depth, moving by 100 mm at most each time, counts as out for 48 hours, and is then believed. Once
+  it has been there for 2 hours, other spikes don't end that.
 - Depth that's lost above 0 °C melts off the top. Any other loss is settling, which squeezes the
   least dense layer first. New snow is taken to be 100 kg/m³ and snow of unknown age 300. Once all of
   it is at 500, a loss comes off the top.

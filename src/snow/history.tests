@@ -227,23 +227,25 @@ test "a spike doesn't make a rimed sensor believable" {
   expect snowfall_in(60, List.filled(3, 1_000) + rimed + [5_000] + rimed) == 0
 }
 
-// The snow stays at 10,000 mm. Each false depth is impossible when the sensor first gives it.
+// The snow stays at 10,000 mm. Each false depth is impossible when the sensor first gives it. It
+// may come back to any at which it stayed for two hours.
 test "a sensor that wanders among impossible depths for two days adds no snow" (seed: u32) {
-  var rng = random.new(Int(seed)), false_depths = List<Int>()
+  var rng = random.new(Int(seed)), stuck_depths = List<Int>(), depths = List<Int>()
   step = [10, 30, 60, 120][rng.below(4)]
-  calm = List.filled(240 / step + 2, 10_000)
-  var depths = copy calm
-  for count in 1..=rng.below(47 * 60 / step) {
-    if false_depths.is_empty() or rng.below(10) == 0 {
-      error_mm = 200 + count * step * 200 / 60 + rng.below(300)
-      false_depths.push(10_000 + error_mm * [1, -1][rng.below(2)])
-      depths.push(false_depths[false_depths.size - 1])
-    } else {
-      depths.push(false_depths[rng.below(false_depths.size)] + rng.below(201) - 100)
+  while depths.size * step < 40 * 60 {
+    count = 1 + rng.below(360 / step)
+    error_mm = 200 + (depths.size + 1) * step * 200 / 60 + rng.below(1_000)
+    var mm = 10_000 + error_mm.round_up(250) * [1, -1][rng.below(2)]
+    if not stuck_depths.is_empty() and rng.below(2) == 0 {
+      mm = stuck_depths[rng.below(stuck_depths.size)]
     }
+
+    if (count - 1) * step >= 120 { stuck_depths.push(mm) }
+    for _ in 0..count { depths.push(mm + rng.below(101) - 50) }
   }
 
-  expect snowfall_in(step, depths + calm) == 0
+  calm = List.filled(240 / step + 2, 10_000)
+  expect snowfall_in(step, calm + depths + calm) == 0
 }
 
 test "spikes don't confirm a spike" {
@@ -255,6 +257,7 @@ test "spikes don't confirm a spike" {
 test "a rimed sensor doesn't confirm a spike that's on the way to its depth" {
   rimed = List.filled(10, 2_000)
   expect snowfall_in(60, List.filled(3, 1_000) + rimed + [1_800] + rimed) == 0
+  expect snowfall_in(120, [1_000, 1_000, 2_671, 2_671, 2_517] + List.filled(4, 2_671)) == 0
 }
 
 // The false depths that could be real last for less than an hour. The sensor may have been stuck
@@ -276,7 +279,8 @@ test "false depths that only impossible ones follow add no snow" (seed: u32) {
 }
 
 test "a depth that's possible and lasts is believed, even just after a spike" {
-  expect snowfall_in(120, List.filled(4, 10_000) + [10_059] + List.filled(3, 10_726)) == 726
+  calm = List.filled(4, 10_000)
+  expect snowfall_in(120, calm + [10_059] + List.filled(3, 10_726) + calm) == 726
 }
 
 // The tests of spikes would all pass if nothing were believed.

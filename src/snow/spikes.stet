@@ -105,10 +105,6 @@ pub fn screen(evidence: Evidence) -> Screened {
         and (every at in screened.overtaken { at < evidence.samples[i].at })
     }
 
-    invariant if screened.held.first() is some(first) {
-      every other in evidence.samples { other.at - first.at < 2h }
-    }
-
     last = screened.kept.last()
     if last is some(previous) and is_impossible(previous, sample, faults) {
       faults.add(sample)
@@ -117,10 +113,10 @@ pub fn screen(evidence: Evidence) -> Screened {
       continue
     }
 
-    verdict = if screened.held.is_empty() {
-      judge(evidence, index, last, follows_spike, faults)
-    } else {
-      Verdict.undecided
+    // A jump is only held past its two hours by readings that are impossible after it.
+    verdict: Verdict = match screened.held.first() {
+      none => judge(evidence, index, last, follows_spike, faults)
+      some(jump) => if sample.at - jump.at < confirm_time { :undecided } else { :spike }
     }
 
     follows_spike = verdict is :spike
@@ -141,27 +137,39 @@ pub fn screen(evidence: Evidence) -> Screened {
   screened
 }
 
-// The impossible depths that a sensor has given since it was last believed, lowest first. Without
-// them, a rimed sensor would be believed once enough time had passed for that much snow to fall.
-data Faults { depths: List<SensorDepth> = [] }
+// An impossible depth that a sensor first gave at `since`, and has given as lately as `latest`.
+data Fault { since: Moment, latest: Sample }
 
-fn Faults.add(edit self, sample: Sample) { @depths.insert(@count_below(sample.mm), sample.mm) }
+// A sensor's faults since it was last believed, ending with the latest. Without them, a rimed
+// sensor would be believed as soon as enough time had passed for that much snow to fall.
+data Faults { all: List<Fault> = [] }
 
-fn Faults.count_below(self, mm: Int) -> Size { @depths.partition_point(depth => depth < mm) }
+fn Faults.add(edit self, sample: Sample) {
+  known = @all.find_where(fault => is_in_step(fault.latest, sample))
+  since = if known is some(place) { @all.remove(place).since } else { sample.at }
+  @all.push(Fault { since, latest: sample })
+}
 
-// How many of them suggest that the sensor is stuck at this sample's depth.
-fn Faults.count_against(self, last: Sample, sample: Sample) -> Int {
-  if distance(last, sample) <= max_step_mm or sample.at - last.at >= max_stuck_time { return 0 }
-  @count_below(sample.mm + max_step_mm + 1) - @count_below(sample.mm - max_step_mm)
+// Whether the sensor is back at a depth where it stuck for two hours. A passing spike doesn't
+// count, since real snow may reach the same depth.
+fn Faults.has_stuck_at(self, sample: Sample) -> Bool {
+  @all.any(
+    fault => fault.latest.at - fault.since >= confirm_time and is_in_step(fault.latest, sample)
+  )
+}
+
+fn may_be_stuck(last: Sample, sample: Sample) -> Bool {
+  not is_in_step(last, sample) and sample.at - last.at < max_stuck_time
 }
 
 fn is_impossible(last: Sample, sample: Sample, faults: Faults) -> Bool {
-  faults.count_against(last, sample) > 0
+  has_stayed = faults.all.last() is some(fault) and is_in_step(fault.latest, sample)
+  (may_be_stuck(last, sample) and (has_stayed or faults.has_stuck_at(sample)))
     or distance(last, sample) > max_step_mm + change_in(sample.at - last.at, max_mm_per_hour)
 }
 
-// A jump is a spike if the depth comes back, if the next reading disagrees, or if most of those
-// after it disagree or are impossible.
+// A jump is a spike if the depth comes back, or if the next reading or most of those after it
+// disagree.
 fn judge(
   evidence: Evidence,
   place: Size,
@@ -174,12 +182,6 @@ fn judge(
     is_borne_out(last, evidence.samples[place], evidence.samples.get(place + 1))
   }
 
-  claim if result is :undecided {
-    every i in place..evidence.samples.size {
-      evidence.samples[i].at - evidence.samples[place].at < 2h
-    }
-  }
-
   sample = evidence.samples[place]
 
   // In heavy snow, a downward spike can pass for the depth coming back. If it were believed, the
@@ -189,22 +191,40 @@ fn judge(
     return :real
   }
 
-  var agreeing = 0, heard_at = sample.at
+  var votes = 0, agreeing = 0, heard_at = sample.at, later_faults = Faults {}
   for index, witness in evidence.samples[place + 1..] {
+    invariant if index == 0 {
+      votes == 0
+    } else {
+      is_borne_out(last, sample, evidence.samples.get(place + 1))
+    }
+
     if is_overtaken(sample, heard_at, witness.at, evidence.measured) { return :overtaken }
     if is_small {
       return if is_near(sample, witness) { :real } else { :spike }
     }
 
     if is_near(last, witness) { return :spike }
-    if agrees(last, sample, witness) { agreeing += 1 } else if index == 0 { return :spike }
-    if witness.at - sample.at >= confirm_time {
-      witnesses = evidence.samples[place + 1..place + index + 2]
-      is_confirmed = agreeing * 2 > witnesses.size
-        and count_impossible(witnesses, sample, last, faults) * 2 <= witnesses.size
-      return if is_confirmed { :real } else { :spike }
+    if agrees(last, sample, witness) {
+      // One spike can't confirm another, so the jump waits as it would through an outage.
+      is_stuck =
+        last is some(before) and may_be_stuck(before, witness) and faults.has_stuck_at(witness)
+      if is_stuck or is_impossible(sample, witness, later_faults) {
+        later_faults.add(witness)
+        continue
+      }
+
+      agreeing += 1
+    } else if votes == 0 {
+      return :spike
     }
 
+    votes += 1
+    if witness.at - sample.at >= confirm_time {
+      return if agreeing * 2 > votes { :real } else { :spike }
+    }
+
+    later_faults = Faults {}
     heard_at = witness.at
   }
 
@@ -213,23 +233,6 @@ fn judge(
   } else {
     :undecided
   }
-}
-
-// How many witnesses would be impossible even if the jump were real, or are at a depth where the
-// sensor was stuck before it. One earlier spike doesn't show that, since snow may rise past it.
-fn count_impossible(witnesses: [Sample], jump: Sample, last: Sample?, earlier: Faults) -> Size {
-  var count: Size = 0, faults = Faults {}
-  for witness in witnesses {
-    if is_impossible(jump, witness, faults)
-        or (last is some(before) and earlier.count_against(before, witness) > 1) {
-      faults.add(witness)
-      count += 1
-    } else {
-      faults = Faults {}
-    }
-  }
-
-  count
 }
 
 // A hand measurement waits for the verdicts on earlier readings, but a sensor that has gone out may
@@ -253,6 +256,8 @@ fn agrees(last: Sample?, jump: Sample, witness: Sample) -> Bool {
 fn is_near(last: Sample?, sample: Sample) -> Bool {
   last is some(previous) and distance(previous, sample) <= noise_mm
 }
+
+fn is_in_step(a: Sample, b: Sample) -> Bool { distance(a, b) <= max_step_mm }
 
 fn distance(a: Sample, b: Sample) -> Int { (a.mm - b.mm).abs() }
 

@@ -78,8 +78,12 @@ proof fn verdict_is_final(
   prove every n in 0..earlier.samples.size - place {
     if judge.given(earlier, place, last, follows_spike, faults).reaches(n) {
       judge.given(later, place, last, follows_spike, faults).reaches(n)
+        and judge.given(earlier, place, last, follows_spike, faults).after(n).votes
+          == judge.given(later, place, last, follows_spike, faults).after(n).votes
         and judge.given(earlier, place, last, follows_spike, faults).after(n).agreeing
           == judge.given(later, place, last, follows_spike, faults).after(n).agreeing
+        and judge.given(earlier, place, last, follows_spike, faults).after(n).later_faults
+          == judge.given(later, place, last, follows_spike, faults).after(n).later_faults
         and judge.given(earlier, place, last, follows_spike, faults).after(n).heard_at
           == judge.given(later, place, last, follows_spike, faults).after(n).heard_at
     }
@@ -89,7 +93,7 @@ proof fn verdict_is_final(
   spec count = earlier.samples.size - place - 1
   prove if judge.given(earlier, place, last, follows_spike, faults).reaches(count) {
     judge.given(later, place, last, follows_spike, faults).after(count).heard_at
-      == earlier.samples[earlier.samples.size - 1].at
+      == judge.given(earlier, place, last, follows_spike, faults).after(count).heard_at
   }
 
   prove every until: Moment {
