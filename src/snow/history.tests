@@ -306,3 +306,8 @@ test "snow is believed when it reaches a depth that a passing spike gave" {
   depths = List.filled(3, 3_000) + [3_350, 5_000, 5_000] + List.filled(3, 3_300)
   expect snowfall_in(60, depths) == 300
 }
+
+test "a downward spike in very heavy snow doesn't make the real depth impossible" {
+  depths = List.filled(3, 3_000) + [3_090, 3_180, 3_270, 3_360, each(3_190, 3_220), 3_540]
+  expect snowfall_in(60, depths + List.filled(3, 3_630)) == 630
+}
