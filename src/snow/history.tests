@@ -311,3 +311,20 @@ test "a downward spike in very heavy snow doesn't make the real depth impossible
   depths = List.filled(3, 3_000) + [3_090, 3_180, 3_270, 3_360, each(3_190, 3_220), 3_540]
   expect snowfall_in(60, depths + List.filled(3, 3_630)) == 630
 }
+
+// Snow falls at up to 100 mm an hour. The spike is up or down, and anywhere in the storm.
+test "one spike hides no more of a storm than noise could" (seed: u32) {
+  var rng = random.new(Int(seed))
+  step = [5, 10, 20, 30, 45, 60, 90, 120][rng.below(8)]
+  (calm_count, count, gain_mm) = (240 / step + 2, 600 / step, rng.below(101) * step / 60)
+  var depths = List.filled_by(2 * calm_count + count, i => {
+    5_000 + (i - calm_count).clamp(0, count) * gain_mm
+  })
+
+  place = calm_count + rng.below(count)
+  true_mm = depths[place]
+  for error_mm in -800..=800 by 10 {
+    depths[place] = true_mm + error_mm
+    expect snowfall_in(step, depths) >= count * gain_mm - 30
+  }
+}
