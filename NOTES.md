@@ -33,7 +33,8 @@ SPEC.md is a short brief, so these were decided without the owner.
 - A depth more than 30 mm from the last believed one is held for 2 hours. It's a spike if the depth
   comes back in that time, or if the next reading or half of the readings disagree with it. So a
   false depth that's physically possible and lasts 2 hours is believed. A small dip right after a
-  spike waits for the next reading.
+  spike waits for the next reading. So does a drop that ends a held rise, which is a spike if that
+  reading is possible after the rise, but not after the drop.
 - A reading can't confirm a jump if it would be impossible even after it, or is back where the sensor
   was stuck. The jump then waits for other readings, however long that takes.
 - A reading disagrees with a jump if it has gone back by more than 30 mm plus 10 mm an hour. A

@@ -185,11 +185,12 @@ fn judge(
   sample = evidence.samples[place]
 
   // In heavy snow, a downward spike can pass for the depth coming back. If it were believed, the
-  // storm would be measured from too low. So a dip after a spike waits for the next reading.
+  // storm would be measured from too low, or the real depth would seem impossible. So a dip after a
+  // spike waits for the next reading, and so does a drop that ends a rise.
   is_small = is_near(last, sample)
-  if is_small and not (follows_spike and last is some(previous) and sample.mm < previous.mm) {
-    return :real
-  }
+  is_dip = follows_spike and last is some(previous) and sample.mm < previous.mm
+  top = if follows_spike { top_of_rise(evidence.samples, place, last, faults) } else { none }
+  if is_small and not is_dip and top is none { return :real }
 
   var votes = 0, agreeing = 0, heard_at = sample.at, later_faults = Faults {}
   for index, witness in evidence.samples[place + 1..] {
@@ -200,8 +201,9 @@ fn judge(
     }
 
     if is_overtaken(sample, heard_at, witness.at, evidence.measured) { return :overtaken }
+    if index == 0 and top is some(high) and resumes_rise(high, sample, witness) { return :spike }
     if is_small {
-      return if is_near(sample, witness) { :real } else { :spike }
+      return if is_dip and not is_near(sample, witness) { :spike } else { :real }
     }
 
     if is_near(last, witness) { return :spike }
@@ -233,6 +235,20 @@ fn judge(
   } else {
     :undecided
   }
+}
+
+// The reading before this place, if that was higher, and had risen as heavy snow could.
+fn top_of_rise(samples: [Sample], place: Size, last: Sample?, faults: Faults) -> Sample? {
+  (below, top) = (try samples.get(place - 2), try samples.get(place - 1))
+  is_top = top.mm - below.mm > noise_mm and top.mm > samples[place].mm
+  if is_top and not is_impossible(try last, top, faults) { top } else { none }
+}
+
+// Whether `next` could follow the top of a rise, but not the drop that's between them.
+fn resumes_rise(top: Sample, drop: Sample, next: Sample) -> Bool {
+  next.mm > drop.mm
+    and is_impossible(drop, next, Faults {})
+    and not is_impossible(top, next, Faults {})
 }
 
 // A hand measurement waits for the verdicts on earlier readings, but a sensor that has gone out may
