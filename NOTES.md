@@ -60,7 +60,8 @@ SPEC.md is a short brief, so these were decided without the owner.
   spike waits for the next reading. So does a drop that ends a held rise, which is a spike if that
   reading is possible after the rise, but not after the drop.
 - A reading can't confirm a jump if it would be impossible even after it, or is back where the
-  sensor was stuck. The jump then waits for other readings, however long that takes.
+  sensor was stuck. The jump then waits for other readings, and is a spike if such a one comes 6
+  hours or more after it.
 - A reading disagrees with a jump if it has gone back by more than 30 mm plus 10 mm an hour. A
   season's first depth is held too, and its margin is 30 mm plus 50 mm an hour, either way. Neither
   margin grows after 2 hours.

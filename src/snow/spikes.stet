@@ -17,6 +17,9 @@ pub const noise_mm = 30
 // A larger change has to last this long to be believed.
 const confirm_time = 2h
 
+// Impossible readings can only keep a jump waiting this long, since each jump reads all of them.
+const max_wait = 6h
+
 // Snow can't come or go faster than this, however long the sensor says so.
 const max_step_mm = 100
 const max_mm_per_hour = 200
@@ -208,10 +211,11 @@ fn judge(
 
     if is_near(last, witness) { return :spike }
     if agrees(last, sample, witness) {
-      // One spike can't confirm another, so the jump waits as it would through an outage.
+      // One spike can't confirm another, so the jump waits for other readings.
       is_stuck =
         last is some(before) and may_be_stuck(before, witness) and faults.has_stuck_at(witness)
       if is_stuck or is_impossible(sample, witness, later_faults) {
+        if witness.at - sample.at >= max_wait { return :spike }
         later_faults.add(witness)
         continue
       }

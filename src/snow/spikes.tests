@@ -60,3 +60,9 @@ test "a downward spike in heavy snow isn't taken for the depth coming back" {
   expect kept_hourly([1_000, 1_006, 1_003, 1_044, 1_073, 975, 1_160, 1_198, 1_249])
     == [1_000, 1_006, 1_003, 1_160]
 }
+
+test "a jump waits through impossible readings for under six hours" {
+  (hours, held_count) = each((5, 1), (6, 0))
+  screened = screen_all(spaced(1h, [500, 500, 500, 600] + List.filled(hours, 5_000)))
+  expect screened.kept.size == 3 and screened.held.size == held_count
+}
