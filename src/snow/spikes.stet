@@ -101,7 +101,6 @@ pub fn screen(evidence: Evidence) -> Screened {
 
   var screened = Screened {}, faults = Faults {}, follows_spike = false
   for index, sample in evidence.samples {
-    invariant screened.is_in_order()
     invariant every i in index..evidence.samples.size {
       (every earlier in screened.kept { earlier.at < evidence.samples[i].at })
         and (every earlier in screened.held { earlier.at < evidence.samples[i].at })

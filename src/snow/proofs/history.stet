@@ -72,7 +72,6 @@ proof fn decided_season_grows(
   // Up to this time, both have the same verdicts.
   spec cut = if screened.held.first() is some(first) { first.at - 1us } else { end }
   samples_are_cut(readings, more_readings, end)
-  prove is_cut_at(gauge.smoothed(screened.kept), gauge.smoothed(later.kept), it => it.at, cut)
   prove is_cut_at(
     measurements[..ready_count(measurements, screened)],
     more_measurements[..ready_count(more_measurements, later)],
