@@ -1,48 +1,7 @@
 # Notes
 
 ## Open questions
-SPEC.md is a short brief, so these were decided without the owner.
-- **Are the thresholds right for your sensors?** A clear spell is 12 hours with no new snow, an
-  outage is over 2 hours with no believable reading, and a change of up to 30 mm may be noise. So a
-  dusting of 30 mm or less isn't reported until more snow joins it.
-- **Is 50 mm from one spike acceptable?** A reading that's up to 50 mm above the next one looks the
-  same as snow that fell and settled, so it isn't taken for a spike, and is counted. For a season's
-  first believed depth, which has nothing before it, that's 130 mm.
-  A smaller margin would cut off the peaks of real storms. One low reading counts too: 1,000, 970,
-  1,001 is a storm of 31 mm, which then replaces the real one in `since_clear_spell`.
-- **Is it acceptable to lose a peak that settles at once?** A rise that's back within 30 mm of the
-  last believed depth in 2 hours looks like a spike. So 45 mm that settles to 30 is no storm, and
-  shows as an outage. Believing it would count spikes of that size.
-- **Is 200 mm an hour the right limit, however long it lasts?** A sensor that comes back from a
-  day's outage 3,000 mm too high is believed. And real snow that ends where a spike just was can be
-  taken for a stuck sensor, for 48 hours. Both are marked incomplete. A daily limit would stop the
-  first.
-- **Can your sensors read well below zero?** A depth under zero is taken as zero, so one that reads
-  -200 mm on bare ground misses the first 200 mm of snow, in a total that's marked complete. A hand
-  measurement mends that only until the sensor next comes down to 30 mm. And a correction that's
-  made while it reads 30 or less stays through a melt. The alternative is a stored zero for each
-  station.
-- **Should an outage divide a storm?** If the sensor comes back no higher after 12 hours, it does,
-  and both storms are marked incomplete. Otherwise a station that's measured once a day would have
-  one storm all season.
-- **Should a held reading count as a working sensor?** It does, or every heavy storm would show an
-  outage. So if held readings turn out to be spikes, a total that was marked complete becomes
-  incomplete, up to 4 hours later than it would have.
-- **What does a hand measurement mean?** It's taken as the total depth at the station. While the
-  sensor works, it corrects the depth and isn't counted as snowfall, since the two may just differ
-  in their zero. During an outage it stands in for the sensor. Storm boards aren't recorded. So snow
-  that fell since the sensor's last reading is in the depth twice, until the next measurement: 55
-  mm, for one that's 55 minutes into snow of 60 mm an hour. And if a guide stands in at a spot
-  that's 300 mm shallower, the sensor's return is an incomplete storm of 300 mm. Guides could
-  instead say which of the two they mean.
-- **Should a sensor that freezes on one believable value count as out?** It doesn't, since that
-  looks the same as a calm spell.
-- **Who may be a guide?** Anyone who can reach the service may sign up, and sees only their own
-  stations. One account's quota of readings can take over 4 GB of memory, and a full server refuses
-  everyone's readings. Invitations or a smaller quota would limit that.
-- **Should old seasons be removable?** They aren't, so an owner who reaches 50,000 station-days has
-  to delete a station before any other can post for a new day. With 100 stations that takes 500
-  days.
+None.
 
 ## Rules that always hold
 1. Layer thicknesses add up to the cleaned snow depth, in whole millimeters.
@@ -52,6 +11,7 @@ SPEC.md is a short brief, so these were decided without the owner.
 5. A sensor spike isn't counted as snowfall.
 6. A client can change nothing, and nobody sees or changes another guide's stations.
 7. A reading or a hand measurement that was accepted stays as it was, until its station is deleted.
+8. With a join code set, nobody gets an account without it.
 
 ## Other rules
 - A depth more than 30 mm from the last believed one is held for 2 hours. It's a spike if the depth
@@ -95,3 +55,6 @@ SPEC.md is a short brief, so these were decided without the owner.
   the spikes, and the measurement stands in for it.
 - A key that can't use a route gets 403, or 401 on the routes that only take a session. Deleting a
   station ends its keys, and deleting an account ends all of them.
+- With a join code set, `POST /join` checks the code before the name and the password. A missing or
+  wrong one counts against its address as a sign-up with a taken name does. Past that limit, every
+  sign-up from there waits its turn or gets 429, whatever its code.
