@@ -163,3 +163,40 @@ test "what a report calls unconfirmed is what the jump adds once it's believed" 
   expect waiting.unconfirmed_change_mm == believed_mm - before_mm
   expect waiting.hand_correction_mm == believed.hand_correction_mm
 }
+
+// These depths from hour 1 on, after 100 calm hours. All are read at -5 °C.
+fn after_calm(calm_mm: Int, depths: [Int], first_hour: Int = 1) -> List<Reading> {
+  var readings = steady(-99, 100, calm_mm)
+  for index, mm in depths { readings.append(steady(first_hour + index, 1, mm)) }
+  for edit reading in readings { reading.temperature_c = -5.0 }
+  readings
+}
+
+// The report at the last reading.
+fn latest_report(readings: [Reading], measurements: [Measurement] = []) -> Report {
+  report_at(readings[readings.size - 1].at, readings, measurements, 30.0, readings[0].at)
+}
+
+fn Report.snowfalls(self) -> List<Snowfall> { @storms.map(storm => storm.totals.value.snowfall) }
+
+fn slow_storm_on(ground_mm: Int) -> List<Reading> {
+  after_calm(ground_mm, List.filled_by(15, index => ground_mm + 20 * (index + 1)))
+}
+
+test "a sensor that reads far below zero is out, since it can't see new snow" {
+  report = latest_report(slow_storm_on(-200))
+  expect report.snowfalls() == [Snowfall { mm: 100, complete: false }]
+  expect report.last_24h.snowfall == Snowfall { mm: 100, complete: false }
+  expect report.depth_outages == [OutageView { from: hour(-99), to: hour(9) }]
+  expect report.spikes_removed == 0
+}
+
+test "a sensor that reads below zero by no more than noise is working" {
+  expect latest_report(slow_storm_on(-30)).snowfalls() == [Snowfall { mm: 270, complete: true }]
+}
+
+test "a hand measurement puts a sensor that reads far below zero back to work" {
+  report = latest_report(slow_storm_on(-200), [Measurement { at: hour(-48), depth_mm: 0 }])
+  expect report.snowfalls() == [Snowfall { mm: 300, complete: true }]
+  expect report.depth_mm == 300 and report.hand_correction_mm == 200
+}
