@@ -27,6 +27,13 @@ pub fn replay(readings: [Reading], measurements: [Measurement], end: Moment) -> 
     any reading in readings { reading.at == at and reading.depth_mm is not none }
   }
 
+  // One that's too far below zero to see new snow doesn't, unless a guide has corrected it.
+  claim if measurements.is_empty() {
+    every at in result.coverage.times {
+      any sample in samples_in(readings) { sample.at == at and sample.mm >= -30 }
+    }
+  }
+
   // A spike doesn't, though a held reading does until it has its verdict.
   claim has_no_spike(result.screened.kept, samples_in(readings))
   claim result.coverage.times == (result.screened.kept + result.screened.held).map(it => it.at)

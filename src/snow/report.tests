@@ -200,3 +200,32 @@ test "a hand measurement puts a sensor that reads far below zero back to work" {
   expect report.snowfalls() == [Snowfall { mm: 300, complete: true }]
   expect report.depth_mm == 300 and report.hand_correction_mm == 200
 }
+
+// A guide may have measured the bare ground. If the report is to be trusted, it has to be right.
+test "wherever a sensor's zero is, a complete total misses no more snow than noise" (seed: u32) {
+  var rng = random.new(Int(seed))
+  (zero_mm, gain_mm, hours) = (50 - rng.below(551), 10 + rng.below(50), 7 + rng.below(12))
+  readings = after_calm(zero_mm, List.filled_by(hours + 3, i => zero_mm + gain_mm * min(i, hours)))
+  measurements = List.filled(rng.below(2), Measurement { at: hour(-48), depth_mm: 0 })
+  report = latest_report(readings, measurements)
+  for total in report.snowfalls() + [report.last_24h.snowfall] {
+    expect total.complete == (zero_mm >= -30 or not measurements.is_empty())
+    if total.complete { expect gain_mm * hours - 30 <= total.mm <= gain_mm * hours }
+  }
+}
+
+// The low readings may be believed, held or thrown out.
+test "over two hours far below zero make a total incomplete at once" (seed: u32) {
+  var rng = random.new(Int(seed)), readings = after_calm(-20, []), at = hour(0), seen_at = hour(0)
+  var was_out = false
+  for _ in 0..10 {
+    at += 1m * [1, 30, 60, 60, 119, 120][rng.below(6)]
+    depth_mm = [0, -20, -30, -31, -40, -100, -200][rng.below(7)]
+    readings.push(Reading { at, depth_mm, temperature_c: none, wind: none })
+    was_out = was_out or at - seen_at > 2h
+    if depth_mm >= -30 { seen_at = at }
+    if was_out {
+      expect not latest_report(readings).last_24h.snowfall.complete
+    }
+  }
+}
