@@ -6,7 +6,8 @@ None.
 ## Rules that always hold
 1. Layer thicknesses add up to the cleaned snow depth, in whole millimeters.
 2. Settling never reduces a storm's recorded snowfall, and nor does melting.
-3. A total that spans a sensor outage is marked incomplete.
+3. A total that spans a sensor outage is marked incomplete. So is one that spans over two hours in
+   which the sensor read too far below zero to see new snow.
 4. No report ever rates a slope as safe.
 5. A sensor spike isn't counted as snowfall.
 6. A client can change nothing, and nobody sees or changes another guide's stations.
@@ -39,6 +40,9 @@ None.
   pass without another 10.
 - Depth and wind have their own outages. A spike isn't a reading, so a long run of spikes is an
   outage. So is the time before a season's first reading.
+- A depth under zero is taken as zero. One that's more than 30 mm under, with any hand correction,
+  isn't a reading for depth outages, though it's no spike. That goes by the depth before averaging,
+  and holds while it's held too, since it's an outage on either verdict.
 - A wind reading speaks for the time since the one before it, unless that was an outage.
 - A storm's snowfall is also incomplete if the depth sensor was out in the 12 hours before or after
   it, since the storm may have been longer.

@@ -103,6 +103,11 @@ pub fn Gauge.new() -> Gauge { Gauge {} }
 // When the latest depth was read, or 1970 before the first.
 pub fn Gauge.time(self) -> Moment { @read_at else Moment.epoch() }
 
+// Whether no hand measurement has corrected the sensor, or is waiting to.
+pub spec fn Gauge.is_uncorrected(self) -> Bool {
+  @offset_mm == 0 and (@sensor is not none or @read_at is none)
+}
+
 // Whether `change` says how the depth went from `before` to this. If it's new snow, that began to
 // fall before now.
 pub spec fn Gauge.is_after(self, before: Gauge, change: Change) -> Bool {

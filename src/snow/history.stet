@@ -7,7 +7,7 @@ import ./gauge
 import ./order { has_between, in_order, is_cut_at, is_timeline, runs_until }
 import ./reading { HandDepth, Measurement, Reading, SensorDepth }
 import ./season { keeps_snowfall, Season }
-import ./spikes { Evidence, has_no_spike, Sample, Screened }
+import ./spikes { Evidence, has_no_spike, noise_mm, Sample, Screened }
 
 pub type History {
   pub readonly season: Season,
@@ -36,8 +36,9 @@ pub fn replay(readings: [Reading], measurements: [Measurement], end: Moment) -> 
 
   // A spike doesn't, though a held reading does until it has its verdict.
   claim has_no_spike(result.screened.kept, samples_in(readings))
-  claim result.coverage.times == (result.screened.kept + result.screened.held).map(it => it.at)
-  claim result.coverage.times.size + result.screened.spike_count == samples_in(readings).size
+  claim is_working_at(result.coverage.times, result.screened, result.season)
+  claim result.screened.kept.size + result.screened.held.size + result.screened.spike_count
+    == samples_in(readings).size
 
   // So held readings can put off an outage, but not for long.
   claim if result.screened.kept.last() is some(believed) and end - believed.at >= 6h {
@@ -63,17 +64,43 @@ pub fn replay(readings: [Reading], measurements: [Measurement], end: Moment) -> 
     season.correct(hand.at, hand.depth_mm)
   }
 
-  History { season, screened, coverage: coverage_of(screened, end), unconfirmed_change_mm }
+  coverage = coverage_of(screened, season, end)
+  History { season, screened, coverage, unconfirmed_change_mm }
 }
 
-fn coverage_of(screened: Screened, end: Moment) -> Coverage {
+// Whether these are the times of just those believed and held depths that, with their hand
+// corrections, are no more than 30 mm below zero.
+pub spec fn is_working_at(times: [Moment], screened: Screened, season: Season) -> Bool {
+  season.offsets_mm.size == screened.kept.size and every at: Moment {
+    times.has(at)
+      == ((any i in 0..screened.kept.size {
+        screened.kept[i].at == at and screened.kept[i].mm + season.offsets_mm[i] >= -30
+      })
+        or (any sample in screened.held {
+          sample.at == at and sample.mm + max(season.gauge.offset_mm, 0) >= -30
+        }))
+  }
+}
+
+fn coverage_of(screened: Screened, season: Season, end: Moment) -> Coverage {
   proved require screened.is_in_order(), screened.is_within(end), screened.is_held_briefly()
-  claim result.end == end and result.times == (screened.kept + screened.held).map(it => it.at)
+  proved require season.offsets_mm.size == screened.kept.size
+  claim result.end == end and is_working_at(result.times, screened, season)
   claim if screened.kept.last() is some(believed) and end - believed.at >= 6h {
     result.has_silence(believed.at, end)
   }
 
-  coverage = Coverage((screened.kept + screened.held).map(sample => sample.at), end)
+  var times = List<Moment>()
+  for index, sample in screened.kept {
+    if can_see_snow(sample, season.offsets_mm[index]) { times.push(sample.at) }
+  }
+
+  // A downward correction would shrink to fit a held depth, so it can't take one below zero.
+  for sample in screened.held {
+    if can_see_snow(sample, max(season.gauge.offset_mm, 0)) { times.push(sample.at) }
+  }
+
+  coverage = Coverage(times, end)
 
   // The silence is either before the held readings or after them.
   prove if screened.kept.last() is some(believed) and end - believed.at >= 6h {
@@ -83,6 +110,9 @@ fn coverage_of(screened: Screened, end: Moment) -> Coverage {
 
   coverage
 }
+
+// A depth below zero is taken as zero, so new snow is missed until it has made up the difference.
+fn can_see_snow(sample: Sample, offset_mm: Int) -> Bool { sample.mm + offset_mm >= -noise_mm }
 
 fn screen_depths(readings: [Reading], measurements: [Measurement], end: Moment) -> Screened {
   proved require runs_until(readings, it => it.at, end)
@@ -124,9 +154,16 @@ fn season_of(decided: Decided) -> Season {
   claim result.gauge.read_at is none
     or (any sample in decided.depths { result.gauge.read_at == sample.at })
     or (any hand in decided.hands { result.gauge.read_at == hand.at })
+  claim result.offsets_mm.size == decided.depths.size
+
+  // Only a hand measurement corrects the sensor.
+  claim if decided.hands.is_empty() { result.is_uncorrected() }
 
   var season = Season(), depths_read: Size = 0
   for count in 0..(decided.depths.size + decided.hands.size) {
+    invariant season.offsets_mm.size == depths_read <= decided.depths.size
+    invariant 0 <= count - depths_read <= decided.hands.size
+
     step = decided.step_after(depths_read, count - depths_read)
     if step.depth is :sensor(_) { depths_read += 1 }
     read_step(edit season, step)

@@ -8,11 +8,13 @@ pub data Storm { started_at: Moment, last_snow_at: Moment, snowfall_mm: Size }
 // New snow, and when it was seen.
 pub data Fall { at: Moment, mm: Size }
 
+// `offsets_mm` has the hand correction that each of the sensor's depths was left with.
 pub type Season {
   pub readonly gauge: Gauge = Gauge(),
   pub readonly stack: Stack = Stack(),
   pub readonly storms: List<Storm> = [],
   pub readonly falls: List<Fall> = [],
+  pub readonly offsets_mm: List<Int> = [],
 }
   // The layers add up to the cleaned depth.
   claim @stack.total_mm() == @gauge.depth_mm
@@ -52,6 +54,10 @@ pub fn Season.new() -> Season { Season {} }
 
 pub spec fn Season.total_snow_mm(self) -> Int { @falls.sum(fall => fall.mm) }
 
+pub spec fn Season.is_uncorrected(self) -> Bool {
+  @gauge.is_uncorrected() and every mm in @offsets_mm { mm == 0 }
+}
+
 // Whether this is `before` with one more depth. Only a rise in the cleaned depth is new snow, which
 // is dated to that depth's time.
 pub spec fn Season.follows(self, before: Season, at: Moment) -> Bool {
@@ -78,6 +84,7 @@ pub fn Season.read_sensor(edit self, at: Moment, mm: SensorDepth, is_thawing: Bo
 
   change = @gauge.read_sensor(at, mm)
   apply(change, at, is_thawing, edit @stack, edit @storms, edit @falls)
+  @offsets_mm.push(@gauge.offset_mm)
 }
 
 pub fn Season.read_hand(edit self, at: Moment, mm: HandDepth, is_thawing: Bool) {
