@@ -229,3 +229,21 @@ test "over two hours far below zero make a total incomplete at once" (seed: u32)
     }
   }
 }
+
+fn Report.thicknesses(self) -> List<Int> { @layers.map(layer => layer.thickness_mm) }
+
+test "a measurement in falling snow is compared with the sensor at its own minute" {
+  readings = after_calm(1_000, [1_060, 1_120, 1_180, 1_240, 1_240, 1_240])
+  (measured_mm, correction_mm) = each((1_115, 0), (1_215, 100))
+  report = latest_report(readings, [Measurement { at: hour(1) + 55m, depth_mm: measured_mm }])
+  expect report.depth_mm == 1_240 + correction_mm and report.hand_correction_mm == correction_mm
+  expect report.thicknesses() == [240, 1_000 + correction_mm]
+  expect report.snowfalls() == [Snowfall { mm: 240, complete: true }]
+}
+
+test "measuring just what the sensor reads in that minute leaves no correction" {
+  readings = after_calm(1_000, [1_025, 1_050, 1_075, 1_100])
+  report = latest_report(readings, [Measurement { at: hour(1), depth_mm: 1_025 }])
+  expect report.depth_mm == 1_100 and report.hand_correction_mm == 0
+  expect report.snowfalls() == [Snowfall { mm: 100, complete: true }]
+}
