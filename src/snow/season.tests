@@ -116,3 +116,51 @@ test "light snow that never stops is one storm" {
   mm_per_hour = each(1..=10)
   expect hourly(List.filled_by(73, i => 500 + i * mm_per_hour)).snowfalls() == [72 * mm_per_hour]
 }
+
+// What a straight line between two depths gives, this many minutes after the first, rounded down.
+fn on_line(from_mm: Int, to_mm: Int, minutes: Int, minutes_apart: Int) -> Int {
+  (from_mm * (minutes_apart - minutes) + to_mm * minutes).floor_div(minutes_apart)
+}
+
+// Six depths, which may be thin or below zero. The guide may first have made a wild measurement.
+test "measurements that agree with the sensor leave the season as it would have been" (seed: u32) {
+  var rng = random.new(Int(seed)), mm = [-20, 0, 10, 40, 1_000][rng.below(5)], at = hour(0)
+  var measured = hourly([mm]), unmeasured = hourly([mm])
+  for _ in 0..5 {
+    apart = [2, 7, 60, 120][rng.below(4)]
+    next_mm = max(mm + [0, 12, 25, -25, 60, -60, 200, -200][rng.below(8)], -20)
+    (minutes, is_thawing) = (rng.below(apart), rng.below(2) == 0)
+    agreed_mm = on_line(mm, next_mm, minutes, apart)
+    if agreed_mm >= 0 {
+      if minutes > 0 and rng.below(3) == 0 { measured.read_hand(at, rng.below(2_000), false) }
+      measured.read_hand(at + 1m * minutes, agreed_mm, false)
+    }
+
+    at += 1m * apart
+    mm = next_mm
+    measured.read_sensor(at, mm, is_thawing)
+    unmeasured.read_sensor(at, mm, is_thawing)
+    expect measured.gauge.offset_mm == 0 and measured.gauge.depth_mm == unmeasured.gauge.depth_mm
+    expect measured.storms == unmeasured.storms and measured.stack.layers == unmeasured.stack.layers
+  }
+}
+
+test "a guide's difference from the sensor only changes the bottom layer" (seed: u32) {
+  var rng = random.new(Int(seed)), mm = 5_000, at = hour(0)
+  var measured = hourly([mm]), unmeasured = hourly([mm])
+  for _ in 0..5 {
+    apart = [2, 7, 60, 120][rng.below(4)]
+    next_mm = mm + [0, 12, 25, -25, 60, -60, 200, -200][rng.below(8)]
+    (minutes, difference_mm) = (rng.below(apart), rng.below(401) - 200)
+    hand_mm = on_line(mm, next_mm, minutes, apart) + difference_mm
+    measured.read_hand(at + 1m * minutes, hand_mm, false)
+
+    at += 1m * apart
+    mm = next_mm
+    measured.read_sensor(at, mm, true)
+    unmeasured.read_sensor(at, mm, true)
+    expect measured.gauge.offset_mm == difference_mm and measured.storms == unmeasured.storms
+    expect measured.thicknesses()[0] == unmeasured.thicknesses()[0] + difference_mm
+    expect measured.thicknesses()[1..] == unmeasured.thicknesses()[1..]
+  }
+}
