@@ -13,6 +13,8 @@ None.
 6. A client can change nothing, and nobody sees or changes another guide's stations.
 7. A reading or a hand measurement that was accepted stays as it was, until its station is deleted.
 8. With a join code set, nobody gets an account without it.
+9. A measurement that agrees with the sensor at its own minute leaves no correction once the next
+   depth is believed, if that came within 2 hours of the last.
 
 ## Other rules
 - A depth more than 30 mm from the last believed one is held for 2 hours. It's a spike if the depth
@@ -54,6 +56,11 @@ None.
   layer. Later readings are shifted to match, until the next such measurement or the next season. An
   upward shift also ends when the sensor comes down to bare ground, and a downward one shrinks to
   the least depth that the sensor has seen since. Hand measurements never make an outage complete.
+- That shift is first worked out from the sensor's last depth. If its next is believed, and came
+  within 2 hours of the last, the shift becomes the measurement's difference from the straight line
+  between those two averaged depths, at its own minute and rounded down. That's neither snowfall nor
+  settling, and `unconfirmed_change_mm` leaves it out. Of several measurements between two depths,
+  only the latest counts then.
 - A hand measurement that follows a held reading only sets the depth, with no correction, until that
   reading has its verdict. If the sensor goes out first, the reading is thrown out and counted with
   the spikes, and the measurement stands in for it.

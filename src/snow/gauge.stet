@@ -3,7 +3,7 @@
 // follows the sensor down at once, but follows it up only once the rise is more than noise.
 import ./coverage { max_silence }
 import ./order { in_order }
-import ./reading { HandDepth, SensorDepth }
+import ./reading { HandDepth, Measurement, SensorDepth }
 import ./spikes { noise_mm, Sample }
 
 // This long without new snow ends a storm.
@@ -86,7 +86,7 @@ pub type Gauge {
   pub readonly depth_mm: Size = 0,
   pub readonly read_at: Moment? = none,
   pub readonly offset_mm: Int = 0,
-  sensor: Sample? = none,
+  pub readonly sensor: Sample? = none,
   calm_at: Moment = Moment.epoch(),
   peak: Peak? = none,
   dusting: Dusting? = none,
@@ -148,7 +148,8 @@ pub fn Gauge.change_if_believed(self, sample: Sample) -> Int? {
 }
 
 // While the sensor works, a difference from it says that its zero is off, and not that snow fell.
-// Otherwise the measurement stands in for it.
+// Otherwise the measurement stands in for it. This only knows the sensor's last depth, so a Season
+// revises the correction once it has the next.
 pub fn Gauge.read_hand(edit self, at: Moment, mm: HandDepth) -> Change {
   claim @is_after(old self, result) and @read_at == at
   claim @depth_mm <= mm <= @depth_mm + 30
@@ -169,8 +170,27 @@ pub fn Gauge.read_hand(edit self, at: Moment, mm: HandDepth) -> Change {
   @correct(at, mm)
 }
 
+// How far a measurement is above the straight line from the sensor's last depth to its next, or
+// none if an outage lies between those.
+pub fn Gauge.difference_from(self, hand: Measurement, next: Sample) -> Int? {
+  last = try @sensor_near(next.at)
+  (elapsed, span) = ((hand.at - last.at).micros(), (next.at - last.at).micros())
+  hand.depth_mm - (last.mm + ((next.mm - last.mm) * elapsed).floor_div(span))
+}
+
+// Changes the correction, and the depth with it. It can't take off more snow than the sensor sees.
+pub fn Gauge.set_offset(edit self, at: Moment, offset_mm: Int) -> Change {
+  claim @is_after(old self, result) and @read_at == at and result is :shifted(_)
+
+  sensor = @sensor else panic("only a sensor that has given a depth is corrected")
+  before_mm = max(sensor.mm + @offset_mm, 0)
+  @offset_mm = max(offset_mm, -max(sensor.mm, 0))
+  after_mm = max(sensor.mm + @offset_mm, 0)
+  @correct(at, max(@depth_mm + after_mm - before_mm, 0))
+}
+
 // Sets the depth, without taking the difference for snow that fell or settled.
-pub fn Gauge.correct(edit self, at: Moment, mm: HandDepth) -> Change {
+pub fn Gauge.correct(edit self, at: Moment, mm: Size) -> Change {
   require at >= @time()
   claim @is_after(old self, result) and @read_at == at
   claim @depth_mm == mm and result == :shifted(mm - old @depth_mm)

@@ -328,3 +328,22 @@ test "one spike hides no more of a storm than noise could" (seed: u32) {
     expect snowfall_in(step, depths) >= count * gain_mm - 30
   }
 }
+
+test "a measurement is compared with the averaged depths, once the later one is believed" {
+  readings =
+    hourly(0, [1_000, 1_000, 1_000]) + [130, 190, 250].map(number => depth_at(number, 1_060))
+  (number, offset_mm) = each((249, 15), (250, 0))
+  history = replay_until(readings, [by_hand(125, 1_015)], number)
+  expect history.season.gauge.offset_mm == offset_mm
+}
+
+// The jump at minute 150 is thrown out, but the next is believed within two hours of the last
+// depth.
+test "snow that a guide stood in for is counted once, though an earlier measurement is revised" {
+  readings = hourly(0, [1_000, 1_000, 1_000])
+    + [depth_at(150, 1_040)]
+    + [210, 270, 330].map(number => depth_at(number, 1_360))
+  history = replay_until(readings, [by_hand(130, 1_040), by_hand(180, 1_240)], 330)
+  expect history.screened.overtaken == [minute(150)] and history.snowfalls() == [360]
+  expect history.season.gauge.offset_mm == 0 and history.season.gauge.depth_mm == 1_360
+}

@@ -158,10 +158,15 @@ test "what a report calls unconfirmed is what the jump adds once it's believed" 
     measurements.push(Measurement { at: hour(jump_hour), depth_mm: believed_mm })
   }
 
+  // A measurement just before the jump is only compared with it once it's believed.
+  revision_mm = believed.hand_correction_mm - before.hand_correction_mm
+  is_compared = jump_hour <= 4 and measurements.any(it => hour(2) < it.at < hour(jump_hour))
+  if not is_compared { expect revision_mm == 0 }
+
   waiting = report_at(hour(jump_hour), readings[..4], measurements, 30.0, hour(0))
   expect waiting.last_24h.snowfall.mm == before.last_24h.snowfall.mm
-  expect waiting.unconfirmed_change_mm == believed_mm - before_mm
-  expect waiting.hand_correction_mm == believed.hand_correction_mm
+  expect waiting.unconfirmed_change_mm == believed_mm - before_mm - revision_mm
+  expect waiting.hand_correction_mm == before.hand_correction_mm
 }
 
 // These depths from hour 1 on, after 100 calm hours. All are read at -5 °C.

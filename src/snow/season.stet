@@ -1,12 +1,17 @@
 // One station's season so far: its storms, and the layers that they left.
 import ./gauge { Change, clear_spell, Gauge }
-import ./reading { HandDepth, SensorDepth }
+import ./reading { HandDepth, Measurement, SensorDepth }
+import ./spikes { Sample }
 import ./stack { Stack }
 
 pub data Storm { started_at: Moment, last_snow_at: Moment, snowfall_mm: Size }
 
 // New snow, and when it was seen.
 pub data Fall { at: Moment, mm: Size }
+
+// The latest measurement since the sensor's last depth, and the snow as it was before any of them.
+// Shifting the depth back wouldn't undo them, since that can't bring back a layer that one removed.
+data Pending { hand: Measurement, gauge: Gauge, stack: Stack }
 
 // `offsets_mm` has the hand correction that each of the sensor's depths was left with.
 pub type Season {
@@ -15,9 +20,13 @@ pub type Season {
   pub readonly storms: List<Storm> = [],
   pub readonly falls: List<Fall> = [],
   pub readonly offsets_mm: List<Int> = [],
+  pending: Pending? = none,
 }
   // The layers add up to the cleaned depth.
   claim @stack.total_mm() == @gauge.depth_mm
+  claim if @pending is some(pending) {
+    pending.stack.total_mm() == pending.gauge.depth_mm and pending.gauge.sensor == @gauge.sensor
+  }
 
   // All new snow belongs to just one storm.
   claim @storms.sum(storm => storm.snowfall_mm) == @falls.sum(fall => fall.mm)
@@ -55,7 +64,7 @@ pub fn Season.new() -> Season { Season {} }
 pub spec fn Season.total_snow_mm(self) -> Int { @falls.sum(fall => fall.mm) }
 
 pub spec fn Season.is_uncorrected(self) -> Bool {
-  @gauge.is_uncorrected() and every mm in @offsets_mm { mm == 0 }
+  @gauge.is_uncorrected() and @pending is none and every mm in @offsets_mm { mm == 0 }
 }
 
 // Whether this is `before` with one more depth. Only a rise in the cleaned depth is new snow, which
@@ -73,8 +82,34 @@ pub spec fn Season.follows(self, before: Season, at: Moment) -> Bool {
     }
 }
 
-// Depths have to be given in order of time.
+// Depths have to be given in order of time. This one may show what the sensor read at the minute of
+// a measurement, which is then compared with that in place of the last depth.
 pub fn Season.read_sensor(edit self, at: Moment, mm: SensorDepth, is_thawing: Bool) {
+  claim @gauge.read_at == at
+
+  // A correction ends on bare ground, and shrinks to what the sensor sees.
+  claim if old @pending is some(pending)
+      and (old @gauge).difference_from(pending.hand, Sample { at, mm }) is some(offset_mm) {
+    is_ended = offset_mm > 0 and old @gauge.sensor is some(last) and last.mm > 30 >= mm
+    @gauge.offset_mm == if is_ended { 0 } else { max(offset_mm, -max(mm, 0)) }
+  }
+
+  if @pending.take() is some(pending)
+      and @gauge.difference_from(pending.hand, Sample { at, mm }) is some(offset_mm) {
+    // The correction goes up before the snow changes, or down after. So the depth is never too
+    // shallow to show all that fell or settled.
+    @go_back(pending, max(offset_mm, pending.gauge.offset_mm))
+    @follow_sensor(at, mm, is_thawing)
+    @set_offset(min(offset_mm, @gauge.offset_mm))
+  } else {
+    @follow_sensor(at, mm, is_thawing)
+  }
+
+  @offsets_mm.push(@gauge.offset_mm)
+}
+
+fn Season.follow_sensor(edit self, at: Moment, mm: SensorDepth, is_thawing: Bool) {
+  proved require @pending is none
   claim @follows(old self, at)
 
   // A rise is counted, but for the part that may be noise.
@@ -84,11 +119,38 @@ pub fn Season.read_sensor(edit self, at: Moment, mm: SensorDepth, is_thawing: Bo
 
   change = @gauge.read_sensor(at, mm)
   apply(change, at, is_thawing, edit @stack, edit @storms, edit @falls)
-  @offsets_mm.push(@gauge.offset_mm)
+}
+
+// Replaces all that the pending measurements did with this correction.
+fn Season.go_back(edit self, take pending: Pending, offset_mm: Int) {
+  proved require @pending is none, pending.stack.total_mm() == pending.gauge.depth_mm
+  claim @storms == old @storms and @falls == old @falls
+
+  now = @gauge.time()
+  Pending { hand: _, gauge, stack } = take pending
+  @gauge = gauge
+  @stack = stack
+  change = @gauge.set_offset(now, offset_mm)
+  apply(change, now, false, edit @stack, edit @storms, edit @falls)
+}
+
+fn Season.set_offset(edit self, offset_mm: Int) {
+  claim @storms == old @storms and @falls == old @falls
+
+  now = @gauge.time()
+  change = @gauge.set_offset(now, offset_mm)
+  apply(change, now, false, edit @stack, edit @storms, edit @falls)
 }
 
 pub fn Season.read_hand(edit self, at: Moment, mm: HandDepth, is_thawing: Bool) {
   claim @follows(old self, at)
+
+  hand = Measurement { at, depth_mm: mm }
+  if edit @pending is some(pending) {
+    pending.hand = hand
+  } else {
+    @pending = Pending { hand, gauge: @gauge, stack: @stack }
+  }
 
   change = @gauge.read_hand(at, mm)
   apply(change, at, is_thawing, edit @stack, edit @storms, edit @falls)
@@ -100,6 +162,11 @@ pub fn Season.stand_in(edit self, at: Moment, mm: HandDepth, is_thawing: Bool) {
 
   change = @gauge.follow(at, mm)
   apply(change, at, is_thawing, edit @stack, edit @storms, edit @falls)
+
+  // That may have been new snow, which mustn't be undone and counted again.
+  if @pending is some(pending) {
+    @pending = Pending { hand: pending.hand, gauge: @gauge, stack: @stack }
+  }
 }
 
 // Sets the depth to a hand measurement that can't be taken for snowfall yet.
@@ -109,6 +176,36 @@ pub fn Season.correct(edit self, at: Moment, mm: HandDepth) {
 
   change = @gauge.correct(at, mm)
   apply(change, at, false, edit @stack, edit @storms, edit @falls)
+}
+
+// Whether a measurement's difference from the sensor is the whole correction, once the next depth
+// comes within two hours of the last. So one that agrees leaves none. `sensor_mm` is on the line
+// between those depths, rounded down. Nothing calls this, since it's only here to be proved.
+pub fn Season.corrects_by_difference(
+  edit self,
+  hand: Measurement,
+  next: Sample,
+  sensor_mm: SensorDepth,
+  is_thawing: Bool,
+) -> ProofOnly<Bool> {
+  claim result
+
+  last = @gauge.sensor else return proof_only(true)
+  if not (last.at <= hand.at < next.at <= last.at + 2h) { return proof_only(true) }
+  (elapsed, span) = ((hand.at - last.at).micros(), (next.at - last.at).micros())
+  remainder = (next.mm - last.mm) * elapsed - (sensor_mm - last.mm) * span
+  if not (0 <= remainder < span) { return proof_only(true) }
+
+  prove ((next.mm - last.mm) * elapsed).floor_div(span) == sensor_mm - last.mm
+  @read_hand(hand.at, hand.depth_mm, is_thawing)
+  prove @pending?.hand == hand and @gauge.sensor == last
+  prove @gauge.difference_from(hand, next) == hand.depth_mm - sensor_mm
+  @read_sensor(next.at, next.mm, is_thawing)
+
+  // A correction ends on bare ground, and shrinks to what the sensor sees.
+  difference_mm = hand.depth_mm - sensor_mm
+  is_ended = difference_mm > 0 and last.mm > 30 >= next.mm
+  proof_only(@gauge.offset_mm == if is_ended { 0 } else { max(difference_mm, -max(next.mm, 0)) })
 }
 
 // This takes the season's parts, since a whole Season's layers always match its gauge.

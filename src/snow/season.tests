@@ -47,7 +47,7 @@ test "a hand measurement corrects a working sensor, without changing storms or s
   expect season.gauge.depth_mm == mm
 
   season.read_sensor(hour(3), 920, false)
-  expect season.snowfalls() == [120] and season.thicknesses() == [mm - 100, 120]
+  expect season.snowfalls() == [120] and season.thicknesses() == [mm - 110, 120]
 }
 
 test "a hand measurement doesn't lose the start of a storm" {
@@ -163,4 +163,28 @@ test "a guide's difference from the sensor only changes the bottom layer" (seed:
     expect measured.thicknesses()[0] == unmeasured.thicknesses()[0] + difference_mm
     expect measured.thicknesses()[1..] == unmeasured.thicknesses()[1..]
   }
+}
+
+test "a measurement is only compared with a next depth that's within two hours of the last" {
+  var season = hourly([1_000])
+  (late, offset_mm) = each((0m, 0), (1m, 50))
+  season.read_hand(hour(1), 1_050, false)
+  season.read_sensor(hour(2) + late, 1_100, false)
+  expect season.gauge.offset_mm == offset_mm and season.snowfalls() == [100]
+}
+
+test "a difference from the sensor isn't snowfall on bare ground either" {
+  var season = hourly([0])
+  (hand_mm, layers) = each((0, [5]), (55, [60]))
+  season.read_hand(hour(0) + 55m, hand_mm, false)
+  season.read_sensor(hour(1), 60, false)
+  expect season.snowfalls() == [60] and season.thicknesses() == layers[..]
+}
+
+test "a guide who finds more than the sensor's first snow has found old snow under it" {
+  var season = hourly([each(0, -200)])
+  ground_mm = season.gauge.sensor?.mm else panic("it has read one depth")
+  season.read_hand(hour(0) + 55m, 155, false)
+  season.read_sensor(hour(1), ground_mm + 60, false)
+  expect season.snowfalls() == [60] and season.thicknesses() == [100, 60]
 }
