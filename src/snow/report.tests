@@ -252,3 +252,19 @@ test "measuring just what the sensor reads in that minute leaves no correction" 
   expect report.depth_mm == 1_100 and report.hand_correction_mm == 0
   expect report.snowfalls() == [Snowfall { mm: 100, complete: true }]
 }
+
+test "a rimed sensor that returns from an outage makes up no storm" {
+  depths = List.filled(5, 4_000) + List.filled(3, 1_000)
+  report = latest_report(after_calm(1_000, depths, first_hour: 24))
+  expect report.storms.is_empty() and report.surfaces.is_empty()
+  expect report.depth_mm == 1_000 and report.spikes_removed == 5
+  expect report.last_24h.snowfall == Snowfall { mm: 0, complete: false }
+}
+
+test "a day's outage can hide 1,960 mm of snow, and no more" {
+  believed = latest_report(after_calm(1_000, List.filled(3, 2_960), first_hour: 24))
+  expect believed.snowfalls() == [Snowfall { mm: 1_960, complete: false }]
+
+  refused = latest_report(after_calm(1_000, List.filled(3, 2_961), first_hour: 24))
+  expect refused.storms.is_empty() and refused.depth_mm == 1_000 and refused.spikes_removed == 3
+}
