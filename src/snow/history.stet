@@ -7,7 +7,7 @@ import ./gauge
 import ./order { has_between, in_order, is_cut_at, is_timeline, runs_until }
 import ./reading { HandDepth, Measurement, Reading, SensorDepth }
 import ./season { keeps_snowfall, Season }
-import ./spikes { Evidence, has_no_spike, noise_mm, Sample, Screened }
+import ./spikes { Evidence, has_no_leap, has_no_spike, noise_mm, Sample, Screened }
 
 pub type History {
   pub readonly season: Season,
@@ -35,7 +35,7 @@ pub fn replay(readings: [Reading], measurements: [Measurement], end: Moment) -> 
   }
 
   // A spike doesn't, though a held reading does until it has its verdict.
-  claim has_no_spike(result.screened.kept, samples_in(readings))
+  claim has_no_spike(result.screened.kept, samples_in(readings)) and has_no_leap(result.screened.kept)
   claim is_working_at(result.coverage.times, result.screened, result.season)
   claim result.screened.kept.size + result.screened.held.size + result.screened.spike_count
     == samples_in(readings).size

@@ -80,6 +80,16 @@ pub spec fn has_no_spike(kept: [Sample], samples: [Sample]) -> Bool {
   }
 }
 
+// Whether snow could come or go so fast. These numbers are its own too.
+pub spec fn is_possible(before: Sample, after: Sample) -> Bool {
+  (mm, seconds) = ((after.mm - before.mm).abs(), (after.at - before.at).seconds())
+  (mm - 100) * 3_600 <= 200 * seconds and (mm - 1_000) * 3_600 <= 40 * seconds
+}
+
+pub spec fn has_no_leap(kept: [Sample]) -> Bool {
+  every k in 1..kept.size { is_possible(kept[k - 1], kept[k]) }
+}
+
 type Verdict = real | spike | overtaken | undecided
 
 // All that's known at `end`. `measured` is when guides measured the snow.
@@ -94,8 +104,9 @@ pub fn screen(evidence: Evidence) -> Screened {
   claim result.kept.size + result.held.size + result.spike_count == evidence.samples.size
   claim result.is_in_order() and result.is_within(evidence.end)
 
-  // No spike is believed.
+  // No spike is believed, and nor is an impossible change, however long it lasts.
   claim has_no_spike(result.kept, evidence.samples)
+  claim has_no_leap(result.kept)
 
   claim result.is_held_briefly()
 

@@ -1,3 +1,5 @@
+import random
+
 fn spaced(step: Duration, depths: [Int]) -> List<Sample> {
   List.filled_by(depths.size, i => Sample { at: Moment.epoch() + step * i, mm: depths[i] })
 }
@@ -65,4 +67,20 @@ test "a jump waits through impossible readings for under six hours" {
   (hours, held_count) = each((5, 1), (6, 0))
   screened = screen_all(spaced(1h, [500, 500, 500, 600] + List.filled(hours, 5_000)))
   expect screened.kept.size == 3 and screened.held.size == held_count
+}
+
+test "after a silence of any length, a lasting change is believed just if it's possible" (
+  seed: u32,
+) {
+  var rng = random.new(Int(seed))
+  (minutes, sign) = (1 + rng.below([600, 9_000][rng.below(2)]), [1, -1][rng.below(2)])
+  most_mm = min(100 + minutes * 200 / 60, 1_000 + minutes * 40 / 60)
+  calm = spaced(1h, [10_000, 10_000, 10_000])
+  for change_mm in [most_mm, most_mm + 1] {
+    after = [0, 1, 2].map(hour => {
+      Sample { at: calm[2].at + 1m * minutes + 1h * hour, mm: 10_000 + sign * change_mm }
+    })
+
+    expect screen_all(calm + after).kept.has(after[0]) == (change_mm == most_mm)
+  }
 }
