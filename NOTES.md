@@ -28,9 +28,9 @@ None.
 - A reading disagrees with a jump if it has gone back by more than 30 mm plus 10 mm an hour. A
   season's first depth is held too, and its margin is 30 mm plus 50 mm an hour, either way. Neither
   margin grows after 2 hours.
-- A change of more than 100 mm plus 200 mm an hour is impossible. A sensor that stays at such a
-  depth, moving by 100 mm at most each time, counts as out for 48 hours, and is then believed. Once
-  it has been there for 2 hours, other spikes don't end that.
+- A sensor that stays at an impossible depth, moving by 100 mm at most each time, counts as out
+  until 48 hours after its last believed one. It's then believed, as soon as the change is within
+  both of README.md's limits. Once it has been there for 2 hours, other spikes don't end that.
 - Depth that's lost above 0 °C melts off the top. Any other loss is settling, which squeezes the
   least dense layer first. New snow is taken to be 100 kg/m³ and snow of unknown age 300. Once all
   of it is at 500, a loss comes off the top.

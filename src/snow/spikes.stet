@@ -24,6 +24,10 @@ const max_wait = 6h
 const max_step_mm = 100
 const max_mm_per_hour = 200
 
+// Nor can it keep that up for long, as it would have to through an outage.
+const max_burst_mm = 1_000
+const max_lasting_mm_per_hour = 40
+
 // A sensor that stays at an impossible depth for this long has probably been moved.
 const max_stuck_time = 48h
 
@@ -178,7 +182,14 @@ fn may_be_stuck(last: Sample, sample: Sample) -> Bool {
 fn is_impossible(last: Sample, sample: Sample, faults: Faults) -> Bool {
   has_stayed = faults.all.last() is some(fault) and is_in_step(fault.latest, sample)
   (may_be_stuck(last, sample) and (has_stayed or faults.has_stuck_at(sample)))
-    or distance(last, sample) > max_step_mm + change_in(sample.at - last.at, max_mm_per_hour)
+    or distance(last, sample) > max_change_in(sample.at - last.at)
+}
+
+fn max_change_in(time: Duration) -> Int {
+  min(
+    max_step_mm + change_in(time, max_mm_per_hour),
+    max_burst_mm + change_in(time, max_lasting_mm_per_hour),
+  )
 }
 
 // A jump is a spike if the depth comes back, or if the next reading or most of those after it
