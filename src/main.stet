@@ -4,6 +4,7 @@
 import cores
 import settings
 import system
+import server/account
 import server/config
 import server/http
 import server/private_rows
@@ -24,6 +25,9 @@ claim never uses private_rows.read_as except [
   state.State.rules,
 ]
 
+// Nobody signs up but through the route that checks the join code.
+claim never uses account.sign_up_with_rules except [accounts.join]
+
 fn add_routes(edit router: http.Router<Text>) {
   accounts.add_routes(edit router)
   stations.add_routes(edit router)
@@ -37,11 +41,13 @@ fn add_routes(edit router: http.Router<Text>) {
   router.health("/healthz", () => true)
 }
 
-// HOSTS lists the names that the server answers to, and DATA is the folder for its data.
+// HOSTS lists the names that the server answers to, and DATA is the folder for its data. JOIN_CODE,
+// if it's set, is needed to sign up.
 fn main() {
   system.private_file_modes()  // so that this machine's other users can't read what it saves
   host = settings.host("HOST") else "127.0.0.1"
   port = settings.port("PORT") else 8080
+  joining = accounts.Joining { code: settings.secret("JOIN_CODE") }
 
   http_config = http.Config {
     max_body: 65_536,
@@ -50,7 +56,7 @@ fn main() {
 
   // Check the settings first, since opening the data may upgrade it, and that can't be undone.
   http_config.validate(host)
-  with saved_state.Store = database.open() {
+  with saved_state.Store = database.open(), settings.Given = settings.give(joining) {
     // Up to four cores serve requests. They share what's provided above, and each has its own
     // copy of anything that's created inside this call.
     cores.each(config.core_count(port), _ => {

@@ -6,7 +6,10 @@ import tasks
 import time
 import server/access_test { Customer }
 import server/request_search
-import server/scenarios { Reply, TestClient, anonymous, as_user, day, kill, start, wait }
+import server/scenarios {
+  Reply, TestClient, anonymous, as_user, checkpoint, count_writes_containing, day, kill, start,
+  wait,
+}
 import server/two_worlds
 import ./snow/reading { Measurement, Reading }
 import ./snow/report { report_at }
@@ -452,5 +455,133 @@ test "another guide and their client can't read a report" with scenarios {
     }
 
     expect anonymous().get("{station}/report").status() == 401
+  })
+}
+
+fn with_join_code(scenario: fn()) {
+  scenarios.run(main, settings: ["JOIN_CODE=north-ridge"], scenario)
+}
+
+// `code` is JSON.
+fn join(name: Str, code: Str?, password: Str = "a long password") -> Reply {
+  body = json.object().put("name", name).put("password", password).finish()
+  field = if code is some(text) { `,"code":` + text } else { "" }
+  anonymous().post("/join", body.trim_suffix("}") + field + "}")
+}
+
+fn can_log_in(name: Str) -> Bool {
+  anonymous().post("/login", "name={name}&password=a+long+password", :form).status() == 200
+}
+
+test "a join code closes sign-up, and not logging in or existing keys" with scenarios {
+  with_server(() => {
+    expect join("ann", none).status() == 200
+    client = add_key(sign_up("cy"), "client").0
+    start(["JOIN_CODE=north-ridge"])
+    expect can_log_in("ann") and client.get("/stations").status() == 200
+    for name in ["bob", "ann"] {
+      expect join(name, none).status() == 403 and join(name, `"North-ridge"`).status() == 403
+    }
+
+    expect not can_log_in("bob")
+    expect join("bob", `"north-ridge"`).status() == 200 and can_log_in("bob")
+    expect join("ann", `"north-ridge"`).status() == 409
+    form = "name=di&password=a+long+password&code=north-ridge"
+    expect anonymous().post("/join", form, :form).status() == 200
+  })
+}
+
+test "anything but the exact join code gets the same refusal, whatever else is sent"
+    with scenarios {
+  with_join_code(() => {
+    _ = join("ann", `"north-ridge"`)
+    refusal = join("bob", none)
+    for code in [
+      `""`,
+      `"north-ridg"`,
+      `"north-ridge2"`,
+      `" north-ridge"`,
+      `"north-ridge\n"`,
+      `"north-ridge\u0000"`,
+      `["north-ridge"]`,
+      "null",
+      "true",
+      "0",
+    ] {
+      for reply in [join("bob", code), join("ann", code), join("", code, password: "")] {
+        expect reply.status() == 403 and reply.body == refusal.body
+      }
+    }
+
+    expect not can_log_in("bob") and not can_log_in("newcomer")
+  })
+}
+
+test "with no join code, or an empty one, anyone may join and a code is ignored" with scenarios {
+  with_server(() => {
+    if each(true, false) { start(["JOIN_CODE="]) }
+    for index, code in [none, some(`"anything"`), some("7")] {
+      expect join("guide{index}", code).status() == 200
+    }
+  })
+}
+
+test "the join code is in no reply, log or file" with scenarios {
+  with_server(() => {
+    since = checkpoint()
+    start(["JOIN_CODE=north-ridge"])
+    code = `"north-ridge"`
+    for reply in [
+      join("ann", code),
+      join("ann", code),
+      join("bob", code, password: ""),
+      join("bob", `"north-ridge!"`),
+      join("bob", "[{code}]"),
+      join("bob", none),
+    ] {
+      expect not reply.contains("north-ridge")
+    }
+
+    wait(2m)  // The log is written a little later.
+    expect since.was_logged("/join") and since.places_reached("north-ridge").is_empty()
+    expect count_writes_containing("north-ridge") == 0
+  })
+}
+
+// How long it takes to be refused 400 times, one after another.
+fn time_to_refuse(status: Int, try_to_join: fn() -> Reply) -> Int {
+  began = checkpoint().at
+  for _ in 0..400 { expect try_to_join().status() == status }
+  checkpoint().at - began
+}
+
+test "guessing the join code is limited as signing up with a taken name is" with scenarios {
+  set_time_limit(120s)
+  with_server(() => {
+    _ = join("ann", none)
+    taken_ms = time_to_refuse(409, () => join("ann", none))
+    start(["JOIN_CODE=north-ridge"])
+    guessed_ms = time_to_refuse(403, () => join("bob", `"south-ridge"`, password: ""))
+    expect taken_ms > 20_000 and (guessed_ms - taken_ms).abs() < 1_000
+  })
+}
+
+// Were it answered at once, a guesser could send many together and wait for none of the wrong ones.
+test "among many guesses at the join code, the right one waits its turn too" with scenarios {
+  set_time_limit(120s)
+  with_join_code(() => {
+    _ = time_to_refuse(403, () => join("bob", `"south-ridge"`))
+    (guesses, waited_ms) = tasks.all(
+      () => tasks.map_index(20, index => join("bob", "\"guess {index}\"").status()),
+      () => {
+        wait(10ms)
+        began = checkpoint().at
+        expect join("bob", `"north-ridge"`, password: "").status() == 400
+        checkpoint().at - began
+      },
+    )
+
+    expect guesses.all(status => status == 403) and waited_ms > 2_000
+    expect not can_log_in("bob")
   })
 }
