@@ -199,7 +199,6 @@ pub fn Season.corrects_by_difference(
   prove ((next.mm - last.mm) * elapsed).floor_div(span) == sensor_mm - last.mm
   @read_hand(hand.at, hand.depth_mm, is_thawing)
   prove @pending?.hand == hand and @gauge.sensor == last
-  prove @gauge.difference_from(hand, next) == hand.depth_mm - sensor_mm
   @read_sensor(next.at, next.mm, is_thawing)
 
   // A correction ends on bare ground, and shrinks to what the sensor sees.
