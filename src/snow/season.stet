@@ -82,16 +82,25 @@ pub spec fn Season.follows(self, before: Season, at: Moment) -> Bool {
     }
 }
 
+// Whether any rise since `before` was counted, but for the part that may be noise.
+pub spec fn Season.counts_rise(self, before: Season) -> Bool {
+  before.gauge.read_at is none
+    or @total_snow_mm() - before.total_snow_mm() >= @gauge.depth_mm - before.gauge.depth_mm - 30
+}
+
 // Depths have to be given in order of time. This one may show what the sensor read at the minute of
 // a measurement, which is then compared with that in place of the last depth.
 pub fn Season.read_sensor(edit self, at: Moment, mm: SensorDepth, is_thawing: Bool) {
   claim @gauge.read_at == at
 
-  // A correction ends on bare ground, and shrinks to what the sensor sees.
+  // A revised correction still ends on bare ground, and shrinks to what the sensor sees. With none,
+  // this only follows the sensor.
   claim if old @pending is some(pending)
       and (old @gauge).difference_from(pending.hand, Sample { at, mm }) is some(offset_mm) {
     is_ended = offset_mm > 0 and old @gauge.sensor is some(last) and last.mm > 30 >= mm
     @gauge.offset_mm == if is_ended { 0 } else { max(offset_mm, -max(mm, 0)) }
+  } else {
+    @follows(old self, at) and @counts_rise(old self)
   }
 
   if @pending.take() is some(pending)
@@ -110,12 +119,7 @@ pub fn Season.read_sensor(edit self, at: Moment, mm: SensorDepth, is_thawing: Bo
 
 fn Season.follow_sensor(edit self, at: Moment, mm: SensorDepth, is_thawing: Bool) {
   proved require @pending is none
-  claim @follows(old self, at)
-
-  // A rise is counted, but for the part that may be noise.
-  claim if old @gauge.read_at is not none {
-    @total_snow_mm() - (old self).total_snow_mm() >= @gauge.depth_mm - old @gauge.depth_mm - 30
-  }
+  claim @follows(old self, at) and @counts_rise(old self)
 
   change = @gauge.read_sensor(at, mm)
   apply(change, at, is_thawing, edit @stack, edit @storms, edit @falls)
