@@ -43,9 +43,11 @@ fn join(_: Anyone<NoLimit>, request: Request) -> Response {
 // nothing. That can't be the caller's own, whose 400 or 409 would come first. And a right code has
 // to wait its turn as a wrong one does, or the wait would tell them apart.
 fn check_code(request: Request, code: Secret) {
-  password = account.Password("this is never stored")
-  _ = account.sign_up_with_rules(request, "newcomer", password, account.PasswordRules {}, (_, _) => {
-    if not has_code(request, code) { fail error.forbidden("the join code is missing or wrong", code: "bad_code") }
+  (password, rules) = (account.Password("this is never stored"), account.PasswordRules {})
+  _ = account.sign_up_with_rules(request, "newcomer", password, rules, (_, _) => {
+    if not has_code(request, code) {
+      fail error.forbidden("the join code is missing or wrong", code: "bad_code")
+    }
   })
 }
 

@@ -35,7 +35,8 @@ pub fn replay(readings: [Reading], measurements: [Measurement], end: Moment) -> 
   }
 
   // A spike doesn't, though a held reading does until it has its verdict.
-  claim has_no_spike(result.screened.kept, samples_in(readings)) and has_no_leap(result.screened.kept)
+  claim has_no_spike(result.screened.kept, samples_in(readings))
+  claim has_no_leap(result.screened.kept)
   claim is_working_at(result.coverage.times, result.screened, result.season)
   claim result.screened.kept.size + result.screened.held.size + result.screened.spike_count
     == samples_in(readings).size
