@@ -11,10 +11,16 @@ None.
 4. No report ever rates a slope as safe.
 5. A sensor spike isn't counted as snowfall.
 6. A client can change nothing, and nobody sees or changes another guide's stations.
-7. A reading or a hand measurement that was accepted stays as it was, until its station is deleted.
+7. A reading, a hand measurement or a board's entry that was accepted stays as it was, until its
+   station is deleted.
 8. With a join code set, nobody gets an account without it.
 9. A measurement that agrees with the sensor at its own minute leaves no correction once the next
    depth is believed, if that came within 2 hours of the last.
+10. Once a board takes effect, what it added and what counted against it come to at least its
+    reading, and to exactly that if it added anything.
+11. A board never raises the depth above what the corrected sensor or a guide found.
+12. Newer data, a board included, never takes snow from a storm. Only late, replaced or withdrawn
+    data can.
 
 ## Other rules
 - A depth more than 30 mm from the last believed one is held for 2 hours. It's a spike if the depth
@@ -64,6 +70,24 @@ None.
 - A hand measurement that follows a held reading only sets the depth, with no correction, until that
   reading has its verdict. If the sensor goes out first, the reading is thrown out and counted with
   the spikes, and the measurement stands in for it.
+- A board takes effect just after the first believed depth, or measurement that stands in for one,
+  at or after its `at`. That includes a season's first depth, and one that's far below zero. It
+  comes before a measurement that corrects the sensor in that minute. Boards go in order of `at`,
+  and in a tie the latest cleared goes first. A board ends no outage, and confirms no held depth.
+- Two amounts count against a board: the new snow that depths showed after its `cleared_at`, up to
+  and including the depth where it takes effect, and all that was added by earlier boards that were
+  read after its `cleared_at`. What it has beyond those is added as snowfall, even 1 mm.
+- That addition takes the date and storm of the latest snow that counted against the board and is
+  dated after `cleared_at`. With none, it's dated to the depth where the board takes effect. It then
+  joins the latest storm, unless that one's last snow was 12 hours or more before `cleared_at`, when
+  it starts a storm from `cleared_at`.
+- The storm's layer grows by the addition, as new snow, and is made again if it had melted away. That
+  comes first from a rise that was too small to count, and then from settling the layers beneath, at
+  any temperature. What they can't give, the layer doesn't get. Nothing comes off the top.
+- Only as much of a small rise as a board adds joins the cleaned depth. The rest, and any later rise,
+  still has to pass 30 mm to count. For 12 hours, a dip of up to 30 mm from the depth that the board
+  left isn't new snow when it comes back.
+- Entries for boards with the same `at` are listed with the latest entered first.
 - A key that can't use a route gets 403, or 401 on the routes that only take a session. Deleting a
   station ends its keys, and deleting an account ends all of them.
 - With a join code set, `POST /join` checks the code before the name and the password. A missing or
