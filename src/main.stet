@@ -11,6 +11,7 @@ import server/private_rows
 import server/saved_state
 import ./access
 import ./accounts
+import ./boards
 import ./keys
 import ./measurements
 import ./readings
@@ -35,6 +36,7 @@ fn add_routes(edit router: http.Router<Text>) {
   router.with(access.with_keys, group => {
     readings.add_routes(edit group)
     measurements.add_routes(edit group)
+    boards.add_routes(edit group)
     reports.add_routes(edit group)
   })
 

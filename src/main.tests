@@ -56,6 +56,18 @@ fn measure(client: TestClient, station: Str, depth_mm: Str) -> Reply {
   client.post("{station}/measurements", `{"at":"2027-02-28T21:00:00Z","depth_mm":` + depth_mm + "}")
 }
 
+// `snow_mm` is JSON.
+fn post_board(
+  client: TestClient,
+  station: Str,
+  snow_mm: Str,
+  cleared_at: Str = "2027-02-28T00:00:00Z",
+  at: Str = "2027-02-28T21:00:00Z",
+) -> Reply {
+  span = json.object().put("cleared_at", cleared_at).put("at", at).finish()
+  client.post("{station}/boards", span.trim_suffix("}") + `,"snow_mm":` + snow_mm + "}")
+}
+
 fn stored_readings(client: TestClient, station: Str) -> Reply {
   client.get("{station}/readings?date=2027-02-28")
 }
@@ -73,6 +85,7 @@ fn set_up_customer(name: Str) -> Customer {
   _ = post_depths(guide, station, 0, [500, 500, 500, 525, 550])
   _ = guide.post("{station}/readings", windy_hour)
   _ = measure(guide, station, "560")
+  _ = post_board(guide, station, "80")
   _ = stored_readings(guide, station)
   _ = guide.get("{station}/report?at=2027-02-28T12:00:00Z")
   (client, colleague) = (add_key(guide, "client").0, add_key(guide, "guide").0)
@@ -141,17 +154,18 @@ test "nobody else can tell that Ann has a station" with scenarios {
 // The access test can't check a report, which has no names in it, but this compares every byte.
 test "nobody else can tell what Ann's station or her guides measured" with scenarios {
   set_time_limit(5m)
-  is_by_hand = each(false, true)
+  secret = each("readings", "measurement", "board")
   two_worlds.run(with_server, worlds => {
     (ann, bo) = (sign_up("ann"), sign_up("bo"))
-    (station, _) = (add_station(ann), add_station(bo))
+    (station, own) = (add_station(ann), add_station(bo))
+    _ = post_board(bo, own, "50")  // This shows the test a pair of times that's accepted.
     _ = worlds.secretly(
       owner: ann,
       outsiders: [bo, add_key(bo, "client").0, add_key(bo, "guide").0, anonymous()],
-      () => if is_by_hand {
-        measure(ann, station, "560")
-      } else {
-        post_depths(ann, station, 0, stormy_day())
+      () => match secret {
+        "measurement" => measure(ann, station, "560")
+        "board" => post_board(ann, station, "80")
+        else => post_depths(ann, station, 0, stormy_day())
       },
     )
 
@@ -417,7 +431,7 @@ test "a key ends when it's revoked, or its station or its guide is deleted" with
 }
 
 test "however a key ends, its very next request to any route is refused" with scenarios {
-  (role, is_revoked, route) = (each("station", "guide", "client"), each(true, false), each(0..6))
+  (role, is_revoked, route) = (each("station", "guide", "client"), each(true, false), each(0..8))
   with_server(() => {
     ann = sign_up("ann")
     station = add_station(ann)
@@ -429,6 +443,8 @@ test "however a key ends, its very next request to any route is refused" with sc
       2 => holder.get("{station}/measurements")
       3 => stored_readings(holder, station)
       4 => measure(holder, station, "500")
+      5 => holder.get("{station}/boards")
+      6 => post_board(holder, station, "80")
       else => post_depths(holder, station, 0, [500])
     }
 
@@ -583,5 +599,72 @@ test "among many guesses at the join code, the right one waits its turn too" wit
 
     expect guesses.all(status => status == 403) and waited_ms > 2_000
     expect not can_log_in("bob")
+  })
+}
+
+test "guides enter boards, and clients only list them" with scenarios {
+  with_server(() => {
+    ann = sign_up("ann")
+    station = add_station(ann)
+    for (caller, posting, listing) in [
+      (add_key(ann, "guide").0, 201, 200),
+      (add_key(ann, "client").0, 403, 200),
+      (add_key(ann, "station", station).0, 403, 403),
+      (sign_up("bo"), 404, 404),
+    ] {
+      expect post_board(caller, station, "80").status() == posting
+      listed = caller.get("{station}/boards")
+      expect listed.status() == listing
+      if listing == 200 { expect listed.int_at("boards.size") == 1 }
+    }
+  })
+}
+
+test "a board has 0 to 5,000 mm, from a minute to 14 days of one season" with scenarios {
+  with_server(() => {
+    ann = sign_up("ann")
+    station = add_station(ann)
+    no_snow = `{"cleared_at":"2027-02-28T00:00:00Z","at":"2027-02-28T21:00:00Z"}`
+    expect ann.post("{station}/boards", no_snow).status() == 400
+    for (snow_mm, status) in [("-1", 400), ("0", 201), ("5000", 201), ("5001", 400)] {
+      expect post_board(ann, station, snow_mm).status() == status
+    }
+
+    for (cleared_at, at, status) in [
+      ("2027-02-01T00:00:00Z", "2027-02-01T00:00:59Z", 400),
+      ("2027-02-01T00:00:59Z", "2027-02-01T00:01:00Z", 201),
+      ("2027-02-02T00:00:00Z", "2027-02-01T00:00:00Z", 400),
+      ("2027-02-01T00:00:00Z", "2027-02-15T00:00:00Z", 201),
+      ("2027-02-01T00:00:00Z", "2027-02-15T00:00:59Z", 201),
+      ("2027-02-01T00:00:00Z", "2027-02-15T00:01:00Z", 400),
+      ("2026-08-31T23:59:00Z", "2026-09-01T00:00:00Z", 400),
+      ("2026-09-01T00:00:00Z", "2026-09-02T00:00:00Z", 201),
+      ("1999-12-31T23:59:00Z", "2000-01-01T12:00:00Z", 400),
+      ("2027-03-01T00:00:00Z", "2027-03-01T09:10:00Z", 400),
+    ] {
+      expect post_board(ann, station, "80", cleared_at, at).status() == status
+    }
+  })
+}
+
+test "every entry for a board stays on record, through a crash, until its station goes"
+    with scenarios {
+  with_server(() => {
+    ann = sign_up("ann")
+    station = add_station(ann)
+    first = post_board(ann, station, "260", "2027-02-28T00:00:30Z", "2027-02-28T21:00:30Z")
+    expect time.parse(first.text_at("cleared_at")) == time.parse("2027-02-28T00:00:00Z")
+    expect time.parse(first.text_at("at")) == time.parse("2027-02-28T21:00:00Z")
+    withdrawal = post_board(ann, station, "null")
+    expect first.int_at("snow_mm") == 260 and withdrawal.json_at("snow_mm") == "null"
+    earlier = post_board(ann, station, "40", at: "2027-02-28T06:00:00Z")
+
+    kill()
+    start([])
+    page = ann.get("{station}/boards?limit=2")
+    expect page.json_at("boards") == "[{withdrawal.body},{first.body}]"
+    rest = ann.get("{station}/boards?from={page.text_at("next")}")
+    expect rest.json_at("boards") == "[{earlier.body}]" and rest.json_at("next") == "null"
+    expect ann.delete(station).status() == 204 and ann.get("{station}/boards").status() == 404
   })
 }

@@ -38,8 +38,8 @@ fn append(caller: SignedIn<Text>, request: Request, id: Str, new: NewEntry) -> R
   })
 }
 
-type PageSize = Int where 1 <= it <= 200
-data Wanted is http.Query { from: Text = "", limit: PageSize = 50 }
+pub type PageSize = Int where 1 <= it <= 200
+pub data Wanted is http.Query { from: Text = "", limit: PageSize = 50 }
 
 data EntryPage { measurements: List<EntryView>, next: Text? }
 EntryPage is Json { writes_null = true }

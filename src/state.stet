@@ -5,7 +5,7 @@ import server/private_rows { Private }
 import server/saved_state { Tx }
 import server/store
 import ./day { Day }
-import ./snow/reading { HandDepth }
+import ./snow/reading { BoardSnow, HandDepth }
 
 pub type StationName = Text where 1 <= it.size <= 200
 
@@ -14,6 +14,10 @@ pub data Station { name: StationName, season_start_month: time.Month }
 // A hand measurement, or with no depth, its withdrawal. Its key ends with the time that it's for
 // and then its id. Ids rise, so the last entry for a time is the one that counts.
 pub data HandEntry { depth_mm: HandDepth?, recorded_at: Moment }
+
+// A snow board, or with no snow, its withdrawal. Its key ends with the time that it was read and
+// then its id. The last entry for a pair of times is the one that counts.
+pub data BoardEntry { cleared_at: Moment, snow_mm: BoardSnow?, recorded_at: Moment }
 
 // A guide who logs in is the owner of their own stations. The other roles are for their keys.
 pub type Role = owner | guide | client | station(Text)
@@ -42,6 +46,7 @@ pub type State {
   pub stations: store.Table<(Text, Text), Private<Station>> = store.Table(),
   pub days: store.Table<(Text, Text, time.Date), Private<Day>> = store.Table(),
   pub hand_entries: store.Table<(Text, Text, Moment, Text), Private<HandEntry>> = store.Table(),
+  pub board_entries: store.Table<(Text, Text, Moment, Text), Private<BoardEntry>> = store.Table(),
   pub grants: store.Table<Text, Grant, store.InMemory, GrantIndexes> = store.Table(),
 }
 
@@ -56,10 +61,11 @@ pub fn State.grant_for(self, caller_id: Str) -> Grant {
 
 // These two functions and the rules each list every table, so that a new one can't be forgotten.
 pub fn State.remove_station(edit self, edit tx: Tx, guide: Str, id: Str) {
-  State { stations: _, days: _, hand_entries: _, grants: _ } = self
+  State { stations: _, days: _, hand_entries: _, board_entries: _, grants: _ } = self
   @stations.remove((guide, id))
   _ = @days.remove_range(:under((guide, id)))
   _ = @hand_entries.remove_range(:under((guide, id)))
+  _ = @board_entries.remove_range(:under((guide, id)))
   for (caller_id, grant) in @grants.all_with_key(it => it.guide, guide).to_list() {
     if grant.role != :station(id) { continue }
     api_keys.revoke(edit tx, :team(guide), caller_id.trim_prefix(key_prefix))
@@ -69,10 +75,11 @@ pub fn State.remove_station(edit self, edit tx: Tx, guide: Str, id: Str) {
 
 // Deletes a removed guide's data. The library calls it as that guide.
 pub fn State.remove_member(edit self, edit tx: Tx, _member_id: Str) {
-  State { stations: _, days: _, hand_entries: _, grants: _ } = self
+  State { stations: _, days: _, hand_entries: _, board_entries: _, grants: _ } = self
   _ = @stations.remove_range(:under(tx.user_id))
   _ = @days.remove_range(:under(tx.user_id))
   _ = @hand_entries.remove_range(:under(tx.user_id))
+  _ = @board_entries.remove_range(:under(tx.user_id))
   for caller_id in @grants.all_with_key(it => it.guide, tx.user_id).keys() {
     @grants.remove(caller_id)
   }
@@ -84,7 +91,7 @@ pub State is saved_state.Stored {
   keeps_members = true
 
   fn rules(before: State, after: State, edit tx: Tx) {
-    State { stations, days, hand_entries, grants } = after
+    State { stations, days, hand_entries, board_entries, grants } = after
     actor = before.grant_for(tx.user_id)
 
     own_stations = stations.all_changes(before.stations, ((guide, _), _, row) => {
@@ -132,6 +139,28 @@ pub State is saved_state.Stored {
       tx.keeps_rule("a measurement stays as it was for as long as its station does", entries_stay)
     proved require kept_entries_stay
 
+    own_boards = board_entries.all_changes(before.board_entries, ((guide, _, _, _), _, row) => {
+      guide == actor.guide
+        and (actor.role is :owner | :guide)
+        and (row is none or row?.owner == guide)
+    })
+
+    tx.guard_rule("only its guides add to a station's boards", own_boards)
+
+    boards_stay = board_entries.all_changes(
+      before.board_entries,
+      ((guide, station, _, _), old_row, new_row) => {
+        if stations.has((guide, station)) {
+          old_row is none or old_row == new_row
+        } else {
+          new_row is none
+        }
+      },
+    )
+    kept_boards_stay =
+      tx.keeps_rule("a board stays as it was for as long as its station does", boards_stay)
+    proved require kept_boards_stay
+
     own_grants = grants.all_old_rows(before.grants, grant => grant.guide == tx.user_id)
       and grants.all_new_values(before.grants, grant => grant.guide, id => id == tx.user_id)
     tx.guard_rule("only a guide changes their own keys", own_grants)
@@ -149,9 +178,10 @@ pub State is saved_state.Stored {
     )
 
     tx.guard_rule(
-      "a guide has at most 50,000 hand measurements",
-      hand_entries.count_under(actor.guide) <= max_hand_entries,
-      message: "Your stations have too many hand measurements.",
+      "a guide has at most 50,000 hand measurements and boards",
+      hand_entries.count_under(actor.guide) + board_entries.count_under(actor.guide)
+        <= max_hand_entries,
+      message: "Your stations have too many hand measurements and boards.",
     )
   }
 }

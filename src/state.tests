@@ -35,14 +35,20 @@ fn put_entry(edit state: State, guide: Str, id: Str, depth_mm: HandDepth) {
   state.hand_entries.put((guide, "s", Moment.epoch(), id), Private(guide, entry))
 }
 
-// Ann and Bo each have a station "s", with two readings and a hand measurement "m". Ann has
-// a key of each role, and one for a station "t".
+fn put_board(edit state: State, guide: Str, id: Str, snow_mm: BoardSnow) {
+  entry = BoardEntry { cleared_at: Moment.epoch() - 1h, snow_mm, recorded_at: Moment.epoch() }
+  state.board_entries.put((guide, "s", Moment.epoch(), id), Private(guide, entry))
+}
+
+// Ann and Bo each have a station "s", with two readings, a hand measurement "m" and a board "b".
+// Ann has a key of each role, and one for a station "t".
 fn sample_state() -> State {
   var state = State {}
   for guide in ["ann", "bo"] {
     add_station(edit state, guide, "s")
     put_day(edit state, guide, 0, [10, 20])
     put_entry(edit state, guide, "m", 15)
+    put_board(edit state, guide, "b", 15)
   }
 
   roles: List<(Text, Role)> = [
@@ -77,6 +83,7 @@ test "a removed guide's data is deleted, and nobody else's is" {
   expect state.stations.all().keys() == [("bo", "s")]
   expect state.days.all().keys() == [("bo", "s", date(0))]
   expect state.hand_entries.all().keys() == [("bo", "s", Moment.epoch(), "m")]
+  expect state.board_entries.all().keys() == [("bo", "s", Moment.epoch(), "b")]
 }
 
 test "only a station and its owner change its readings" {
@@ -99,6 +106,7 @@ test "deleting a station deletes its data, and nobody else's" {
   state.remove_station(edit tx, "bo", "s")
   expect state.days.all().keys() == [("ann", "s", date(0))]
   expect state.hand_entries.all().keys() == [("ann", "s", Moment.epoch(), "m")]
+  expect state.board_entries.all().keys() == [("ann", "s", Moment.epoch(), "b")]
   expect state.grants.size() == 4
   expect is_allowed("bo", edited => edited.remove_station(edit tx, "bo", "s"))
 }
@@ -124,12 +132,30 @@ test "a measurement stays as it was for as long as its station does" {
   )
 }
 
-test "a guide has at most 50,000 hand measurements" {
-  expect is_allowed("ann", state => for i in 1..50_000 { put_entry(edit state, "ann", "{i}", 0) })
+test "only its guides add to a station's boards" {
+  expect is_allowed(each("ann", "key:guide"), state => put_board(edit state, "ann", "c", 20))
+  expect not is_allowed(
+    each("bo", "key:s", "key:client"),
+    state => put_board(edit state, "ann", "c", 20),
+  )
+}
+
+test "a board stays as it was for as long as its station does" {
+  expect not is_allowed("ann", state => put_board(edit state, "ann", "b", 20))
   expect not is_allowed(
     "ann",
-    state => for i in 1..50_001 { put_entry(edit state, "ann", "{i}", 0) },
+    state => state.board_entries.remove(("ann", "s", Moment.epoch(), "b")),
   )
+}
+
+// Ann starts with one of each.
+test "a guide has at most 50,000 hand measurements and boards" {
+  (measurements, boards, fits) =
+    each((49_999, 1, true), (50_000, 1, false), (1, 49_999, true), (1, 50_000, false))
+  expect fits == is_allowed("ann", state => {
+    for i in 1..measurements { put_entry(edit state, "ann", "{i}", 0) }
+    for i in 1..boards { put_board(edit state, "ann", "{i}", 0) }
+  })
 }
 
 test "only a guide changes their own keys" {

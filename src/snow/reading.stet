@@ -21,3 +21,5 @@ pub type HandDepth = Int where 0 <= it <= 20_000
 
 // The whole depth of snow at a station, as a guide measured it.
 pub data Measurement { at: Moment, depth_mm: HandDepth }
+
+pub type BoardSnow = Int where 0 <= it <= 5_000
