@@ -165,7 +165,7 @@ pub spec fn Totals.is_of(self, storm: Storm) -> Bool {
 // Whether these are the amounts between `from` and `to`, and are marked incomplete if their sensors
 // were out for any of that time.
 pub spec fn is_true(totals: Totals, history: History, wind: WindLog) -> Bool {
-  totals.snowfall.mm == snow_between(history.season.falls, totals.from, totals.to)
+  totals.snowfall.mm == snow_between(history.season.falls.all, totals.from, totals.to)
     and not (totals.snowfall.complete and history.coverage.has_silence(totals.from, totals.to))
     and totals.strong_wind.is_true(wind, totals.from, totals.to)
 }
@@ -194,7 +194,7 @@ fn recent_totals(history: History, wind: WindLog, length: Duration) -> Totals {
 
   to = history.coverage.end
   from = to - length
-  mm = history.season.falls.filter(fall => fall.at > from).sum(fall => fall.mm)
+  mm = history.season.falls.all.filter(fall => fall.at > from).sum(fall => fall.mm)
   snowfall = Snowfall { mm, complete: history.coverage.is_complete(from, to) }
   Totals { from, to, snowfall, strong_wind: strong_wind(wind, from, to) }
 }

@@ -1,13 +1,11 @@
 // One station's season so far: its storms, and the layers that they left.
+import ./falls { Fall, Falls }
 import ./gauge { Change, clear_spell, Gauge }
 import ./reading { HandDepth, Measurement, SensorDepth }
 import ./spikes { Sample }
 import ./stack { Stack }
 
 pub data Storm { started_at: Moment, last_snow_at: Moment, snowfall_mm: Size }
-
-// New snow, and when it was seen.
-pub data Fall { at: Moment, mm: Size }
 
 // The latest measurement since the sensor's last depth, and the snow as it was before any of them.
 // Shifting the depth back wouldn't undo them, since that can't bring back a layer that one removed.
@@ -18,7 +16,7 @@ pub type Season {
   pub readonly gauge: Gauge = Gauge(),
   pub readonly stack: Stack = Stack(),
   pub readonly storms: List<Storm> = [],
-  pub readonly falls: List<Fall> = [],
+  pub readonly falls: Falls = Falls(),
   pub readonly offsets_mm: List<Int> = [],
   pending: Pending? = none,
 }
@@ -29,10 +27,10 @@ pub type Season {
   }
 
   // All new snow belongs to just one storm.
-  claim @storms.sum(storm => storm.snowfall_mm) == @falls.sum(fall => fall.mm)
+  claim @storms.sum(storm => storm.snowfall_mm) == @falls.all.sum(fall => fall.mm)
 
   // A storm's snowfall is the new snow between its own times.
-  claim is_dated(@storms, @falls, @gauge.time())
+  claim is_dated(@storms, @falls.all, @gauge.time())
 
   // Nothing that happens later takes back a storm, or any of its snowfall.
   claim every method { keeps_snowfall(old @storms, @storms) }
@@ -61,7 +59,7 @@ pub spec fn keeps_snowfall(before: [Storm], after: [Storm]) -> Bool {
 
 pub fn Season.new() -> Season { Season {} }
 
-pub spec fn Season.total_snow_mm(self) -> Int { @falls.sum(fall => fall.mm) }
+pub spec fn Season.total_snow_mm(self) -> Int { @falls.all.sum(fall => fall.mm) }
 
 pub spec fn Season.is_uncorrected(self) -> Bool {
   @gauge.is_uncorrected() and @pending is none and every mm in @offsets_mm { mm == 0 }
@@ -72,11 +70,11 @@ pub spec fn Season.is_uncorrected(self) -> Bool {
 pub spec fn Season.follows(self, before: Season, at: Moment) -> Bool {
   gain_mm = @gauge.depth_mm - before.gauge.depth_mm
   @gauge.read_at == at
-    and if @falls.size == before.falls.size {
-      @falls == before.falls and @storms == before.storms
+    and if @falls.all.size == before.falls.all.size {
+      @falls.all == before.falls.all and @storms == before.storms
     } else {
-      @falls.last() is some(fall)
-        and @falls == before.falls + [fall]
+      @falls.all.last() is some(fall)
+        and @falls.all == before.falls.all + [fall]
         and fall.at == at
         and 0 < fall.mm <= gain_mm
     }
@@ -128,7 +126,7 @@ fn Season.follow_sensor(edit self, at: Moment, mm: SensorDepth, is_thawing: Bool
 // Replaces all that the pending measurements did with this correction.
 fn Season.go_back(edit self, take pending: Pending, offset_mm: Int) {
   proved require @pending is none, pending.stack.total_mm() == pending.gauge.depth_mm
-  claim @storms == old @storms and @falls == old @falls
+  claim @storms == old @storms and @falls.all == old @falls.all
 
   now = @gauge.time()
   Pending { hand: _, gauge, stack } = take pending
@@ -139,7 +137,7 @@ fn Season.go_back(edit self, take pending: Pending, offset_mm: Int) {
 }
 
 fn Season.set_offset(edit self, offset_mm: Int) {
-  claim @storms == old @storms and @falls == old @falls
+  claim @storms == old @storms and @falls.all == old @falls.all
 
   now = @gauge.time()
   change = @gauge.set_offset(now, offset_mm)
@@ -218,10 +216,10 @@ fn apply(
   is_thawing: Bool,
   edit stack: Stack,
   edit storms: List<Storm>,
-  edit falls: List<Fall>,
+  edit falls: Falls,
 ) {
   proved require stack.total_mm() + change.net_mm() >= 0
-  proved require is_dated(storms, falls, at)
+  proved require is_dated(storms, falls.all, at)
   proved require if change is :rose(rise) {
     rise.since < at and every storm in storms { storm.last_snow_at < at }
   }
@@ -240,10 +238,10 @@ fn apply(
 }
 
 // Adds new snow to the latest storm, or starts another if there was a clear spell before `since`.
-fn record_fall(edit storms: List<Storm>, edit falls: List<Fall>, fall: Fall, since: Moment) {
-  proved require is_dated(storms, falls, fall.at), since < fall.at
+fn record_fall(edit storms: List<Storm>, edit falls: Falls, fall: Fall, since: Moment) {
+  proved require is_dated(storms, falls.all, fall.at), since < fall.at
   proved require every storm in storms { storm.last_snow_at < fall.at }
-  claim is_dated(storms, falls, fall.at) and falls == old falls + [fall]
+  claim is_dated(storms, falls.all, fall.at) and falls.all == old falls.all + [fall]
   claim keeps_snowfall(old storms, storms) and storms.size > 0
   claim storms.sum(storm => storm.snowfall_mm)
     == (old storms).sum(storm => storm.snowfall_mm) + fall.mm
