@@ -75,8 +75,9 @@ pub spec fn Change.fresh_mm(self) -> Int {
 }
 
 // The depth after the latest new snow. While a storm keeps within noise of it, every millimeter
-// above it is new snow too.
-data Peak { at: Moment, mm: Int }
+// above it is new snow too. That isn't so above a board's, since the sensor has shown no more than
+// noise there.
+data Peak { at: Moment, mm: Int, is_from_board: Bool = false }
 
 // A rise above the cleaned depth that's too small to count yet, and when it last grew.
 data Dusting { at: Moment, mm: Int }
@@ -235,18 +236,43 @@ pub fn Gauge.follow(edit self, at: Moment, mm: Size) -> Change {
   change
 }
 
+// Adds up to `wanted_mm` of a rise that was too small to count to the depth, and returns how much.
+// `found_mm` is the depth that was just followed.
+pub fn Gauge.take_rise(edit self, found_mm: Size, wanted_mm: Size) -> Size {
+  claim result == min(wanted_mm, max(found_mm - old @depth_mm, 0))
+  claim @depth_mm == old @depth_mm + result
+
+  taken_mm = min(wanted_mm, found_mm - @depth_mm)
+  if taken_mm <= 0 { return 0 }
+  @depth_mm += taken_mm
+
+  // So this rise isn't counted again if the sensor dips and comes back.
+  @peak = Peak { at: @time(), mm: max(@depth_mm, @peak?.mm else 0), is_from_board: true }
+
+  // Only what's left of it can be the first sign of another storm.
+  if found_mm - @depth_mm < calm_mm {
+    @dusting = none
+    @calm_at = @time()
+  } else if edit @dusting is some(dusting) {
+    dusting.mm -= taken_mm
+  }
+
+  taken_mm
+}
+
 fn Gauge.change_to(self, mm: Size) -> Change {
   previous_at = @read_at else return :shifted(mm - @depth_mm)
   if mm < @depth_mm { return :sank(@depth_mm - mm) }
 
   gain = mm - @depth_mm
-  if @peak is some(peak) {
-    fresh_mm = min(max(mm - peak.mm, 0), gain)
-    return :rose(Rise { fresh_mm, rebound_mm: gain - fresh_mm, since: previous_at })
+  fresh_mm = if @peak is some(peak) { min(max(mm - peak.mm, 0), gain) } else { gain }
+  rebound_mm = gain - fresh_mm
+  if @peak is some(peak) and not peak.is_from_board {
+    return :rose(Rise { fresh_mm, rebound_mm, since: previous_at })
   }
 
   if gain <= noise_mm { return :steady }
 
   // A dusting may have grown for days before this snow joined it.
-  :rose(Rise { fresh_mm: gain, rebound_mm: 0, since: max(@calm_at, previous_at - clear_spell) })
+  :rose(Rise { fresh_mm, rebound_mm, since: max(@calm_at, previous_at - clear_spell) })
 }

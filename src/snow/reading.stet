@@ -23,3 +23,6 @@ pub type HandDepth = Int where 0 <= it <= 20_000
 pub data Measurement { at: Moment, depth_mm: HandDepth }
 
 pub type BoardSnow = Int where 0 <= it <= 5_000
+
+// The snow that a guide found at `at`, on a board that they had cleared.
+pub data Board { cleared_at: Moment, at: Moment, snow_mm: BoardSnow } where cleared_at < at

@@ -1,11 +1,12 @@
 // One station's season so far: its storms, and the layers that they left.
-import ./falls { Fall, Falls }
+import ./falls { Fall, Falls, snow_read_after }
 import ./gauge { Change, clear_spell, Gauge }
-import ./reading { HandDepth, Measurement, SensorDepth }
+import ./reading { Board, HandDepth, Measurement, SensorDepth }
 import ./spikes { Sample }
 import ./stack { Stack }
 
-pub data Storm { started_at: Moment, last_snow_at: Moment, snowfall_mm: Size }
+// `board_mm` is the part of `snowfall_mm` that boards added.
+pub data Storm { started_at: Moment, last_snow_at: Moment, snowfall_mm: Size, board_mm: Size = 0 }
 
 // The latest measurement since the sensor's last depth, and the snow as it was before any of them.
 // Shifting the depth back wouldn't undo them, since that can't bring back a layer that one removed.
@@ -35,15 +36,21 @@ pub type Season {
   // Nothing that happens later takes back a storm, or any of its snowfall.
   claim every method { keeps_snowfall(old @storms, @storms) }
 
-// The new snow that was seen after `from`, and no later than `to`.
+// The new snow that's dated after `from`, and no later than `to`.
 pub spec fn snow_between(falls: [Fall], from: Moment, to: Moment) -> Int {
   falls.sum(fall => if from < fall.at <= to { fall.mm } else { 0 })
+}
+
+// The part of that which boards added.
+pub spec fn board_snow_between(falls: [Fall], from: Moment, to: Moment) -> Int {
+  falls.sum(fall => if from < fall.at <= to and fall.board_at is not none { fall.mm } else { 0 })
 }
 
 pub spec fn is_dated(storms: [Storm], falls: [Fall], now: Moment) -> Bool {
   (every storm in storms {
     storm.started_at < storm.last_snow_at <= now
       and storm.snowfall_mm == snow_between(falls, storm.started_at, storm.last_snow_at)
+      and storm.board_mm == board_snow_between(falls, storm.started_at, storm.last_snow_at)
   })
     and (every i in 1..storms.size { storms[i].started_at - storms[i - 1].last_snow_at >= 12h })
     and (every fall in falls {
@@ -164,8 +171,52 @@ pub fn Season.stand_in(edit self, at: Moment, mm: HandDepth, is_thawing: Bool) {
 
   change = @gauge.follow(at, mm)
   apply(change, at, is_thawing, edit @stack, edit @storms, edit @falls)
+  @keep_new_snow()
+}
 
-  // That may have been new snow, which mustn't be undone and counted again.
+// Adds what a board has beyond the snow that counts against it. It has to come just after the first
+// depth since it was read, which the corrected sensor or a guide found to be `found_mm`.
+pub fn Season.read_board(edit self, board: Board, found_mm: Size) {
+  require board.at <= @gauge.time()
+
+  // What it adds and what counted against it come to its reading, or else it changes nothing.
+  spec missing_mm = board.snow_mm - snow_read_after(old @falls.all, board.cleared_at)
+  claim if missing_mm > 0 {
+    @falls.all.last() is some(fall)
+      and @falls.all == old @falls.all + [fall]
+      and fall.mm == missing_mm
+      and fall.board_at == board.at
+      and board.cleared_at < fall.at <= @gauge.time()
+  } else {
+    identical(self, old self)
+  }
+
+  // It never lowers the depth, or raises it above what was found, or by more than it adds.
+  claim old @gauge.depth_mm <= @gauge.depth_mm <= max(old @gauge.depth_mm, found_mm)
+  claim @gauge.depth_mm - old @gauge.depth_mm <= max(missing_mm, 0)
+
+  counted_mm = @falls.read_after(board.cleared_at)
+  if counted_mm >= board.snow_mm { return }
+
+  // If any snow that counted is dated after the clearing, the latest of it is the season's last.
+  at = if counted_mm > 0
+      and @storms.last() is some(latest)
+      and latest.last_snow_at > board.cleared_at {
+    latest.last_snow_at
+  } else {
+    @gauge.time()
+  }
+
+  mm = board.snow_mm - counted_mm
+  record_fall(edit @storms, edit @falls, Fall { at, mm, board_at: board.at }, board.cleared_at)
+  rise_mm = @gauge.take_rise(found_mm, mm)
+  if rise_mm > 0 { @stack.add_snow(@storms.size - 1, rise_mm) }
+  @stack.grow_downward(@storms.size - 1, mm - rise_mm)
+  @keep_new_snow()
+}
+
+// Revising a pending measurement mustn't undo new snow that came after it, or count that again.
+fn Season.keep_new_snow(edit self) {
   if @pending is some(pending) {
     @pending = Pending { hand: pending.hand, gauge: @gauge, stack: @stack }
   }
@@ -240,7 +291,6 @@ fn apply(
 // Adds new snow to the latest storm, or starts another if there was a clear spell before `since`.
 fn record_fall(edit storms: List<Storm>, edit falls: Falls, fall: Fall, since: Moment) {
   proved require is_dated(storms, falls.all, fall.at), since < fall.at
-  proved require every storm in storms { storm.last_snow_at < fall.at }
   claim is_dated(storms, falls.all, fall.at) and falls.all == old falls.all + [fall]
   claim keeps_snowfall(old storms, storms) and storms.size > 0
   claim storms.sum(storm => storm.snowfall_mm)

@@ -188,3 +188,64 @@ test "a guide who finds more than the sensor's first snow has found old snow und
   season.read_sensor(hour(1), ground_mm + 60, false)
   expect season.snowfalls() == [60] and season.thicknesses() == [100, 60]
 }
+
+fn board(cleared_hour: Int, read_hour: Int, snow_mm: Int) -> Board {
+  Board { cleared_at: hour(cleared_hour), at: hour(read_hour), snow_mm }
+}
+
+test "a board takes no more of a small rise than it adds, and the rest is counted later" {
+  var season = hourly([1_000, 1_025])
+  season.read_board(board(0, 1, 10), 1_025)
+  expect season.snowfalls() == [10] and season.thicknesses() == [1_000, 10]
+
+  season.read_sensor(hour(2), 1_040, false)
+  expect season.snowfalls() == [10]
+  season.read_sensor(hour(3), 1_041, false)
+  expect season.snowfalls() == [41] and season.thicknesses() == [1_000, 41]
+}
+
+test "a rise that a board took isn't counted again after a dip" {
+  var season = hourly([1_000, 1_025])
+  season.read_board(board(0, 1, 25), 1_025)
+  season.read_sensor(hour(2), 1_000, false)
+  season.read_sensor(hour(3), 1_035, false)
+  expect season.snowfalls() == [35] and season.gauge.depth_mm == 1_035
+}
+
+test "noise after a board is never snow" (noise: List<u8>) {
+  var season = hourly([1_000, 1_005])
+  season.read_board(board(0, 1, 5), 1_005)
+  for index, mm in noise {
+    season.read_sensor(hour(2 + index), 1_000 + Int(mm) % 31, false)
+  }
+
+  expect season.snowfalls() == [5]
+}
+
+test "a rise that a board gave to one storm doesn't join it to the next" {
+  var season = hourly([1_000, 1_200, 1_150] + List.filled(11, 1_170))
+  season.read_board(board(0, 13, 220), 1_170)
+  season.read_sensor(hour(14), 1_270, false)
+  expect season.snowfalls() == [220, 100] and season.storms[1].started_at == hour(13)
+}
+
+test "a board makes its storm's layer again if that had melted away" {
+  var season = hourly([800, 900, 790], is_thawing: true)
+  season.read_board(board(0, 2, 120), 790)
+  expect season.snowfalls() == [120] and season.thicknesses() == [770, 20]
+}
+
+test "on bare ground, a board's snowfall has no layer" {
+  var season = hourly([0, 0])
+  season.read_board(board(0, 1, 1), 0)
+  expect season.snowfalls() == [1] and season.stack.layers.is_empty()
+}
+
+test "revising a measurement doesn't undo a board that came after it" {
+  var season = hourly([1_000])
+  season.read_hand(hour(0) + 10m, 1_000, false)
+  season.stand_in(hour(1), 1_000, false)
+  season.read_board(board(0, 1, 50), 1_000)
+  season.read_sensor(hour(2), 1_000, false)
+  expect season.snowfalls() == [50] and season.thicknesses() == [950, 50]
+}

@@ -46,6 +46,24 @@ pub fn Stack.settle(edit self, mm: Size) {
   proved require mm <= @total_mm()
   claim @total_mm() == (old self).total_mm() - mm
 
+  left = @squeeze(mm)
+  @melt(left)
+}
+
+// Grows the latest storm's layer by `mm`, or by as much as the layers beneath it can settle.
+pub fn Stack.grow_downward(edit self, storm: Size, mm: Size) {
+  claim @total_mm() == (old self).total_mm()
+
+  own = if @layers.last()?.storm == storm { @layers.pop() } else { none }
+  room_mm = mm - @squeeze(mm)
+  if own is some(layer) { @layers.push(layer) }
+  if room_mm > 0 { @add_snow(storm, room_mm) }
+}
+
+// Settles the layers by up to `mm`, and returns how much of that they couldn't give.
+fn Stack.squeeze(edit self, mm: Size) -> Size {
+  claim result <= mm and @total_mm() == (old self).total_mm() - mm + result
+
   var left = mm
   while left > 0 {
     index = @loosest() else break
@@ -56,7 +74,7 @@ pub fn Stack.settle(edit self, mm: Size) {
     left -= step
   }
 
-  @melt(left)
+  left
 }
 
 // Takes snow off the top. A layer that melts away is gone, and so is the surface under it.

@@ -50,3 +50,20 @@ test "a shift of the ground changes the bottom of the stack" {
   stack.shift_ground(-1_100)
   expect stack.thicknesses() == [150, 300]
 }
+
+test "a layer grows into the loosest snow beneath it, and no further than that can settle" {
+  var stack = sample_stack()
+  stack.grow_downward(1, 50)
+  expect stack.thicknesses() == [1_000, 150, 350]
+  stack.grow_downward(1, 5_000)
+  expect stack.thicknesses() == [600, 40, 860]
+  stack.grow_downward(2, 10)
+  expect stack.thicknesses() == [600, 40, 850, 10]
+}
+
+test "a storm gets no layer if nothing beneath it can settle" {
+  var stack = sample_stack()
+  stack.settle(800)
+  stack.grow_downward(2, 10)
+  expect stack.thicknesses() == [600, 40, 60]
+}
