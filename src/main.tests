@@ -248,7 +248,7 @@ test "a report has the new snow without the spike, and is the same after a crash
     station = add_station(ann)
     _ = post_depths(ann, station, 0, stormy_day())
     report = ann.get("{station}/{late_evening}")
-    expect report.json_at("since_clear_spell.snowfall") == `{"mm":100,"complete":true}`
+    expect report.json_at("since_clear_spell.snowfall") == `{"mm":100,"board_mm":0,"complete":true}`
     expect report.int_at("depth_mm") == 580 and report.int_at("spikes_removed") == 1
     expect report.json_at("layers")
       == `[{"storm":1,"thickness_mm":80},{"storm":null,"thickness_mm":500}]`
@@ -256,7 +256,8 @@ test "a report has the new snow without the spike, and is the same after a crash
     expect ann.get("{station}/report?at=2027-02-28T15:00:00Z").int_at("storms.0.snowfall.mm") == 50
 
     // The station has been silent since then.
-    expect ann.get("{station}/report").json_at("storms.0.snowfall") == `{"mm":100,"complete":false}`
+    expect ann.get("{station}/report").json_at("storms.0.snowfall")
+      == `{"mm":100,"board_mm":0,"complete":false}`
 
     kill()
     start([])
@@ -272,7 +273,7 @@ test "readings that arrive late fill an outage" with scenarios {
     _ = post_depths(ann, late, 18, stormy_day()[18..])
     _ = post_depths(ann, late, 0, stormy_day()[..14])
     expect ann.get("{late}/{late_evening}").json_at("storms.0.snowfall")
-      == `{"mm":100,"complete":false}`
+      == `{"mm":100,"board_mm":0,"complete":false}`
 
     _ = post_depths(ann, late, 14, stormy_day()[14..18])
     expect ann.get("{late}/{late_evening}").body == ann.get("{in_order}/{late_evening}").body
@@ -381,7 +382,7 @@ test "a report is of just its station's data, from the season's start to its tim
 
       measurements = moments.filter_map(at => Measurement { at, depth_mm: try (try hands.get(at)) })
       expect ann.get("{station}/report?at={end}").body
-        == json.encode(report_at(end, readings, measurements, 30.0, season_start))
+        == json.encode(report_at(end, readings, measurements, [], 30.0, season_start))
     }
   })
 }
@@ -666,5 +667,28 @@ test "every entry for a board stays on record, through a crash, until its statio
     rest = ann.get("{station}/boards?from={page.text_at("next")}")
     expect rest.json_at("boards") == "[{earlier.body}]" and rest.json_at("next") == "null"
     expect ann.delete(station).status() == 204 and ann.get("{station}/boards").status() == 404
+  })
+}
+
+test "a board adds to its storm, and can be replaced or withdrawn" with scenarios {
+  with_server(() => {
+    ann = sign_up("ann")
+    station = add_station(ann)
+    _ = post_depths(ann, station, 0, stormy_day())
+    for (sent, board_mm) in [("160", 60), ("50", 0), ("101", 1), ("null", 0), ("160", 60)] {
+      expect post_board(ann, station, sent).status() == 201
+      report = ann.get("{station}/{late_evening}")
+      expect report.int_at("storms.0.snowfall.mm") == 100 + board_mm
+      expect report.int_at("storms.0.snowfall.board_mm") == board_mm
+      expect report.int_at("surfaces.0.depth_mm") == 80 + board_mm
+      expect report.int_at("depth_mm") == 580 and report.int_at("boards_waiting") == 0
+    }
+
+    // The station has been silent since then.
+    for (sent, waiting) in [("10", 1), ("20", 1), ("null", 0)] {
+      _ = post_board(ann, station, sent, at: "2027-02-28T21:01:00Z")
+      expect ann.get("{station}/report").int_at("boards_waiting") == waiting
+      expect ann.get("{station}/{late_evening}").int_at("boards_waiting") == 0
+    }
   })
 }

@@ -22,6 +22,7 @@ fn show(caller: SignedIn<Text>, request: Request, id: Str, wanted: Wanted) -> Re
     start = times.season_start(end, viewer.station(state, id).season_start_month)
     readings = viewer.readings(state, id, start, end)
     measurements = viewer.measurements(state, id, start, end)
-    report_at(end, readings, measurements, wanted.strong_kmh, start)
+    boards = viewer.boards(state, id, start, end)
+    report_at(end, readings, measurements, boards, wanted.strong_kmh, start)
   })
 }

@@ -5,7 +5,11 @@
 pub data Fall { at: Moment, mm: Size, board_at: Moment? = none }
 
 // When the depth or the board that showed this snow was read.
-pub fn Fall.read_at(self) -> Moment { @board_at else @at }
+fn Fall.read_at(self) -> Moment { @board_at else @at }
+
+pub fn Fall.board_mm(self) -> Size {
+  if @board_at is none { 0 } else { @mm }
+}
 
 // All the snow that was read up to and including a time.
 data Subtotal { until: Moment, mm: Int }

@@ -204,7 +204,7 @@ pub fn Gauge.correct(edit self, at: Moment, mm: Size) -> Change {
 }
 
 // The sensor's latest reading, if it's of the same snow as a hand measurement at this time.
-fn Gauge.sensor_near(self, at: Moment) -> Sample? {
+pub fn Gauge.sensor_near(self, at: Moment) -> Sample? {
   sensor = try @sensor
   if at - sensor.at <= comparison_time { sensor } else { none }
 }

@@ -3,9 +3,9 @@
 part proofs/history
 
 import ./coverage { Coverage, is_silence, max_silence }
-import ./gauge
+import ./gauge { Gauge }
 import ./order { has_between, in_order, is_cut_at, is_timeline, runs_until }
-import ./reading { HandDepth, Measurement, Reading, SensorDepth }
+import ./reading { Board, HandDepth, Measurement, Reading, SensorDepth }
 import ./season { keeps_snowfall, Season }
 import ./spikes { Evidence, has_no_leap, has_no_spike, noise_mm, Sample, Screened }
 
@@ -14,12 +14,19 @@ pub type History {
   pub readonly screened: Screened,
   pub readonly coverage: Coverage,
   pub readonly unconfirmed_change_mm: Int?,
+  pub readonly boards_waiting: Size,
 }
   claim @season.gauge.time() <= @coverage.end and @coverage.end >= Moment.epoch()
 
-pub fn replay(readings: [Reading], measurements: [Measurement], end: Moment) -> History {
+pub fn replay(
+  readings: [Reading],
+  measurements: [Measurement],
+  boards: [Board],
+  end: Moment,
+) -> History {
   require end >= Moment.epoch()
   require is_timeline(readings, it => it.at, end), is_timeline(measurements, it => it.at, end)
+  require are_in_turn(boards, end)
 
   // Only a depth from the sensor shows that it was working.
   claim result.coverage.end == end
@@ -48,11 +55,12 @@ pub fn replay(readings: [Reading], measurements: [Measurement], end: Moment) -> 
 
   // Storms come from the readings that have their verdicts. proofs/history.stet starts from this.
   claim result.screened == screen_depths(readings, measurements, end)
-  claim decided_season(readings, measurements, result.screened) returns _
-  claim result.season.storms == decided_season(readings, measurements, result.screened).storms
+  claim decided_season(readings, measurements, boards, result.screened) returns _
+  claim result.season.storms
+    == decided_season(readings, measurements, boards, result.screened).storms
 
   screened = screen_depths(readings, measurements, end)
-  var season = decided_season(readings, measurements, screened)
+  var season = decided_season(readings, measurements, boards, screened)
   unconfirmed_change_mm = if screened.held.last() is some(held) {
     season.gauge.change_if_believed(held)
   } else {
@@ -66,7 +74,17 @@ pub fn replay(readings: [Reading], measurements: [Measurement], end: Moment) -> 
   }
 
   coverage = coverage_of(screened, season, end)
-  History { season, screened, coverage, unconfirmed_change_mm }
+  boards_waiting = boards.size - season.boards_read
+  History { season, screened, coverage, unconfirmed_change_mm, boards_waiting }
+}
+
+// Whether these are in the order that they take effect, with none read after `end`.
+fn are_in_turn(boards: [Board], end: Moment) -> Bool {
+  for index, board in boards {
+    if board.at > end or (index > 0 and not boards[index - 1].goes_before(board)) { return false }
+  }
+
+  true
 }
 
 // Whether these are the times of just those believed and held depths that, with their hand
@@ -122,12 +140,18 @@ fn screen_depths(readings: [Reading], measurements: [Measurement], end: Moment) 
   spikes.screen(Evidence { samples: samples_in(readings), measured, end })
 }
 
-fn decided_season(readings: [Reading], measurements: [Measurement], screened: Screened) -> Season {
+fn decided_season(
+  readings: [Reading],
+  measurements: [Measurement],
+  boards: [Board],
+  screened: Screened,
+) -> Season {
   proved require screened.is_in_order()
 
   season_of(Decided {
     depths: gauge.smoothed(screened.kept),
     hands: measurements[..ready_count(measurements, screened)],
+    boards,
     overtaken: screened.overtaken,
     thaws: thaws_in(readings),
   })
@@ -146,10 +170,18 @@ pub fn samples_in(readings: [Reading]) -> List<Sample> {
 data Thaw { at: Moment, is_warm: Bool }
 
 // What a season is made from. Newer data can only add to the ends of these lists.
-data Decided { depths: [Sample], hands: [Measurement], overtaken: [Moment], thaws: [Thaw] }
+data Decided {
+  depths: [Sample],
+  hands: [Measurement],
+  boards: [Board],
+  overtaken: [Moment],
+  thaws: [Thaw],
+}
 
 type Depth = sensor(SensorDepth) | hand(HandDepth) | stand_in(HandDepth)
-data Step { at: Moment, depth: Depth, is_thawing: Bool }
+
+// `boards` is all those that were read by `at`, whether or not they've taken effect.
+data Step { at: Moment, depth: Depth, is_thawing: Bool, boards: [Board] }
 
 fn season_of(decided: Decided) -> Season {
   claim result.gauge.read_at is none
@@ -177,11 +209,7 @@ fn season_of(decided: Decided) -> Season {
 fn Decided.step_after(self, depths_read: Size, hands_read: Int) -> Step {
   if @depths.get(depths_read) is some(sample)
       and not (@hands.get(hands_read) is some(hand) and hand.at < sample.at) {
-    return Step {
-      at: sample.at,
-      depth: :sensor(sample.mm),
-      is_thawing: is_thawing(@thaws, sample.at),
-    }
+    return @step_at(sample.at, :sensor(sample.mm))
   }
 
   // If a jump has been thrown out since the sensor's last depth, that depth may be far behind.
@@ -189,16 +217,39 @@ fn Decided.step_after(self, depths_read: Size, hands_read: Int) -> Step {
   is_behind =
     @depths.get(depths_read - 1) is some(last) and has_between(@overtaken, last.at, hand.at)
   depth: Depth = if is_behind { :stand_in(hand.depth_mm) } else { :hand(hand.depth_mm) }
-  Step { at: hand.at, depth, is_thawing: is_thawing(@thaws, hand.at) }
+  @step_at(hand.at, depth)
+}
+
+fn Decided.step_at(self, at: Moment, depth: Depth) -> Step {
+  boards = @boards[..@boards.partition_point(board => board.at <= at)]
+  Step { at, depth, is_thawing: is_thawing(@thaws, at), boards }
 }
 
 fn read_step(edit season: Season, step: Step) {
   claim keeps_snowfall(old season.storms, season.storms) and season.gauge.read_at == step.at
 
+  // No board raises the depth above what the corrected sensor or a guide found.
+  claim season.gauge.depth_mm <= match step.depth {
+    :sensor(mm) => max(mm + season.gauge.offset_mm, 0)
+    :hand(mm) | :stand_in(mm) => mm
+  }
+
   match step.depth {
     :sensor(mm) => season.read_sensor(step.at, mm, step.is_thawing)
     :hand(mm) => season.read_hand(step.at, mm, step.is_thawing)
     :stand_in(mm) => season.stand_in(step.at, mm, step.is_thawing)
+  }
+
+  found_mm = step.found_mm(season.gauge) else return
+  for board in step.boards[season.boards_read..] { season.read_board(board, found_mm) }
+}
+
+// What the corrected sensor or a guide found, or none for a measurement that can't show new snow.
+fn Step.found_mm(self, gauge: Gauge) -> Size? {
+  match @depth {
+    :sensor(mm) => max(mm + gauge.offset_mm, 0)
+    :hand(mm) => if gauge.sensor_near(@at) is none { mm } else { none }
+    :stand_in(mm) => mm
   }
 }
 

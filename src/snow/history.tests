@@ -8,7 +8,7 @@ fn depth_at(number: Int, depth_mm: Int) -> Reading {
 }
 
 fn replay_all(readings: [Reading]) -> History {
-  replay(readings, [], readings.last()?.at else minute(0))
+  replay(readings, [], [], readings.last()?.at else minute(0))
 }
 
 fn History.snowfalls(self) -> List<Int> { @season.storms.map(storm => Int(storm.snowfall_mm)) }
@@ -64,7 +64,7 @@ test "no later reading reduces a storm's snowfall" (steps: List<(u8, i8)>) {
 // The history as it was known at this minute.
 fn replay_until(readings: [Reading], measurements: [Measurement], number: Int) -> History {
   end = minute(number)
-  replay(readings.filter(it => it.at <= end), measurements.filter(it => it.at <= end), end)
+  replay(readings.filter(it => it.at <= end), measurements.filter(it => it.at <= end), [], end)
 }
 
 fn hourly(first_hour: Int, depths: [Int]) -> List<Reading> {
@@ -119,7 +119,7 @@ test "no later report has less of a storm, whatever guides measure" (seed: u32) 
       measurements.push(by_hand(minutes, mm + 100 * (rng.below(3) - 1)))
     }
 
-    after = replay(readings, measurements, minute(minutes)).season.storms
+    after = replay(readings, measurements, [], minute(minutes)).season.storms
     expect after.size >= before.size
     for index, storm in before {
       expect after[index].started_at == storm.started_at
@@ -190,10 +190,10 @@ test "a loss melts the top layer only if it was lately above freezing" {
 
 test "a jump that's held isn't an outage, and a long run of spikes is" {
   calm = [0, 60, 120].map(number => depth_at(number, 500))
-  held = replay(calm + [depth_at(180, 560), depth_at(240, 620)], [], minute(290))
+  held = replay(calm + [depth_at(180, 560), depth_at(240, 620)], [], [], minute(290))
   expect held.unconfirmed_change_mm == 120 and held.coverage.is_complete(minute(0), minute(290))
 
-  rimed = replay(calm + [depth_at(180, 5_000), depth_at(240, 5_000)], [], minute(290))
+  rimed = replay(calm + [depth_at(180, 5_000), depth_at(240, 5_000)], [], [], minute(290))
   expect rimed.unconfirmed_change_mm is none and rimed.screened.spike_count == 2
   expect not rimed.coverage.is_complete(minute(0), minute(290))
 }
@@ -205,7 +205,7 @@ test "hand measurements are read in their place, and don't end an outage" {
     depth_mm,
   })
 
-  history = replay(calm, measurements, minute(400))
+  history = replay(calm, measurements, [], minute(400))
   expect history.snowfalls() == [100] and history.season.gauge.depth_mm == 640
   expect not history.coverage.is_complete(minute(390), minute(400))
 }

@@ -26,3 +26,8 @@ pub type BoardSnow = Int where 0 <= it <= 5_000
 
 // The snow that a guide found at `at`, on a board that they had cleared.
 pub data Board { cleared_at: Moment, at: Moment, snow_mm: BoardSnow } where cleared_at < at
+
+// Boards take effect in the order that they were read, and in a tie the latest cleared goes first.
+pub fn Board.goes_before(self, other: Board) -> Bool {
+  @at < other.at or (@at == other.at and @cleared_at > other.cleared_at)
+}

@@ -10,15 +10,16 @@ import ./coverage { Coverage }
 import ./gauge { clear_spell }
 import ./history { History }
 import ./order { is_cut_at, runs_until }
-import ./reading { Kmh, Measurement, Reading }
-import ./season { snow_between, Storm }
+import ./reading { Board, Kmh, Measurement, Reading }
+import ./season { board_snow_between, snow_between, Storm }
 import ./wind { Direction, WindLog }
 
 const notice = "These are measurements at one station. They are not an avalanche forecast."
 
 pub type Hours = Decimal(2)
 
-pub data Snowfall { mm: Int, complete: Bool }
+// `board_mm` is the part of `mm` that boards added.
+pub data Snowfall { mm: Int, board_mm: Int, complete: Bool }
 
 // `hours` is by the direction that the wind came from.
 pub data StrongWind { hours: Map<Text, Hours>, complete: Bool }
@@ -45,6 +46,7 @@ pub data Report {
   depth_at: Moment?,
   unconfirmed_change_mm: Int?,
   hand_correction_mm: Int,
+  boards_waiting: Int,
   since_clear_spell: Totals?,
   last_24h: Totals,
   last_72h: Totals,
@@ -59,11 +61,12 @@ pub data Report {
 pub Report is Json { writes_null = true }
 pub LayerView is Json { writes_null = true }
 
-// Both lists are in order of time, and have nothing after `end`.
+// The lists are in order of time, and have nothing after `end`.
 pub fn report_at(
   end: Moment,
   readings: [Reading],
   measurements: [Measurement],
+  boards: [Board],
   strong_kmh: Kmh,
   season_start: Moment,
 ) -> Report {
@@ -71,13 +74,13 @@ pub fn report_at(
   claim identical(
     result,
     Report(
-      history.replay(readings, measurements, end),
+      history.replay(readings, measurements, boards, end),
       WindLog(readings, strong_kmh, end),
       season_start,
     ),
   )
 
-  replayed = history.replay(readings, measurements, end)
+  replayed = history.replay(readings, measurements, boards, end)
   Report(replayed, WindLog(readings, strong_kmh, end), season_start)
 }
 
@@ -146,6 +149,7 @@ pub fn Report.new(history: History, wind: WindLog, season_start: Moment) -> Repo
     depth_at: season.gauge.read_at,
     unconfirmed_change_mm: history.unconfirmed_change_mm,
     hand_correction_mm: season.gauge.offset_mm,
+    boards_waiting: history.boards_waiting,
     since_clear_spell: season.storms.last().map(storm => storm_totals(history, wind, storm, now)),
     last_24h: recent_totals(history, wind, 24h),
     last_72h: recent_totals(history, wind, 72h),
@@ -166,6 +170,8 @@ pub spec fn Totals.is_of(self, storm: Storm) -> Bool {
 // were out for any of that time.
 pub spec fn is_true(totals: Totals, history: History, wind: WindLog) -> Bool {
   totals.snowfall.mm == snow_between(history.season.falls.all, totals.from, totals.to)
+    and totals.snowfall.board_mm
+      == board_snow_between(history.season.falls.all, totals.from, totals.to)
     and not (totals.snowfall.complete and history.coverage.has_silence(totals.from, totals.to))
     and totals.strong_wind.is_true(wind, totals.from, totals.to)
 }
@@ -194,8 +200,10 @@ fn recent_totals(history: History, wind: WindLog, length: Duration) -> Totals {
 
   to = history.coverage.end
   from = to - length
-  mm = history.season.falls.all.filter(fall => fall.at > from).sum(fall => fall.mm)
-  snowfall = Snowfall { mm, complete: history.coverage.is_complete(from, to) }
+  falls = history.season.falls.all.filter(fall => fall.at > from)
+  mm = falls.sum(fall => fall.mm)
+  board_mm = falls.sum(fall => fall.board_mm())
+  snowfall = Snowfall { mm, board_mm, complete: history.coverage.is_complete(from, to) }
   Totals { from, to, snowfall, strong_wind: strong_wind(wind, from, to) }
 }
 
@@ -203,7 +211,7 @@ fn recent_totals(history: History, wind: WindLog, length: Duration) -> Totals {
 fn storm_totals(history: History, wind: WindLog, storm: Storm, to: Moment) -> Totals {
   from = storm.started_at
   complete = history.coverage.is_complete(from - clear_spell, to + clear_spell)
-  snowfall = Snowfall { mm: storm.snowfall_mm, complete }
+  snowfall = Snowfall { mm: storm.snowfall_mm, board_mm: storm.board_mm, complete }
   Totals { from, to, snowfall, strong_wind: strong_wind(wind, from, to) }
 }
 

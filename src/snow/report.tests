@@ -21,7 +21,7 @@ fn sample_readings() -> List<Reading> {
 }
 
 fn report_on(readings: [Reading], end: Moment = hour(100)) -> Report {
-  report_at(end, readings, [], 30.0, hour(0))
+  report_at(end, readings, [], [], 30.0, hour(0))
 }
 
 test "a report has the storms, the layers and the depth of each old surface" {
@@ -35,14 +35,15 @@ test "a report has the storms, the layers and the depth of each old surface" {
     Surface { buried_by_storm: 2, buried_at: hour(80), depth_mm: 100, complete: true },
     Surface { buried_by_storm: 1, buried_at: hour(24), depth_mm: 250, complete: true },
   ]
-  expect report.last_24h.snowfall == Snowfall { mm: 100, complete: true }
+  expect report.last_24h.snowfall == Snowfall { mm: 100, board_mm: 0, complete: true }
   expect report_on(sample_readings()[..99], hour(98)).last_72h.snowfall.mm == 200
 }
 
 test "the wind since the clear spell includes what blew after the snow stopped" {
   report = report_on(sample_readings())
   since = report.since_clear_spell else panic("there was a storm")
-  expect since.from == hour(80) and since.snowfall == Snowfall { mm: 100, complete: true }
+  expect since.from == hour(80)
+    and since.snowfall == Snowfall { mm: 100, board_mm: 0, complete: true }
   expect since.strong_wind.hours.get("sw") == 6.00 and since.strong_wind.complete
   expect report.storms[0].totals.value.strong_wind.hours.get("sw") == 2.00
 }
@@ -67,15 +68,15 @@ test "a storm is incomplete if the clear spell before or after it wasn't seen" {
 
 test "a station that has gone quiet doesn't report a complete zero" {
   report = report_on(sample_readings(), hour(200))
-  expect report.last_24h.snowfall == Snowfall { mm: 0, complete: false }
-  expect report.since_clear_spell?.snowfall == Snowfall { mm: 100, complete: false }
+  expect report.last_24h.snowfall == Snowfall { mm: 0, board_mm: 0, complete: false }
+  expect report.since_clear_spell?.snowfall == Snowfall { mm: 100, board_mm: 0, complete: false }
   expect report.depth_at == hour(100) and not report.last_24h.strong_wind.complete
 }
 
 test "a station with no readings has no depth" {
   report = report_on([])
   expect report.depth_mm is none and report.layers.is_empty() and report.since_clear_spell is none
-  expect report.last_24h.snowfall == Snowfall { mm: 0, complete: false }
+  expect report.last_24h.snowfall == Snowfall { mm: 0, board_mm: 0, complete: false }
 }
 
 // A new word in a report has to be added here, by someone who has read rule 4 in NOTES.md.
@@ -83,7 +84,7 @@ const vocabulary = """
   notice at season_start depth_mm depth_at unconfirmed_change_mm since_clear_spell last_24h last_72h
   from to snowfall mm complete strong_wind hours n ne e se s sw w nw storms number layers storm
   thickness_mm surfaces buried_by_storm buried_at depth_outages wind_outages spikes_removed
-  hand_correction_mm
+  hand_correction_mm board_mm boards_waiting
   """
 
 test "no report rates a slope, since it has only measurements and the notice" (changes: List<i8>) {
@@ -116,7 +117,7 @@ test "any mix of readings and measurements gives a report that adds up" (
     }
   }
 
-  report = report_at(at, readings, measurements, 30.0, hour(0))
+  report = report_at(at, readings, measurements, [], 30.0, hour(0))
   expect report.layers.sum(layer => layer.thickness_mm) == (report.depth_mm else 0)
   expect report.surfaces.map(surface => surface.depth_mm).is_sorted()
   expect report.surfaces.all(surface => 0 < surface.depth_mm < (report.depth_mm else 0))
@@ -131,14 +132,14 @@ fn steady(first_hour: Int, hours: Size, depth_mm: Int) -> List<Reading> {
 test "snow that a guide measured in an outage isn't unconfirmed when the sensor comes back" {
   readings = steady(0, 3, 1_000) + steady(20, 1, 1_300)
   measured = Measurement { at: hour(15), depth_mm: 1_300 }
-  report = report_at(hour(20), readings, [measured], 30.0, hour(0))
+  report = report_at(hour(20), readings, [measured], [], 30.0, hour(0))
   expect report.last_24h.snowfall.mm == 300 and report.unconfirmed_change_mm == 0
 }
 
 test "a guide who agrees with a held reading hasn't corrected the sensor" {
   readings = steady(0, 3, 1_000) + steady(3, 1, 1_200)
   measured = Measurement { at: hour(3), depth_mm: 1_200 }
-  expect report_at(hour(3), readings, [measured], 30.0, hour(0)).hand_correction_mm == 0
+  expect report_at(hour(3), readings, [measured], [], 30.0, hour(0)).hand_correction_mm == 0
 }
 
 // Guides may measure while the sensor works, while it's out, and while its jump is held.
@@ -151,8 +152,8 @@ test "what a report calls unconfirmed is what the jump adds once it's believed" 
     measurements.push(Measurement { at: hour(number), depth_mm: 800 + rng.below(600) })
   }
 
-  before = report_at(hour(jump_hour - 1), readings[..3], measurements, 30.0, hour(0))
-  believed = report_at(hour(jump_hour + 2), readings, measurements, 30.0, hour(0))
+  before = report_at(hour(jump_hour - 1), readings[..3], measurements, [], 30.0, hour(0))
+  believed = report_at(hour(jump_hour + 2), readings, measurements, [], 30.0, hour(0))
   (some(before_mm), some(believed_mm)) = (before.depth_mm, believed.depth_mm) else panic("no depth")
   if rng.below(2) == 0 {
     measurements.push(Measurement { at: hour(jump_hour), depth_mm: believed_mm })
@@ -163,7 +164,7 @@ test "what a report calls unconfirmed is what the jump adds once it's believed" 
   is_compared = jump_hour <= 4 and measurements.any(it => hour(2) < it.at < hour(jump_hour))
   if not is_compared { expect revision_mm == 0 }
 
-  waiting = report_at(hour(jump_hour), readings[..4], measurements, 30.0, hour(0))
+  waiting = report_at(hour(jump_hour), readings[..4], measurements, [], 30.0, hour(0))
   expect waiting.last_24h.snowfall.mm == before.last_24h.snowfall.mm
   expect waiting.unconfirmed_change_mm == believed_mm - before_mm - revision_mm
   expect waiting.hand_correction_mm == before.hand_correction_mm
@@ -179,7 +180,7 @@ fn after_calm(calm_mm: Int, depths: [Int], first_hour: Int = 1) -> List<Reading>
 
 // The report at the last reading.
 fn latest_report(readings: [Reading], measurements: [Measurement] = []) -> Report {
-  report_at(readings[readings.size - 1].at, readings, measurements, 30.0, readings[0].at)
+  report_at(readings[readings.size - 1].at, readings, measurements, [], 30.0, readings[0].at)
 }
 
 fn Report.snowfalls(self) -> List<Snowfall> { @storms.map(storm => storm.totals.value.snowfall) }
@@ -190,19 +191,20 @@ fn slow_storm_on(ground_mm: Int) -> List<Reading> {
 
 test "a sensor that reads far below zero is out, since it can't see new snow" {
   report = latest_report(slow_storm_on(-200))
-  expect report.snowfalls() == [Snowfall { mm: 100, complete: false }]
-  expect report.last_24h.snowfall == Snowfall { mm: 100, complete: false }
+  expect report.snowfalls() == [Snowfall { mm: 100, board_mm: 0, complete: false }]
+  expect report.last_24h.snowfall == Snowfall { mm: 100, board_mm: 0, complete: false }
   expect report.depth_outages == [OutageView { from: hour(-99), to: hour(9) }]
   expect report.spikes_removed == 0
 }
 
 test "a sensor that reads below zero by no more than noise is working" {
-  expect latest_report(slow_storm_on(-30)).snowfalls() == [Snowfall { mm: 270, complete: true }]
+  expect latest_report(slow_storm_on(-30)).snowfalls()
+    == [Snowfall { mm: 270, board_mm: 0, complete: true }]
 }
 
 test "a hand measurement puts a sensor that reads far below zero back to work" {
   report = latest_report(slow_storm_on(-200), [Measurement { at: hour(-48), depth_mm: 0 }])
-  expect report.snowfalls() == [Snowfall { mm: 300, complete: true }]
+  expect report.snowfalls() == [Snowfall { mm: 300, board_mm: 0, complete: true }]
   expect report.depth_mm == 300 and report.hand_correction_mm == 200
 }
 
@@ -243,14 +245,14 @@ test "a measurement in falling snow is compared with the sensor at its own minut
   report = latest_report(readings, [Measurement { at: hour(1) + 55m, depth_mm: measured_mm }])
   expect report.depth_mm == 1_240 + correction_mm and report.hand_correction_mm == correction_mm
   expect report.thicknesses() == [240, 1_000 + correction_mm]
-  expect report.snowfalls() == [Snowfall { mm: 240, complete: true }]
+  expect report.snowfalls() == [Snowfall { mm: 240, board_mm: 0, complete: true }]
 }
 
 test "measuring just what the sensor reads in that minute leaves no correction" {
   readings = after_calm(1_000, [1_025, 1_050, 1_075, 1_100])
   report = latest_report(readings, [Measurement { at: hour(1), depth_mm: 1_025 }])
   expect report.depth_mm == 1_100 and report.hand_correction_mm == 0
-  expect report.snowfalls() == [Snowfall { mm: 100, complete: true }]
+  expect report.snowfalls() == [Snowfall { mm: 100, board_mm: 0, complete: true }]
 }
 
 test "a rimed sensor that returns from an outage makes up no storm" {
@@ -258,12 +260,12 @@ test "a rimed sensor that returns from an outage makes up no storm" {
   report = latest_report(after_calm(1_000, depths, first_hour: 24))
   expect report.storms.is_empty() and report.surfaces.is_empty()
   expect report.depth_mm == 1_000 and report.spikes_removed == 5
-  expect report.last_24h.snowfall == Snowfall { mm: 0, complete: false }
+  expect report.last_24h.snowfall == Snowfall { mm: 0, board_mm: 0, complete: false }
 }
 
 test "a day's outage can hide 1,960 mm of snow, and no more" {
   believed = latest_report(after_calm(1_000, List.filled(3, 2_960), first_hour: 24))
-  expect believed.snowfalls() == [Snowfall { mm: 1_960, complete: false }]
+  expect believed.snowfalls() == [Snowfall { mm: 1_960, board_mm: 0, complete: false }]
 
   refused = latest_report(after_calm(1_000, List.filled(3, 2_961), first_hour: 24))
   expect refused.storms.is_empty() and refused.depth_mm == 1_000 and refused.spikes_removed == 3

@@ -19,6 +19,7 @@ pub type Season {
   pub readonly storms: List<Storm> = [],
   pub readonly falls: Falls = Falls(),
   pub readonly offsets_mm: List<Int> = [],
+  pub readonly boards_read: Size = 0,
   pending: Pending? = none,
 }
   // The layers add up to the cleaned depth.
@@ -188,13 +189,17 @@ pub fn Season.read_board(edit self, board: Board, found_mm: Size) {
       and fall.board_at == board.at
       and board.cleared_at < fall.at <= @gauge.time()
   } else {
-    identical(self, old self)
+    @falls.all == old @falls.all
+      and @storms == old @storms
+      and @gauge == old @gauge
+      and @stack == old @stack
   }
 
   // It never lowers the depth, or raises it above what was found, or by more than it adds.
   claim old @gauge.depth_mm <= @gauge.depth_mm <= max(old @gauge.depth_mm, found_mm)
   claim @gauge.depth_mm - old @gauge.depth_mm <= max(missing_mm, 0)
 
+  @boards_read += 1
   counted_mm = @falls.read_after(board.cleared_at)
   if counted_mm >= board.snow_mm { return }
 
@@ -303,5 +308,6 @@ fn record_fall(edit storms: List<Storm>, edit falls: Falls, fall: Fall, since: M
   current = storms.size - 1
   storms[current].last_snow_at = fall.at
   storms[current].snowfall_mm += fall.mm
+  storms[current].board_mm += fall.board_mm()
   falls.push(fall)
 }

@@ -6,23 +6,26 @@ part of history
 pub proof fn later_history_keeps_snowfall(
   readings: [Reading],
   measurements: [Measurement],
+  boards: [Board],
   end: Moment,
   more_readings: [Reading],
   more_measurements: [Measurement],
+  more_boards: [Board],
   later_end: Moment,
 ) {
   require Moment.epoch() <= end <= later_end
   require is_cut_at(readings, more_readings, it => it.at, end)
   require is_cut_at(measurements, more_measurements, it => it.at, end)
+  require is_cut_at(boards, more_boards, it => it.at, end)
   require runs_until(more_readings, it => it.at, later_end)
   require runs_until(more_measurements, it => it.at, later_end)
-  claim if replay(readings, measurements, end) returns earlier
-      and replay(more_readings, more_measurements, later_end) returns later {
+  claim if replay(readings, measurements, boards, end) returns earlier
+      and replay(more_readings, more_measurements, more_boards, later_end) returns later {
     keeps_snowfall(earlier.season.storms, later.season.storms)
   }
 
-  if replay(readings, measurements, end) returns earlier
-      and replay(more_readings, more_measurements, later_end) returns later {
+  if replay(readings, measurements, boards, end) returns earlier
+      and replay(more_readings, more_measurements, more_boards, later_end) returns later {
     samples_are_cut(readings, more_readings, end)
     spikes.screening_is_final(
       Evidence { samples: samples_in(readings), measured: measurements.map(hand => hand.at), end },
@@ -33,8 +36,8 @@ pub proof fn later_history_keeps_snowfall(
       },
     )
     decided_season_grows(
-      readings, measurements, earlier.screened, end, more_readings, more_measurements,
-      later.screened,
+      readings, measurements, boards, earlier.screened, end, more_readings, more_measurements,
+      more_boards, later.screened,
     )
   }
 }
@@ -51,10 +54,12 @@ proof fn samples_are_cut(readings: [Reading], more: [Reading], end: Moment) {
 proof fn decided_season_grows(
   readings: [Reading],
   measurements: [Measurement],
+  boards: [Board],
   screened: Screened,
   end: Moment,
   more_readings: [Reading],
   more_measurements: [Measurement],
+  more_boards: [Board],
   later: Screened,
 ) {
   require is_cut_at(readings, more_readings, it => it.at, end), in_order(more_readings, it => it.at)
@@ -62,11 +67,11 @@ proof fn decided_season_grows(
     in_order(more_measurements, it => it.at)
   require screened.is_in_order(), later.is_in_order(), screened.leads_to(later, end)
   require screened.is_within(end)
-  require decided_season(readings, measurements, screened) returns _
-  require decided_season(more_readings, more_measurements, later) returns _
+  require decided_season(readings, measurements, boards, screened) returns _
+  require decided_season(more_readings, more_measurements, more_boards, later) returns _
   claim keeps_snowfall(
-    decided_season(readings, measurements, screened).storms,
-    decided_season(more_readings, more_measurements, later).storms,
+    decided_season(readings, measurements, boards, screened).storms,
+    decided_season(more_readings, more_measurements, more_boards, later).storms,
   )
 
   // Up to this time, both have the same verdicts.
@@ -82,12 +87,14 @@ proof fn decided_season_grows(
     Decided {
       depths: gauge.smoothed(screened.kept),
       hands: measurements[..ready_count(measurements, screened)],
+      boards,
       overtaken: screened.overtaken,
       thaws: thaws_in(readings),
     },
     Decided {
       depths: gauge.smoothed(later.kept),
       hands: more_measurements[..ready_count(more_measurements, later)],
+      boards: more_boards,
       overtaken: later.overtaken,
       thaws: thaws_in(more_readings),
     },

@@ -6,9 +6,11 @@ part of report
 pub proof fn later_report_keeps_snowfall(
   readings: [Reading],
   measurements: [Measurement],
+  boards: [Board],
   end: Moment,
   more_readings: [Reading],
   more_measurements: [Measurement],
+  more_boards: [Board],
   later_end: Moment,
   strong_kmh: Kmh,
   season_start: Moment,
@@ -16,11 +18,12 @@ pub proof fn later_report_keeps_snowfall(
   require Moment.epoch() <= end <= later_end
   require is_cut_at(readings, more_readings, it => it.at, end)
   require is_cut_at(measurements, more_measurements, it => it.at, end)
+  require is_cut_at(boards, more_boards, it => it.at, end)
   require runs_until(more_readings, it => it.at, later_end)
   require runs_until(more_measurements, it => it.at, later_end)
-  claim if report_at(end, readings, measurements, strong_kmh, season_start) returns earlier
+  claim if report_at(end, readings, measurements, boards, strong_kmh, season_start) returns earlier
       and report_at(
-        later_end, more_readings, more_measurements, strong_kmh, season_start,
+        later_end, more_readings, more_measurements, more_boards, strong_kmh, season_start,
       ) returns later {
     earlier.storms.size <= later.storms.size and every storm in earlier.storms {
       later.storms[later.storms.size - storm.number].is_no_less_than(storm)
@@ -28,7 +31,7 @@ pub proof fn later_report_keeps_snowfall(
   }
 
   history.later_history_keeps_snowfall(
-    readings, measurements, end, more_readings, more_measurements, later_end,
+    readings, measurements, boards, end, more_readings, more_measurements, more_boards, later_end,
   )
 }
 
