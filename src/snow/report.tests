@@ -270,3 +270,132 @@ test "a day's outage can hide 1,960 mm of snow, and no more" {
   refused = latest_report(after_calm(1_000, List.filled(3, 2_961), first_hour: 24))
   expect refused.storms.is_empty() and refused.depth_mm == 1_000 and refused.spikes_removed == 3
 }
+
+fn board(cleared_hour: Int, read_hour: Int, snow_mm: Int) -> Board {
+  Board { cleared_at: hour(cleared_hour), at: hour(read_hour), snow_mm }
+}
+
+// The report of what was known at this hour.
+fn report_until(
+  number: Int,
+  readings: [Reading],
+  boards: [Board],
+  measurements: [Measurement] = [],
+) -> Report {
+  end = hour(number)
+  report_at(
+    end,
+    readings.filter(it => it.at <= end),
+    measurements.filter(it => it.at <= end),
+    boards.filter(it => it.at <= end),
+    30.0,
+    hour(-99),
+  )
+}
+
+fn Report.spans(self) -> List<(Moment, Moment)> {
+  @storms.map(storm => (storm.totals.value.from, storm.totals.value.to))
+}
+
+fn complete(mm: Int, board_mm: Int) -> Snowfall { Snowfall { mm, board_mm, complete: true } }
+
+// 200 mm falls in hours 1 to 10, and lies until hour 34.
+fn storm_on(base_mm: Int) -> List<Reading> {
+  after_calm(base_mm, List.filled_by(34, index => base_mm + 20 * min(index + 1, 10)))
+}
+
+test "a board adds what the sensor missed, at the storm's last snow" {
+  (readings, boards) = (storm_on(1_000), [board(0, 24, 260)])
+  before = report_until(23, readings, boards)
+  expect before.snowfalls() == [complete(200, 0)] and before.boards_waiting == 0
+
+  report = report_until(24, readings, boards)
+  expect report.snowfalls() == [complete(260, 60)] and report.spans() == [(hour(0), hour(10))]
+  expect report.since_clear_spell?.snowfall == complete(260, 60)
+  expect report.last_72h.snowfall == complete(260, 60)
+  expect report.depth_mm == 1_200 and report.thicknesses() == [260, 940]
+  expect report.surfaces.map(surface => surface.depth_mm) == [260]
+  expect report_until(33, readings, boards).last_24h.snowfall == complete(80, 60)
+  expect report_until(34, readings, boards).last_24h.snowfall == complete(0, 0)
+}
+
+test "a board with no more than the sensor saw changes nothing" {
+  report = report_until(24, storm_on(1_000), [board(0, 24, each(0, 150, 200))])
+  expect report.snowfalls() == [complete(200, 0)] and report.thicknesses() == [200, 1_000]
+  expect json.encode(report) == json.encode(report_until(24, storm_on(1_000), []))
+}
+
+test "boards that overlap don't add the same snow twice" {
+  (storm_board_mm, snowfall) = each((260, complete(260, 60)), (240, complete(250, 50)))
+  boards = [board(0, 5, 130), board(5, 24, 120), board(0, 24, storm_board_mm)]
+  expect report_until(5, storm_on(1_000), boards).snowfalls() == [complete(130, 30)]
+  expect report_until(24, storm_on(1_000), boards).snowfalls() == [snowfall]
+}
+
+test "a board waits for the next depth to be believed, whose snow counts against it" {
+  readings = after_calm(1_000, [1_060, 1_120, 1_180, 1_240, 1_240, 1_240])
+  read = Board { cleared_at: hour(0), at: hour(1) + 55m, snow_mm: 150 }
+  for (number, snowfall, waiting) in [
+    (3, complete(60, 0), 1),
+    (4, complete(150, 30), 0),
+    (6, complete(270, 30), 0),
+  ] {
+    report = report_until(number, readings, [read])
+    expect report.snowfalls() == [snowfall] and report.boards_waiting == waiting
+  }
+
+  expect report_until(6, readings, [read]).thicknesses() == [270, 970]
+  expect report_until(6, readings, [Board { ..read, snow_mm: 115 }]).snowfalls()
+    == [complete(240, 0)]
+}
+
+test "a board takes a rise that was too small to count, which isn't counted again" {
+  readings = after_calm(1_000, List.filled(7, 1_025) + List.filled(3, 1_065))
+  report = report_until(6, readings, [board(0, 6, 40)])
+  expect report.snowfalls() == [complete(40, 40)] and report.spans() == [(hour(0), hour(6))]
+  expect report.depth_mm == 1_025 and report.thicknesses() == [40, 985]
+
+  later = report_until(10, readings, [board(0, 6, 40)])
+  expect later.snowfalls() == [complete(80, 40)] and later.depth_mm == 1_065
+}
+
+test "in an outage, a board waits for the sensor or for a guide's measurement" {
+  readings = after_calm(1_000, List.filled(3, 1_250), first_hour: 30)
+  (boards, measured) = ([board(0, 24, 300)], [Measurement { at: hour(24), depth_mm: 1_250 }])
+  waiting = report_until(24, readings, boards)
+  expect waiting.storms.is_empty() and waiting.boards_waiting == 1
+  expect waiting.depth_outages == [OutageView { from: hour(0), to: hour(24) }]
+  for report in [
+    report_until(32, readings, boards),
+    report_until(24, readings, boards, measured),
+    report_until(32, readings, boards, measured),
+  ] {
+    expect report.snowfalls() == [Snowfall { mm: 300, board_mm: 50, complete: false }]
+    expect report.thicknesses() == [300, 950] and report.boards_waiting == 0
+  }
+}
+
+test "a board doesn't take effect at a measurement that only corrects the depth" {
+  readings = after_calm(1_000, List.filled(each(0, 1), 1_100))
+  report =
+    report_until(2, readings, [board(0, 2, 50)], [Measurement { at: hour(2), depth_mm: 1_050 }])
+  expect report.storms.is_empty() and report.boards_waiting == 1
+}
+
+test "a storm keeps a board's snow that the layers beneath have no room for" {
+  report = report_until(24, storm_on(100), [board(0, 24, 300)])
+  expect report.snowfalls() == [complete(300, 100)] and report.thicknesses() == [240, 60]
+}
+
+test "boards make storms that the sensor never saw, which a clear spell divides" {
+  readings = after_calm(1_000, List.filled(72, 1_000))
+  boards = [board(0, 24, 50), board(24, 48, 20), board(60, 72, 30)]
+  first = report_until(48, readings, boards)
+  expect first.snowfalls() == [complete(70, 70)] and first.spans() == [(hour(0), hour(48))]
+  expect first.last_24h.snowfall == complete(20, 20)
+
+  second = report_until(72, readings, boards)
+  expect second.snowfalls() == [complete(30, 30), complete(70, 70)]
+  expect second.spans() == [(hour(60), hour(72)), (hour(0), hour(48))]
+  expect second.depth_mm == 1_000 and second.thicknesses() == [30, 40, 930]
+}
