@@ -11,7 +11,7 @@ import server/scenarios {
   wait,
 }
 import server/two_worlds
-import ./snow/reading { Measurement, Reading }
+import ./snow/reading { Board, Measurement, Reading }
 import ./snow/report { report_at }
 
 fn with_server(scenario: fn()) { scenarios.run(main, scenario) }
@@ -337,8 +337,8 @@ test "a storm doesn't shrink when a jump that a guide measured after is believed
   })
 }
 
-// The proofs start from two lists, so this checks how those are found. The data comes in any order,
-// from either side of a midnight that starts one station's season and not the other's.
+// The proofs start from three lists, so this checks how those are found. The data comes in any
+// order, from either side of a midnight that starts one station's season and not the other's.
 test "a report is of just its station's data, from the season's start to its time" (seed: u32)
     with scenarios {
   set_time_limit(120s)
@@ -369,6 +369,17 @@ test "a report is of just its station's data, from the season's start to its tim
         }
       }
 
+      var snows = Map<(Moment, Moment), Int?>()
+      for _ in 0..12 {
+        at = midnight + 1h * (rng.below(6) - 1)
+        cleared_at = at - 1h * (1 + rng.below(3))
+        snow_mm = if rng.below(4) == 0 { none } else { some(30 * rng.below(4)) }
+        reply = post_board(ann, station, json.encode(snow_mm), "{cleared_at}", "{at}")
+        is_in_one_season = (cleared_at < season_start) == (at < season_start)
+        expect reply.status() == if is_in_one_season { 201 } else { 400 }
+        if is_in_one_season { snows[(cleared_at, at)] = snow_mm }
+      }
+
       end = midnight + 1h * rng.below(5)
       moments = List
         .filled_by(9, hour => midnight + 1h * (hour - 4))
@@ -381,8 +392,13 @@ test "a report is of just its station's data, from the season's start to its tim
       })
 
       measurements = moments.filter_map(at => Measurement { at, depth_mm: try (try hands.get(at)) })
+      boards = moments.flat_map(at => moments.reversed().filter_map(cleared_at => {
+        snow_mm = try (try snows.get((cleared_at, at)))
+        Board { cleared_at, at, snow_mm }
+      }))
+
       expect ann.get("{station}/report?at={end}").body
-        == json.encode(report_at(end, readings, measurements, [], 30.0, season_start))
+        == json.encode(report_at(end, readings, measurements, boards, 30.0, season_start))
     }
   })
 }
@@ -690,5 +706,28 @@ test "a board adds to its storm, and can be replaced or withdrawn" with scenario
       expect ann.get("{station}/report").int_at("boards_waiting") == waiting
       expect ann.get("{station}/{late_evening}").int_at("boards_waiting") == 0
     }
+  })
+}
+
+test "boards that several guides send at once give the same storm in any order" with scenarios {
+  with_server(() => {
+    ann = sign_up("ann")
+    station = add_station(ann)
+    _ = post_depths(ann, station, 0, List.filled_by(24, hour => 1_000 + 20 * min(hour, 10)))
+    _ = ann.post(
+      "{station}/readings",
+      `{"readings":[{"at":"2027-03-01T00:00:00Z","depth_mm":1200}]}`,
+    )
+    midnight = time.Date { year: 2027, month: 2, day: 28 }.start_of_day()
+    boards = [(0, 5, "130"), (5, 24, "120"), (0, 24, "240")]
+    statuses = simulate(only: [], () => tasks.map_index(3, index => {
+      (from, to, snow_mm) = boards[index]
+      post_board(ann, station, snow_mm, "{midnight + 1h * from}", "{midnight + 1h * to}").status()
+    }))
+
+    expect statuses == [201, 201, 201]
+    report = ann.get("{station}/report")
+    expect report.int_at("storms.0.snowfall.mm") == 250
+    expect report.int_at("storms.0.snowfall.board_mm") == 50
   })
 }

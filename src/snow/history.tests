@@ -1,4 +1,5 @@
 import random
+import ./falls { Fall }
 import ./season { Storm }
 
 fn minute(number: Int) -> Moment { Moment.epoch() + 1_000h + 1m * number }
@@ -346,4 +347,120 @@ test "snow that a guide stood in for is counted once, though an earlier measurem
   history = replay_until(readings, [by_hand(130, 1_040), by_hand(180, 1_240)], 330)
   expect history.screened.overtaken == [minute(150)] and history.snowfalls() == [360]
   expect history.season.gauge.offset_mm == 0 and history.season.gauge.depth_mm == 1_360
+}
+
+data Winter {
+  readings: List<Reading>,
+  measurements: List<Measurement> = [],
+  boards: List<Board> = [],
+}
+
+// Has spikes, thaws and outages, and boards that overlap, tie and wait for the same depth.
+fn random_winter(seed: u32) -> Winter {
+  var rng = random.new(Int(seed)), minutes = 0, mm = [0, 100, 2_000][rng.below(3)]
+  var winter = Winter { readings: [] }
+  while minutes < 96 * 60 {
+    mm = max(mm + [0, 0, 0, 12, 20, -20, 60, -60][rng.below(8)], 0)
+    if rng.below(3) > 0 {
+      reading = depth_at(minutes, mm + [0, 0, 0, 0, 0, 100, -100][rng.below(7)])
+      winter.readings.push(Reading { ..reading, temperature_c: F64(rng.below(4) - 2) })
+    }
+
+    if rng.below(5) == 0 {
+      winter.measurements.push(by_hand(minutes, mm + 25 * rng.below(3)))
+    }
+
+    for span in [1m, 1h, 2h, 12h, 24h] {
+      if rng.below(10) > 0 { continue }
+      (at, snow_mm) = (minute(minutes), [0, 1, 20, 60, 150][rng.below(5)])
+      winter.boards.push(Board { cleared_at: at - span, at, snow_mm })
+    }
+
+    minutes += [1, 60, 60, 60, 120, 121, 780][rng.below(7)]
+  }
+
+  winter
+}
+
+fn Winter.until(self, hour: Int) -> History {
+  end = minute(hour * 60)
+  replay(
+    @readings.filter(it => it.at <= end),
+    @measurements.filter(it => it.at <= end),
+    @boards.filter(it => it.at <= end),
+    end,
+  )
+}
+
+// When there was a believed depth, or a measurement that stood in for one.
+fn depth_times(screened: Screened, measurements: [Measurement]) -> List<Moment> {
+  stand_ins = measurements.filter(hand => {
+    if screened.held.any(it => it.at <= hand.at) { return false }
+    last = screened.kept.last_where(it => it.at <= hand.at) else return true
+    hand.at - last.at > 2h or screened.overtaken.any(at => last.at <= at <= hand.at)
+  })
+
+  (screened.kept.map(it => it.at) + stand_ins.map(it => it.at)).sorted()
+}
+
+// A slow model, from the words of NOTES.md. It's given the snow that the depths showed.
+test "each board adds just what the rules say, to the date and storm that they say" (seed: u32) {
+  winter = random_winter(seed)
+  history = winter.until(96)
+  (falls, storms) = (history.season.falls.all, history.season.storms)
+  times = depth_times(history.screened, winter.measurements)
+  var added = List<Fall>(), waiting = 0
+  for board in winter.boards {
+    now = times.first_where(at => at >= board.at) else {
+      waiting += 1
+      continue
+    }
+
+    shown = falls.filter(fall => fall.board_at is none and fall.at <= now)
+    counted = shown.filter(fall => fall.at > board.cleared_at)
+      + added.filter(fall => fall.board_at is some(at) and at > board.cleared_at)
+    mm = board.snow_mm - counted.sum(fall => fall.mm)
+    if mm <= 0 { continue }
+
+    date = counted.map(fall => fall.at).filter(at => at > board.cleared_at).max()
+    if date is none {
+      storm =
+        storms.first_where(it => it.started_at < now <= it.last_snow_at) else panic("no storm")
+      if (shown + added).map(fall => fall.at).max() is some(last)
+          and board.cleared_at - last < 12h {
+        expect storm.started_at < last
+      } else {
+        expect storm.started_at == board.cleared_at
+      }
+    }
+
+    added.push(Fall { at: date else now, mm, board_at: board.at })
+  }
+
+  expect falls.filter(fall => fall.board_at is not none) == added
+  expect history.boards_waiting == waiting
+}
+
+test "no later report has less of a storm, whatever boards are read" (seed: u32) {
+  winter = random_winter(seed)
+  var before = List<Storm>()
+  for hour in 0..=96 {
+    after = winter.until(hour).season.storms
+    expect after.size >= before.size
+    for index, storm in before {
+      expect after[index].started_at == storm.started_at
+      expect after[index].snowfall_mm >= storm.snowfall_mm
+    }
+
+    before = after
+  }
+}
+
+test "boards end no outage, and confirm no held depth" (seed: u32) {
+  winter = random_winter(seed)
+  for hour in 0..=96 by 8 {
+    (boarded, plain) = (winter.until(hour), Winter { ..winter, boards: [] }.until(hour))
+    expect boarded.screened == plain.screened
+    expect boarded.coverage.outages == plain.coverage.outages
+  }
 }
