@@ -244,15 +244,16 @@ pub fn Gauge.take_rise(edit self, found_mm: Size, wanted_mm: Size) -> Size {
 
   taken_mm = min(wanted_mm, found_mm - @depth_mm)
   if taken_mm <= 0 { return 0 }
+  now = @read_at else panic("a depth was just followed")
   @depth_mm += taken_mm
 
   // So this rise isn't counted again if the sensor dips and comes back.
-  @peak = Peak { at: @time(), mm: max(@depth_mm, @peak?.mm else 0), is_from_board: true }
+  @peak = Peak { at: now, mm: max(@depth_mm, @peak?.mm else 0), is_from_board: true }
 
   // Only what's left of it can be the first sign of another storm.
   if found_mm - @depth_mm < calm_mm {
     @dusting = none
-    @calm_at = @time()
+    @calm_at = now
   } else if edit @dusting is some(dusting) {
     dusting.mm -= taken_mm
   }

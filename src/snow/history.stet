@@ -26,7 +26,7 @@ pub fn replay(
 ) -> History {
   require end >= Moment.epoch()
   require is_timeline(readings, it => it.at, end), is_timeline(measurements, it => it.at, end)
-  require are_in_turn(boards, end)
+  require is_queue(boards, end)
 
   // Only a depth from the sensor shows that it was working.
   claim result.coverage.end == end
@@ -79,7 +79,16 @@ pub fn replay(
 }
 
 // Whether these are in the order that they take effect, with none read after `end`.
-fn are_in_turn(boards: [Board], end: Moment) -> Bool {
+pub spec fn go_in_turn(boards: [Board], end: Moment) -> Bool {
+  every j in 0..boards.size {
+    boards[j].at <= end and every i in 0..j { boards[i].goes_before(boards[j]) }
+  }
+}
+
+// Tests `go_in_turn` in one pass.
+fn is_queue(boards: [Board], end: Moment) -> Bool {
+  claim result == go_in_turn(boards, end)
+
   for index, board in boards {
     if board.at > end or (index > 0 and not boards[index - 1].goes_before(board)) { return false }
   }
@@ -227,6 +236,7 @@ fn Decided.step_at(self, at: Moment, depth: Depth) -> Step {
 
 fn read_step(edit season: Season, step: Step) {
   claim keeps_snowfall(old season.storms, season.storms) and season.gauge.read_at == step.at
+  claim if step.depth is :sensor(_) and (old season).is_uncorrected() { season.is_uncorrected() }
 
   // No board raises the depth above what the corrected sensor or a guide found.
   claim season.gauge.depth_mm <= match step.depth {

@@ -19,6 +19,7 @@ pub proof fn later_history_keeps_snowfall(
   require is_cut_at(boards, more_boards, it => it.at, end)
   require runs_until(more_readings, it => it.at, later_end)
   require runs_until(more_measurements, it => it.at, later_end)
+  require go_in_turn(more_boards, later_end)
   claim if replay(readings, measurements, boards, end) returns earlier
       and replay(more_readings, more_measurements, more_boards, later_end) returns later {
     keeps_snowfall(earlier.season.storms, later.season.storms)
@@ -65,6 +66,7 @@ proof fn decided_season_grows(
   require is_cut_at(readings, more_readings, it => it.at, end), in_order(more_readings, it => it.at)
   require is_cut_at(measurements, more_measurements, it => it.at, end),
     in_order(more_measurements, it => it.at)
+  require is_cut_at(boards, more_boards, it => it.at, end), are_by_time(more_boards)
   require screened.is_in_order(), later.is_in_order(), screened.leads_to(later, end)
   require screened.is_within(end)
   require decided_season(readings, measurements, boards, screened) returns _
@@ -102,10 +104,19 @@ proof fn decided_season_grows(
   )
 }
 
+spec fn are_by_time(boards: [Board]) -> Bool {
+  every j in 0..boards.size {
+    every i in 0..j { boards[i].at <= boards[j].at }
+  }
+}
+
 // Whether `later` has only added what came after `cut`.
 spec fn Decided.grows_into(self, later: Decided, cut: Moment) -> Bool {
   is_cut_at(@depths, later.depths, it => it.at, cut)
     and is_cut_at(@hands, later.hands, it => it.at, cut)
+    and @boards.is_prefix_of(later.boards)
+    and are_by_time(later.boards)
+    and (every i in @boards.size..later.boards.size { later.boards[i].at > cut })
     and is_cut_at(@overtaken, later.overtaken, at => at, cut)
     and in_order(later.overtaken, at => at)
     and @thaws.is_prefix_of(later.thaws)

@@ -21,6 +21,7 @@ pub proof fn later_report_keeps_snowfall(
   require is_cut_at(boards, more_boards, it => it.at, end)
   require runs_until(more_readings, it => it.at, later_end)
   require runs_until(more_measurements, it => it.at, later_end)
+  require history.go_in_turn(more_boards, later_end)
   claim if report_at(end, readings, measurements, boards, strong_kmh, season_start) returns earlier
       and report_at(
         later_end, more_readings, more_measurements, more_boards, strong_kmh, season_start,
