@@ -1,12 +1,16 @@
 #!/usr/bin/env python3
 """Runs the built server on the largest season there can be: a leap year of readings, a minute
-apart, from a noisy sensor with spikes and one outage. It's killed before the report is read."""
+apart, from a noisy sensor with spikes and one outage. It's killed before the report is read.
+The station then gets as many boards as its owner may have."""
+import http.client
 import json
 import os
 import random
 import subprocess
 import time
+import urllib.error
 import urllib.request
+from concurrent.futures import ThreadPoolExecutor
 from datetime import datetime, timedelta, timezone
 
 START = datetime(2023, 9, 1, tzinfo=timezone.utc)
@@ -14,6 +18,8 @@ WEEK = 7 * 24 * 60
 MINUTES = 366 * 24 * 60
 OUTAGE = range(10 * WEEK + 3_000, 10 * WEEK + 3_300)  # In the middle of the eleventh storm.
 BATCH = 5_000
+BOARDS = 50_000
+SENDERS = 16
 
 opener = urllib.request.build_opener(urllib.request.ProxyHandler({}))
 
@@ -56,6 +62,30 @@ def reading(minute):
     }
 
 
+def board(number):
+    """One is read every ten minutes, with two weeks' storms on it and 100 mm more."""
+    return {"cleared_at": stamp(number * 10), "at": stamp(number * 10 + 2 * WEEK), "snow_mm": 700}
+
+
+def post_boards(path, token, first):
+    """Sends one sender's share on one connection, which is much quicker than `call`."""
+    connection = http.client.HTTPConnection(os.environ["URL"].removeprefix("http://"), timeout=60)
+    headers = {"content-type": "application/json", "authorization": f"Bearer {token}"}
+    for number in range(first, BOARDS, SENDERS):
+        connection.request("POST", path, json.dumps(board(number)).encode(), headers)
+        reply = connection.getresponse()
+        body = reply.read()
+        assert reply.status == 201, body
+    connection.close()
+
+
+def last_report(station, key):
+    began = time.monotonic()
+    report = call("GET", f"/stations/{station}/report?at={stamp(MINUTES - 1)}", key)
+    print(f"the report took {time.monotonic() - began:.2f} s")
+    return report
+
+
 random.seed(1)
 server = start_server()
 try:
@@ -72,9 +102,7 @@ try:
     server.kill()
     server.wait()
     server = start_server()
-    began = time.monotonic()
-    report = call("GET", f"/stations/{station}/report?at={stamp(MINUTES - 1)}", client["key"])
-    print(f"the report took {time.monotonic() - began:.2f} s")
+    report = last_report(station, client["key"])
 
     storms = report["storms"]
     assert len(storms) == 52, len(storms)
@@ -84,6 +112,25 @@ try:
     assert sum(layer["thickness_mm"] for layer in report["layers"]) == report["depth_mm"]
     assert len(report["surfaces"]) == 52
     assert report["last_24h"]["strong_wind"]["hours"]["sw"] == 12
+
+    boards = f"/stations/{station}/boards"
+    with ThreadPoolExecutor(SENDERS) as pool:
+        list(pool.map(lambda first: post_boards(boards, guide, first), range(SENDERS)))
+    try:
+        call("POST", boards, guide, board(0))
+        raise AssertionError("a board was accepted past the quota")
+    except urllib.error.HTTPError as refusal:
+        assert b"too many hand measurements and boards" in refusal.read()
+
+    assert call("GET", boards, client["key"])["boards"][0]["snow_mm"] == 700
+    boarded = last_report(station, client["key"])
+    snowfalls = [storm["snowfall"] for storm in boarded["storms"]]
+    assert boarded["boards_waiting"] == 0
+
+    # 25 boards lie end to end, and the season's storms fit on 26.
+    assert 25 * 700 <= sum(it["mm"] for it in snowfalls) <= 26 * 700, snowfalls
+    assert abs(boarded["depth_mm"] - true_depth(MINUTES - 1)) <= 10, boarded["depth_mm"]
+    assert sum(layer["thickness_mm"] for layer in boarded["layers"]) == boarded["depth_mm"]
 
     call("DELETE", f"/stations/{station}", guide)
     server.terminate()

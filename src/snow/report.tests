@@ -399,3 +399,12 @@ test "boards make storms that the sensor never saw, which a clear spell divides"
   expect second.spans() == [(hour(60), hour(72)), (hour(0), hour(48))]
   expect second.depth_mm == 1_000 and second.thicknesses() == [30, 40, 930]
 }
+
+test "snow that only an uncleared board shows goes to the storm before it, however long ago" {
+  readings = storm_on(1_000) + steady(35, 1, 1_220) + steady(36, 1, 1_240)
+  expect report_until(36, readings, []).snowfalls() == [complete(40, 0), complete(200, 0)]
+
+  report = report_until(36, readings, [board(0, 35, 220), board(0, 36, 240)])
+  expect report.snowfalls() == [complete(240, 40)] and report.spans() == [(hour(0), hour(10))]
+  expect report.last_24h.snowfall == complete(0, 0) and report.thicknesses() == [240, 1_000]
+}
