@@ -1,7 +1,10 @@
 # Notes
 
 ## Open questions
-None.
+- Should a board's addition go to an old storm when it comes from a fresh rise? Today it does, as the
+  rule for its date says. If a board that was cleared before the last storm is read again early in
+  the next, it takes the rise of up to 30 mm that the sensor hasn't counted yet. That snow is then
+  in the old storm, and may be missing from `last_24h`. Read often enough, it can take a whole storm.
 
 ## Rules that always hold
 1. Layer thicknesses add up to the cleaned snow depth, in whole millimeters.
