@@ -1,10 +1,11 @@
 # Notes
 
 ## Open questions
-- Should a board's addition go to an old storm when it comes from a fresh rise? Today it does, as the
-  rule for its date says. If a board that was cleared before the last storm is read again early in
-  the next, it takes the rise of up to 30 mm that the sensor hasn't counted yet. That snow is then
-  in the old storm, and may be missing from `last_24h`. Read often enough, it can take a whole storm.
+- Should a board's addition go to an old storm when it comes from a fresh rise? Today it does, as
+  the rule for its date says. If a board that was cleared before the last storm is read again early
+  in the next, it takes the rise of up to 30 mm that the sensor hasn't counted yet. That snow is
+  then in the old storm, and may be missing from `last_24h`. Read often enough, it can take a whole
+  storm.
 
 ## Rules that always hold
 1. Layer thicknesses add up to the cleaned snow depth, in whole millimeters.
@@ -84,12 +85,13 @@
   dated after `cleared_at`. With none, it's dated to the depth where the board takes effect. It then
   joins the latest storm, unless that one's last snow was 12 hours or more before `cleared_at`, when
   it starts a storm from `cleared_at`.
-- The storm's layer grows by the addition, as new snow, and is made again if it had melted away. That
-  comes first from a rise that was too small to count, and then from settling the layers beneath, at
-  any temperature. What they can't give, the layer doesn't get. Nothing comes off the top.
-- Only as much of a small rise as a board adds joins the cleaned depth. The rest, and any later rise,
-  still has to pass 30 mm to count. For 12 hours, a dip of up to 30 mm from the depth that the board
-  left isn't new snow when it comes back.
+- The storm's layer grows by the addition, as new snow, and is made again if it had melted away.
+  That comes first from a rise that was too small to count, and then from settling the layers
+  beneath, at any temperature. What they can't give, the layer doesn't get. Nothing comes off the
+  top.
+- Only as much of a small rise as a board adds joins the cleaned depth. The rest, and any later
+  rise, still has to pass 30 mm to count. For 12 hours, a dip of up to 30 mm from the depth that the
+  board left isn't new snow when it comes back.
 - Entries for boards with the same `at` are listed with the latest entered first.
 - A key that can't use a route gets 403, or 401 on the routes that only take a session. Deleting a
   station ends its keys, and deleting an account ends all of them.
