@@ -84,6 +84,7 @@ pub spec fn Season.follows(self, before: Season, at: Moment) -> Bool {
       @falls.all.last() is some(fall)
         and @falls.all == before.falls.all + [fall]
         and fall.at == at
+        and fall.board_at is none
         and 0 < fall.mm <= gain_mm
     }
 }
