@@ -461,6 +461,25 @@ test "boards end no outage, and confirm no held depth" (seed: u32) {
   for hour in 0..=96 by 8 {
     (boarded, plain) = (winter.until(hour), Winter { ..winter, boards: [] }.until(hour))
     expect boarded.screened == plain.screened
-    expect boarded.coverage.outages == plain.coverage.outages
+    (offsets_mm, offset_mm) = (boarded.season.offsets_mm, boarded.season.gauge.offset_mm)
+    if offsets_mm == plain.season.offsets_mm and offset_mm == plain.season.gauge.offset_mm {
+      expect boarded.coverage.outages == plain.coverage.outages
+    }
+
+    // A board can change a hand correction, and so which depths are too far below zero.
+    var working = List<Sample>()
+    for index, sample in plain.screened.kept {
+      if sample.mm + offsets_mm[index] >= -30 { working.push(sample) }
+    }
+
+    working.append(plain.screened.held.filter(it => it.mm + max(offset_mm, 0) >= -30))
+    expect boarded.coverage.times == working.map(it => it.at)
   }
+}
+
+test "a hand correction doesn't keep a small rise that a board has taken" {
+  (readings, end) = (hourly(0, [100, 100, 100, 120]), minute(180))
+  boards = [Board { cleared_at: minute(0), at: end, snow_mm: 60 }]
+  expect replay(readings, [by_hand(180, 170)], [], end).season.gauge.offset_mm == 70
+  expect replay(readings, [by_hand(180, 170)], boards, end).season.gauge.offset_mm == 50
 }
