@@ -1,14 +1,11 @@
 # Notes
 
 ## Open questions
-- Should a board's addition go to an old storm when it comes from a fresh rise? Today it does, as
-  the rule for its date says. If a board that was cleared before the last storm is read again early
-  in the next, it takes the rise of up to 30 mm that the sensor hasn't counted yet. That snow is
-  then in the old storm, and may be missing from `last_24h`. Read often enough, it can take a whole
-  storm.
+None.
 
 ## Rules that always hold
-1. Layer thicknesses add up to the cleaned snow depth, in whole millimeters.
+1. Layer thicknesses add up to the cleaned snow depth, in whole millimeters. In a rounded report,
+   they add up to the rounded depth.
 2. Settling never reduces a storm's recorded snowfall, and nor does melting.
 3. A total that spans a sensor outage is marked incomplete. So is one that spans over two hours in
    which the sensor read too far below zero to see new snow.
@@ -25,6 +22,11 @@
 11. A board never raises the depth above what the corrected sensor or a guide found.
 12. Newer data, a board included, never takes snow from a storm. Only late, replaced or withdrawn
     data can.
+13. Every length in a rounded report is a multiple of the step, and less than one step from its
+    exact figure.
+14. Rounding changes no time, flag, count, storm number or hours of wind, and nothing that's stored.
+    Spikes, storms and boards are worked out from exact figures, so rules 10 and 11 are about those.
+15. With a step of 1, every figure is exact.
 
 ## Other rules
 - A depth more than 30 mm from the last believed one is held for 2 hours. It's a spike if the depth
@@ -84,7 +86,8 @@
 - That addition takes the date and storm of the latest snow that counted against the board and is
   dated after `cleared_at`. With none, it's dated to the depth where the board takes effect. It then
   joins the latest storm, unless that one's last snow was 12 hours or more before `cleared_at`, when
-  it starts a storm from `cleared_at`.
+  it starts a storm from `cleared_at`. That holds even where the addition takes a fresh rise, which
+  may so go to an old storm.
 - The storm's layer grows by the addition, as new snow, and is made again if it had melted away.
   That comes first from a rise that was too small to count, and then from settling the layers
   beneath, at any temperature. What they can't give, the layer doesn't get. Nothing comes off the
@@ -92,6 +95,9 @@
 - Only as much of a small rise as a board adds joins the cleaned depth. The rest, and any later
   rise, still has to pass 30 mm to count. For 12 hours, a dip of up to 30 mm from the depth that the
   board left isn't new snow when it comes back.
+- In a rounded report, the depth and each surface's depth go to the nearest multiple, and a layer is
+  what lies between its rounded top and bottom. That keeps rule 1, so a layer may not be at its own
+  nearest multiple. A layer of 0 mm is still listed, and two surfaces may have the same depth.
 - Entries for boards with the same `at` are listed with the latest entered first.
 - A key that can't use a route gets 403, or 401 on the routes that only take a session. Deleting a
   station ends its keys, and deleting an account ends all of them.
