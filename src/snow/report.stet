@@ -2,7 +2,7 @@
 //
 // A report has only measurements, and one fixed notice. It has no field for a verdict, and no text
 // that a user wrote, not even the station's name. So it can't rate a slope as safe.
-part proofs/report
+part rounding, proofs/report
 
 import format
 import json { Json }
@@ -42,6 +42,7 @@ pub data Report {
   notice: Text,
   at: Moment,
   season_start: Moment,
+  round_mm: Step,
   depth_mm: Int?,
   depth_at: Moment?,
   unconfirmed_change_mm: Int?,
@@ -145,6 +146,7 @@ pub fn Report.new(history: History, wind: WindLog, season_start: Moment) -> Repo
     notice,
     at: now,
     season_start,
+    round_mm: 1,
     depth_mm: if season.gauge.read_at is none { none } else { season.gauge.depth_mm },
     depth_at: season.gauge.read_at,
     unconfirmed_change_mm: history.unconfirmed_change_mm,
