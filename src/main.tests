@@ -731,3 +731,62 @@ test "boards that several guides send at once give the same storm in any order" 
     expect report.int_at("storms.0.snowfall.board_mm") == 50
   })
 }
+
+test "the reader chooses a report's step, and what's stored stays exact" with scenarios {
+  with_server(() => {
+    ann = sign_up("ann")
+    station = add_station(ann)
+    _ = post_depths(ann, station, 0, List.filled_by(22, hour => 1_002 + 20 * min(hour, 10)))
+    _ = ann.post("{station}/readings", windy_hour)
+    _ = post_board(ann, station, "263")
+    _ = measure(ann, station, "1177")
+    exact = ann.get("{station}/{late_evening}")
+    expect exact.int_at("round_mm") == 1 and exact.int_at("storms.0.snowfall.mm") == 263
+
+    report = ann.get("{station}/{late_evening}&round_mm=10")
+    expect report.int_at("round_mm") == 10 and report.text_at("at") == exact.text_at("at")
+    expect report.int_at("storms.0.snowfall.mm") == 260
+    expect report.int_at("storms.0.snowfall.board_mm") == 60
+    expect report.int_at("depth_mm") == 1_180 and report.int_at("hand_correction_mm") == -30
+    expect report.json_at("layers")
+      == `[{"storm":1,"thickness_mm":260},{"storm":null,"thickness_mm":920}]`
+    expect report.int_at("surfaces.0.depth_mm") == 260
+
+    west = "last_24h.strong_wind.hours.w"
+    expect ann.get("{station}/report?round_mm=100").json_at(west) == "1.00"
+    expect ann.get("{station}/report?round_mm=100&strong_kmh=40").json_at(west) == "0.00"
+
+    expect ann.get("{station}/{late_evening}&round_mm=1").body == exact.body
+    expect stored_readings(ann, station).int_at("readings.0.depth_mm") == 1_002
+    expect ann.get("{station}/measurements").int_at("measurements.0.depth_mm") == 1_177
+    expect ann.get("{station}/boards").int_at("boards.0.snow_mm") == 263
+  })
+}
+
+test "a step is a whole number from 1 to 100" with scenarios {
+  with_server(() => {
+    ann = sign_up("ann")
+    station = add_station(ann)
+    for step in ["0", "-10", "101", "2.5", "ten", "", "99999999999999999999", "10&round_mm=20"] {
+      expect ann.get("{station}/report?round_mm={step}").status() == 400
+    }
+
+    for step in [1, 100] {
+      expect ann.get("{station}/report?round_mm={step}").int_at("round_mm") == step
+    }
+  })
+}
+
+test "whoever may read a report may have it rounded" with scenarios {
+  with_server(() => {
+    ann = sign_up("ann")
+    station = add_station(ann)
+    _ = post_depths(ann, station, 0, stormy_day())
+    path = "{station}/{late_evening}&round_mm=25"
+    report = ann.get(path)
+    expect report.int_at("depth_mm") == 575
+    for role in ["client", "guide"] { expect add_key(ann, role).0.get(path).body == report.body }
+    expect add_key(ann, "station", station).0.get(path).status() == 403
+    expect sign_up("bo").get(path).status() == 404
+  })
+}

@@ -3,7 +3,7 @@ import server/http { Request, SignedIn }
 import server/verbs { Verbs }
 import ./access
 import ./snow/reading { Kmh }
-import ./snow/report { Report, report_at }
+import ./snow/report { Report, report_at, Step }
 import ./state { database }
 import ./times
 
@@ -12,7 +12,7 @@ pub fn add_routes(edit router: http.Router<Text>) {
   router.with(http.Options { cpu: 5s }, group => group.read("GET /stations/:id/report", show))
 }
 
-data Wanted is http.Query { at: Moment?, strong_kmh: Kmh = 30.0 }
+data Wanted is http.Query { at: Moment?, strong_kmh: Kmh = 30.0, round_mm: Step = 1 }
 
 fn show(caller: SignedIn<Text>, request: Request, id: Str, wanted: Wanted) -> Report {
   now = Clock.now()
@@ -24,5 +24,6 @@ fn show(caller: SignedIn<Text>, request: Request, id: Str, wanted: Wanted) -> Re
     measurements = viewer.measurements(state, id, start, end)
     boards = viewer.boards(state, id, start, end)
     report_at(end, readings, measurements, boards, wanted.strong_kmh, start)
+      .rounded(wanted.round_mm)
   })
 }
