@@ -36,6 +36,20 @@ pub proof fn later_report_keeps_snowfall(
   )
 }
 
+// That's still so if both reports are rounded to the same step.
+pub proof fn rounding_keeps_snowfall(earlier: Report, later: Report, step: Step) {
+  require earlier.adds_up(), later.adds_up()
+  claim every i in 0..earlier.storms.size {
+    every j in 0..later.storms.size {
+      if later.storms[j].is_no_less_than(earlier.storms[i]) {
+        later.rounded(step).storms[j].is_no_less_than(earlier.rounded(step).storms[i])
+      }
+    }
+  }
+
+  nearest_keeps_order(step)
+}
+
 pub spec fn StormTotals.is_no_less_than(self, earlier: StormTotals) -> Bool {
   @number == earlier.number
     and @totals.value.from == earlier.totals.value.from
