@@ -46,8 +46,6 @@ pub proof fn rounding_keeps_snowfall(earlier: Report, later: Report, step: Step)
       }
     }
   }
-
-  nearest_keeps_order(step)
 }
 
 pub spec fn StormTotals.is_no_less_than(self, earlier: StormTotals) -> Bool {
