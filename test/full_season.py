@@ -1,7 +1,8 @@
 #!/usr/bin/env python3
 """Runs the built server on the largest season there can be: a leap year of readings, a minute
 apart, from a noisy sensor with spikes and one outage. It's killed before the report is read.
-The station then gets as many boards as its owner may have."""
+The station then gets as many boards as its owner may have, and its report is read in round figures
+too."""
 import http.client
 import json
 import os
@@ -79,9 +80,9 @@ def post_boards(path, token, first):
     connection.close()
 
 
-def last_report(station, key):
+def last_report(station, key, options=""):
     began = time.monotonic()
-    report = call("GET", f"/stations/{station}/report?at={stamp(MINUTES - 1)}", key)
+    report = call("GET", f"/stations/{station}/report?at={stamp(MINUTES - 1)}{options}", key)
     print(f"the report took {time.monotonic() - began:.2f} s")
     return report
 
@@ -131,6 +132,15 @@ try:
     assert 25 * 700 <= sum(it["mm"] for it in snowfalls) <= 26 * 700, snowfalls
     assert abs(boarded["depth_mm"] - true_depth(MINUTES - 1)) <= 10, boarded["depth_mm"]
     assert sum(layer["thickness_mm"] for layer in boarded["layers"]) == boarded["depth_mm"]
+
+    for step in (7, 100):
+        rounded = last_report(station, client["key"], f"&round_mm={step}")
+        assert rounded["depth_mm"] == (2 * boarded["depth_mm"] + step) // (2 * step) * step
+        thicknesses = [layer["thickness_mm"] for layer in rounded["layers"]]
+        assert sum(thicknesses) == rounded["depth_mm"], thicknesses
+        assert len(thicknesses) == len(boarded["layers"])
+        for mm, exact in zip(thicknesses, boarded["layers"]):
+            assert mm % step == 0 and abs(mm - exact["thickness_mm"]) < step, (mm, exact)
 
     call("DELETE", f"/stations/{station}", guide)
     server.terminate()
