@@ -170,12 +170,15 @@ test "what a report calls unconfirmed is what the jump adds once it's believed" 
   expect waiting.hand_correction_mm == before.hand_correction_mm
 }
 
+fn hourly(first_hour: Int, depths: [Int], temperature_c: F64 = -5.0) -> List<Reading> {
+  List.filled_by(depths.size, index => {
+    Reading { at: hour(first_hour + index), depth_mm: depths[index], temperature_c, wind: none }
+  })
+}
+
 // These depths from hour 1 on, after 100 calm hours. All are read at -5 °C.
 fn after_calm(calm_mm: Int, depths: [Int], first_hour: Int = 1) -> List<Reading> {
-  var readings = steady(-99, 100, calm_mm)
-  for index, mm in depths { readings.append(steady(first_hour + index, 1, mm)) }
-  for edit reading in readings { reading.temperature_c = -5.0 }
-  readings
+  hourly(-99, List.filled(100, calm_mm)) + hourly(first_hour, depths)
 }
 
 // The report at the last reading.
@@ -520,4 +523,16 @@ test "rounding changes only lengths, each by less than a step, and the layers st
       expect part == exact_part
     }
   }
+}
+
+// 300 mm falls in hours 1 to 6. Hour 18 is missing, and hour 19 is 1 mm high.
+fn storm_then_noise() -> List<Reading> {
+  after_calm(1_000, List.filled_by(17, index => 1_000 + 50 * min(index + 1, 6)))
+    + hourly(19, [1_301] + List.filled(5, 1_300))
+}
+
+test "measuring what the sensor reads doesn't make a storm of 1 mm of noise" {
+  report = latest_report(storm_then_noise(), [Measurement { at: hour(18) + 30m, depth_mm: 1_300 }])
+  expect report.storms.size == 1 and report.surface_depths() == [300]
+  expect json.encode(report) == json.encode(latest_report(storm_then_noise()))
 }
