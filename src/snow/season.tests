@@ -145,6 +145,27 @@ test "measurements that agree with the sensor leave the season as it would have 
   }
 }
 
+// Days of storms, pauses, noise, and snow so light that it takes over a clear spell to count.
+test "measurements that agree with the sensor never move, join or divide storms" (seed: u32) {
+  var rng = random.new(Int(seed)), mm = 5_000, at = hour(0)
+  var measured = hourly([mm]), unmeasured = hourly([mm])
+  for _ in 0..20 {
+    gain_mm = [0, 0, 1, 2, -5, 40][rng.below(6)]
+    for _ in 0..=rng.below(16) {
+      apart = [59, 60, 120][rng.below(3)]
+      (minutes, next_mm) = (rng.below(apart), mm + gain_mm + [0, 0, 0, 0, 1, -1][rng.below(6)])
+      measured.read_hand(at + 1m * minutes, on_line(mm, next_mm, minutes, apart), false)
+
+      at += 1m * apart
+      mm = next_mm
+      measured.read_sensor(at, mm, false)
+      unmeasured.read_sensor(at, mm, false)
+      expect measured.storms == unmeasured.storms
+      expect measured.stack.layers == unmeasured.stack.layers
+    }
+  }
+}
+
 test "a guide's difference from the sensor only changes the bottom layer" (seed: u32) {
   var rng = random.new(Int(seed)), mm = 5_000, at = hour(0)
   var measured = hourly([mm]), unmeasured = hourly([mm])
