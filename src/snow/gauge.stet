@@ -83,6 +83,8 @@ data Peak { at: Moment, mm: Int, is_from_board: Bool = false }
 data Dusting { at: Moment, mm: Int }
 
 // `offset_mm` is added to the sensor's readings, to make them agree with hand measurements.
+// `calm_at` is when the next new snow will be taken to have begun. A measurement that only corrects
+// the depth says nothing of that, so it moves `read_at` alone.
 pub type Gauge {
   pub readonly depth_mm: Size = 0,
   pub readonly read_at: Moment? = none,
@@ -230,8 +232,10 @@ pub fn Gauge.follow(edit self, at: Moment, mm: Size) -> Change {
     @dusting = Dusting { at, mm: uncounted_mm }
   }
 
-  // A dusting may be the start of a storm, until it has lain through a clear spell.
-  if not (@dusting is some(dusting) and at - dusting.at < clear_spell) { @calm_at = at }
+  // A dusting may be the start of a storm, until it has lain through a clear spell. It may grow for
+  // days before more snow joins it, but the storm only reaches back one clear spell.
+  is_dusted = @dusting is some(dusting) and at - dusting.at < clear_spell
+  @calm_at = if is_dusted { max(@calm_at, at - clear_spell) } else { at }
   @read_at = at
   change
 }
@@ -262,18 +266,13 @@ pub fn Gauge.take_rise(edit self, found_mm: Size, wanted_mm: Size) -> Size {
 }
 
 fn Gauge.change_to(self, mm: Size) -> Change {
-  previous_at = @read_at else return :shifted(mm - @depth_mm)
+  if @read_at is none { return :shifted(mm - @depth_mm) }
   if mm < @depth_mm { return :sank(@depth_mm - mm) }
 
   gain = mm - @depth_mm
+  is_snowing = @peak is some(peak) and not peak.is_from_board
+  if gain <= noise_mm and not is_snowing { return :steady }
+
   fresh_mm = if @peak is some(peak) { min(max(mm - peak.mm, 0), gain) } else { gain }
-  rebound_mm = gain - fresh_mm
-  if @peak is some(peak) and not peak.is_from_board {
-    return :rose(Rise { fresh_mm, rebound_mm, since: previous_at })
-  }
-
-  if gain <= noise_mm { return :steady }
-
-  // A dusting may have grown for days before this snow joined it.
-  :rose(Rise { fresh_mm, rebound_mm, since: max(@calm_at, previous_at - clear_spell) })
+  :rose(Rise { fresh_mm, rebound_mm: gain - fresh_mm, since: @calm_at })
 }
