@@ -533,6 +533,45 @@ fn storm_then_noise() -> List<Reading> {
 
 test "measuring what the sensor reads doesn't make a storm of 1 mm of noise" {
   report = latest_report(storm_then_noise(), [Measurement { at: hour(18) + 30m, depth_mm: 1_300 }])
-  expect report.storms.size == 1 and report.surface_depths() == [300]
+  expect report.snowfalls() == [complete(300, 0)] and report.spans() == [(hour(0), hour(6))]
+  expect report.since_clear_spell?.snowfall == complete(300, 0) and report.surface_depths() == [300]
   expect json.encode(report) == json.encode(latest_report(storm_then_noise()))
+}
+
+// 100 mm falls in hours 1 and 2, and these depths follow from hour 3.
+fn after_storm(depths: [Int]) -> Report {
+  latest_report(after_calm(1_000, [1_050, 1_100] + depths))
+}
+
+test "one reading that's a little high doesn't join two storms" {
+  clear = List.filled(10, 1_100) + [each(1_101, 1_120, 1_130)] + List.filled(10, 1_100)
+  report = after_storm(clear + [1_150] + List.filled(4, 1_200))
+  expect report.snowfalls() == [complete(100, 0), complete(100, 0)]
+  expect report.spans() == [(hour(23), hour(25)), (hour(0), hour(2))]
+  expect report.since_clear_spell?.snowfall == complete(100, 0)
+  expect report.surface_depths() == [100, 200] and report.spikes_removed == 0
+}
+
+test "a small rise is snow for two hours after the last, and later has to pass 30 mm" {
+  (depths, mm, last_hour) = each(
+    ([1_100] + List.filled(7, 1_120), 120, 4),
+    ([1_100, 1_100] + List.filled(6, 1_120), 100, 2),
+    ([1_100, 1_100, 1_120] + List.filled(5, 1_140), 140, 6),
+  )
+  report = after_storm(depths)
+  expect report.snowfalls() == [complete(mm, 0)] and report.spans() == [(hour(0), hour(last_hour))]
+  expect report.depth_mm == 1_000 + mm
+}
+
+test "a dip that comes back in a pause isn't new snow" {
+  report = after_storm(List.filled(4, 1_100) + [1_080, 1_100] + List.filled(4, 1_125))
+  expect report.snowfalls() == [complete(125, 0)] and report.depth_mm == 1_125
+}
+
+test "a dip that came back neither joins two storms, nor is counted with the second" {
+  clear = List.filled(4, 1_100) + [1_080] + List.filled(each(7, 12, 40), 1_100)
+  report = after_storm(clear + [1_150] + List.filled(4, 1_200))
+  expect report.snowfalls() == [complete(100, 0), complete(100, 0)]
+  expect report.spans()[0] == (hour(2 + clear.size), hour(4 + clear.size))
+  expect report.thicknesses() == [100, 100, 1_000]
 }
