@@ -74,7 +74,7 @@ pub spec fn Season.is_uncorrected(self) -> Bool {
 }
 
 // Whether this is `before` with one more depth. Only a rise in the cleaned depth is new snow, which
-// is dated to that depth's time.
+// is dated to that depth's time. One that may be noise isn't, unless it was snowing.
 pub spec fn Season.follows(self, before: Season, at: Moment) -> Bool {
   gain_mm = @gauge.depth_mm - before.gauge.depth_mm
   @gauge.read_at == at
@@ -86,7 +86,13 @@ pub spec fn Season.follows(self, before: Season, at: Moment) -> Bool {
         and fall.at == at
         and fall.board_at is none
         and 0 < fall.mm <= gain_mm
+        and (gain_mm > 30 or was_snowing(before.falls.all, at))
     }
+}
+
+// Whether a depth showed new snow in the two hours before this time.
+pub spec fn was_snowing(falls: [Fall], at: Moment) -> Bool {
+  any fall in falls { fall.board_at is none and at - fall.at <= 2h }
 }
 
 // Whether any rise since `before` was counted, but for the part that may be noise.

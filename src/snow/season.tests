@@ -112,6 +112,31 @@ test "whatever came before, twelve hours with no rise end a storm and leave a su
   expect season.storms.last()?.started_at == hour(depths.size - 1)
 }
 
+// Each depth is the sensor's or a guide's. The noise spans 30 mm, around the top of the first
+// storm. It's only above that from two hours on, and is gone at the last depth before the second.
+test "noise in a clear spell adds nothing to a storm, and doesn't hide its surface" (seed: u32) {
+  var rng = random.new(Int(seed)), season = hourly([1_000, 1_100])
+  (step, low_mm) = ([10, 30, 60, 120, 180][rng.below(5)], 1_100 - rng.below(31))
+  clear_minutes = (12 * 60 + rng.below(2) * rng.below(24 * 60)).round_up(step)
+  for minutes in step..clear_minutes by step {
+    noisy_mm = if rng.below(2) == 0 { 1_100 } else { low_mm + rng.below(31) }
+    (at, mm) = (hour(1) + 1m * minutes, if minutes > 120 { noisy_mm } else { min(noisy_mm, 1_100) })
+    if rng.below(4) == 0 {
+      season.stand_in(at, mm, false)
+    } else {
+      season.read_sensor(at, mm, false)
+    }
+  }
+
+  season.read_sensor(hour(1) + 1m * clear_minutes, 1_100, false)
+  season.read_sensor(hour(2) + 1m * clear_minutes, 1_200, false)
+  expect season.storms[0] == Storm { started_at: hour(0), last_snow_at: hour(1), snowfall_mm: 100 }
+  expect season.stack.layers.map(layer => layer.storm) == [none, some(0), some(1)]
+
+  // A later dip is between storms, where the whole of a rise counts.
+  if clear_minutes == 12 * 60 { expect season.snowfalls() == [100, 100] }
+}
+
 test "light snow that never stops is one storm" {
   mm_per_hour = each(1..=10)
   expect hourly(List.filled_by(73, i => 500 + i * mm_per_hour)).snowfalls() == [72 * mm_per_hour]
