@@ -1,7 +1,10 @@
 # Notes
 
 ## Open questions
-None.
+- Should a small rise that *stays* still join two storms, once more snow makes it count? Take 1,100
+  at a storm's end, 1,120 from 11 hours later, and 1,170 after 11 more. The 20 mm is then taken for
+  the start of that snow, as between storms, so there was no clear spell and there's one storm.
+  Otherwise light snow that goes on after a pause would get a surface that isn't there.
 
 ## Rules that always hold
 1. Layer thicknesses add up to the cleaned snow depth, in whole millimeters. In a rounded report,
@@ -27,6 +30,8 @@ None.
 14. Rounding changes no time, flag, count, storm number or hours of wind, and nothing that's stored.
     Spikes, storms and boards are worked out from exact figures, so rules 10 and 11 are about those.
 15. With a step of 1, every figure is exact.
+16. Over 2 hours after depths last showed new snow, a rise of 30 mm or less isn't snowfall, unless a
+    board shows it.
 
 ## Other rules
 - A depth more than 30 mm from the last believed one is held for 2 hours. It's a spike if the depth
@@ -47,11 +52,14 @@ None.
   least dense layer first. New snow is taken to be 100 kg/m³ and snow of unknown age 300. Once all
   of it is at 500, a loss comes off the top.
 - Believed depths are averaged over the last half hour. The cleaned depth follows that down at once,
-  and up once it's over 30 mm higher, when the whole rise is counted as snow. Within a storm, a dip
-  of up to 30 mm that comes back isn't new snow.
+  and up once it's over 30 mm higher, when the whole rise is counted as snow. For 2 hours after
+  depths show new snow, it follows any rise.
+- A dip of up to 30 mm from a storm's last snow isn't new snow, or a sign of any, if it comes back
+  within 12 hours of that snow. That lasts as long as it stays back, even into the next storm. After
+  the first 2 hours, the cleaned depth still only rises once the whole rise is over 30 mm.
 - A storm starts at the last depth with no sign of snow, and at most 12 hours before the reading
   that precedes its first counted snow. An uncounted rise of 10 mm is such a sign, until 12 hours
-  pass without another 10.
+  pass without another 10. A measurement that only corrects the sensor moves no storm's start.
 - Depth and wind have their own outages. A spike isn't a reading, so a long run of spikes is an
   outage. So is the time before a season's first reading.
 - A depth under zero is taken as zero. One that's more than 30 mm under, with any hand correction,

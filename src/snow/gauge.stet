@@ -9,6 +9,9 @@ import ./spikes { noise_mm, Sample }
 // This long without new snow ends a storm.
 pub const clear_spell = 12h
 
+// For this long after a depth shows new snow, even the smallest rise is more of it.
+const snowing_time = 2h
+
 const smoothing_time = 30m
 
 // A hand measurement and a sensor's reading are of the same snow, unless an outage lies between.
@@ -74,10 +77,17 @@ pub spec fn Change.fresh_mm(self) -> Int {
   if self is :rose(rise) { rise.fresh_mm } else { 0 }
 }
 
-// The depth after the latest new snow. While a storm keeps within noise of it, every millimeter
-// above it is new snow too. That isn't so above a board's, since the sensor has shown no more than
-// noise there.
+// The depth after the latest new snow. A rise as far as this only undoes a dip. A board's doesn't
+// show that it's snowing, since the sensor has shown no more than noise there.
 data Peak { at: Moment, mm: Int, is_from_board: Bool = false }
+
+// What's left of a peak at a depth with no new snow. After a clear spell, a storm's only keeps the
+// part of a dip that has come back and stayed, so that the next storm doesn't count it.
+fn Peak.left_at(self, at: Moment, mm: Size) -> Peak? {
+  if @mm - mm > noise_mm { return none }
+  if at - @at < clear_spell { return self }
+  if @is_from_board { none } else { Peak { at: @at, mm: min(@mm, mm) } }
+}
 
 // A rise above the cleaned depth that's too small to count yet, and when it last grew.
 data Dusting { at: Moment, mm: Int }
@@ -105,6 +115,9 @@ pub fn Gauge.new() -> Gauge { Gauge {} }
 
 // When the latest depth was read, or 1970 before the first.
 pub fn Gauge.time(self) -> Moment { @read_at else Moment.epoch() }
+
+// When a depth last showed new snow, if that can still make a small rise count.
+pub spec fn Gauge.snowed_at(self) -> Moment? { @storm_peak()?.at }
 
 // Whether no hand measurement has corrected the sensor, or is waiting to.
 pub spec fn Gauge.is_uncorrected(self) -> Bool {
@@ -217,15 +230,17 @@ pub fn Gauge.follow(edit self, at: Moment, mm: Size) -> Change {
   claim @is_after(old self, result) and @read_at == at
   claim @depth_mm <= mm <= @depth_mm + 30
 
-  change = @change_to(mm)
+  change = @change_to(at, mm)
+  @read_at = at
   if change is not :steady { @depth_mm = mm }
   if change is :rose(rise) and rise.fresh_mm > 0 {
     @peak = Peak { at, mm }
-  } else if @peak is some(peak) and (peak.mm - mm > noise_mm or at - peak.at >= clear_spell) {
-    @peak = none
+  } else {
+    @peak = @peak?.left_at(at, mm)
   }
 
-  uncounted_mm = mm - @depth_mm
+  // A storm's dip that comes back is no dusting, or it would join that storm to the next.
+  uncounted_mm = mm - (@storm_peak()?.mm else @depth_mm)
   if uncounted_mm < calm_mm {
     @dusting = none
   } else if uncounted_mm >= (@dusting?.mm else 0) + calm_mm {
@@ -236,7 +251,6 @@ pub fn Gauge.follow(edit self, at: Moment, mm: Size) -> Change {
   // days before more snow joins it, but the storm only reaches back one clear spell.
   is_dusted = @dusting is some(dusting) and at - dusting.at < clear_spell
   @calm_at = if is_dusted { max(@calm_at, at - clear_spell) } else { at }
-  @read_at = at
   change
 }
 
@@ -265,12 +279,18 @@ pub fn Gauge.take_rise(edit self, found_mm: Size, wanted_mm: Size) -> Size {
   taken_mm
 }
 
-fn Gauge.change_to(self, mm: Size) -> Change {
+// The peak, if a depth showed its snow.
+fn Gauge.storm_peak(self) -> Peak? {
+  peak = try @peak
+  if peak.is_from_board { none } else { peak }
+}
+
+fn Gauge.change_to(self, at: Moment, mm: Size) -> Change {
   if @read_at is none { return :shifted(mm - @depth_mm) }
   if mm < @depth_mm { return :sank(@depth_mm - mm) }
 
   gain = mm - @depth_mm
-  is_snowing = @peak is some(peak) and not peak.is_from_board
+  is_snowing = @storm_peak() is some(peak) and at - peak.at <= snowing_time
   if gain <= noise_mm and not is_snowing { return :steady }
 
   fresh_mm = if @peak is some(peak) { min(max(mm - peak.mm, 0), gain) } else { gain }

@@ -14,7 +14,8 @@ test "snow counts once it's more than noise, and then to the millimeter" {
 }
 
 test "a dip during a storm isn't counted twice" {
-  expect fresh_snow([500, 550, 540, 550, 535, 555]) == [0, 50, 0, 0, 0, 5]
+  expect fresh_snow([500, 550, 535, 555]) == [0, 50, 0, 5]
+  expect fresh_snow([500, 550, 540, 550, 535, 555, 566]) == [0, 50, 0, 0, 0, 0, 16]
 }
 
 test "snow that falls after real settling counts from where the depth had sunk to" {

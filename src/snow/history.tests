@@ -28,6 +28,16 @@ fn true_depth(minutes: Int) -> Int {
     - ramp(minutes, 114, 20, 40)
 }
 
+// If noise or spikes hid the last of a storm, which really ended at this hour, how much of it
+// showed over two hours after the rest. Up to 30 mm of that isn't snowfall.
+fn History.late_rise_mm(self, storm: Storm, end_hour: Int) -> Int {
+  if storm.last_snow_at >= minute(end_hour * 60) { return 0 }
+  depths = gauge.smoothed(@screened.kept)
+  last = depths.first_where(it => it.at == storm.last_snow_at) else panic("no such depth")
+  late = depths.filter(it => 2h < it.at - last.at <= 12h and 0 < it.mm - last.mm <= 30)
+  late.map(it => it.mm - last.mm).max() else 0
+}
+
 test "a noisy, spiky sensor gives the true storms, to within its noise" (seed: u32) {
   var rng = random.new(Int(seed)), readings = List<Reading>(), next_spike = 300
   step = [5, 10, 30, 60][rng.below(4)]
@@ -42,8 +52,9 @@ test "a noisy, spiky sensor gives the true storms, to within its noise" (seed: u
   }
 
   history = replay_all(readings)
-  [first, second] = history.snowfalls() else panic("found {history.snowfalls()}")
-  expect (first - 400).abs() <= 20 and (second - 120).abs() <= 20
+  [first, second] = history.season.storms else panic("found {history.snowfalls()}")
+  expect (first.snowfall_mm + history.late_rise_mm(first, 34) - 400).abs() <= 20
+  expect (second.snowfall_mm + history.late_rise_mm(second, 112) - 120).abs() <= 20
   expect (history.season.gauge.depth_mm - 1_360).abs() <= 10
 }
 
@@ -294,8 +305,13 @@ test "one or two impossible spikes in heavy snow take none of it away" (seed: u3
   })
 
   (place, error_mm) = (calm_count + rng.below(count), 1_000 + rng.below(3_000))
-  for i in 0..=rng.below(2) { depths[place + i] += error_mm }
-  expect snowfall_in(step, depths) == count * gain_mm
+  spike_count = 1 + rng.below(2)
+  for i in 0..spike_count { depths[place + i] += error_mm }
+
+  // If they hide the end of the storm for over two hours, that has to pass 30 mm to count.
+  rest_mm = 5_000 + count * gain_mm - depths[place - 1]
+  is_late = (spike_count + 1) * step > 120 and rest_mm <= 30
+  expect snowfall_in(step, depths) == count * gain_mm - (if is_late { rest_mm } else { 0 })
 }
 
 test "real snow just before a run of spikes still shows that they're impossible" {

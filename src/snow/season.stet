@@ -28,6 +28,10 @@ pub type Season {
     pending.stack.total_mm() == pending.gauge.depth_mm and pending.gauge.sensor == @gauge.sensor
   }
 
+  // The gauge only takes it to be snowing after snow that a depth showed.
+  claim is_backed(@gauge, @falls.all)
+  claim if @pending is some(pending) { is_backed(pending.gauge, @falls.all) }
+
   // All new snow belongs to just one storm.
   claim @storms.sum(storm => storm.snowfall_mm) == @falls.all.sum(fall => fall.mm)
 
@@ -57,6 +61,11 @@ pub spec fn is_dated(storms: [Storm], falls: [Fall], now: Moment) -> Bool {
     and (every fall in falls {
       storms.last() is some(latest) and fall.at <= latest.last_snow_at
     })
+}
+
+spec fn is_backed(gauge: Gauge, falls: [Fall]) -> Bool {
+  at = gauge.snowed_at() else return true
+  any fall in falls { fall.board_at is none and fall.at == at }
 }
 
 pub spec fn keeps_snowfall(before: [Storm], after: [Storm]) -> Bool {
@@ -141,6 +150,7 @@ fn Season.follow_sensor(edit self, at: Moment, mm: SensorDepth, is_thawing: Bool
 // Replaces all that the pending measurements did with this correction.
 fn Season.go_back(edit self, take pending: Pending, offset_mm: Int) {
   proved require @pending is none, pending.stack.total_mm() == pending.gauge.depth_mm
+  proved require is_backed(pending.gauge, @falls.all)
   claim @storms == old @storms and @falls.all == old @falls.all
 
   now = @gauge.time()
