@@ -575,3 +575,29 @@ test "a dip that came back neither joins two storms, nor is counted with the sec
   expect report.spans()[0] == (hour(2 + clear.size), hour(4 + clear.size))
   expect report.thicknesses() == [100, 100, 1_000]
 }
+
+// Storms of 300 and 100 mm, which lie until hour 48.
+fn two_storms() -> List<Reading> {
+  first = List.filled_by(30, index => 1_000 + 25 * min(index + 1, 12))
+  after_calm(1_000, first + [1_350] + List.filled(17, 1_400))
+}
+
+test "a loss in an outage goes by most of its temperatures, and not by the last" {
+  (outage_c, return_c, layers, surfaces) =
+    each((-10.0, 0.5, [72, 218, 1_000], [72, 290]), (8.0, -1.0, [290, 1_000], [290]))
+  var outage = hourly(49, List.filled(95, 0), outage_c)
+  for edit reading in outage { reading.depth_mm = none }
+  back = hourly(144, [1_290], return_c) + hourly(145, List.filled(5, 1_290))
+  report = latest_report(two_storms() + outage + back)
+  expect report.thicknesses() == layers[..] and report.surface_depths() == surfaces[..]
+  expect report.surfaces.all(surface => not surface.complete)
+  expect report.snowfalls().map(snowfall => snowfall.mm) == [100, 300]
+}
+
+test "a loss in a silence only melts if it was above freezing at both ends" {
+  (last_c, layers) = each((-5.0, [72, 218, 1_000]), (3.0, [290, 1_000]))
+  var readings = two_storms()
+  readings[readings.size - 1].temperature_c = last_c
+  expect latest_report(readings + hourly(144, List.filled(6, 1_290), 3.0)).thicknesses()
+    == layers[..]
+}
