@@ -200,6 +200,45 @@ test "a loss melts the top layer only if it was lately above freezing" {
   expect replay_all(readings).season.stack.layers.map(layer => Int(layer.mm)) == expected[..]
 }
 
+// Two layers of 60 mm lose 20 between two depths, each the sensor's or a guide's. Temperatures are
+// read around both, with ties likely, and some come with a spike.
+test "a loss melts only if most of an outage was mild, or else if it lately was" (seed: u32) {
+  var rng = random.new(Int(seed)), measurements = List<Measurement>()
+  var readings = hourly(-20, [0, 0, 0, 30] + List.filled(13, 60) + [90, 120, 120, 120])
+  from = [0, 90, 300][rng.below(3)]
+  to = from + [60, 120, 121, 180, 6_000][rng.below(5)]
+  if from > 0 { measurements.push(by_hand(from, 120)) }
+  if to > 120 and rng.below(2) == 0 {
+    measurements.push(by_hand(to, 100))
+  } else {
+    readings.append([depth_at(to, 100), depth_at(to + 60, 100)])
+  }
+
+  for number in [from - 1, from, from + 1, from + 30, to - 20, to - 1, to, to + 1] {
+    if readings.all(it => it.at != minute(number)) {
+      depth_mm = if rng.below(4) == 0 { some(19_000) } else { none }
+      readings.push(Reading { ..depth_at(number, 0), depth_mm })
+    }
+  }
+
+  readings.sort_by(it => it.at)
+  for edit reading in readings {
+    if rng.below(2) == 0 { reading.temperature_c = [-10.0, 0.0, 0.1, 8.0][rng.below(4)] }
+  }
+
+  is_outage = to - from > 120
+  since = minute(if is_outage { from } else { to - 120 })
+  read = readings.filter(it => since <= it.at <= minute(to)).filter_map(it => it.temperature_c)
+  has_melted = if is_outage {
+    read.count(it => it > 0.0) > read.count(it => it <= 0.0)
+  } else {
+    read.last() is some(latest) and latest > 0.0
+  }
+
+  layers = replay_until(readings, measurements, to + 60).season.stack.layers
+  expect layers.map(layer => Int(layer.mm)) == if has_melted { [60, 40] } else { [50, 50] }
+}
+
 test "a jump that's held isn't an outage, and a long run of spikes is" {
   calm = [0, 60, 120].map(number => depth_at(number, 500))
   held = replay(calm + [depth_at(180, 560), depth_at(240, 620)], [], [], minute(290))
