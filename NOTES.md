@@ -32,6 +32,8 @@
 15. With a step of 1, every figure is exact.
 16. Over 2 hours after depths last showed new snow, a rise of 30 mm or less isn't snowfall, unless a
     board shows it.
+17. Depth that's lost in an outage is settling, unless most of that time's temperatures were above
+    0 °C. The outage here is over 2 hours between two depths, each the sensor's or a guide's.
 
 ## Other rules
 - A depth more than 30 mm from the last believed one is held for 2 hours. It's a spike if the depth
@@ -48,9 +50,11 @@
 - A sensor that stays at an impossible depth, moving by 100 mm at most each time, counts as out
   until 48 hours after its last believed one. It's then believed, as soon as the change is within
   both of README.md's limits. Once it has been there for 2 hours, other spikes don't end that.
-- Depth that's lost above 0 °C melts off the top. Any other loss is settling, which squeezes the
-  least dense layer first. New snow is taken to be 100 kg/m³ and snow of unknown age 300. Once all
-  of it is at 500, a loss comes off the top.
+- Between depths that are at most 2 hours apart, a loss melts if the latest temperature is above
+  0 °C, and at most 2 hours old. A measurement that only corrects the sensor is a depth for this too.
+- A loss that melts comes off the top. Any other is settling, which squeezes the least dense layer
+  first. New snow is taken to be 100 kg/m³ and snow of unknown age 300. Once all of it is at 500, a
+  loss comes off the top.
 - Believed depths are averaged over the last half hour. The cleaned depth follows that down at once,
   and up once it's over 30 mm higher, when the whole rise is counted as snow. For 2 hours after
   depths show new snow, it follows any rise.

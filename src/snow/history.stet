@@ -216,9 +216,14 @@ fn season_of(decided: Decided) -> Season {
 
 // The next of the sensor's depths and the hand measurements. The sensor's goes first in a tie.
 fn Decided.step_after(self, depths_read: Size, hands_read: Int) -> Step {
+  last_at = max(
+    @depths.get(depths_read - 1)?.at else Moment.epoch(),
+    @hands.get(hands_read - 1)?.at else Moment.epoch(),
+  )
+
   if @depths.get(depths_read) is some(sample)
       and not (@hands.get(hands_read) is some(hand) and hand.at < sample.at) {
-    return @step_at(sample.at, :sensor(sample.mm))
+    return @step_at(last_at, sample.at, :sensor(sample.mm))
   }
 
   // If a jump has been thrown out since the sensor's last depth, that depth may be far behind.
@@ -226,12 +231,12 @@ fn Decided.step_after(self, depths_read: Size, hands_read: Int) -> Step {
   is_behind =
     @depths.get(depths_read - 1) is some(last) and has_between(@overtaken, last.at, hand.at)
   depth: Depth = if is_behind { :stand_in(hand.depth_mm) } else { :hand(hand.depth_mm) }
-  @step_at(hand.at, depth)
+  @step_at(last_at, hand.at, depth)
 }
 
-fn Decided.step_at(self, at: Moment, depth: Depth) -> Step {
+fn Decided.step_at(self, last_at: Moment, at: Moment, depth: Depth) -> Step {
   boards = @boards[..@boards.partition_point(board => board.at <= at)]
-  Step { at, depth, is_thawing: is_thawing(@thaws, at), boards }
+  Step { at, depth, is_thawing: is_thawing(@thaws, last_at, at), boards }
 }
 
 fn read_step(edit season: Season, step: Step) {
@@ -270,8 +275,15 @@ fn thaws_in(readings: [Reading]) -> List<Thaw> {
   })
 }
 
-// With no recent temperature, a loss is taken as settling, which keeps the buried surfaces.
-fn is_thawing(thaws: [Thaw], at: Moment) -> Bool {
+// Whether depth that was lost between these two depths' times melted. Where the temperatures don't
+// say, it's taken as settling, which keeps the buried surfaces.
+fn is_thawing(thaws: [Thaw], last_at: Moment, at: Moment) -> Bool {
   known = thaws[..thaws.partition_point(thaw => thaw.at <= at)]
-  known.last() is some(thaw) and thaw.is_warm and at - thaw.at <= max_silence
+  if at - last_at <= max_silence {
+    return known.last() is some(thaw) and thaw.is_warm and at - thaw.at <= max_silence
+  }
+
+  // It may have been lost at any time in the outage.
+  between = known[known.partition_point(thaw => thaw.at < last_at)..]
+  between.count(thaw => thaw.is_warm) * 2 > between.size
 }

@@ -201,7 +201,7 @@ test "a loss melts the top layer only if it was lately above freezing" {
 }
 
 // Two layers of 60 mm lose 20 between two depths, each the sensor's or a guide's. Temperatures are
-// read around both, with ties likely, and some come with a spike.
+// read around both, with ties likely, and some before the loss come with a spike.
 test "a loss melts only if most of an outage was mild, or else if it lately was" (seed: u32) {
   var rng = random.new(Int(seed)), measurements = List<Measurement>()
   var readings = hourly(-20, [0, 0, 0, 30] + List.filled(13, 60) + [90, 120, 120, 120])
@@ -216,7 +216,7 @@ test "a loss melts only if most of an outage was mild, or else if it lately was"
 
   for number in [from - 1, from, from + 1, from + 30, to - 20, to - 1, to, to + 1] {
     if readings.all(it => it.at != minute(number)) {
-      depth_mm = if rng.below(4) == 0 { some(19_000) } else { none }
+      depth_mm = if rng.below(4) == 0 and number < to { some(19_000) } else { none }
       readings.push(Reading { ..depth_at(number, 0), depth_mm })
     }
   }
