@@ -601,3 +601,20 @@ test "a loss in a silence only melts if it was above freezing at both ends" {
   expect latest_report(readings + hourly(144, List.filled(6, 1_290), 3.0)).thicknesses()
     == layers[..]
 }
+
+test "a sensor whose zero is low keeps that much of its correction under thin snow" {
+  storm = List.filled_by(10, index => -300 + 34 * (index + 1))
+  readings = after_calm(-300, storm + List.filled_by(19, index => 39 - index))
+  measurements =
+    [(-10, 0), (12, 438)].map(((number, depth_mm)) => Measurement { at: hour(number), depth_mm })
+
+  report = latest_report(readings, measurements[..each(1, 2)])
+  expect report.depth_mm == 321 and report.hand_correction_mm == 300
+  expect report.snowfalls() == [complete(340, 0)]
+}
+
+test "a correction still ends under thin snow if the sensor wasn't below zero" {
+  readings = after_calm(100, List.filled_by(15, index => 95 - 5 * index))
+  report = latest_report(readings, [Measurement { at: hour(-10), depth_mm: 300 }])
+  expect report.depth_mm == 25 and report.hand_correction_mm == 0
+}
