@@ -80,6 +80,54 @@ test "corrected snow still melts away" {
   expect season.stack.layers.is_empty()
 }
 
+// Snow comes and goes around the depth at which the sensor reads 30. Guides measure it truly.
+test "a low sensor that was set on bare ground gives the true depth all season" (seed: u32) {
+  var rng = random.new(Int(seed)), snow_mm = 0, at = hour(0)
+  zero_mm = -rng.below(501)
+  var season = hourly([zero_mm])
+  season.read_hand(at, 0, false)
+  for _ in 0..60 {
+    at += [1h, 2h, 5h][rng.below(3)]
+    snow_mm = [0, 30 - zero_mm, 31 - zero_mm, rng.below(700)][rng.below(4)]
+    season.read_sensor(at, zero_mm + snow_mm, rng.below(2) == 0)
+    expect season.gauge.offset_mm == -zero_mm and snow_mm - 30 <= season.gauge.depth_mm <= snow_mm
+    if season.gauge.depth_mm == snow_mm and rng.below(5) == 0 {
+      season.read_hand(at, snow_mm, false)
+    }
+  }
+}
+
+// Guides find more than the sensor does, or stand in for it. Each depth lasts until it's read
+// again, after one hour or after an outage.
+test "thin snow leaves as much of a correction as the sensor was found below zero" (seed: u32) {
+  var rng = random.new(Int(seed)), season = Season(), at = hour(0), lowest_mm = 0
+  for _ in 0..10 {
+    mm = [-400, -150, -1, 0, 30, 31, 200][rng.below(7)]
+    (last, before_mm) = (season.gauge.sensor, season.gauge.offset_mm)
+    season.read_sensor(at, mm, false)
+    is_thin = last is some(previous) and previous.mm > 30 >= mm
+    expect season.gauge.offset_mm == if is_thin { min(before_mm, -lowest_mm) } else { before_mm }
+
+    hand_mm = max(mm, 0) + rng.below(300)
+    match rng.below(4) {
+      0 => {
+        season.read_hand(at + 30m, hand_mm, false)
+        lowest_mm = min(lowest_mm, mm)
+      }
+      1 => season.stand_in(at + 30m, hand_mm, false)
+      2 => {
+        at += 4h
+        season.read_hand(at, hand_mm, false)
+      }
+      else => {}
+    }
+
+    at += [1h, 3h][rng.below(2)]
+    season.read_sensor(at, mm, false)
+    at += 1h
+  }
+}
+
 test "a storm on bare ground is counted, though a guide lowered the depth before the melt" {
   var season = hourly([300])
   season.read_hand(hour(0), 100, false)
