@@ -34,6 +34,7 @@
     board shows it.
 17. Depth that's lost in an outage is settling, unless most of that time's temperatures were above
     0 °C. The outage here is over 2 hours between two depths, each the sensor's or a guide's.
+18. Thin snow never takes away the part of a correction that makes up for a low zero.
 
 ## Other rules
 - A depth more than 30 mm from the last believed one is held for 2 hours. It's a spike if the depth
@@ -78,13 +79,14 @@
   0.04 more than their span.
 - A hand measurement within 2 hours after a believed reading sets the depth, by changing the bottom
   layer. Later readings are shifted to match, until the next such measurement or the next season. An
-  upward shift also ends when the sensor comes down to bare ground, and a downward one shrinks to
-  the least depth that the sensor has seen since. Hand measurements never make an outage complete.
+  upward shift shrinks under thin snow, as README.md says, and a downward one shrinks to the least
+  depth that the sensor has seen since. Hand measurements never make an outage complete.
 - That shift is first worked out from the sensor's last depth. If its next is believed, and came
   within 2 hours of the last, the shift becomes the measurement's difference from the straight line
   between those two averaged depths, at its own minute and rounded down. That's neither snowfall nor
   settling, and `unconfirmed_change_mm` leaves it out. Of several measurements between two depths,
-  only the latest counts then.
+  only the latest counts then. One whose shift comes to nothing still shows that the zero is low, if
+  the sensor's last depth was below zero.
 - A hand measurement that follows a held reading only sets the depth, with no correction, until that
   reading has its verdict. If the sensor goes out first, the reading is thrown out and counted with
   the spikes, and the measurement stands in for it.

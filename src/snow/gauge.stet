@@ -93,12 +93,14 @@ fn Peak.left_at(self, at: Moment, mm: Size) -> Peak? {
 data Dusting { at: Moment, mm: Int }
 
 // `offset_mm` is added to the sensor's readings, to make them agree with hand measurements.
+// `low_zero_mm` is the most that the sensor was below zero at any of those.
 // `calm_at` is when the next new snow will be taken to have begun. A measurement that only corrects
 // the depth says nothing of that, so it moves `read_at` alone.
 pub type Gauge {
   pub readonly depth_mm: Size = 0,
   pub readonly read_at: Moment? = none,
   pub readonly offset_mm: Int = 0,
+  pub readonly low_zero_mm: Size = 0,
   pub readonly sensor: Sample? = none,
   calm_at: Moment = Moment.epoch(),
   peak: Peak? = none,
@@ -142,8 +144,8 @@ pub fn Gauge.read_sensor(edit self, at: Moment, mm: SensorDepth) -> Change {
   claim if old @read_at is not none { result.fresh_mm() >= result.net_mm() - 30 }
 
   if @sensor is some(previous) {
-    // Without this, snow that a guide added would never melt away.
-    if previous.mm > noise_mm >= mm { @offset_mm = min(@offset_mm, 0) }
+    // Without this, snow that a guide added would never melt away. A low zero doesn't melt.
+    if previous.mm > noise_mm >= mm { @offset_mm = min(@offset_mm, @low_zero_mm) }
 
     // Snow that a guide took off has melted too, once the sensor no longer sees that much.
     @offset_mm = max(@offset_mm, -max(mm, 0))
@@ -183,7 +185,13 @@ pub fn Gauge.read_hand(edit self, at: Moment, mm: HandDepth) -> Change {
   // A rise that's too small to count yet may be the start of a storm, so it's kept.
   uncounted_mm = max(sensor.mm + @offset_mm - @depth_mm, 0)
   @offset_mm = mm + uncounted_mm - sensor.mm
+  @low_zero_mm = max(@low_zero_mm, -sensor.mm)
   @correct(at, mm)
+}
+
+// Undoes the measurements since `earlier`, but for what they showed of the sensor's zero.
+pub fn Gauge.go_back(edit self, earlier: Gauge) {
+  self = Gauge { ..earlier, low_zero_mm: @low_zero_mm }
 }
 
 // How far a measurement is above the straight line from the sensor's last depth to its next, or

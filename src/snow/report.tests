@@ -610,7 +610,9 @@ test "a sensor whose zero is low keeps that much of its correction under thin sn
 
   report = latest_report(readings, measurements[..each(1, 2)])
   expect report.depth_mm == 321 and report.hand_correction_mm == 300
-  expect report.snowfalls() == [complete(340, 0)]
+
+  // The sensor counted as out until it was measured, which was within 12 hours of the storm.
+  expect report.snowfalls() == [Snowfall { mm: 340, board_mm: 0, complete: false }]
 }
 
 test "a correction still ends under thin snow if the sensor wasn't below zero" {

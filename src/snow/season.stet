@@ -41,6 +41,9 @@ pub type Season {
   // Nothing that happens later takes back a storm, or any of its snowfall.
   claim every method { keeps_snowfall(old @storms, @storms) }
 
+  // A low zero that a measurement found is known for the rest of the season.
+  claim every method { @gauge.low_zero_mm >= old @gauge.low_zero_mm }
+
 // The new snow that's dated after `from`, and no later than `to`.
 pub spec fn snow_between(falls: [Fall], from: Moment, to: Moment) -> Int {
   falls.sum(fall => if from < fall.at <= to { fall.mm } else { 0 })
@@ -115,14 +118,17 @@ pub spec fn Season.counts_rise(self, before: Season) -> Bool {
 pub fn Season.read_sensor(edit self, at: Moment, mm: SensorDepth, is_thawing: Bool) {
   claim @gauge.read_at == at
 
-  // A revised correction still ends on bare ground, and shrinks to what the sensor sees. With none,
-  // this only follows the sensor.
+  // A revised correction still shrinks under thin snow, and to what the sensor sees. With none,
+  // this only follows the sensor, and leaves the part of a correction that makes up for a low zero.
   claim if old @pending is some(pending)
       and (old @gauge).difference_from(pending.hand, Sample { at, mm }) is some(offset_mm) {
-    is_ended = offset_mm > 0 and old @gauge.sensor is some(last) and last.mm > 30 >= mm
-    @gauge.offset_mm == if is_ended { 0 } else { max(offset_mm, -max(mm, 0)) }
+    is_thin = old @gauge.sensor is some(last) and last.mm > 30 >= mm
+    kept_mm = if is_thin { min(offset_mm, old @gauge.low_zero_mm) } else { offset_mm }
+    @gauge.offset_mm == max(kept_mm, -max(mm, 0))
   } else {
-    @follows(old self, at) and @counts_rise(old self)
+    @follows(old self, at)
+      and @counts_rise(old self)
+      and @gauge.offset_mm >= min(old @gauge.offset_mm, old @gauge.low_zero_mm)
   }
 
   if @pending.take() is some(pending)
@@ -155,7 +161,7 @@ fn Season.go_back(edit self, take pending: Pending, offset_mm: Int) {
 
   now = @gauge.time()
   Pending { hand: _, gauge, stack } = take pending
-  @gauge = gauge
+  @gauge.go_back(gauge)
   @stack = stack
   change = @gauge.set_offset(now, offset_mm)
   apply(change, now, false, edit @stack, edit @storms, edit @falls)
@@ -171,6 +177,9 @@ fn Season.set_offset(edit self, offset_mm: Int) {
 
 pub fn Season.read_hand(edit self, at: Moment, mm: HandDepth, is_thawing: Bool) {
   claim @follows(old self, at)
+  claim if old @gauge.sensor is some(sensor) and at - sensor.at <= 2h {
+    @gauge.low_zero_mm == max(old @gauge.low_zero_mm, -sensor.mm)
+  }
 
   hand = Measurement { at, depth_mm: mm }
   if edit @pending is some(pending) {
@@ -271,15 +280,17 @@ pub fn Season.corrects_by_difference(
   remainder = (next.mm - last.mm) * elapsed - (sensor_mm - last.mm) * span
   if not (0 <= remainder < span) { return proof_only(true) }
 
+  low_zero_mm = @gauge.low_zero_mm
   prove ((next.mm - last.mm) * elapsed).floor_div(span) == sensor_mm - last.mm
   @read_hand(hand.at, hand.depth_mm, is_thawing)
   prove @pending?.hand == hand and @gauge.sensor == last
   @read_sensor(next.at, next.mm, is_thawing)
 
-  // A correction ends on bare ground, and shrinks to what the sensor sees.
+  // A correction shrinks under thin snow, and to what the sensor sees.
   difference_mm = hand.depth_mm - sensor_mm
-  is_ended = difference_mm > 0 and last.mm > 30 >= next.mm
-  proof_only(@gauge.offset_mm == if is_ended { 0 } else { max(difference_mm, -max(next.mm, 0)) })
+  is_thin = last.mm > 30 >= next.mm
+  kept_mm = if is_thin { min(difference_mm, low_zero_mm) } else { difference_mm }
+  proof_only(@gauge.offset_mm == max(kept_mm, -max(next.mm, 0)))
 }
 
 // This takes the season's parts, since a whole Season's layers always match its gauge.
