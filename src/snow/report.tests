@@ -620,3 +620,19 @@ test "a correction still ends under thin snow if the sensor wasn't below zero" {
   report = latest_report(readings, [Measurement { at: hour(-10), depth_mm: 300 }])
   expect report.depth_mm == 25 and report.hand_correction_mm == 0
 }
+
+fn first_readings() -> List<Reading> { hourly(2, [1_100, 1_150] + List.filled(97, 1_200)) }
+
+test "a measurement just before a season's first reading stands in for the sensor" {
+  report = latest_report(first_readings(), [Measurement { at: hour(0), depth_mm: 1_000 }])
+  expect report.depth_mm == 1_200 and report.hand_correction_mm == 0
+  expect report.snowfalls() == [Snowfall { mm: 200, board_mm: 0, complete: false }]
+  expect report.spans() == [(hour(0), hour(4))]
+  expect report.surfaces
+    == [Surface { buried_by_storm: 1, buried_at: hour(0), depth_mm: 200, complete: false }]
+}
+
+test "a measurement in the minute of a season's first reading corrects the sensor" {
+  report = latest_report(first_readings(), [Measurement { at: hour(2), depth_mm: 1_000 }])
+  expect report.depth_mm == 1_100 and report.hand_correction_mm == -100
+}
