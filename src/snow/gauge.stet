@@ -113,6 +113,9 @@ pub type Gauge {
   // A correction never takes off more snow than the sensor sees, or it would hide the next storm.
   claim @offset_mm >= 0 or (@sensor is some(sensor) and sensor.mm + @offset_mm >= 0)
 
+  // A sensor that hasn't started has nothing to correct.
+  claim if @sensor is none { @offset_mm == 0 and @low_zero_mm == 0 }
+
 pub fn Gauge.new() -> Gauge { Gauge {} }
 
 // When the latest depth was read, or 1970 before the first.
@@ -139,6 +142,9 @@ pub fn Gauge.read_sensor(edit self, at: Moment, mm: SensorDepth) -> Change {
 
   // The cleaned depth is the sensor's, with any hand correction, or is below it by noise at most.
   claim @depth_mm <= max(mm + @offset_mm, 0) <= @depth_mm + 30
+
+  // A depth may shrink a correction, but never makes one.
+  claim min(old @offset_mm, 0) <= @offset_mm <= max(old @offset_mm, 0)
 
   // All of a rise is new snow, but for the part that may be noise.
   claim if old @read_at is not none { result.fresh_mm() >= result.net_mm() - 30 }
