@@ -87,6 +87,8 @@
   settling, and `unconfirmed_change_mm` leaves it out. Of several measurements between two depths,
   only the latest counts then. One whose shift comes to nothing still shows that the zero is low, if
   the sensor's last depth was below zero.
+- A measurement before the season's first believed depth always stands in for the sensor, as in any
+  outage, and leaves no correction. One in that depth's own minute corrects it.
 - A hand measurement that follows a held reading only sets the depth, with no correction, until that
   reading has its verdict. If the sensor goes out first, the reading is thrown out and counted with
   the spikes, and the measurement stands in for it.

@@ -124,11 +124,6 @@ pub fn Gauge.time(self) -> Moment { @read_at else Moment.epoch() }
 // When a depth last showed new snow, if that can still make a small rise count.
 pub spec fn Gauge.snowed_at(self) -> Moment? { @storm_peak()?.at }
 
-// Whether no hand measurement has corrected the sensor, or is waiting to.
-pub spec fn Gauge.is_uncorrected(self) -> Bool {
-  @offset_mm == 0 and (@sensor is not none or @read_at is none)
-}
-
 // Whether `change` says how the depth went from `before` to this. If it's new snow, that began to
 // fall before now.
 pub spec fn Gauge.is_after(self, before: Gauge, change: Change) -> Bool {
@@ -155,8 +150,6 @@ pub fn Gauge.read_sensor(edit self, at: Moment, mm: SensorDepth) -> Change {
 
     // Snow that a guide took off has melted too, once the sensor no longer sees that much.
     @offset_mm = max(@offset_mm, -max(mm, 0))
-  } else if @read_at is some(measured_at) and at - measured_at <= comparison_time {
-    @offset_mm = @depth_mm - mm
   }
 
   @sensor = Sample { at, mm }
@@ -197,6 +190,8 @@ pub fn Gauge.read_hand(edit self, at: Moment, mm: HandDepth) -> Change {
 
 // Undoes the measurements since `earlier`, but for what they showed of the sensor's zero.
 pub fn Gauge.go_back(edit self, earlier: Gauge) {
+  proved require earlier.sensor == @sensor
+
   self = Gauge { ..earlier, low_zero_mm: @low_zero_mm }
 }
 

@@ -82,7 +82,7 @@ pub fn Season.new() -> Season { Season {} }
 pub spec fn Season.total_snow_mm(self) -> Int { @falls.all.sum(fall => fall.mm) }
 
 pub spec fn Season.is_uncorrected(self) -> Bool {
-  @gauge.is_uncorrected() and @pending is none and every mm in @offsets_mm { mm == 0 }
+  @gauge.offset_mm == 0 and @pending is none and every mm in @offsets_mm { mm == 0 }
 }
 
 // Whether this is `before` with one more depth. Only a rise in the cleaned depth is new snow, which
@@ -156,7 +156,7 @@ fn Season.follow_sensor(edit self, at: Moment, mm: SensorDepth, is_thawing: Bool
 // Replaces all that the pending measurements did with this correction.
 fn Season.go_back(edit self, take pending: Pending, offset_mm: Int) {
   proved require @pending is none, pending.stack.total_mm() == pending.gauge.depth_mm
-  proved require is_backed(pending.gauge, @falls.all)
+  proved require pending.gauge.sensor == @gauge.sensor, is_backed(pending.gauge, @falls.all)
   claim @storms == old @storms and @falls.all == old @falls.all
 
   now = @gauge.time()

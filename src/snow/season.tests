@@ -66,11 +66,13 @@ test "a hand measurement stands in for a sensor that's out, and its snow is coun
   expect season.snowfalls() == [250] and season.gauge.depth_mm == 1_050
 }
 
-test "a sensor that starts just after a hand measurement is set by it" {
+test "a measurement stands in for a sensor that hasn't started, however soon it does" {
   var season = Season()
+  (mm, snowfalls) = each((950, [150]), (700, List<Int>()))
   season.read_hand(hour(0), 800, false)
-  season.read_sensor(hour(1), 950, false)
-  expect season.storms.is_empty() and season.gauge.depth_mm == 800
+  season.read_sensor(hour(0) + each(1m, 1h, 2h, 3h), mm, false)
+  expect season.snowfalls() == snowfalls and season.gauge.depth_mm == mm
+  expect season.gauge.offset_mm == 0
 }
 
 test "corrected snow still melts away" {
