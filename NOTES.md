@@ -110,7 +110,8 @@
   top.
 - Only as much of a small rise as a board adds joins the cleaned depth. The rest, and any later
   rise, still has to pass 30 mm to count. For 12 hours, a dip of up to 30 mm from the depth that the
-  board left isn't new snow when it comes back.
+  board left isn't new snow, or a sign of any, when it comes back. A storm's dip that the board took
+  part of has those 12 hours too, and no longer.
 - In a rounded report, the depth and each surface's depth go to the nearest multiple, and a layer is
   what lies between its rounded top and bottom. That keeps rule 1, so a layer may not be at its own
   nearest multiple. A layer of 0 mm is still listed, and two surfaces may have the same depth.

@@ -93,9 +93,9 @@ fn Peak.left_at(self, at: Moment, mm: Size) -> Peak? {
 data Dusting { at: Moment, mm: Int }
 
 // `offset_mm` is added to the sensor's readings, to make them agree with hand measurements.
-// `low_zero_mm` is the most that the sensor was below zero at any of those.
+// `low_zero_mm` is the most that the sensor was below zero at any measurement that corrected it.
 // `calm_at` is when the next new snow will be taken to have begun. A measurement that only corrects
-// the depth says nothing of that, so it moves `read_at` alone.
+// the depth says nothing of that, so it mustn't move it.
 pub type Gauge {
   pub readonly depth_mm: Size = 0,
   pub readonly read_at: Moment? = none,
@@ -121,8 +121,11 @@ pub fn Gauge.new() -> Gauge { Gauge {} }
 // When the latest depth was read, or 1970 before the first.
 pub fn Gauge.time(self) -> Moment { @read_at else Moment.epoch() }
 
-// When a depth last showed new snow, if that can still make a small rise count.
-pub spec fn Gauge.snowed_at(self) -> Moment? { @storm_peak()?.at }
+// When a depth showed the snow that left the peak, or none if there's no peak or it's a board's.
+pub fn Gauge.snowed_at(self) -> Moment? {
+  peak = try @peak
+  if peak.is_from_board { none } else { peak.at }
+}
 
 // Whether `change` says how the depth went from `before` to this. If it's new snow, that began to
 // fall before now.
@@ -248,8 +251,8 @@ pub fn Gauge.follow(edit self, at: Moment, mm: Size) -> Change {
     @peak = @peak?.left_at(at, mm)
   }
 
-  // A storm's dip that comes back is no dusting, or it would join that storm to the next.
-  uncounted_mm = mm - (@storm_peak()?.mm else @depth_mm)
+  // A dip that comes back is no dusting, or it would join its storm to the next.
+  uncounted_mm = mm - (@peak?.mm else @depth_mm)
   if uncounted_mm < calm_mm {
     @dusting = none
   } else if uncounted_mm >= (@dusting?.mm else 0) + calm_mm {
@@ -288,18 +291,12 @@ pub fn Gauge.take_rise(edit self, found_mm: Size, wanted_mm: Size) -> Size {
   taken_mm
 }
 
-// The peak, if a depth showed its snow.
-fn Gauge.storm_peak(self) -> Peak? {
-  peak = try @peak
-  if peak.is_from_board { none } else { peak }
-}
-
 fn Gauge.change_to(self, at: Moment, mm: Size) -> Change {
   if @read_at is none { return :shifted(mm - @depth_mm) }
   if mm < @depth_mm { return :sank(@depth_mm - mm) }
 
   gain = mm - @depth_mm
-  is_snowing = @storm_peak() is some(peak) and at - peak.at <= snowing_time
+  is_snowing = @snowed_at() is some(snowed_at) and at - snowed_at <= snowing_time
   if gain <= noise_mm and not is_snowing { return :steady }
 
   fresh_mm = if @peak is some(peak) { min(max(mm - peak.mm, 0), gain) } else { gain }

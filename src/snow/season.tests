@@ -325,6 +325,17 @@ test "a rise that a board gave to one storm doesn't join it to the next" {
   expect season.snowfalls() == [220, 100] and season.storms[1].started_at == hour(13)
 }
 
+test "a dip that comes back doesn't join two storms after a board has taken a rise either" {
+  var season = hourly([1_000, 1_100, 1_100, 1_100, 1_080, 1_100])
+  season.read_board(board(0, 5, each(105, 150)), 1_100)
+  for index, mm in [1_080] + List.filled(8, 1_100) + [1_200] {
+    season.read_sensor(hour(6 + index), mm, false)
+  }
+
+  expect season.storms.size == 2 and season.storms[1].started_at == hour(14)
+  expect season.storms[1].snowfall_mm == 100
+}
+
 test "a board makes its storm's layer again if that had melted away" {
   var season = hourly([800, 900, 790], is_thawing: true)
   season.read_board(board(0, 2, 120), 790)
