@@ -19,7 +19,8 @@
    station is deleted.
 8. With a join code set, nobody gets an account without it.
 9. A measurement that agrees with the sensor at its own minute leaves no correction once the next
-   depth is believed, if that came within 2 hours of the last.
+   depth is believed, if that came within 2 hours of the last. To agree with the sensor is to agree
+   with its averaged depths, and not with a raw reading.
 10. Once a board takes effect, what it added and what counted against it come to at least its
     reading, and to exactly that if it added anything.
 11. A board never raises the depth above what the corrected sensor or a guide found.
