@@ -53,7 +53,8 @@
   until 48 hours after its last believed one. It's then believed, as soon as the change is within
   both of README.md's limits. Once it has been there for 2 hours, other spikes don't end that.
 - Between depths that are at most 2 hours apart, a loss melts if the latest temperature is above
-  0 °C, and at most 2 hours old. A measurement that only corrects the sensor is a depth for this too.
+  0 °C, and at most 2 hours old. A measurement that only corrects the sensor is a depth for this
+  too.
 - A loss that melts comes off the top. Any other is settling, which squeezes the least dense layer
   first. New snow is taken to be 100 kg/m³ and snow of unknown age 300. Once all of it is at 500, a
   loss comes off the top.

@@ -242,6 +242,8 @@ fn Decided.step_at(self, last_at: Moment, at: Moment, depth: Depth) -> Step {
 fn read_step(edit season: Season, step: Step) {
   claim keeps_snowfall(old season.storms, season.storms) and season.gauge.read_at == step.at
   claim if step.depth is :sensor(_) and (old season).is_uncorrected() { season.is_uncorrected() }
+  claim season.offsets_mm.size
+    == (old season).offsets_mm.size + (if step.depth is :sensor(_) { 1 } else { 0 })
 
   // No board raises the depth above what the corrected sensor or a guide found.
   claim season.gauge.depth_mm <= match step.depth {

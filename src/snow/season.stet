@@ -119,7 +119,7 @@ pub fn Season.read_sensor(edit self, at: Moment, mm: SensorDepth, is_thawing: Bo
   claim @gauge.read_at == at
 
   // A revised correction still shrinks under thin snow, and to what the sensor sees. With none,
-  // this only follows the sensor, and leaves the part of a correction that makes up for a low zero.
+  // this only follows the sensor. It then makes no correction, and keeps what a low zero needs.
   claim if old @pending is some(pending)
       and (old @gauge).difference_from(pending.hand, Sample { at, mm }) is some(offset_mm) {
     is_thin = old @gauge.sensor is some(last) and last.mm > 30 >= mm
@@ -129,6 +129,7 @@ pub fn Season.read_sensor(edit self, at: Moment, mm: SensorDepth, is_thawing: Bo
     @follows(old self, at)
       and @counts_rise(old self)
       and @gauge.offset_mm >= min(old @gauge.offset_mm, old @gauge.low_zero_mm)
+      and @gauge.offset_mm <= max(old @gauge.offset_mm, 0)
   }
 
   if @pending.take() is some(pending)
