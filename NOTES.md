@@ -1,15 +1,10 @@
 # Notes
-
-## Open questions
-- Should a small rise that *stays* still join two storms, once more snow makes it count? Take 1,100
-  at a storm's end, 1,120 from 11 hours later, and 1,170 after 11 more. The 20 mm is then taken for
-  the start of that snow, as between storms, so there was no clear spell and there's one storm.
-  Otherwise light snow that goes on after a pause would get a surface that isn't there.
+README.md explains the words that are used here.
 
 ## Rules that always hold
-1. Layer thicknesses add up to the cleaned snow depth, in whole millimeters. In a rounded report,
-   they add up to the rounded depth.
-2. Settling never reduces a storm's recorded snowfall, and nor does melting.
+1. Layer thicknesses add up to the cleaned snow depth, in whole millimeters.
+2. Settling, melting and newer data, a board included, never take snow from a storm's recorded
+   snowfall. Only late, replaced or withdrawn data can.
 3. A total that spans a sensor outage is marked incomplete. So is one that spans over two hours in
    which the sensor read too far below zero to see new snow.
 4. No report ever rates a slope as safe.
@@ -24,80 +19,75 @@
 10. Once a board takes effect, what it added and what counted against it come to at least its
     reading, and to exactly that if it added anything.
 11. A board never raises the depth above what the corrected sensor or a guide found.
-12. Newer data, a board included, never takes snow from a storm. Only late, replaced or withdrawn
-    data can.
-13. Every length in a rounded report is a multiple of the step, and less than one step from its
-    exact figure.
-14. Rounding changes no time, flag, count, storm number or hours of wind, and nothing that's stored.
-    Spikes, storms and boards are worked out from exact figures, so rules 10 and 11 are about those.
-15. With a step of 1, every figure is exact.
-16. Over 2 hours after depths last showed new snow, a rise of 30 mm or less isn't snowfall, unless a
+12. Rounding only changes how a report shows its lengths, and the other rules are about the exact
+    ones. Each is shown as a multiple of the step that's less than one step from exact, so a step of
+    1 changes nothing. The rounded layers add up to the rounded depth.
+13. Over 2 hours after depths last showed new snow, a rise of 30 mm or less isn't snowfall, unless a
     board shows it.
-17. Depth that's lost in an outage is settling, unless most of that time's temperatures were above
+14. Depth that's lost in an outage is settling, unless most of that time's temperatures were above
     0 °C. The outage here is over 2 hours between two depths, each the sensor's or a guide's.
-18. Thin snow never takes away the part of a correction that makes up for a low zero.
+15. Thin snow never takes away the part of a correction that makes up for a low zero.
 
 ## Other rules
-- A depth more than 30 mm from the last believed one is held for 2 hours. It's a spike if the depth
-  comes back in that time, or if the next reading or half of the readings disagree with it. So a
-  false depth that's physically possible and lasts 2 hours is believed. A small dip right after a
-  spike waits for the next reading. So does a drop that ends a held rise, which is a spike if that
-  reading is possible after the rise, but not after the drop.
+### Spikes
+- A held jump is a spike if the depth comes back within its 2 hours, or if the next reading or half
+  of the readings disagree with it. A reading disagrees if it has gone back by more than 30 mm plus
+  10 mm an hour. A season's first depth is held too, and its margin is 30 mm plus 50 mm an hour,
+  either way. Neither margin grows after 2 hours.
+- A small dip right after a spike waits for the next reading. So does a drop that ends a held rise,
+  which is a spike if that reading is possible after the rise, but not after the drop.
 - A reading can't confirm a jump if it would be impossible even after it, or is back where the
   sensor was stuck. The jump then waits for other readings, and is a spike if such a one comes 6
   hours or more after it.
-- A reading disagrees with a jump if it has gone back by more than 30 mm plus 10 mm an hour. A
-  season's first depth is held too, and its margin is 30 mm plus 50 mm an hour, either way. Neither
-  margin grows after 2 hours.
 - A sensor that stays at an impossible depth, moving by 100 mm at most each time, counts as out
   until 48 hours after its last believed one. It's then believed, as soon as the change is within
   both of README.md's limits. Once it has been there for 2 hours, other spikes don't end that.
+
+### Storms
+- A storm starts at the last depth with no sign of snow, and at most 12 hours before the reading
+  that precedes its first counted snow. An uncounted rise of 10 mm is such a sign, until 12 hours
+  pass without another 10. A measurement that only corrects the sensor moves no storm's start.
+- A dip of up to 30 mm from a storm's last snow isn't new snow, or a sign of any, if it comes back
+  within 12 hours of that snow. That lasts as long as it stays back, even into the next storm. After
+  the first 2 hours, the cleaned depth still only rises once the whole rise is over 30 mm.
+- New snow is dated to the depth that shows it, so snow that fell during an outage is dated to the
+  reading that ends it. A total has what's dated after its `from`, up to and including its `to`.
+
+### Layers
 - Between depths that are at most 2 hours apart, a loss melts if the latest temperature is above
   0 °C, and at most 2 hours old. A measurement that only corrects the sensor is a depth for this
   too.
 - A loss that melts comes off the top. Any other is settling, which squeezes the least dense layer
   first. New snow is taken to be 100 kg/m³ and snow of unknown age 300. Once all of it is at 500, a
   loss comes off the top.
-- Believed depths are averaged over the last half hour. The cleaned depth follows that down at once,
-  and up once it's over 30 mm higher, when the whole rise is counted as snow. For 2 hours after
-  depths show new snow, it follows any rise.
-- A dip of up to 30 mm from a storm's last snow isn't new snow, or a sign of any, if it comes back
-  within 12 hours of that snow. That lasts as long as it stays back, even into the next storm. After
-  the first 2 hours, the cleaned depth still only rises once the whole rise is over 30 mm.
-- A storm starts at the last depth with no sign of snow, and at most 12 hours before the reading
-  that precedes its first counted snow. An uncounted rise of 10 mm is such a sign, until 12 hours
-  pass without another 10. A measurement that only corrects the sensor moves no storm's start.
-- Depth and wind have their own outages. A spike isn't a reading, so a long run of spikes is an
-  outage. So is the time before a season's first reading.
-- A depth under zero is taken as zero. One that's more than 30 mm under, with any hand correction,
-  isn't a reading for depth outages, though it's no spike. That goes by the depth before averaging,
-  and holds while it's held too, since it's an outage on either verdict.
+
+### Outages and wind
+- The time before a sensor's first reading of the season is an outage.
+- A depth that's more than 30 mm below zero is no spike, though the sensor counts as out. That goes
+  by the depth before averaging.
 - A wind reading speaks for the time since the one before it, unless that was an outage.
-- A storm's snowfall is also incomplete if the depth sensor was out in the 12 hours before or after
-  it, since the storm may have been longer.
-- New snow is dated to the depth that shows it, so snow that fell during an outage is dated to the
-  reading that ends it. A total has what's dated after its `from`, up to and including its `to`.
 - Each direction's hours of wind are rounded to the nearest hundredth, so together they may be up to
   0.04 more than their span.
-- A hand measurement within 2 hours after a believed reading sets the depth, by changing the bottom
-  layer. Later readings are shifted to match, until the next such measurement or the next season. An
-  upward shift shrinks under thin snow, as README.md says, and a downward one shrinks to the least
-  depth that the sensor has seen since. Hand measurements never make an outage complete.
-- That shift is first worked out from the sensor's last depth. If its next is believed, and came
-  within 2 hours of the last, the shift becomes the measurement's difference from the straight line
-  between those two averaged depths, at its own minute and rounded down. That's neither snowfall nor
-  settling, and `unconfirmed_change_mm` leaves it out. Of several measurements between two depths,
-  only the latest counts then. One whose shift comes to nothing still shows that the zero is low, if
-  the sensor's last depth was below zero.
-- A measurement before the season's first believed depth always stands in for the sensor, as in any
-  outage, and leaves no correction. One in that depth's own minute corrects it.
-- A hand measurement that follows a held reading only sets the depth, with no correction, until that
+
+### Hand measurements
+- A measurement within 2 hours after a believed depth, or in its own minute, corrects the sensor. It
+  sets the depth by changing the bottom layer. The correction is added to later depths, until the
+  next such measurement or the next season. A downward one shrinks to the least depth that the
+  sensor has seen since.
+- A correction is first worked out from the sensor's last depth. When the next depth revises it, the
+  straight line between the two is taken at the measurement's own minute, and rounded down. The
+  revision is neither snowfall nor settling, and `unconfirmed_change_mm` leaves it out. Of several
+  measurements between two depths, only the latest counts then. One whose correction comes to
+  nothing still shows that the zero is low, if the sensor's last depth was below zero.
+- A measurement that follows a held reading only sets the depth, with no correction, until that
   reading has its verdict. If the sensor goes out first, the reading is thrown out and counted with
   the spikes, and the measurement stands in for it.
-- A board takes effect just after the first believed depth, or measurement that stands in for one,
-  at or after its `at`. That includes a season's first depth, and one that's far below zero. It
-  comes before a measurement that corrects the sensor in that minute. Boards go in order of `at`,
-  and in a tie the latest cleared goes first. A board ends no outage, and confirms no held depth.
+
+### Boards
+- The depth at which a board takes effect may be in the minute that it was read, be a season's
+  first, or be far below zero. The board comes just after it, and before a measurement that corrects
+  the sensor in that minute. Boards go in order of `at`, and in a tie the latest cleared goes first.
+  A board confirms no held depth.
 - Two amounts count against a board: the new snow that depths showed after its `cleared_at`, up to
   and including the depth where it takes effect, and all that was added by earlier boards that were
   read after its `cleared_at`. What it has beyond those is added as snowfall, even 1 mm.
@@ -106,18 +96,15 @@
   joins the latest storm, unless that one's last snow was 12 hours or more before `cleared_at`, when
   it starts a storm from `cleared_at`. That holds even where the addition takes a fresh rise, which
   may so go to an old storm.
-- The storm's layer grows by the addition, as new snow, and is made again if it had melted away.
-  That comes first from a rise that was too small to count, and then from settling the layers
-  beneath, at any temperature. What they can't give, the layer doesn't get. Nothing comes off the
-  top.
+- The storm's layer grows as new snow, and is made again if it had melted away. The layers beneath
+  settle to make room at any temperature, and nothing comes off the top.
 - Only as much of a small rise as a board adds joins the cleaned depth. The rest, and any later
   rise, still has to pass 30 mm to count. For 12 hours, a dip of up to 30 mm from the depth that the
   board left isn't new snow, or a sign of any, when it comes back. A storm's dip that the board took
   part of has those 12 hours too, and no longer.
-- In a rounded report, the depth and each surface's depth go to the nearest multiple, and a layer is
-  what lies between its rounded top and bottom. That keeps rule 1, so a layer may not be at its own
-  nearest multiple. A layer of 0 mm is still listed, and two surfaces may have the same depth.
 - Entries for boards with the same `at` are listed with the latest entered first.
+
+### Accounts and keys
 - A key that can't use a route gets 403, or 401 on the routes that only take a session. Deleting a
   station ends its keys, and deleting an account ends all of them.
 - With a join code set, `POST /join` checks the code before the name and the password. A missing or
