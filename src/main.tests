@@ -686,6 +686,37 @@ test "every entry for a board stays on record, through a crash, until its statio
   })
 }
 
+test "measurements and boards are listed 50 to a page, or up to 200 if asked" with scenarios {
+  list = each("measurements", "boards")
+  with_server(() => {
+    ann = sign_up("ann")
+    station = add_station(ann)
+    midnight = time.Date { year: 2027, month: 2, day: 26 }.start_of_day()
+    for hour in 1..=51 {
+      at = "{midnight + 1h * hour}"
+      _ = ann.post(
+        "{station}/measurements",
+        json.object().put("at", at).put("depth_mm", 9).finish(),
+      )
+      _ = post_board(ann, station, "9", "{midnight}", at)
+    }
+
+    page = ann.get("{station}/{list}")
+    expect page.int_at("{list}.size") == 50
+    for index in 0..50 {
+      expect time.parse(page.text_at("{list}.{index}.at")) == midnight + 1h * (51 - index)
+    }
+
+    rest = ann.get("{station}/{list}?from={page.text_at("next")}")
+    expect rest.int_at("{list}.size") == 1 and rest.json_at("next") == "null"
+    expect time.parse(rest.text_at("{list}.0.at")) == midnight + 1h
+    expect ann.get("{station}/{list}?limit=200").int_at("{list}.size") == 51
+    for limit in [0, 201] {
+      expect ann.get("{station}/{list}?limit={limit}").status() == 400
+    }
+  })
+}
+
 test "a board adds to its storm, and can be replaced or withdrawn" with scenarios {
   with_server(() => {
     ann = sign_up("ann")

@@ -636,3 +636,71 @@ test "a measurement in the minute of a season's first reading corrects the senso
   report = latest_report(first_readings(), [Measurement { at: hour(2), depth_mm: 1_000 }])
   expect report.depth_mm == 1_100 and report.hand_correction_mm == -100
 }
+
+test "a small rise that stays joins two storms, if it's enough to be a sign of snow" {
+  joined = after_storm(List.filled(10, 1_100) + List.filled(11, 1_120) + List.filled(5, 1_170))
+  expect joined.snowfalls() == [complete(170, 0)] and joined.spans() == [(hour(0), hour(24))]
+
+  apart = after_storm(List.filled(10, 1_100) + List.filled(11, 1_109) + List.filled(5, 1_170))
+  expect apart.snowfalls() == [complete(70, 0), complete(100, 0)]
+  expect apart.spans() == [(hour(23), hour(24)), (hour(0), hour(2))]
+}
+
+test "after a dip that came back, a small rise is a storm once the two are over 30 mm" {
+  clear = List.filled(4, 1_100) + [1_080] + List.filled(42, 1_100)
+  within = after_storm(clear + List.filled(5, 1_110))
+  expect within.snowfalls() == [complete(100, 0)] and within.depth_mm == 1_080
+
+  beyond = after_storm(clear + List.filled(5, 1_111))
+  expect beyond.snowfalls() == [complete(11, 0), complete(100, 0)]
+  expect beyond.spans()[0] == (hour(49), hour(50)) and beyond.thicknesses() == [11, 100, 1_000]
+}
+
+test "a measurement corrects the sensor for two hours, and a minute later stands in for it" {
+  (readings, boards) = (after_calm(1_000, []), [board(0, 2, 150)])
+  corrected = report_until(3, readings, boards, [Measurement { at: hour(2), depth_mm: 1_100 }])
+  expect corrected.depth_mm == 1_100 and corrected.hand_correction_mm == 100
+  expect corrected.storms.is_empty() and corrected.boards_waiting == 1
+
+  late = report_until(3, readings, boards, [Measurement { at: hour(2) + 1m, depth_mm: 1_100 }])
+  expect late.hand_correction_mm == 0 and late.boards_waiting == 0
+  expect late.snowfalls() == [Snowfall { mm: 150, board_mm: 50, complete: false }]
+  expect late.thicknesses() == [150, 950]
+}
+
+test "a board only keeps two storms apart if it was cleared 12 hours after the first" {
+  first = List.filled_by(39, index => 1_000 + 50 * min(index + 1, 6))
+  readings = after_calm(1_000, first + List.filled_by(10, index => 1_320 + 20 * index))
+  joined = report_until(49, readings, [board(16, 40, 20)])
+  expect joined.snowfalls() == [complete(500, 20)] and joined.spans() == [(hour(0), hour(49))]
+
+  apart = report_until(49, readings, [board(18, 40, 20)])
+  expect apart.snowfalls() == [complete(200, 20), complete(300, 0)]
+  expect apart.spans() == [(hour(18), hour(49)), (hour(0), hour(6))]
+}
+
+test "a mistyped measurement erases a surface until it's withdrawn, though a true one follows" {
+  readings = two_storms() + hourly(49, List.filled(12, 1_400))
+  mistyped = Measurement { at: hour(50), depth_mm: 140 }
+  retaken = Measurement { at: hour(53), depth_mm: 1_400 }
+  standing = latest_report(readings, [mistyped, retaken])
+  withdrawn = latest_report(readings, [retaken])
+  expect standing.thicknesses() == [100, 1_300] and withdrawn.thicknesses() == [100, 300, 1_000]
+  for report in [standing, withdrawn] {
+    expect report.snowfalls() == [complete(100, 0), complete(300, 0)]
+    expect report.hand_correction_mm == 0
+  }
+}
+
+test "a sudden loss in the cold is settling, even if it's more than the top layer had" {
+  report = latest_report(two_storms() + hourly(49, List.filled(6, 1_250)))
+  expect report.thicknesses() == [62, 188, 1_000]
+  expect report.snowfalls() == [complete(100, 0), complete(300, 0)]
+}
+
+test "snow that a frozen sensor only shows after a board has added it is counted twice" {
+  readings = after_calm(1_000, List.filled(12, 1_000) + List.filled(6, 1_200))
+  report = report_until(18, readings, [board(0, 10, 200)])
+  expect report.snowfalls() == [complete(400, 200)] and report.spans() == [(hour(0), hour(13))]
+  expect report.thicknesses() == [400, 800]
+}
