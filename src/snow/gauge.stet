@@ -61,13 +61,13 @@ pub spec fn half_hour_mean(seen: [Sample]) -> Int {
 // `fresh_mm` is new snow, which began to fall after `since`. `rebound_mm` just undoes a dip.
 pub data Rise { fresh_mm: Size, rebound_mm: Size, since: Moment }
 
-// `shifted` is a change in what's known of the depth, and not in the snow.
-pub type Change = steady | shifted(Int) | sank(Size) | rose(Rise)
+// `adjusted` is a change in what's known of the depth, and not in the snow.
+pub type Change = steady | adjusted(Int) | sank(Size) | rose(Rise)
 
 pub spec fn Change.net_mm(self) -> Int {
   match self {
     :steady => 0
-    :shifted(mm) => mm
+    :adjusted(mm) => mm
     :sank(mm) => -mm
     :rose(rise) => rise.fresh_mm + rise.rebound_mm
   }
@@ -92,14 +92,14 @@ fn Peak.left_at(self, at: Moment, mm: Size) -> Peak? {
 // A rise above the cleaned depth that's too small to count yet, and when it last grew.
 data Dusting { at: Moment, mm: Int }
 
-// `offset_mm` is added to the sensor's readings, to make them agree with hand measurements.
+// `correction_mm` is added to the sensor's readings, to make them agree with hand measurements.
 // `low_zero_mm` is the most that the sensor was below zero at any measurement that corrected it.
 // `calm_at` is when the next new snow will be taken to have begun. A measurement that only corrects
 // the depth says nothing of that, so it mustn't move it.
 pub type Gauge {
   pub readonly depth_mm: Size = 0,
   pub readonly read_at: Moment? = none,
-  pub readonly offset_mm: Int = 0,
+  pub readonly correction_mm: Int = 0,
   pub readonly low_zero_mm: Size = 0,
   pub readonly sensor: Sample? = none,
   calm_at: Moment = Moment.epoch(),
@@ -111,10 +111,10 @@ pub type Gauge {
   claim if @peak is some(peak) { peak.mm - @depth_mm <= 30 }
 
   // A correction never takes off more snow than the sensor sees, or it would hide the next storm.
-  claim @offset_mm >= 0 or (@sensor is some(sensor) and sensor.mm + @offset_mm >= 0)
+  claim @correction_mm >= 0 or (@sensor is some(sensor) and sensor.mm + @correction_mm >= 0)
 
   // A sensor that hasn't started has nothing to correct.
-  claim if @sensor is none { @offset_mm == 0 and @low_zero_mm == 0 }
+  claim if @sensor is none { @correction_mm == 0 and @low_zero_mm == 0 }
 
 pub fn Gauge.new() -> Gauge { Gauge {} }
 
@@ -139,24 +139,24 @@ pub fn Gauge.read_sensor(edit self, at: Moment, mm: SensorDepth) -> Change {
   claim @is_after(old self, result) and @read_at == at
 
   // The cleaned depth is the sensor's, with any hand correction, or is below it by noise at most.
-  claim @depth_mm <= max(mm + @offset_mm, 0) <= @depth_mm + 30
+  claim @depth_mm <= max(mm + @correction_mm, 0) <= @depth_mm + 30
 
   // A depth may shrink a correction, but never makes one.
-  claim min(old @offset_mm, 0) <= @offset_mm <= max(old @offset_mm, 0)
+  claim min(old @correction_mm, 0) <= @correction_mm <= max(old @correction_mm, 0)
 
   // All of a rise is new snow, but for the part that may be noise.
   claim if old @read_at is not none { result.fresh_mm() >= result.net_mm() - 30 }
 
   if @sensor is some(previous) {
     // Without this, snow that a guide added would never melt away. A low zero doesn't melt.
-    if previous.mm > noise_mm >= mm { @offset_mm = min(@offset_mm, @low_zero_mm) }
+    if previous.mm > noise_mm >= mm { @correction_mm = min(@correction_mm, @low_zero_mm) }
 
     // Snow that a guide took off has melted too, once the sensor no longer sees that much.
-    @offset_mm = max(@offset_mm, -max(mm, 0))
+    @correction_mm = max(@correction_mm, -max(mm, 0))
   }
 
   @sensor = Sample { at, mm }
-  @follow(at, max(mm + @offset_mm, 0))
+  @follow(at, max(mm + @correction_mm, 0))
 }
 
 // How far the depth would move if this reading were believed, or none if there's no depth yet.
@@ -176,19 +176,19 @@ pub fn Gauge.read_hand(edit self, at: Moment, mm: HandDepth) -> Change {
 
   // A sensor that's out isn't corrected, and what the guide finds on top of its depth is new snow.
   claim if old @read_at is not none and not (@sensor is some(sensor) and at - sensor.at <= 2h) {
-    @offset_mm == old @offset_mm and result.fresh_mm() >= result.net_mm() - 30
+    @correction_mm == old @correction_mm and result.fresh_mm() >= result.net_mm() - 30
   }
 
   // Beside one that works, a measurement is never taken for snow that fell or settled.
-  claim if @sensor is some(sensor) and at - sensor.at <= 2h { result is :shifted(_) }
+  claim if @sensor is some(sensor) and at - sensor.at <= 2h { result is :adjusted(_) }
 
   sensor = @sensor_near(at) else return @follow(at, mm)
 
   // A rise that's too small to count yet may be the start of a storm, so it's kept.
-  uncounted_mm = max(sensor.mm + @offset_mm - @depth_mm, 0)
-  @offset_mm = mm + uncounted_mm - sensor.mm
+  uncounted_mm = max(sensor.mm + @correction_mm - @depth_mm, 0)
+  @correction_mm = mm + uncounted_mm - sensor.mm
   @low_zero_mm = max(@low_zero_mm, -sensor.mm)
-  @correct(at, mm)
+  @set_depth(at, mm)
 }
 
 // Undoes the measurements since `earlier`, but for what they showed of the sensor's zero.
@@ -207,27 +207,27 @@ pub fn Gauge.difference_from(self, hand: Measurement, next: Sample) -> Int? {
 }
 
 // Changes the correction, and the depth with it. It can't take off more snow than the sensor sees.
-pub fn Gauge.set_offset(edit self, at: Moment, offset_mm: Int) -> Change {
-  claim @is_after(old self, result) and @read_at == at and result is :shifted(_)
+pub fn Gauge.set_correction(edit self, at: Moment, correction_mm: Int) -> Change {
+  claim @is_after(old self, result) and @read_at == at and result is :adjusted(_)
 
   sensor = @sensor else panic("only a sensor that has given a depth is corrected")
-  before_mm = max(sensor.mm + @offset_mm, 0)
-  @offset_mm = max(offset_mm, -max(sensor.mm, 0))
-  after_mm = max(sensor.mm + @offset_mm, 0)
-  @correct(at, max(@depth_mm + after_mm - before_mm, 0))
+  before_mm = max(sensor.mm + @correction_mm, 0)
+  @correction_mm = max(correction_mm, -max(sensor.mm, 0))
+  after_mm = max(sensor.mm + @correction_mm, 0)
+  @set_depth(at, max(@depth_mm + after_mm - before_mm, 0))
 }
 
 // Sets the depth, without taking the difference for snow that fell or settled.
-pub fn Gauge.correct(edit self, at: Moment, mm: Size) -> Change {
+pub fn Gauge.set_depth(edit self, at: Moment, mm: Size) -> Change {
   require at >= @time()
   claim @is_after(old self, result) and @read_at == at
-  claim @depth_mm == mm and result == :shifted(mm - old @depth_mm)
+  claim @depth_mm == mm and result == :adjusted(mm - old @depth_mm)
 
-  shift = mm - @depth_mm
+  change_mm = mm - @depth_mm
   @depth_mm = mm
   @read_at = at
-  if edit @peak is some(peak) { peak.mm += shift }
-  :shifted(shift)
+  if edit @peak is some(peak) { peak.mm += change_mm }
+  :adjusted(change_mm)
 }
 
 // The sensor's latest reading, if it's of the same snow as a hand measurement at this time.
@@ -292,7 +292,7 @@ pub fn Gauge.take_rise(edit self, found_mm: Size, wanted_mm: Size) -> Size {
 }
 
 fn Gauge.change_to(self, at: Moment, mm: Size) -> Change {
-  if @read_at is none { return :shifted(mm - @depth_mm) }
+  if @read_at is none { return :adjusted(mm - @depth_mm) }
   if mm < @depth_mm { return :sank(@depth_mm - mm) }
 
   gain = mm - @depth_mm

@@ -70,7 +70,7 @@ pub fn replay(
   // What these mean depends on readings that are still held. If one were taken for snowfall now, a
   // later report might have to take that back.
   for hand in measurements[ready_count(measurements, screened)..] {
-    season.correct(hand.at, hand.depth_mm)
+    season.set_depth(hand.at, hand.depth_mm)
   }
 
   coverage = coverage_of(screened, season, end)
@@ -99,20 +99,20 @@ fn is_queue(boards: [Board], end: Moment) -> Bool {
 // Whether these are the times of just those believed and held depths that, with their hand
 // corrections, are no more than 30 mm below zero.
 pub spec fn is_working_at(times: [Moment], screened: Screened, season: Season) -> Bool {
-  season.offsets_mm.size == screened.kept.size and every at: Moment {
+  season.corrections_mm.size == screened.kept.size and every at: Moment {
     times.has(at)
       == ((any i in 0..screened.kept.size {
-        screened.kept[i].at == at and screened.kept[i].mm + season.offsets_mm[i] >= -30
+        screened.kept[i].at == at and screened.kept[i].mm + season.corrections_mm[i] >= -30
       })
         or (any sample in screened.held {
-          sample.at == at and sample.mm + max(season.gauge.offset_mm, 0) >= -30
+          sample.at == at and sample.mm + max(season.gauge.correction_mm, 0) >= -30
         }))
   }
 }
 
 fn coverage_of(screened: Screened, season: Season, end: Moment) -> Coverage {
   proved require screened.is_in_order(), screened.is_within(end), screened.is_held_briefly()
-  proved require season.offsets_mm.size == screened.kept.size
+  proved require season.corrections_mm.size == screened.kept.size
   claim result.end == end and is_working_at(result.times, screened, season)
   claim if screened.kept.last() is some(believed) and end - believed.at >= 6h {
     result.has_silence(believed.at, end)
@@ -120,12 +120,12 @@ fn coverage_of(screened: Screened, season: Season, end: Moment) -> Coverage {
 
   var times = List<Moment>()
   for index, sample in screened.kept {
-    if can_see_snow(sample, season.offsets_mm[index]) { times.push(sample.at) }
+    if can_see_snow(sample, season.corrections_mm[index]) { times.push(sample.at) }
   }
 
   // A downward correction would shrink to fit a held depth, so it can't take one below zero.
   for sample in screened.held {
-    if can_see_snow(sample, max(season.gauge.offset_mm, 0)) { times.push(sample.at) }
+    if can_see_snow(sample, max(season.gauge.correction_mm, 0)) { times.push(sample.at) }
   }
 
   coverage = Coverage(times, end)
@@ -140,7 +140,9 @@ fn coverage_of(screened: Screened, season: Season, end: Moment) -> Coverage {
 }
 
 // A depth below zero is taken as zero, so new snow is missed until it has made up the difference.
-fn can_see_snow(sample: Sample, offset_mm: Int) -> Bool { sample.mm + offset_mm >= -noise_mm }
+fn can_see_snow(sample: Sample, correction_mm: Int) -> Bool {
+  sample.mm + correction_mm >= -noise_mm
+}
 
 fn screen_depths(readings: [Reading], measurements: [Measurement], end: Moment) -> Screened {
   proved require runs_until(readings, it => it.at, end)
@@ -196,14 +198,14 @@ fn season_of(decided: Decided) -> Season {
   claim result.gauge.read_at is none
     or (any sample in decided.depths { result.gauge.read_at == sample.at })
     or (any hand in decided.hands { result.gauge.read_at == hand.at })
-  claim result.offsets_mm.size == decided.depths.size
+  claim result.corrections_mm.size == decided.depths.size
 
   // Only a hand measurement corrects the sensor.
   claim if decided.hands.is_empty() { result.is_uncorrected() }
 
   var season = Season(), depths_read: Size = 0
   for count in 0..(decided.depths.size + decided.hands.size) {
-    invariant season.offsets_mm.size == depths_read <= decided.depths.size
+    invariant season.corrections_mm.size == depths_read <= decided.depths.size
     invariant 0 <= count - depths_read <= decided.hands.size
 
     step = decided.step_after(depths_read, count - depths_read)
@@ -242,12 +244,12 @@ fn Decided.step_at(self, last_at: Moment, at: Moment, depth: Depth) -> Step {
 fn read_step(edit season: Season, step: Step) {
   claim keeps_snowfall(old season.storms, season.storms) and season.gauge.read_at == step.at
   claim if step.depth is :sensor(_) and (old season).is_uncorrected() { season.is_uncorrected() }
-  claim season.offsets_mm.size
-    == (old season).offsets_mm.size + (if step.depth is :sensor(_) { 1 } else { 0 })
+  claim season.corrections_mm.size
+    == (old season).corrections_mm.size + (if step.depth is :sensor(_) { 1 } else { 0 })
 
   // No board raises the depth above what the corrected sensor or a guide found.
   claim season.gauge.depth_mm <= match step.depth {
-    :sensor(mm) => max(mm + season.gauge.offset_mm, 0)
+    :sensor(mm) => max(mm + season.gauge.correction_mm, 0)
     :hand(mm) | :stand_in(mm) => mm
   }
 
@@ -264,7 +266,7 @@ fn read_step(edit season: Season, step: Step) {
 // What the corrected sensor or a guide found, or none for a measurement that can't show new snow.
 fn Step.found_mm(self, gauge: Gauge) -> Size? {
   match @depth {
-    :sensor(mm) => max(mm + gauge.offset_mm, 0)
+    :sensor(mm) => max(mm + gauge.correction_mm, 0)
     :hand(mm) => if gauge.sensor_near(@at) is none { mm } else { none }
     :stand_in(mm) => mm
   }

@@ -388,9 +388,9 @@ test "one spike hides no more of a storm than noise could" (seed: u32) {
 test "a measurement is compared with the averaged depths, once the later one is believed" {
   readings =
     hourly(0, [1_000, 1_000, 1_000]) + [130, 190, 250].map(number => depth_at(number, 1_060))
-  (number, offset_mm) = each((249, 15), (250, 0))
+  (number, correction_mm) = each((249, 15), (250, 0))
   history = replay_until(readings, [by_hand(125, 1_015)], number)
-  expect history.season.gauge.offset_mm == offset_mm
+  expect history.season.gauge.correction_mm == correction_mm
 }
 
 // The jump at minute 150 is thrown out, but the next is believed within two hours of the last
@@ -401,7 +401,7 @@ test "snow that a guide stood in for is counted once, though an earlier measurem
     + [210, 270, 330].map(number => depth_at(number, 1_360))
   history = replay_until(readings, [by_hand(130, 1_040), by_hand(180, 1_240)], 330)
   expect history.screened.overtaken == [minute(150)] and history.snowfalls() == [360]
-  expect history.season.gauge.offset_mm == 0 and history.season.gauge.depth_mm == 1_360
+  expect history.season.gauge.correction_mm == 0 and history.season.gauge.depth_mm == 1_360
 }
 
 data Winter {
@@ -516,18 +516,20 @@ test "boards end no outage, and confirm no held depth" (seed: u32) {
   for hour in 0..=96 by 8 {
     (boarded, plain) = (winter.until(hour), Winter { ..winter, boards: [] }.until(hour))
     expect boarded.screened == plain.screened
-    (offsets_mm, offset_mm) = (boarded.season.offsets_mm, boarded.season.gauge.offset_mm)
-    if offsets_mm == plain.season.offsets_mm and offset_mm == plain.season.gauge.offset_mm {
+    (corrections_mm, correction_mm) =
+      (boarded.season.corrections_mm, boarded.season.gauge.correction_mm)
+    if corrections_mm == plain.season.corrections_mm
+        and correction_mm == plain.season.gauge.correction_mm {
       expect boarded.coverage.outages == plain.coverage.outages
     }
 
     // A board can change a hand correction, and so which depths are too far below zero.
     var working = List<Sample>()
     for index, sample in plain.screened.kept {
-      if sample.mm + offsets_mm[index] >= -30 { working.push(sample) }
+      if sample.mm + corrections_mm[index] >= -30 { working.push(sample) }
     }
 
-    working.append(plain.screened.held.filter(it => it.mm + max(offset_mm, 0) >= -30))
+    working.append(plain.screened.held.filter(it => it.mm + max(correction_mm, 0) >= -30))
     expect boarded.coverage.times == working.map(it => it.at)
   }
 }
@@ -535,6 +537,6 @@ test "boards end no outage, and confirm no held depth" (seed: u32) {
 test "a hand correction doesn't keep a small rise that a board has taken" {
   (readings, end) = (hourly(0, [100, 100, 100, 120]), minute(180))
   boards = [Board { cleared_at: minute(0), at: end, snow_mm: 60 }]
-  expect replay(readings, [by_hand(180, 170)], [], end).season.gauge.offset_mm == 70
-  expect replay(readings, [by_hand(180, 170)], boards, end).season.gauge.offset_mm == 50
+  expect replay(readings, [by_hand(180, 170)], [], end).season.gauge.correction_mm == 70
+  expect replay(readings, [by_hand(180, 170)], boards, end).season.gauge.correction_mm == 50
 }

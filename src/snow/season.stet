@@ -9,16 +9,16 @@ import ./stack { Stack }
 pub data Storm { started_at: Moment, last_snow_at: Moment, snowfall_mm: Size, board_mm: Size = 0 }
 
 // The latest measurement since the sensor's last depth, and the snow as it was before any of them.
-// Shifting the depth back wouldn't undo them, since that can't bring back a layer that one removed.
+// Setting the depth back wouldn't undo them, since that can't bring back a layer that one removed.
 data Pending { hand: Measurement, gauge: Gauge, stack: Stack }
 
-// `offsets_mm` has the hand correction that each of the sensor's depths was left with.
+// `corrections_mm` has the hand correction that each of the sensor's depths was left with.
 pub type Season {
   pub readonly gauge: Gauge = Gauge(),
   pub readonly stack: Stack = Stack(),
   pub readonly storms: List<Storm> = [],
   pub readonly falls: Falls = Falls(),
-  pub readonly offsets_mm: List<Int> = [],
+  pub readonly corrections_mm: List<Int> = [],
   pub readonly boards_read: Size = 0,
   pending: Pending? = none,
 }
@@ -82,7 +82,7 @@ pub fn Season.new() -> Season { Season {} }
 pub spec fn Season.total_snow_mm(self) -> Int { @falls.all.sum(fall => fall.mm) }
 
 pub spec fn Season.is_uncorrected(self) -> Bool {
-  @gauge.offset_mm == 0 and @pending is none and every mm in @offsets_mm { mm == 0 }
+  @gauge.correction_mm == 0 and @pending is none and every mm in @corrections_mm { mm == 0 }
 }
 
 // Whether this is `before` with one more depth. Only a rise in the cleaned depth is new snow, which
@@ -121,29 +121,29 @@ pub fn Season.read_sensor(edit self, at: Moment, mm: SensorDepth, is_thawing: Bo
   // A revised correction still shrinks under thin snow, and to what the sensor sees. With none,
   // this only follows the sensor. It then makes no correction, and keeps what a low zero needs.
   claim if old @pending is some(pending)
-      and (old @gauge).difference_from(pending.hand, Sample { at, mm }) is some(offset_mm) {
+      and (old @gauge).difference_from(pending.hand, Sample { at, mm }) is some(correction_mm) {
     is_thin = old @gauge.sensor is some(last) and last.mm > 30 >= mm
-    kept_mm = if is_thin { min(offset_mm, old @gauge.low_zero_mm) } else { offset_mm }
-    @gauge.offset_mm == max(kept_mm, -max(mm, 0))
+    kept_mm = if is_thin { min(correction_mm, old @gauge.low_zero_mm) } else { correction_mm }
+    @gauge.correction_mm == max(kept_mm, -max(mm, 0))
   } else {
     @follows(old self, at)
       and @counts_rise(old self)
-      and @gauge.offset_mm >= min(old @gauge.offset_mm, old @gauge.low_zero_mm)
-      and @gauge.offset_mm <= max(old @gauge.offset_mm, 0)
+      and @gauge.correction_mm >= min(old @gauge.correction_mm, old @gauge.low_zero_mm)
+      and @gauge.correction_mm <= max(old @gauge.correction_mm, 0)
   }
 
   if @pending.take() is some(pending)
-      and @gauge.difference_from(pending.hand, Sample { at, mm }) is some(offset_mm) {
+      and @gauge.difference_from(pending.hand, Sample { at, mm }) is some(correction_mm) {
     // The correction goes up before the snow changes, or down after. So the depth is never too
     // shallow to show all that fell or settled.
-    @go_back(pending, max(offset_mm, pending.gauge.offset_mm))
+    @go_back(pending, max(correction_mm, pending.gauge.correction_mm))
     @follow_sensor(at, mm, is_thawing)
-    @set_offset(min(offset_mm, @gauge.offset_mm))
+    @set_correction(min(correction_mm, @gauge.correction_mm))
   } else {
     @follow_sensor(at, mm, is_thawing)
   }
 
-  @offsets_mm.push(@gauge.offset_mm)
+  @corrections_mm.push(@gauge.correction_mm)
 }
 
 fn Season.follow_sensor(edit self, at: Moment, mm: SensorDepth, is_thawing: Bool) {
@@ -155,7 +155,7 @@ fn Season.follow_sensor(edit self, at: Moment, mm: SensorDepth, is_thawing: Bool
 }
 
 // Replaces all that the pending measurements did with this correction.
-fn Season.go_back(edit self, take pending: Pending, offset_mm: Int) {
+fn Season.go_back(edit self, take pending: Pending, correction_mm: Int) {
   proved require @pending is none, pending.stack.total_mm() == pending.gauge.depth_mm
   proved require pending.gauge.sensor == @gauge.sensor, is_backed(pending.gauge, @falls.all)
   claim @storms == old @storms and @falls.all == old @falls.all
@@ -164,15 +164,15 @@ fn Season.go_back(edit self, take pending: Pending, offset_mm: Int) {
   Pending { hand: _, gauge, stack } = take pending
   @gauge.go_back(gauge)
   @stack = stack
-  change = @gauge.set_offset(now, offset_mm)
+  change = @gauge.set_correction(now, correction_mm)
   apply(change, now, false, edit @stack, edit @storms, edit @falls)
 }
 
-fn Season.set_offset(edit self, offset_mm: Int) {
+fn Season.set_correction(edit self, correction_mm: Int) {
   claim @storms == old @storms and @falls.all == old @falls.all
 
   now = @gauge.time()
-  change = @gauge.set_offset(now, offset_mm)
+  change = @gauge.set_correction(now, correction_mm)
   apply(change, now, false, edit @stack, edit @storms, edit @falls)
 }
 
@@ -255,11 +255,11 @@ fn Season.keep_new_snow(edit self) {
 }
 
 // Sets the depth to a hand measurement that can't be taken for snowfall yet.
-pub fn Season.correct(edit self, at: Moment, mm: HandDepth) {
+pub fn Season.set_depth(edit self, at: Moment, mm: HandDepth) {
   claim @follows(old self, at)
   claim @gauge.depth_mm == mm and @storms == old @storms
 
-  change = @gauge.correct(at, mm)
+  change = @gauge.set_depth(at, mm)
   apply(change, at, false, edit @stack, edit @storms, edit @falls)
 }
 
@@ -291,7 +291,7 @@ pub fn Season.corrects_by_difference(
   difference_mm = hand.depth_mm - sensor_mm
   is_thin = last.mm > 30 >= next.mm
   kept_mm = if is_thin { min(difference_mm, low_zero_mm) } else { difference_mm }
-  proof_only(@gauge.offset_mm == max(kept_mm, -max(next.mm, 0)))
+  proof_only(@gauge.correction_mm == max(kept_mm, -max(next.mm, 0)))
 }
 
 // This takes the season's parts, since a whole Season's layers always match its gauge.
@@ -311,7 +311,7 @@ fn apply(
 
   match change {
     :steady => {}
-    :shifted(mm) => stack.shift_ground(mm)
+    :adjusted(mm) => stack.adjust_bottom(mm)
     :sank(mm) => if is_thawing { stack.melt(mm) } else { stack.settle(mm) }
     :rose(rise) => {
       if rise.rebound_mm > 0 { stack.rebound(rise.rebound_mm) }

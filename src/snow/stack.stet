@@ -97,7 +97,7 @@ pub fn Stack.melt(edit self, mm: Size) {
 }
 
 // Changes the depth at the bottom, so the surfaces stay as far below the top as they were.
-pub fn Stack.shift_ground(edit self, mm: Int) {
+pub fn Stack.adjust_bottom(edit self, mm: Int) {
   proved require @total_mm() + mm >= 0
   claim @total_mm() == (old self).total_mm() + mm
 

@@ -1,7 +1,7 @@
 // An old base of 1,000 mm under two storms' snow.
 fn sample_stack() -> Stack {
   var stack = Stack()
-  stack.shift_ground(1_000)
+  stack.adjust_bottom(1_000)
   stack.add_snow(0, 200)
   stack.add_snow(1, 100)
   stack.add_snow(1, 200)
@@ -43,11 +43,11 @@ test "melting takes layers off the top" {
   expect stack.layers.is_empty()
 }
 
-test "a shift of the ground changes the bottom of the stack" {
+test "an adjustment changes the bottom of the stack" {
   var stack = sample_stack()
-  stack.shift_ground(50)
+  stack.adjust_bottom(50)
   expect stack.thicknesses() == [1_050, 200, 300]
-  stack.shift_ground(-1_100)
+  stack.adjust_bottom(-1_100)
   expect stack.thicknesses() == [150, 300]
 }
 
