@@ -14,9 +14,6 @@ const snowing_time = 2h
 
 const smoothing_time = 30m
 
-// A hand measurement and a sensor's reading are of the same snow, unless an outage lies between.
-const comparison_time = max_silence
-
 // A smaller rise than this is no sign of snow.
 const calm_mm = 10
 
@@ -167,22 +164,14 @@ pub fn Gauge.change_if_believed(self, sample: Sample) -> Int? {
   after.depth_mm - @depth_mm
 }
 
-// While the sensor works, a difference from it says that its zero is off, and not that snow fell.
-// Otherwise the measurement stands in for it. This only knows the sensor's last depth, so a Season
-// revises the correction once it has the next.
-pub fn Gauge.read_hand(edit self, at: Moment, mm: HandDepth) -> Change {
+// Takes a measurement's difference from a working sensor for an error in its zero. This only knows
+// the sensor's last depth, so a Season revises the correction once it has the next.
+pub fn Gauge.correct(edit self, at: Moment, mm: HandDepth) -> Change {
+  proved require @sensor is some(last) and at - last.at <= 2h
   claim @is_after(old self, result) and @read_at == at
-  claim @depth_mm <= mm <= @depth_mm + 30
+  claim @depth_mm == mm and result is :adjusted(_)
 
-  // A sensor that's out isn't corrected, and what the guide finds on top of its depth is new snow.
-  claim if old @read_at is not none and not (@sensor is some(sensor) and at - sensor.at <= 2h) {
-    @correction_mm == old @correction_mm and result.fresh_mm() >= result.net_mm() - 30
-  }
-
-  // Beside one that works, a measurement is never taken for snow that fell or settled.
-  claim if @sensor is some(sensor) and at - sensor.at <= 2h { result is :adjusted(_) }
-
-  sensor = @sensor_near(at) else return @follow(at, mm)
+  sensor = @sensor else panic("only a sensor that has given a depth is corrected")
 
   // A rise that's too small to count yet may be the start of a storm, so it's kept.
   uncounted_mm = max(sensor.mm + @correction_mm - @depth_mm, 0)
@@ -201,7 +190,8 @@ pub fn Gauge.go_back(edit self, earlier: Gauge) {
 // How far a measurement is above the straight line from the sensor's last depth to its next, or
 // none if an outage lies between those.
 pub fn Gauge.difference_from(self, hand: Measurement, next: Sample) -> Int? {
-  last = try @sensor_near(next.at)
+  last = try @sensor
+  if next.at - last.at > max_silence { return none }
   (elapsed, span) = ((hand.at - last.at).micros(), (next.at - last.at).micros())
   hand.depth_mm - (last.mm + ((next.mm - last.mm) * elapsed).floor_div(span))
 }
@@ -228,12 +218,6 @@ pub fn Gauge.set_depth(edit self, at: Moment, mm: Size) -> Change {
   @read_at = at
   if edit @peak is some(peak) { peak.mm += change_mm }
   :adjusted(change_mm)
-}
-
-// The sensor's latest reading, if it's of the same snow as a hand measurement at this time.
-pub fn Gauge.sensor_near(self, at: Moment) -> Sample? {
-  sensor = try @sensor
-  if at - sensor.at <= comparison_time { sensor } else { none }
 }
 
 // Takes any difference from this depth for a change in the snow.

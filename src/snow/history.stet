@@ -3,7 +3,7 @@
 part proofs/history
 
 import ./coverage { Coverage, is_silence, max_silence }
-import ./gauge { Gauge }
+import ./gauge
 import ./order { has_between, in_order, is_cut_at, is_timeline, runs_until }
 import ./reading { Board, HandDepth, Measurement, Reading, SensorDepth }
 import ./season { keeps_snowfall, Season }
@@ -189,7 +189,7 @@ data Decided {
   thaws: [Thaw],
 }
 
-type Depth = sensor(SensorDepth) | hand(HandDepth) | stand_in(HandDepth)
+type Depth = sensor(SensorDepth) | correcting(HandDepth) | stand_in(HandDepth)
 
 // `boards` is all those that were read by `at`, whether or not they've taken effect.
 data Step { at: Moment, depth: Depth, is_thawing: Bool, boards: [Board] }
@@ -207,6 +207,7 @@ fn season_of(decided: Decided) -> Season {
   for count in 0..(decided.depths.size + decided.hands.size) {
     invariant season.corrections_mm.size == depths_read <= decided.depths.size
     invariant 0 <= count - depths_read <= decided.hands.size
+    invariant season.gauge.sensor == decided.depths.get(depths_read - 1)
 
     step = decided.step_after(depths_read, count - depths_read)
     if step.depth is :sensor(_) { depths_read += 1 }
@@ -228,12 +229,25 @@ fn Decided.step_after(self, depths_read: Size, hands_read: Int) -> Step {
     return @step_at(last_at, sample.at, :sensor(sample.mm))
   }
 
-  // If a jump has been thrown out since the sensor's last depth, that depth may be far behind.
   hand = @hands[hands_read]
-  is_behind =
-    @depths.get(depths_read - 1) is some(last) and has_between(@overtaken, last.at, hand.at)
-  depth: Depth = if is_behind { :stand_in(hand.depth_mm) } else { :hand(hand.depth_mm) }
-  @step_at(last_at, hand.at, depth)
+  @step_at(last_at, hand.at, depth_by_hand(hand, @depths.get(depths_read - 1), @overtaken))
+}
+
+// A measurement corrects the sensor if it's of the same snow as the sensor's last depth, and
+// otherwise stands in for it. That depth may be far behind if a jump has been thrown out since.
+fn depth_by_hand(hand: Measurement, last: Sample?, overtaken: [Moment]) -> Depth {
+  claim if last is some(sample)
+      and hand.at - sample.at <= 2h
+      and not has_between(overtaken, sample.at, hand.at) {
+    result == :correcting(hand.depth_mm)
+  } else {
+    result == :stand_in(hand.depth_mm)
+  }
+
+  is_working = last is some(sample)
+    and hand.at - sample.at <= max_silence
+    and not has_between(overtaken, sample.at, hand.at)
+  if is_working { :correcting(hand.depth_mm) } else { :stand_in(hand.depth_mm) }
 }
 
 fn Decided.step_at(self, last_at: Moment, at: Moment, depth: Depth) -> Step {
@@ -242,6 +256,10 @@ fn Decided.step_at(self, last_at: Moment, at: Moment, depth: Depth) -> Step {
 }
 
 fn read_step(edit season: Season, step: Step) {
+  proved require if step.depth is :correcting(_) {
+    season.gauge.sensor is some(last) and step.at - last.at <= 2h
+  }
+
   claim keeps_snowfall(old season.storms, season.storms) and season.gauge.read_at == step.at
   claim if step.depth is :sensor(_) and (old season).is_uncorrected() { season.is_uncorrected() }
   claim season.corrections_mm.size
@@ -250,26 +268,23 @@ fn read_step(edit season: Season, step: Step) {
   // No board raises the depth above what the corrected sensor or a guide found.
   claim season.gauge.depth_mm <= match step.depth {
     :sensor(mm) => max(mm + season.gauge.correction_mm, 0)
-    :hand(mm) | :stand_in(mm) => mm
+    :correcting(mm) | :stand_in(mm) => mm
   }
 
-  match step.depth {
-    :sensor(mm) => season.read_sensor(step.at, mm, step.is_thawing)
-    :hand(mm) => season.read_hand(step.at, mm, step.is_thawing)
-    :stand_in(mm) => season.stand_in(step.at, mm, step.is_thawing)
+  found_mm: Size = match step.depth {
+    :sensor(mm) => {
+      season.read_sensor(step.at, mm, step.is_thawing)
+      max(mm + season.gauge.correction_mm, 0)
+    }
+    :stand_in(mm) => {
+      season.stand_in(step.at, mm, step.is_thawing)
+      mm
+    }
+    // This can't show new snow, so boards go on waiting.
+    :correcting(mm) => return season.correct(step.at, mm)
   }
 
-  found_mm = step.found_mm(season.gauge) else return
   for board in step.boards[season.boards_read..] { season.read_board(board, found_mm) }
-}
-
-// What the corrected sensor or a guide found, or none for a measurement that can't show new snow.
-fn Step.found_mm(self, gauge: Gauge) -> Size? {
-  match @depth {
-    :sensor(mm) => max(mm + gauge.correction_mm, 0)
-    :hand(mm) => if gauge.sensor_near(@at) is none { mm } else { none }
-    :stand_in(mm) => mm
-  }
 }
 
 fn thaws_in(readings: [Reading]) -> List<Thaw> {

@@ -87,6 +87,27 @@ fn by_hand(number: Int, depth_mm: Int) -> Measurement {
   Measurement { at: minute(number), depth_mm }
 }
 
+// The season that these believed depths and measurements make.
+fn season_from(depths: [Sample], hands: [Measurement]) -> Season {
+  season_of(Decided { depths, hands, boards: [], overtaken: [], thaws: [] })
+}
+
+test "a hand measurement stands in for a sensor that's out, and its snow is counted once" {
+  (calm, hands) = (samples_in(hourly(0, [800, 800])), [by_hand(10 * 60, 1_000)])
+  expect season_from(calm, hands).storms.map(storm => Int(storm.snowfall_mm)) == [200]
+
+  season = season_from(calm + [Sample { at: minute(12 * 60), mm: 1_050 }], hands)
+  expect season.storms.map(storm => Int(storm.snowfall_mm)) == [250]
+  expect season.gauge.depth_mm == 1_050
+}
+
+test "a measurement stands in for a sensor that hasn't started, however soon it does" {
+  (mm, snowfalls) = each((950, [150]), (700, List<Int>()))
+  season = season_from([Sample { at: minute(each(1, 60, 120, 180)), mm }], [by_hand(0, 800)])
+  expect season.storms.map(storm => Int(storm.snowfall_mm)) == snowfalls
+  expect season.gauge.depth_mm == mm and season.gauge.correction_mm == 0
+}
+
 test "a measurement that follows a held jump sets the depth, and adds no snow to take back" {
   readings = hourly(0, List.filled(21, 1_000)) + hourly(30, [1_200, 1_200, 1_200])
   measurements = [by_hand(30 * 60 + 30, 1_300)]

@@ -8,8 +8,9 @@ import ./stack { Stack }
 // `board_mm` is the part of `snowfall_mm` that boards added.
 pub data Storm { started_at: Moment, last_snow_at: Moment, snowfall_mm: Size, board_mm: Size = 0 }
 
-// The latest measurement since the sensor's last depth, and the snow as it was before any of them.
-// Setting the depth back wouldn't undo them, since that can't bring back a layer that one removed.
+// The latest measurement that corrected the sensor since its last depth, and the snow as it was
+// before any of them. Setting the depth back wouldn't undo them, since that can't bring back a
+// layer that one removed.
 data Pending { hand: Measurement, gauge: Gauge, stack: Stack }
 
 // `corrections_mm` has the hand correction that each of the sensor's depths was left with.
@@ -176,11 +177,13 @@ fn Season.set_correction(edit self, correction_mm: Int) {
   apply(change, now, false, edit @stack, edit @storms, edit @falls)
 }
 
-pub fn Season.read_hand(edit self, at: Moment, mm: HandDepth, is_thawing: Bool) {
-  claim @follows(old self, at)
-  claim if old @gauge.sensor is some(sensor) and at - sensor.at <= 2h {
-    @gauge.low_zero_mm == max(old @gauge.low_zero_mm, -sensor.mm)
-  }
+// Corrects a working sensor by a hand measurement, which is never taken for snow that fell or
+// settled.
+pub fn Season.correct(edit self, at: Moment, mm: HandDepth) {
+  proved require @gauge.sensor is some(last) and at - last.at <= 2h
+  claim @follows(old self, at) and @gauge.depth_mm == mm and @storms == old @storms
+  claim old @gauge.sensor is some(last)
+    and @gauge.low_zero_mm == max(old @gauge.low_zero_mm, -last.mm)
 
   hand = Measurement { at, depth_mm: mm }
   if edit @pending is some(pending) {
@@ -189,13 +192,16 @@ pub fn Season.read_hand(edit self, at: Moment, mm: HandDepth, is_thawing: Bool) 
     @pending = Pending { hand, gauge: @gauge, stack: @stack }
   }
 
-  change = @gauge.read_hand(at, mm)
-  apply(change, at, is_thawing, edit @stack, edit @storms, edit @falls)
+  change = @gauge.correct(at, mm)
+  apply(change, at, false, edit @stack, edit @storms, edit @falls)
 }
 
-// Reads a hand measurement as if the sensor were out, however lately it was believed.
+// Follows a hand measurement in place of a sensor that's out. What the guide finds on top of the
+// depth is new snow, and the sensor isn't corrected.
 pub fn Season.stand_in(edit self, at: Moment, mm: HandDepth, is_thawing: Bool) {
-  claim @follows(old self, at)
+  claim @follows(old self, at) and @counts_rise(old self)
+  claim @gauge.depth_mm <= mm <= @gauge.depth_mm + 30
+  claim @gauge.correction_mm == old @gauge.correction_mm
 
   change = @gauge.follow(at, mm)
   apply(change, at, is_thawing, edit @stack, edit @storms, edit @falls)
@@ -283,7 +289,7 @@ pub fn Season.corrects_by_difference(
 
   low_zero_mm = @gauge.low_zero_mm
   prove ((next.mm - last.mm) * elapsed).floor_div(span) == sensor_mm - last.mm
-  @read_hand(hand.at, hand.depth_mm, is_thawing)
+  @correct(hand.at, hand.depth_mm)
   prove @pending?.hand == hand and @gauge.sensor == last
   @read_sensor(next.at, next.mm, is_thawing)
 

@@ -43,7 +43,7 @@ test "an outage isn't a clear spell" {
 test "a hand measurement corrects a working sensor, without changing storms or surfaces" {
   var season = hourly([800, 900])
   mm = each(1_050, 700)
-  season.read_hand(hour(2), mm, false)
+  season.correct(hour(2), mm)
   expect season.gauge.depth_mm == mm
 
   season.read_sensor(hour(3), 920, false)
@@ -52,32 +52,14 @@ test "a hand measurement corrects a working sensor, without changing storms or s
 
 test "a hand measurement doesn't lose the start of a storm" {
   var season = hourly([800, 825])
-  season.read_hand(hour(1), 825, false)
+  season.correct(hour(1), 825)
   season.read_sensor(hour(2), 850, false)
   expect season.snowfalls() == [50]
 }
 
-test "a hand measurement stands in for a sensor that's out, and its snow is counted once" {
-  var season = hourly([800, 800])
-  season.read_hand(hour(10), 1_000, false)
-  expect season.snowfalls() == [200]
-
-  season.read_sensor(hour(12), 1_050, false)
-  expect season.snowfalls() == [250] and season.gauge.depth_mm == 1_050
-}
-
-test "a measurement stands in for a sensor that hasn't started, however soon it does" {
-  var season = Season()
-  (mm, snowfalls) = each((950, [150]), (700, List<Int>()))
-  season.read_hand(hour(0), 800, false)
-  season.read_sensor(hour(0) + each(1m, 1h, 2h, 3h), mm, false)
-  expect season.snowfalls() == snowfalls and season.gauge.depth_mm == mm
-  expect season.gauge.correction_mm == 0
-}
-
 test "corrected snow still melts away" {
   var season = hourly([100])
-  season.read_hand(hour(1), 180, false)
+  season.correct(hour(1), 180)
   season.read_sensor(hour(2), 0, true)
   expect season.stack.layers.is_empty()
 }
@@ -87,16 +69,14 @@ test "a low sensor that was set on bare ground gives the true depth all season" 
   var rng = random.new(Int(seed)), snow_mm = 0, at = hour(0)
   zero_mm = -rng.below(501)
   var season = hourly([zero_mm])
-  season.read_hand(at, 0, false)
+  season.correct(at, 0)
   for _ in 0..60 {
     at += [1h, 2h, 5h][rng.below(3)]
     snow_mm = [0, 30 - zero_mm, 31 - zero_mm, rng.below(700)][rng.below(4)]
     season.read_sensor(at, zero_mm + snow_mm, rng.below(2) == 0)
     expect season.gauge.correction_mm == -zero_mm
       and snow_mm - 30 <= season.gauge.depth_mm <= snow_mm
-    if season.gauge.depth_mm == snow_mm and rng.below(5) == 0 {
-      season.read_hand(at, snow_mm, false)
-    }
+    if season.gauge.depth_mm == snow_mm and rng.below(5) == 0 { season.correct(at, snow_mm) }
   }
 }
 
@@ -115,13 +95,13 @@ test "thin snow leaves as much of a correction as the sensor was found below zer
     hand_mm = max(mm, 0) + rng.below(300)
     match rng.below(4) {
       0 => {
-        season.read_hand(at + 30m, hand_mm, false)
+        season.correct(at + 30m, hand_mm)
         lowest_mm = min(lowest_mm, mm)
       }
       1 => season.stand_in(at + 30m, hand_mm, false)
       2 => {
         at += 4h
-        season.read_hand(at, hand_mm, false)
+        season.stand_in(at, hand_mm, false)
       }
       else => {}
     }
@@ -134,7 +114,7 @@ test "thin snow leaves as much of a correction as the sensor was found below zer
 
 test "a storm on bare ground is counted, though a guide lowered the depth before the melt" {
   var season = hourly([300])
-  season.read_hand(hour(0), 100, false)
+  season.correct(hour(0), 100)
   season.read_sensor(hour(1), 0, true)
   season.read_sensor(hour(2), 200, false)
   expect season.snowfalls() == [200] and season.thicknesses() == [200]
@@ -209,8 +189,8 @@ test "measurements that agree with the sensor leave the season as it would have 
     (minutes, is_thawing) = (rng.below(apart), rng.below(2) == 0)
     agreed_mm = on_line(mm, next_mm, minutes, apart)
     if agreed_mm >= 0 {
-      if minutes > 0 and rng.below(3) == 0 { measured.read_hand(at, rng.below(2_000), false) }
-      measured.read_hand(at + 1m * minutes, agreed_mm, false)
+      if minutes > 0 and rng.below(3) == 0 { measured.correct(at, rng.below(2_000)) }
+      measured.correct(at + 1m * minutes, agreed_mm)
     }
 
     at += 1m * apart
@@ -232,7 +212,7 @@ test "measurements that agree with the sensor never move, join or divide storms"
     for _ in 0..=rng.below(16) {
       apart = [59, 60, 120][rng.below(3)]
       (minutes, next_mm) = (rng.below(apart), mm + gain_mm + [0, 0, 0, 0, 1, -1][rng.below(6)])
-      measured.read_hand(at + 1m * minutes, on_line(mm, next_mm, minutes, apart), false)
+      measured.correct(at + 1m * minutes, on_line(mm, next_mm, minutes, apart))
 
       at += 1m * apart
       mm = next_mm
@@ -252,7 +232,7 @@ test "a guide's difference from the sensor only changes the bottom layer" (seed:
     next_mm = mm + [0, 12, 25, -25, 60, -60, 200, -200][rng.below(8)]
     (minutes, difference_mm) = (rng.below(apart), rng.below(401) - 200)
     hand_mm = on_line(mm, next_mm, minutes, apart) + difference_mm
-    measured.read_hand(at + 1m * minutes, hand_mm, false)
+    measured.correct(at + 1m * minutes, hand_mm)
 
     at += 1m * apart
     mm = next_mm
@@ -267,7 +247,7 @@ test "a guide's difference from the sensor only changes the bottom layer" (seed:
 test "a measurement is only compared with a next depth that's within two hours of the last" {
   var season = hourly([1_000])
   (late, correction_mm) = each((0m, 0), (1m, 50))
-  season.read_hand(hour(1), 1_050, false)
+  season.correct(hour(1), 1_050)
   season.read_sensor(hour(2) + late, 1_100, false)
   expect season.gauge.correction_mm == correction_mm and season.snowfalls() == [100]
 }
@@ -275,7 +255,7 @@ test "a measurement is only compared with a next depth that's within two hours o
 test "a difference from the sensor isn't snowfall on bare ground either" {
   var season = hourly([0])
   (hand_mm, layers) = each((0, [5]), (55, [60]))
-  season.read_hand(hour(0) + 55m, hand_mm, false)
+  season.correct(hour(0) + 55m, hand_mm)
   season.read_sensor(hour(1), 60, false)
   expect season.snowfalls() == [60] and season.thicknesses() == layers[..]
 }
@@ -283,7 +263,7 @@ test "a difference from the sensor isn't snowfall on bare ground either" {
 test "a guide who finds more than the sensor's first snow has found old snow under it" {
   var season = hourly([each(0, -200)])
   ground_mm = season.gauge.sensor?.mm else panic("it has read one depth")
-  season.read_hand(hour(0) + 55m, 155, false)
+  season.correct(hour(0) + 55m, 155)
   season.read_sensor(hour(1), ground_mm + 60, false)
   expect season.snowfalls() == [60] and season.thicknesses() == [100, 60]
 }
@@ -353,7 +333,7 @@ test "on bare ground, a board's snowfall has no layer" {
 
 test "revising a measurement doesn't undo a board that came after it" {
   var season = hourly([1_000])
-  season.read_hand(hour(0) + 10m, 1_000, false)
+  season.correct(hour(0) + 10m, 1_000)
   season.stand_in(hour(1), 1_000, false)
   season.read_board(board(0, 1, 50), 1_000)
   season.read_sensor(hour(2), 1_000, false)
