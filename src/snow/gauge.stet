@@ -1,9 +1,7 @@
 // Works out the cleaned snow depth from readings that have no spikes, and says what each change
 // was. Adding up every rise would turn a sensor's noise into meters of snow. So the cleaned depth
 // follows the sensor down at once, but follows it up only once the rise is more than noise.
-import ./coverage { max_silence }
 import ./order { in_order }
-import ./reading { HandDepth, Measurement, SensorDepth }
 import ./spikes { noise_mm, Sample }
 
 // This long without new snow ends a storm.
@@ -89,16 +87,11 @@ fn Peak.left_at(self, at: Moment, mm: Size) -> Peak? {
 // A rise above the cleaned depth that's too small to count yet, and when it last grew.
 data Dusting { at: Moment, mm: Int }
 
-// `correction_mm` is added to the sensor's readings, to make them agree with hand measurements.
-// `low_zero_mm` is the most that the sensor was below zero at any measurement that corrected it.
 // `calm_at` is when the next new snow will be taken to have begun. A measurement that only corrects
 // the depth says nothing of that, so it mustn't move it.
 pub type Gauge {
   pub readonly depth_mm: Size = 0,
   pub readonly read_at: Moment? = none,
-  pub readonly correction_mm: Int = 0,
-  pub readonly low_zero_mm: Size = 0,
-  pub readonly sensor: Sample? = none,
   calm_at: Moment = Moment.epoch(),
   peak: Peak? = none,
   dusting: Dusting? = none,
@@ -106,12 +99,6 @@ pub type Gauge {
   claim @calm_at <= @time()
   claim if @read_at is none { @depth_mm == 0 }
   claim if @peak is some(peak) { peak.mm - @depth_mm <= 30 }
-
-  // A correction never takes off more snow than the sensor sees, or it would hide the next storm.
-  claim @correction_mm >= 0 or (@sensor is some(sensor) and sensor.mm + @correction_mm >= 0)
-
-  // A sensor that hasn't started has nothing to correct.
-  claim if @sensor is none { @correction_mm == 0 and @low_zero_mm == 0 }
 
 pub fn Gauge.new() -> Gauge { Gauge {} }
 
@@ -132,81 +119,6 @@ pub spec fn Gauge.is_after(self, before: Gauge, change: Change) -> Bool {
     and if change is :rose(rise) { rise.since <= before.time() < @time() }
 }
 
-pub fn Gauge.read_sensor(edit self, at: Moment, mm: SensorDepth) -> Change {
-  claim @is_after(old self, result) and @read_at == at
-
-  // The cleaned depth is the sensor's, with any hand correction, or is below it by noise at most.
-  claim @depth_mm <= max(mm + @correction_mm, 0) <= @depth_mm + 30
-
-  // A depth may shrink a correction, but never makes one.
-  claim min(old @correction_mm, 0) <= @correction_mm <= max(old @correction_mm, 0)
-
-  // All of a rise is new snow, but for the part that may be noise.
-  claim if old @read_at is not none { result.fresh_mm() >= result.net_mm() - 30 }
-
-  if @sensor is some(previous) {
-    // Without this, snow that a guide added would never melt away. A low zero doesn't melt.
-    if previous.mm > noise_mm >= mm { @correction_mm = min(@correction_mm, @low_zero_mm) }
-
-    // Snow that a guide took off has melted too, once the sensor no longer sees that much.
-    @correction_mm = max(@correction_mm, -max(mm, 0))
-  }
-
-  @sensor = Sample { at, mm }
-  @follow(at, max(mm + @correction_mm, 0))
-}
-
-// How far the depth would move if this reading were believed, or none if there's no depth yet.
-pub fn Gauge.change_if_believed(self, sample: Sample) -> Int? {
-  if @read_at is none { return none }
-  var after = copy self
-  _ = after.read_sensor(sample.at, sample.mm)
-  after.depth_mm - @depth_mm
-}
-
-// Takes a measurement's difference from a working sensor for an error in its zero. This only knows
-// the sensor's last depth, so a Season revises the correction once it has the next.
-pub fn Gauge.correct(edit self, at: Moment, mm: HandDepth) -> Change {
-  proved require @sensor is some(last) and at - last.at <= 2h
-  claim @is_after(old self, result) and @read_at == at
-  claim @depth_mm == mm and result is :adjusted(_)
-
-  sensor = @sensor else panic("only a sensor that has given a depth is corrected")
-
-  // A rise that's too small to count yet may be the start of a storm, so it's kept.
-  uncounted_mm = max(sensor.mm + @correction_mm - @depth_mm, 0)
-  @correction_mm = mm + uncounted_mm - sensor.mm
-  @low_zero_mm = max(@low_zero_mm, -sensor.mm)
-  @set_depth(at, mm)
-}
-
-// Undoes the measurements since `earlier`, but for what they showed of the sensor's zero.
-pub fn Gauge.go_back(edit self, earlier: Gauge) {
-  proved require earlier.sensor == @sensor
-
-  self = Gauge { ..earlier, low_zero_mm: @low_zero_mm }
-}
-
-// How far a measurement is above the straight line from the sensor's last depth to its next, or
-// none if an outage lies between those.
-pub fn Gauge.difference_from(self, hand: Measurement, next: Sample) -> Int? {
-  last = try @sensor
-  if next.at - last.at > max_silence { return none }
-  (elapsed, span) = ((hand.at - last.at).micros(), (next.at - last.at).micros())
-  hand.depth_mm - (last.mm + ((next.mm - last.mm) * elapsed).floor_div(span))
-}
-
-// Changes the correction, and the depth with it. It can't take off more snow than the sensor sees.
-pub fn Gauge.set_correction(edit self, at: Moment, correction_mm: Int) -> Change {
-  claim @is_after(old self, result) and @read_at == at and result is :adjusted(_)
-
-  sensor = @sensor else panic("only a sensor that has given a depth is corrected")
-  before_mm = max(sensor.mm + @correction_mm, 0)
-  @correction_mm = max(correction_mm, -max(sensor.mm, 0))
-  after_mm = max(sensor.mm + @correction_mm, 0)
-  @set_depth(at, max(@depth_mm + after_mm - before_mm, 0))
-}
-
 // Sets the depth, without taking the difference for snow that fell or settled.
 pub fn Gauge.set_depth(edit self, at: Moment, mm: Size) -> Change {
   require at >= @time()
@@ -225,6 +137,9 @@ pub fn Gauge.follow(edit self, at: Moment, mm: Size) -> Change {
   require at >= @time() and @read_at != at
   claim @is_after(old self, result) and @read_at == at
   claim @depth_mm <= mm <= @depth_mm + 30
+
+  // All of a rise is new snow, but for the part that may be noise.
+  claim if old @read_at is not none { result.fresh_mm() >= result.net_mm() - 30 }
 
   change = @change_to(at, mm)
   @read_at = at

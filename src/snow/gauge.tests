@@ -2,7 +2,7 @@
 fn fresh_snow(depths: [Int]) -> List<Int> {
   var gauge = Gauge(), found = List<Int>()
   for hour, mm in depths {
-    change = gauge.read_sensor(Moment.epoch() + 1h * hour, mm)
+    change = gauge.follow(Moment.epoch() + 1h * hour, mm)
     found.push(if change is :rose(rise) { rise.fresh_mm } else { 0 })
   }
 

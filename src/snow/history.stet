@@ -62,7 +62,7 @@ pub fn replay(
   screened = screen_depths(readings, measurements, end)
   var season = decided_season(readings, measurements, boards, screened)
   unconfirmed_change_mm = if screened.held.last() is some(held) {
-    season.gauge.change_if_believed(held)
+    season.change_if_believed(held)
   } else {
     none
   }
@@ -105,7 +105,7 @@ pub spec fn is_working_at(times: [Moment], screened: Screened, season: Season) -
         screened.kept[i].at == at and screened.kept[i].mm + season.corrections_mm[i] >= -30
       })
         or (any sample in screened.held {
-          sample.at == at and sample.mm + max(season.gauge.correction_mm, 0) >= -30
+          sample.at == at and sample.mm + max(season.sensor.correction_mm, 0) >= -30
         }))
   }
 }
@@ -125,7 +125,7 @@ fn coverage_of(screened: Screened, season: Season, end: Moment) -> Coverage {
 
   // A downward correction would shrink to fit a held depth, so it can't take one below zero.
   for sample in screened.held {
-    if can_see_snow(sample, max(season.gauge.correction_mm, 0)) { times.push(sample.at) }
+    if can_see_snow(sample, max(season.sensor.correction_mm, 0)) { times.push(sample.at) }
   }
 
   coverage = Coverage(times, end)
@@ -207,7 +207,7 @@ fn season_of(decided: Decided) -> Season {
   for count in 0..(decided.depths.size + decided.hands.size) {
     invariant season.corrections_mm.size == depths_read <= decided.depths.size
     invariant 0 <= count - depths_read <= decided.hands.size
-    invariant season.gauge.sensor == decided.depths.get(depths_read - 1)
+    invariant season.sensor.last == decided.depths.get(depths_read - 1)
 
     step = decided.step_after(depths_read, count - depths_read)
     if step.depth is :sensor(_) { depths_read += 1 }
@@ -256,9 +256,7 @@ fn Decided.step_at(self, last_at: Moment, at: Moment, depth: Depth) -> Step {
 }
 
 fn read_step(edit season: Season, step: Step) {
-  proved require if step.depth is :correcting(_) {
-    season.gauge.sensor is some(last) and step.at - last.at <= 2h
-  }
+  proved require if step.depth is :correcting(_) { season.sensor.was_read_near(step.at) }
 
   claim keeps_snowfall(old season.storms, season.storms) and season.gauge.read_at == step.at
   claim if step.depth is :sensor(_) and (old season).is_uncorrected() { season.is_uncorrected() }
@@ -267,14 +265,14 @@ fn read_step(edit season: Season, step: Step) {
 
   // No board raises the depth above what the corrected sensor or a guide found.
   claim season.gauge.depth_mm <= match step.depth {
-    :sensor(mm) => max(mm + season.gauge.correction_mm, 0)
+    :sensor(mm) => max(mm + season.sensor.correction_mm, 0)
     :correcting(mm) | :stand_in(mm) => mm
   }
 
   found_mm: Size = match step.depth {
     :sensor(mm) => {
       season.read_sensor(step.at, mm, step.is_thawing)
-      max(mm + season.gauge.correction_mm, 0)
+      season.sensor.corrected_mm()
     }
     :stand_in(mm) => {
       season.stand_in(step.at, mm, step.is_thawing)

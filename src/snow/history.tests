@@ -105,7 +105,7 @@ test "a measurement stands in for a sensor that hasn't started, however soon it 
   (mm, snowfalls) = each((950, [150]), (700, List<Int>()))
   season = season_from([Sample { at: minute(each(1, 60, 120, 180)), mm }], [by_hand(0, 800)])
   expect season.storms.map(storm => Int(storm.snowfall_mm)) == snowfalls
-  expect season.gauge.depth_mm == mm and season.gauge.correction_mm == 0
+  expect season.gauge.depth_mm == mm and season.sensor.correction_mm == 0
 }
 
 test "a measurement that follows a held jump sets the depth, and adds no snow to take back" {
@@ -411,7 +411,7 @@ test "a measurement is compared with the averaged depths, once the later one is 
     hourly(0, [1_000, 1_000, 1_000]) + [130, 190, 250].map(number => depth_at(number, 1_060))
   (number, correction_mm) = each((249, 15), (250, 0))
   history = replay_until(readings, [by_hand(125, 1_015)], number)
-  expect history.season.gauge.correction_mm == correction_mm
+  expect history.season.sensor.correction_mm == correction_mm
 }
 
 // The jump at minute 150 is thrown out, but the next is believed within two hours of the last
@@ -422,7 +422,7 @@ test "snow that a guide stood in for is counted once, though an earlier measurem
     + [210, 270, 330].map(number => depth_at(number, 1_360))
   history = replay_until(readings, [by_hand(130, 1_040), by_hand(180, 1_240)], 330)
   expect history.screened.overtaken == [minute(150)] and history.snowfalls() == [360]
-  expect history.season.gauge.correction_mm == 0 and history.season.gauge.depth_mm == 1_360
+  expect history.season.sensor.correction_mm == 0 and history.season.gauge.depth_mm == 1_360
 }
 
 data Winter {
@@ -538,9 +538,9 @@ test "boards end no outage, and confirm no held depth" (seed: u32) {
     (boarded, plain) = (winter.until(hour), Winter { ..winter, boards: [] }.until(hour))
     expect boarded.screened == plain.screened
     (corrections_mm, correction_mm) =
-      (boarded.season.corrections_mm, boarded.season.gauge.correction_mm)
+      (boarded.season.corrections_mm, boarded.season.sensor.correction_mm)
     if corrections_mm == plain.season.corrections_mm
-        and correction_mm == plain.season.gauge.correction_mm {
+        and correction_mm == plain.season.sensor.correction_mm {
       expect boarded.coverage.outages == plain.coverage.outages
     }
 
@@ -558,6 +558,6 @@ test "boards end no outage, and confirm no held depth" (seed: u32) {
 test "a hand correction doesn't keep a small rise that a board has taken" {
   (readings, end) = (hourly(0, [100, 100, 100, 120]), minute(180))
   boards = [Board { cleared_at: minute(0), at: end, snow_mm: 60 }]
-  expect replay(readings, [by_hand(180, 170)], [], end).season.gauge.correction_mm == 70
-  expect replay(readings, [by_hand(180, 170)], boards, end).season.gauge.correction_mm == 50
+  expect replay(readings, [by_hand(180, 170)], [], end).season.sensor.correction_mm == 70
+  expect replay(readings, [by_hand(180, 170)], boards, end).season.sensor.correction_mm == 50
 }

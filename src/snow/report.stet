@@ -150,7 +150,7 @@ pub fn Report.new(history: History, wind: WindLog, season_start: Moment) -> Repo
     depth_mm: if season.gauge.read_at is none { none } else { season.gauge.depth_mm },
     depth_at: season.gauge.read_at,
     unconfirmed_change_mm: history.unconfirmed_change_mm,
-    hand_correction_mm: season.gauge.correction_mm,
+    hand_correction_mm: season.sensor.correction_mm,
     boards_waiting: history.boards_waiting,
     since_clear_spell: season.storms.last().map(storm => storm_totals(history, wind, storm, now)),
     last_24h: recent_totals(history, wind, 24h),

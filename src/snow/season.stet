@@ -2,6 +2,7 @@
 import ./falls { Fall, Falls, snow_read_after }
 import ./gauge { Change, clear_spell, Gauge }
 import ./reading { Board, HandDepth, Measurement, SensorDepth }
+import ./sensor { Sensor }
 import ./spikes { Sample }
 import ./stack { Stack }
 
@@ -11,10 +12,11 @@ pub data Storm { started_at: Moment, last_snow_at: Moment, snowfall_mm: Size, bo
 // The latest measurement that corrected the sensor since its last depth, and the snow as it was
 // before any of them. Setting the depth back wouldn't undo them, since that can't bring back a
 // layer that one removed.
-data Pending { hand: Measurement, gauge: Gauge, stack: Stack }
+data Pending { hand: Measurement, correction_mm: Int, gauge: Gauge, stack: Stack }
 
 // `corrections_mm` has the hand correction that each of the sensor's depths was left with.
 pub type Season {
+  pub readonly sensor: Sensor = Sensor(),
   pub readonly gauge: Gauge = Gauge(),
   pub readonly stack: Stack = Stack(),
   pub readonly storms: List<Storm> = [],
@@ -25,9 +27,7 @@ pub type Season {
 }
   // The layers add up to the cleaned depth.
   claim @stack.total_mm() == @gauge.depth_mm
-  claim if @pending is some(pending) {
-    pending.stack.total_mm() == pending.gauge.depth_mm and pending.gauge.sensor == @gauge.sensor
-  }
+  claim if @pending is some(pending) { pending.stack.total_mm() == pending.gauge.depth_mm }
 
   // The gauge only takes it to be snowing after snow that a depth showed.
   claim is_backed(@gauge, @falls.all)
@@ -43,7 +43,7 @@ pub type Season {
   claim every method { keeps_snowfall(old @storms, @storms) }
 
   // A low zero that a measurement found is known for the rest of the season.
-  claim every method { @gauge.low_zero_mm >= old @gauge.low_zero_mm }
+  claim every method { @sensor.low_zero_mm >= old @sensor.low_zero_mm }
 
 // The new snow that's dated after `from`, and no later than `to`.
 pub spec fn snow_between(falls: [Fall], from: Moment, to: Moment) -> Int {
@@ -83,7 +83,7 @@ pub fn Season.new() -> Season { Season {} }
 pub spec fn Season.total_snow_mm(self) -> Int { @falls.all.sum(fall => fall.mm) }
 
 pub spec fn Season.is_uncorrected(self) -> Bool {
-  @gauge.correction_mm == 0 and @pending is none and every mm in @corrections_mm { mm == 0 }
+  @sensor.correction_mm == 0 and @pending is none and every mm in @corrections_mm { mm == 0 }
 }
 
 // Whether this is `before` with one more depth. Only a rise in the cleaned depth is new snow, which
@@ -117,83 +117,96 @@ pub spec fn Season.counts_rise(self, before: Season) -> Bool {
 // Depths have to be given in order of time. This one may show what the sensor read at the minute of
 // a measurement, which is then compared with that in place of the last depth.
 pub fn Season.read_sensor(edit self, at: Moment, mm: SensorDepth, is_thawing: Bool) {
-  claim @gauge.read_at == at
+  claim @gauge.read_at == at and @sensor.last == Sample { at, mm }
 
   // A revised correction still shrinks under thin snow, and to what the sensor sees. With none,
   // this only follows the sensor. It then makes no correction, and keeps what a low zero needs.
   claim if old @pending is some(pending)
-      and (old @gauge).difference_from(pending.hand, Sample { at, mm }) is some(correction_mm) {
-    is_thin = old @gauge.sensor is some(last) and last.mm > 30 >= mm
-    kept_mm = if is_thin { min(correction_mm, old @gauge.low_zero_mm) } else { correction_mm }
-    @gauge.correction_mm == max(kept_mm, -max(mm, 0))
+      and (old @sensor).difference_from(pending.hand, Sample { at, mm }) is some(correction_mm) {
+    is_thin = old @sensor.last is some(last) and last.mm > 30 >= mm
+    kept_mm = if is_thin { min(correction_mm, old @sensor.low_zero_mm) } else { correction_mm }
+    @sensor.correction_mm == max(kept_mm, -max(mm, 0))
   } else {
     @follows(old self, at)
       and @counts_rise(old self)
-      and @gauge.correction_mm >= min(old @gauge.correction_mm, old @gauge.low_zero_mm)
-      and @gauge.correction_mm <= max(old @gauge.correction_mm, 0)
+      and @sensor.correction_mm >= min(old @sensor.correction_mm, old @sensor.low_zero_mm)
+      and @sensor.correction_mm <= max(old @sensor.correction_mm, 0)
   }
 
   if @pending.take() is some(pending)
-      and @gauge.difference_from(pending.hand, Sample { at, mm }) is some(correction_mm) {
+      and @sensor.difference_from(pending.hand, Sample { at, mm }) is some(correction_mm) {
     // The correction goes up before the snow changes, or down after. So the depth is never too
     // shallow to show all that fell or settled.
-    @go_back(pending, max(correction_mm, pending.gauge.correction_mm))
+    @undo(pending)
+    @revise_correction(max(correction_mm, @sensor.correction_mm))
     @follow_sensor(at, mm, is_thawing)
-    @set_correction(min(correction_mm, @gauge.correction_mm))
+    @revise_correction(min(correction_mm, @sensor.correction_mm))
   } else {
     @follow_sensor(at, mm, is_thawing)
   }
 
-  @corrections_mm.push(@gauge.correction_mm)
+  @corrections_mm.push(@sensor.correction_mm)
 }
 
 fn Season.follow_sensor(edit self, at: Moment, mm: SensorDepth, is_thawing: Bool) {
   proved require @pending is none
   claim @follows(old self, at) and @counts_rise(old self)
 
-  change = @gauge.read_sensor(at, mm)
+  // The cleaned depth is the sensor's, with any hand correction, or is below it by noise at most.
+  claim @gauge.depth_mm <= max(mm + @sensor.correction_mm, 0) <= @gauge.depth_mm + 30
+
+  @sensor.read(Sample { at, mm })
+  change = @gauge.follow(at, @sensor.corrected_mm())
   apply(change, at, is_thawing, edit @stack, edit @storms, edit @falls)
 }
 
-// Replaces all that the pending measurements did with this correction.
-fn Season.go_back(edit self, take pending: Pending, correction_mm: Int) {
-  proved require @pending is none, pending.stack.total_mm() == pending.gauge.depth_mm
-  proved require pending.gauge.sensor == @gauge.sensor, is_backed(pending.gauge, @falls.all)
-  claim @storms == old @storms and @falls.all == old @falls.all
-
-  now = @gauge.time()
-  Pending { hand: _, gauge, stack } = take pending
-  @gauge.go_back(gauge)
-  @stack = stack
-  change = @gauge.set_correction(now, correction_mm)
-  apply(change, now, false, edit @stack, edit @storms, edit @falls)
+// How far the depth would move if this reading were believed, or none if there's no depth yet.
+pub fn Season.change_if_believed(self, sample: Sample) -> Int? {
+  if @gauge.read_at is none { return none }
+  var sensor = copy @sensor, gauge = copy @gauge
+  sensor.read(sample)
+  _ = gauge.follow(sample.at, sensor.corrected_mm())
+  gauge.depth_mm - @gauge.depth_mm
 }
 
-fn Season.set_correction(edit self, correction_mm: Int) {
+// Undoes the pending measurements, but for what they showed of the sensor's zero.
+fn Season.undo(edit self, take pending: Pending) {
+  proved require @pending is none, pending.stack.total_mm() == pending.gauge.depth_mm
+  proved require is_backed(pending.gauge, @falls.all)
   claim @storms == old @storms and @falls.all == old @falls.all
 
   now = @gauge.time()
-  change = @gauge.set_correction(now, correction_mm)
-  apply(change, now, false, edit @stack, edit @storms, edit @falls)
+  Pending { hand: _, correction_mm, gauge, stack } = take pending
+  @sensor.set_correction(correction_mm)
+  @gauge = gauge
+  @stack = stack
+
+  // The snow goes back, but the time doesn't.
+  _ = @gauge.set_depth(now, @gauge.depth_mm)
+}
+
+// Changes the correction, and the depth with it.
+fn Season.revise_correction(edit self, correction_mm: Int) {
+  claim @storms == old @storms and @falls.all == old @falls.all
+
+  before_mm = @sensor.corrected_mm()
+  @sensor.set_correction(correction_mm)
+  @set_depth(@gauge.time(), max(@gauge.depth_mm + @sensor.corrected_mm() - before_mm, 0))
 }
 
 // Corrects a working sensor by a hand measurement, which is never taken for snow that fell or
 // settled.
 pub fn Season.correct(edit self, at: Moment, mm: HandDepth) {
-  proved require @gauge.sensor is some(last) and at - last.at <= 2h
+  proved require @sensor.was_read_near(at)
   claim @follows(old self, at) and @gauge.depth_mm == mm and @storms == old @storms
-  claim old @gauge.sensor is some(last)
-    and @gauge.low_zero_mm == max(old @gauge.low_zero_mm, -last.mm)
+  claim old @sensor.last is some(last)
+    and @sensor.low_zero_mm == max(old @sensor.low_zero_mm, -last.mm)
 
   hand = Measurement { at, depth_mm: mm }
-  if edit @pending is some(pending) {
-    pending.hand = hand
-  } else {
-    @pending = Pending { hand, gauge: @gauge, stack: @stack }
-  }
+  if edit @pending is some(pending) { pending.hand = hand } else { @pending = @pending_for(hand) }
 
-  change = @gauge.correct(at, mm)
-  apply(change, at, false, edit @stack, edit @storms, edit @falls)
+  @sensor.correct(@gauge.depth_mm, mm)
+  @set_depth(at, mm)
 }
 
 // Follows a hand measurement in place of a sensor that's out. What the guide finds on top of the
@@ -201,7 +214,7 @@ pub fn Season.correct(edit self, at: Moment, mm: HandDepth) {
 pub fn Season.stand_in(edit self, at: Moment, mm: HandDepth, is_thawing: Bool) {
   claim @follows(old self, at) and @counts_rise(old self)
   claim @gauge.depth_mm <= mm <= @gauge.depth_mm + 30
-  claim @gauge.correction_mm == old @gauge.correction_mm
+  claim @sensor == old @sensor
 
   change = @gauge.follow(at, mm)
   apply(change, at, is_thawing, edit @stack, edit @storms, edit @falls)
@@ -224,6 +237,7 @@ pub fn Season.read_board(edit self, board: Board, found_mm: Size) {
   } else {
     @falls.all == old @falls.all
       and @storms == old @storms
+      and @sensor == old @sensor
       and @gauge == old @gauge
       and @stack == old @stack
   }
@@ -253,15 +267,17 @@ pub fn Season.read_board(edit self, board: Board, found_mm: Size) {
   @keep_new_snow()
 }
 
-// Revising a pending measurement mustn't undo new snow that came after it, or count that again.
-fn Season.keep_new_snow(edit self) {
-  if @pending is some(pending) {
-    @pending = Pending { hand: pending.hand, gauge: @gauge, stack: @stack }
-  }
+fn Season.pending_for(self, hand: Measurement) -> Pending {
+  Pending { hand, correction_mm: @sensor.correction_mm, gauge: @gauge, stack: @stack }
 }
 
-// Sets the depth to a hand measurement that can't be taken for snowfall yet.
-pub fn Season.set_depth(edit self, at: Moment, mm: HandDepth) {
+// Revising a pending measurement mustn't undo new snow that came after it, or count that again.
+fn Season.keep_new_snow(edit self) {
+  if @pending is some(pending) { @pending = @pending_for(pending.hand) }
+}
+
+// Sets the depth by changing the bottom layer. That's no snowfall, and corrects no sensor.
+pub fn Season.set_depth(edit self, at: Moment, mm: Size) {
   claim @follows(old self, at)
   claim @gauge.depth_mm == mm and @storms == old @storms
 
@@ -281,23 +297,23 @@ pub fn Season.corrects_by_difference(
 ) -> ProofOnly<Bool> {
   claim result
 
-  last = @gauge.sensor else return proof_only(true)
+  last = @sensor.last else return proof_only(true)
   if not (last.at <= hand.at < next.at <= last.at + 2h) { return proof_only(true) }
   (elapsed, span) = ((hand.at - last.at).micros(), (next.at - last.at).micros())
   remainder = (next.mm - last.mm) * elapsed - (sensor_mm - last.mm) * span
   if not (0 <= remainder < span) { return proof_only(true) }
 
-  low_zero_mm = @gauge.low_zero_mm
+  low_zero_mm = @sensor.low_zero_mm
   prove ((next.mm - last.mm) * elapsed).floor_div(span) == sensor_mm - last.mm
   @correct(hand.at, hand.depth_mm)
-  prove @pending?.hand == hand and @gauge.sensor == last
+  prove @pending?.hand == hand and @sensor.last == last
   @read_sensor(next.at, next.mm, is_thawing)
 
   // A correction shrinks under thin snow, and to what the sensor sees.
   difference_mm = hand.depth_mm - sensor_mm
   is_thin = last.mm > 30 >= next.mm
   kept_mm = if is_thin { min(difference_mm, low_zero_mm) } else { difference_mm }
-  proof_only(@gauge.correction_mm == max(kept_mm, -max(next.mm, 0)))
+  proof_only(@sensor.correction_mm == max(kept_mm, -max(next.mm, 0)))
 }
 
 // This takes the season's parts, since a whole Season's layers always match its gauge.

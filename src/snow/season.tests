@@ -74,7 +74,7 @@ test "a low sensor that was set on bare ground gives the true depth all season" 
     at += [1h, 2h, 5h][rng.below(3)]
     snow_mm = [0, 30 - zero_mm, 31 - zero_mm, rng.below(700)][rng.below(4)]
     season.read_sensor(at, zero_mm + snow_mm, rng.below(2) == 0)
-    expect season.gauge.correction_mm == -zero_mm
+    expect season.sensor.correction_mm == -zero_mm
       and snow_mm - 30 <= season.gauge.depth_mm <= snow_mm
     if season.gauge.depth_mm == snow_mm and rng.below(5) == 0 { season.correct(at, snow_mm) }
   }
@@ -86,10 +86,10 @@ test "thin snow leaves as much of a correction as the sensor was found below zer
   var rng = random.new(Int(seed)), season = Season(), at = hour(0), lowest_mm = 0
   for _ in 0..10 {
     mm = [-400, -150, -1, 0, 30, 31, 200][rng.below(7)]
-    (last, before_mm) = (season.gauge.sensor, season.gauge.correction_mm)
+    (last, before_mm) = (season.sensor.last, season.sensor.correction_mm)
     season.read_sensor(at, mm, false)
     is_thin = last is some(previous) and previous.mm > 30 >= mm
-    expect season.gauge.correction_mm
+    expect season.sensor.correction_mm
       == if is_thin { min(before_mm, -lowest_mm) } else { before_mm }
 
     hand_mm = max(mm, 0) + rng.below(300)
@@ -197,7 +197,7 @@ test "measurements that agree with the sensor leave the season as it would have 
     mm = next_mm
     measured.read_sensor(at, mm, is_thawing)
     unmeasured.read_sensor(at, mm, is_thawing)
-    expect measured.gauge.correction_mm == 0
+    expect measured.sensor.correction_mm == 0
       and measured.gauge.depth_mm == unmeasured.gauge.depth_mm
     expect measured.storms == unmeasured.storms and measured.stack.layers == unmeasured.stack.layers
   }
@@ -238,7 +238,7 @@ test "a guide's difference from the sensor only changes the bottom layer" (seed:
     mm = next_mm
     measured.read_sensor(at, mm, true)
     unmeasured.read_sensor(at, mm, true)
-    expect measured.gauge.correction_mm == difference_mm and measured.storms == unmeasured.storms
+    expect measured.sensor.correction_mm == difference_mm and measured.storms == unmeasured.storms
     expect measured.thicknesses()[0] == unmeasured.thicknesses()[0] + difference_mm
     expect measured.thicknesses()[1..] == unmeasured.thicknesses()[1..]
   }
@@ -249,7 +249,7 @@ test "a measurement is only compared with a next depth that's within two hours o
   (late, correction_mm) = each((0m, 0), (1m, 50))
   season.correct(hour(1), 1_050)
   season.read_sensor(hour(2) + late, 1_100, false)
-  expect season.gauge.correction_mm == correction_mm and season.snowfalls() == [100]
+  expect season.sensor.correction_mm == correction_mm and season.snowfalls() == [100]
 }
 
 test "a difference from the sensor isn't snowfall on bare ground either" {
@@ -262,7 +262,7 @@ test "a difference from the sensor isn't snowfall on bare ground either" {
 
 test "a guide who finds more than the sensor's first snow has found old snow under it" {
   var season = hourly([each(0, -200)])
-  ground_mm = season.gauge.sensor?.mm else panic("it has read one depth")
+  ground_mm = season.sensor.last?.mm else panic("it has read one depth")
   season.correct(hour(0) + 55m, 155)
   season.read_sensor(hour(1), ground_mm + 60, false)
   expect season.snowfalls() == [60] and season.thicknesses() == [100, 60]
