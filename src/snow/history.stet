@@ -3,10 +3,10 @@
 part proofs/history
 
 import ./coverage { Coverage, is_silence, max_silence }
-import ./gauge
 import ./order { has_between, in_order, is_cut_at, is_timeline, runs_until }
 import ./reading { Board, HandDepth, Measurement, Reading, SensorDepth }
 import ./season { keeps_snowfall, Season }
+import ./smoothing { smoothed }
 import ./spikes { Evidence, has_no_leap, has_no_spike, noise_mm, Sample, Screened }
 
 pub type History {
@@ -160,7 +160,7 @@ fn decided_season(
   proved require screened.is_in_order()
 
   season_of(Decided {
-    depths: gauge.smoothed(screened.kept),
+    depths: smoothed(screened.kept),
     hands: measurements[..ready_count(measurements, screened)],
     boards,
     overtaken: screened.overtaken,

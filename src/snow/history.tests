@@ -32,7 +32,7 @@ fn true_depth(minutes: Int) -> Int {
 // showed over two hours after the rest. Up to 30 mm of that isn't snowfall.
 fn History.late_rise_mm(self, storm: Storm, end_hour: Int) -> Int {
   if storm.last_snow_at >= minute(end_hour * 60) { return 0 }
-  depths = gauge.smoothed(@screened.kept)
+  depths = smoothed(@screened.kept)
   last = depths.first_where(it => it.at == storm.last_snow_at) else panic("no such depth")
   late = depths.filter(it => 2h < it.at - last.at <= 12h and 0 < it.mm - last.mm <= 30)
   late.map(it => it.mm - last.mm).max() else 0

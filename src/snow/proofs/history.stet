@@ -87,14 +87,14 @@ proof fn decided_season_grows(
   )
   season_grows(
     Decided {
-      depths: gauge.smoothed(screened.kept),
+      depths: smoothed(screened.kept),
       hands: measurements[..ready_count(measurements, screened)],
       boards,
       overtaken: screened.overtaken,
       thaws: thaws_in(readings),
     },
     Decided {
-      depths: gauge.smoothed(later.kept),
+      depths: smoothed(later.kept),
       hands: more_measurements[..ready_count(more_measurements, later)],
       boards: more_boards,
       overtaken: later.overtaken,
