@@ -43,19 +43,39 @@ fn Peak.left_at(self, at: Moment, mm: Size) -> Peak? {
   if @is_from_board { none } else { Peak { at: @at, mm: min(@mm, mm) } }
 }
 
-// A rise above the cleaned depth that's too small to count yet, and when it last grew.
+// A rise above the peak that's too small to count yet, and when it last grew.
 data Dusting { at: Moment, mm: Int }
 
-// `calm_at` is when the next new snow will be taken to have begun. A measurement that only corrects
-// the depth says nothing of that, so it mustn't move it.
+// The next new snow will be taken to have begun at `calm_at`, the last depth with no sign of it.
+data Onset { calm_at: Moment, dusting: Dusting? = none }
+
+// A dusting may be the start of a storm, until it has lain through a clear spell. It may grow for
+// days before more snow joins it, but the storm only reaches back one clear spell.
+fn Onset.after_depth(self, at: Moment, dusting_mm: Int) -> Onset {
+  if dusting_mm < calm_mm { return Onset { calm_at: at } }
+  dusting = if @dusting is some(earlier) and dusting_mm < earlier.mm + calm_mm {
+    earlier
+  } else {
+    Dusting { at, mm: dusting_mm }
+  }
+
+  calm_at = if at - dusting.at < clear_spell { max(@calm_at, at - clear_spell) } else { at }
+  Onset { calm_at, dusting }
+}
+
+// Only what a board leaves of a rise can be the first sign of another storm.
+fn Onset.after_board(self, at: Moment, taken_mm: Size, left_mm: Int) -> Onset {
+  if left_mm < calm_mm { return Onset { calm_at: at } }
+  Onset { ..self, dusting: @dusting.map(it => Dusting { ..it, mm: it.mm - taken_mm }) }
+}
+
 pub type Gauge {
   pub readonly depth_mm: Size = 0,
   pub readonly read_at: Moment? = none,
-  calm_at: Moment = Moment.epoch(),
   peak: Peak? = none,
-  dusting: Dusting? = none,
+  onset: Onset = Onset { calm_at: Moment.epoch() },
 }
-  claim @calm_at <= @time()
+  claim @onset.calm_at <= @time()
   claim if @read_at is none { @depth_mm == 0 }
   claim if @peak is some(peak) { peak.mm - @depth_mm <= 30 }
 
@@ -78,7 +98,8 @@ pub spec fn Gauge.is_after(self, before: Gauge, change: Change) -> Bool {
     and if change is :rose(rise) { rise.since <= before.time() < @time() }
 }
 
-// Sets the depth, without taking the difference for snow that fell or settled.
+// Sets the depth, without taking the difference for snow that fell or settled. That says
+// nothing of when the next snow began, so it mustn't move the onset.
 pub fn Gauge.set_depth(edit self, at: Moment, mm: Size) -> Change {
   require at >= @time()
   claim @is_after(old self, result) and @read_at == at
@@ -109,18 +130,9 @@ pub fn Gauge.follow(edit self, at: Moment, mm: Size) -> Change {
     @peak = @peak?.left_at(at, mm)
   }
 
-  // A dip that comes back is no dusting, or it would join its storm to the next.
-  uncounted_mm = mm - (@peak?.mm else @depth_mm)
-  if uncounted_mm < calm_mm {
-    @dusting = none
-  } else if uncounted_mm >= (@dusting?.mm else 0) + calm_mm {
-    @dusting = Dusting { at, mm: uncounted_mm }
-  }
-
-  // A dusting may be the start of a storm, until it has lain through a clear spell. It may grow for
-  // days before more snow joins it, but the storm only reaches back one clear spell.
-  is_dusted = @dusting is some(dusting) and at - dusting.at < clear_spell
-  @calm_at = if is_dusted { max(@calm_at, at - clear_spell) } else { at }
+  // A dusting is measured from the peak. A dip that comes back would otherwise be one, and join its
+  // storm to the next.
+  @onset = @onset.after_depth(at, mm - (@peak?.mm else @depth_mm))
   change
 }
 
@@ -137,15 +149,7 @@ pub fn Gauge.take_rise(edit self, found_mm: Size, wanted_mm: Size) -> Size {
 
   // So this rise isn't counted again if the sensor dips and comes back.
   @peak = Peak { at: now, mm: max(@depth_mm, @peak?.mm else 0), is_from_board: true }
-
-  // Only what's left of it can be the first sign of another storm.
-  if found_mm - @depth_mm < calm_mm {
-    @dusting = none
-    @calm_at = now
-  } else if edit @dusting is some(dusting) {
-    dusting.mm -= taken_mm
-  }
-
+  @onset = @onset.after_board(now, taken_mm, found_mm - @depth_mm)
   taken_mm
 }
 
@@ -158,5 +162,5 @@ fn Gauge.change_to(self, at: Moment, mm: Size) -> Change {
   if gain <= noise_mm and not is_snowing { return :steady }
 
   fresh_mm = if @peak is some(peak) { min(max(mm - peak.mm, 0), gain) } else { gain }
-  :rose(Rise { fresh_mm, rebound_mm: gain - fresh_mm, since: @calm_at })
+  :rose(Rise { fresh_mm, rebound_mm: gain - fresh_mm, since: @onset.calm_at })
 }
