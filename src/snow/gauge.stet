@@ -31,16 +31,26 @@ pub spec fn Change.fresh_mm(self) -> Int {
   if self is :rose(rise) { rise.fresh_mm } else { 0 }
 }
 
-// The depth after the latest new snow. A rise as far as this only undoes a dip. A board's doesn't
-// show that it's snowing, since the sensor has shown no more than noise there.
-data Peak { at: Moment, mm: Int, is_from_board: Bool = false }
+// The depth up to which snow has been counted. The cleaned depth is only below it by a dip that may
+// be noise, and a rise as far as the peak just undoes that dip.
+data Peak { mm: Int, memory: DipMemory = :while_back }
 
-// What's left of a peak at a depth with no new snow. After a clear spell, a storm's only keeps the
-// part of a dip that has come back and stayed, so that the next storm doesn't count it.
-fn Peak.left_at(self, at: Moment, mm: Size) -> Peak? {
-  if @mm - mm > noise_mm { return none }
-  if at - @at < clear_spell { return self }
-  if @is_from_board { none } else { Peak { at: @at, mm: min(@mm, mm) } }
+// Which dips a peak outlasts.
+type DipMemory =
+  // Any, for a clear spell from when a depth showed new snow. It then becomes `while_back`.
+  | after_snow(Moment)
+  // Any, for a clear spell from when a board took a rise. The dip is then forgotten.
+  | after_board(Moment)
+  // Only as much of one as has come back and stayed, so that the next storm doesn't count it.
+  | while_back
+
+// What's left of a peak when a depth is found within noise of it, and leaves this cleaned depth.
+fn Peak.left_at(self, at: Moment, found_mm: Size, cleaned_mm: Size) -> Peak {
+  match @memory {
+    :after_snow(since) | :after_board(since) if at - since < clear_spell => self
+    :after_board(_) => Peak { mm: cleaned_mm }
+    :after_snow(_) | :while_back => Peak { mm: min(@mm, found_mm) }
+  }
 }
 
 // A rise above the peak that's too small to count yet, and when it last grew.
@@ -69,26 +79,23 @@ fn Onset.after_board(self, at: Moment, taken_mm: Size, left_mm: Int) -> Onset {
   Onset { ..self, dusting: @dusting.map(it => Dusting { ..it, mm: it.mm - taken_mm }) }
 }
 
+// `snowed_at` is when a depth last showed new snow, or none if more than noise has been lost since.
+// A board doesn't show that it's snowing, since the sensor has shown no more than noise there.
 pub type Gauge {
   pub readonly depth_mm: Size = 0,
   pub readonly read_at: Moment? = none,
-  peak: Peak? = none,
+  pub readonly snowed_at: Moment? = none,
+  peak: Peak = Peak { mm: 0 },
   onset: Onset = Onset { calm_at: Moment.epoch() },
 }
   claim @onset.calm_at <= @time()
   claim if @read_at is none { @depth_mm == 0 }
-  claim if @peak is some(peak) { peak.mm - @depth_mm <= 30 }
+  claim @depth_mm <= @peak.mm <= @depth_mm + 30
 
 pub fn Gauge.new() -> Gauge { Gauge {} }
 
 // When the latest depth was read, or 1970 before the first.
 pub fn Gauge.time(self) -> Moment { @read_at else Moment.epoch() }
-
-// When a depth showed the snow that left the peak, or none if there's no peak or it's a board's.
-pub fn Gauge.snowed_at(self) -> Moment? {
-  peak = try @peak
-  if peak.is_from_board { none } else { peak.at }
-}
 
 // Whether `change` says how the depth went from `before` to this. If it's new snow, that began to
 // fall before now.
@@ -108,11 +115,12 @@ pub fn Gauge.set_depth(edit self, at: Moment, mm: Size) -> Change {
   change_mm = mm - @depth_mm
   @depth_mm = mm
   @read_at = at
-  if edit @peak is some(peak) { peak.mm += change_mm }
+  @peak.mm += change_mm
   :adjusted(change_mm)
 }
 
-// Takes any difference from this depth for a change in the snow.
+// Moves the cleaned depth to one that the sensor or a guide found, unless that's a rise that may be
+// noise. The first only says where the depth starts.
 pub fn Gauge.follow(edit self, at: Moment, mm: Size) -> Change {
   require at >= @time() and @read_at != at
   claim @is_after(old self, result) and @read_at == at
@@ -125,14 +133,18 @@ pub fn Gauge.follow(edit self, at: Moment, mm: Size) -> Change {
   @read_at = at
   if change is not :steady { @depth_mm = mm }
   if change is :rose(rise) and rise.fresh_mm > 0 {
-    @peak = Peak { at, mm }
+    @snowed_at = at
+    @peak = Peak { mm, memory: :after_snow(at) }
+  } else if change is :adjusted(_) or @peak.mm - mm > noise_mm {
+    @snowed_at = none
+    @peak = Peak { mm }
   } else {
-    @peak = @peak?.left_at(at, mm)
+    @peak = @peak.left_at(at, mm, @depth_mm)
   }
 
   // A dusting is measured from the peak. A dip that comes back would otherwise be one, and join its
   // storm to the next.
-  @onset = @onset.after_depth(at, mm - (@peak?.mm else @depth_mm))
+  @onset = @onset.after_depth(at, mm - @peak.mm)
   change
 }
 
@@ -148,7 +160,7 @@ pub fn Gauge.take_rise(edit self, found_mm: Size, wanted_mm: Size) -> Size {
   @depth_mm += taken_mm
 
   // So this rise isn't counted again if the sensor dips and comes back.
-  @peak = Peak { at: now, mm: max(@depth_mm, @peak?.mm else 0), is_from_board: true }
+  @peak = Peak { mm: max(@depth_mm, @peak.mm), memory: :after_board(now) }
   @onset = @onset.after_board(now, taken_mm, found_mm - @depth_mm)
   taken_mm
 }
@@ -158,9 +170,9 @@ fn Gauge.change_to(self, at: Moment, mm: Size) -> Change {
   if mm < @depth_mm { return :sank(@depth_mm - mm) }
 
   gain = mm - @depth_mm
-  is_snowing = @snowed_at() is some(snowed_at) and at - snowed_at <= snowing_time
+  is_snowing = @snowed_at is some(snowed_at) and at - snowed_at <= snowing_time
   if gain <= noise_mm and not is_snowing { return :steady }
 
-  fresh_mm = if @peak is some(peak) { min(max(mm - peak.mm, 0), gain) } else { gain }
+  fresh_mm = max(mm - @peak.mm, 0)
   :rose(Rise { fresh_mm, rebound_mm: gain - fresh_mm, since: @onset.calm_at })
 }

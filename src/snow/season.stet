@@ -70,7 +70,7 @@ pub spec fn is_dated(storms: [Storm], falls: [Fall], now: Moment) -> Bool {
 }
 
 spec fn is_backed(gauge: Gauge, falls: [Fall]) -> Bool {
-  at = gauge.snowed_at() else return true
+  at = gauge.snowed_at else return true
   any fall in falls { fall.board_at is none and fall.at == at }
 }
 

@@ -39,8 +39,8 @@ pub fn Sensor.read(edit self, sample: Sample) {
 // Corrects the sensor so that the cleaned depth becomes what a guide measured. This only goes by
 // the last depth, and `difference_from` gives a better correction once there's a next.
 pub fn Sensor.correct(edit self, cleaned_mm: Size, measured_mm: HandDepth) {
-  // The sensor stays as far above the cleaned depth as it was. That may be the start of a storm, or
-  // a dip that has come back, and the gauge goes on telling which.
+  // The sensor stays as far above the cleaned depth as it was. That's more than the gauge's
+  // dusting, which may be the start of a storm, by any dip that has come back. Neither may be lost.
   ahead_mm = max(@corrected_mm() - cleaned_mm, 0)
   @set_correction(measured_mm + ahead_mm - @last_mm())
   @low_zero_mm = max(@low_zero_mm, -@last_mm())
