@@ -1,4 +1,4 @@
-fn hour(number: Int) -> Moment { Moment.epoch() + 1h * (100 + number) }
+import ./helpers { hour }
 
 test "a span is complete just when every hour of it lies between readings two hours apart at most" {
   hours = [0, 1, 2, 3, 4, 5, 6]

@@ -1,8 +1,10 @@
+import ./helpers { hour }
+
 // Returns the new snow that a gauge finds in each of these hourly depths.
 fn fresh_snow(depths: [Int]) -> List<Int> {
   var gauge = Gauge(), found = List<Int>()
-  for hour, mm in depths {
-    change = gauge.follow(Moment.epoch() + 1h * hour, mm)
+  for number, mm in depths {
+    change = gauge.follow(hour(number), mm)
     found.push(if change is :rose(rise) { rise.fresh_mm } else { 0 })
   }
 

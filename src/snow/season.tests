@@ -1,64 +1,54 @@
 import random
-
-fn hour(number: Int) -> Moment { Moment.epoch() + 1h * number }
-
-fn hourly(depths: [Int], is_thawing: Bool = false) -> Season {
-  var season = Season()
-  for number, mm in depths { season.read_sensor(hour(number), mm, is_thawing) }
-  season
-}
-
-fn Season.snowfalls(self) -> List<Int> { @storms.map(storm => Int(storm.snowfall_mm)) }
-fn Season.thicknesses(self) -> List<Int> { @stack.layers.map(layer => Int(layer.mm)) }
+import ./helpers { board, hour, layers_mm, season_after, storms_mm }
 
 test "snow that was there at the first reading is a base, and not a storm" {
-  season = hourly([800, 800])
-  expect season.storms.is_empty() and season.thicknesses() == [800]
+  season = season_after([800, 800])
+  expect season.storms.is_empty() and layers_mm(season.stack) == [800]
 }
 
 test "a storm runs from the last calm reading to its last new snow, and settling leaves it alone" {
-  season = hourly([800, 800, 820, 840, 900, 880, 850])
+  season = season_after([800, 800, 820, 840, 900, 880, 850])
   expect season.storms == [Storm { started_at: hour(1), last_snow_at: hour(4), snowfall_mm: 100 }]
-  expect season.thicknesses() == [800, 50]
+  expect layers_mm(season.stack) == [50, 800]
 }
 
 test "twelve hours without snow divide two storms, and eleven don't" {
-  expect hourly([0, 100] + List.filled(11, 100) + [150]).snowfalls() == [150]
+  expect storms_mm(season_after([0, 100] + List.filled(11, 100) + [150])) == [150]
 
-  divided = hourly([0, 100] + List.filled(12, 100) + [150])
-  expect divided.snowfalls() == [100, 50] and divided.thicknesses() == [100, 50]
+  divided = season_after([0, 100] + List.filled(12, 100) + [150])
+  expect storms_mm(divided) == [100, 50] and layers_mm(divided.stack) == [50, 100]
 }
 
 test "a storm whose layer melts away keeps its snowfall" {
-  season = hourly([800, 900, 850, 790], is_thawing: true)
-  expect season.snowfalls() == [100] and season.thicknesses() == [790]
+  season = season_after([800, 900, 850, 790], is_thawing: true)
+  expect storms_mm(season) == [100] and layers_mm(season.stack) == [790]
 }
 
 test "an outage isn't a clear spell" {
-  var season = hourly([800, 900])
+  var season = season_after([800, 900])
   season.read_sensor(hour(40), 1_000, false)
-  expect season.snowfalls() == [200]
+  expect storms_mm(season) == [200]
 }
 
 test "a hand measurement corrects a working sensor, without changing storms or surfaces" {
-  var season = hourly([800, 900])
+  var season = season_after([800, 900])
   mm = each(1_050, 700)
   season.correct(hour(2), mm)
   expect season.gauge.depth_mm == mm
 
   season.read_sensor(hour(3), 920, false)
-  expect season.snowfalls() == [120] and season.thicknesses() == [mm - 110, 120]
+  expect storms_mm(season) == [120] and layers_mm(season.stack) == [120, mm - 110]
 }
 
 test "a hand measurement doesn't lose the start of a storm" {
-  var season = hourly([800, 825])
+  var season = season_after([800, 825])
   season.correct(hour(1), 825)
   season.read_sensor(hour(2), 850, false)
-  expect season.snowfalls() == [50]
+  expect storms_mm(season) == [50]
 }
 
 test "corrected snow still melts away" {
-  var season = hourly([100])
+  var season = season_after([100])
   season.correct(hour(1), 180)
   season.read_sensor(hour(2), 0, true)
   expect season.stack.layers.is_empty()
@@ -68,7 +58,7 @@ test "corrected snow still melts away" {
 test "a low sensor that was set on bare ground gives the true depth all season" (seed: u32) {
   var rng = random.new(Int(seed)), snow_mm = 0, at = hour(0)
   zero_mm = -rng.below(501)
-  var season = hourly([zero_mm])
+  var season = season_after([zero_mm])
   season.correct(at, 0)
   for _ in 0..60 {
     at += [1h, 2h, 5h][rng.below(3)]
@@ -113,16 +103,16 @@ test "thin snow leaves as much of a correction as the sensor was found below zer
 }
 
 test "a storm on bare ground is counted, though a guide lowered the depth before the melt" {
-  var season = hourly([300])
+  var season = season_after([300])
   season.correct(hour(0), 100)
   season.read_sensor(hour(1), 0, true)
   season.read_sensor(hour(2), 200, false)
-  expect season.snowfalls() == [200] and season.thicknesses() == [200]
+  expect storms_mm(season) == [200] and layers_mm(season.stack) == [200]
 }
 
 test "one low reading in a clear spell doesn't join two storms" {
-  season = hourly([1_000, 1_200, 1_160, 1_148] + List.filled(16, 1_160) + [1_260])
-  expect season.snowfalls() == [200, 112] and season.thicknesses() == [1_000, 148, 112]
+  season = season_after([1_000, 1_200, 1_160, 1_148] + List.filled(16, 1_160) + [1_260])
+  expect storms_mm(season) == [200, 112] and layers_mm(season.stack) == [112, 148, 1_000]
   expect season.storms[1].started_at == hour(19)
 }
 
@@ -138,16 +128,16 @@ test "whatever came before, twelve hours with no rise end a storm and leave a su
     depths.push(mm)
   }
 
-  season = hourly(depths + [mm + 100])
-  expect season.storms.size == hourly(depths).storms.size + 1
-  expect season.stack.layers.size == hourly(depths).stack.layers.size + 1
+  season = season_after(depths + [mm + 100])
+  expect season.storms.size == season_after(depths).storms.size + 1
+  expect season.stack.layers.size == season_after(depths).stack.layers.size + 1
   expect season.storms.last()?.started_at == hour(depths.size - 1)
 }
 
 // Each depth is the sensor's or a guide's. The noise spans 30 mm, around the top of the first
 // storm. It's only above that from two hours on, and is gone at the last depth before the second.
 test "noise in a clear spell adds nothing to a storm, and doesn't hide its surface" (seed: u32) {
-  var rng = random.new(Int(seed)), season = hourly([1_000, 1_100])
+  var rng = random.new(Int(seed)), season = season_after([1_000, 1_100])
   (step, low_mm) = ([10, 30, 60, 120, 180][rng.below(5)], 1_100 - rng.below(31))
   clear_minutes = (12 * 60 + rng.below(2) * rng.below(24 * 60)).round_up(step)
   for minutes in step..clear_minutes by step {
@@ -166,12 +156,13 @@ test "noise in a clear spell adds nothing to a storm, and doesn't hide its surfa
   expect season.stack.layers.map(layer => layer.storm) == [none, some(0), some(1)]
 
   // A later dip is between storms, where the whole of a rise counts.
-  if clear_minutes == 12 * 60 { expect season.snowfalls() == [100, 100] }
+  if clear_minutes == 12 * 60 { expect storms_mm(season) == [100, 100] }
 }
 
 test "light snow that never stops is one storm" {
   mm_per_hour = each(1..=10)
-  expect hourly(List.filled_by(73, i => 500 + i * mm_per_hour)).snowfalls() == [72 * mm_per_hour]
+  expect storms_mm(season_after(List.filled_by(73, i => 500 + i * mm_per_hour)))
+    == [72 * mm_per_hour]
 }
 
 // What a straight line between two depths gives, this many minutes after the first, rounded down.
@@ -182,7 +173,7 @@ fn on_line(from_mm: Int, to_mm: Int, minutes: Int, minutes_apart: Int) -> Int {
 // Six depths, which may be thin or below zero. The guide may first have made a wild measurement.
 test "measurements that agree with the sensor leave the season as it would have been" (seed: u32) {
   var rng = random.new(Int(seed)), mm = [-20, 0, 10, 40, 1_000][rng.below(5)], at = hour(0)
-  var measured = hourly([mm]), unmeasured = hourly([mm])
+  var measured = season_after([mm]), unmeasured = season_after([mm])
   for _ in 0..5 {
     apart = [2, 7, 60, 120][rng.below(4)]
     next_mm = max(mm + [0, 12, 25, -25, 60, -60, 200, -200][rng.below(8)], -20)
@@ -206,7 +197,7 @@ test "measurements that agree with the sensor leave the season as it would have 
 // Days of storms, pauses, noise, and snow so light that it takes over a clear spell to count.
 test "measurements that agree with the sensor never move, join or divide storms" (seed: u32) {
   var rng = random.new(Int(seed)), mm = 5_000, at = hour(0)
-  var measured = hourly([mm]), unmeasured = hourly([mm])
+  var measured = season_after([mm]), unmeasured = season_after([mm])
   for _ in 0..20 {
     gain_mm = [0, 0, 1, 2, -5, 40][rng.below(6)]
     for _ in 0..=rng.below(16) {
@@ -226,7 +217,7 @@ test "measurements that agree with the sensor never move, join or divide storms"
 
 test "a guide's difference from the sensor only changes the bottom layer" (seed: u32) {
   var rng = random.new(Int(seed)), mm = 5_000, at = hour(0)
-  var measured = hourly([mm]), unmeasured = hourly([mm])
+  var measured = season_after([mm]), unmeasured = season_after([mm])
   for _ in 0..5 {
     apart = [2, 7, 60, 120][rng.below(4)]
     next_mm = mm + [0, 12, 25, -25, 60, -60, 200, -200][rng.below(8)]
@@ -239,77 +230,74 @@ test "a guide's difference from the sensor only changes the bottom layer" (seed:
     measured.read_sensor(at, mm, true)
     unmeasured.read_sensor(at, mm, true)
     expect measured.sensor.correction_mm == difference_mm and measured.storms == unmeasured.storms
-    expect measured.thicknesses()[0] == unmeasured.thicknesses()[0] + difference_mm
-    expect measured.thicknesses()[1..] == unmeasured.thicknesses()[1..]
+    var expected = layers_mm(unmeasured.stack)
+    expected[expected.size - 1] += difference_mm
+    expect layers_mm(measured.stack) == expected
   }
 }
 
 test "a measurement is only compared with a next depth that's within two hours of the last" {
-  var season = hourly([1_000])
+  var season = season_after([1_000])
   (late, correction_mm) = each((0m, 0), (1m, 50))
   season.correct(hour(1), 1_050)
   season.read_sensor(hour(2) + late, 1_100, false)
-  expect season.sensor.correction_mm == correction_mm and season.snowfalls() == [100]
+  expect season.sensor.correction_mm == correction_mm and storms_mm(season) == [100]
 }
 
 test "a difference from the sensor isn't snowfall on bare ground either" {
-  var season = hourly([0])
+  var season = season_after([0])
   (hand_mm, layers) = each((0, [5]), (55, [60]))
   season.correct(hour(0) + 55m, hand_mm)
   season.read_sensor(hour(1), 60, false)
-  expect season.snowfalls() == [60] and season.thicknesses() == layers[..]
+  expect storms_mm(season) == [60] and layers_mm(season.stack) == layers[..]
 }
 
 test "a guide who finds more than the sensor's first snow has found old snow under it" {
-  var season = hourly([each(0, -200)])
+  var season = season_after([each(0, -200)])
   ground_mm = season.sensor.last?.mm else panic("it has read one depth")
   season.correct(hour(0) + 55m, 155)
   season.read_sensor(hour(1), ground_mm + 60, false)
-  expect season.snowfalls() == [60] and season.thicknesses() == [100, 60]
-}
-
-fn board(cleared_hour: Int, read_hour: Int, snow_mm: Int) -> Board {
-  Board { cleared_at: hour(cleared_hour), at: hour(read_hour), snow_mm }
+  expect storms_mm(season) == [60] and layers_mm(season.stack) == [60, 100]
 }
 
 test "a board takes no more of a small rise than it adds, and the rest is counted later" {
-  var season = hourly([1_000, 1_025])
+  var season = season_after([1_000, 1_025])
   season.read_board(board(0, 1, 10), 1_025)
-  expect season.snowfalls() == [10] and season.thicknesses() == [1_000, 10]
+  expect storms_mm(season) == [10] and layers_mm(season.stack) == [10, 1_000]
 
   season.read_sensor(hour(2), 1_040, false)
-  expect season.snowfalls() == [10]
+  expect storms_mm(season) == [10]
   season.read_sensor(hour(3), 1_041, false)
-  expect season.snowfalls() == [41] and season.thicknesses() == [1_000, 41]
+  expect storms_mm(season) == [41] and layers_mm(season.stack) == [41, 1_000]
 }
 
 test "a rise that a board took isn't counted again after a dip" {
-  var season = hourly([1_000, 1_025])
+  var season = season_after([1_000, 1_025])
   season.read_board(board(0, 1, 25), 1_025)
   season.read_sensor(hour(2), 1_000, false)
   season.read_sensor(hour(3), 1_035, false)
-  expect season.snowfalls() == [35] and season.gauge.depth_mm == 1_035
+  expect storms_mm(season) == [35] and season.gauge.depth_mm == 1_035
 }
 
 test "noise after a board is never snow" (noise: List<u8>) {
-  var season = hourly([1_000, 1_005])
+  var season = season_after([1_000, 1_005])
   season.read_board(board(0, 1, 5), 1_005)
   for index, mm in noise {
     season.read_sensor(hour(2 + index), 1_000 + Int(mm) % 31, false)
   }
 
-  expect season.snowfalls() == [5]
+  expect storms_mm(season) == [5]
 }
 
 test "a rise that a board gave to one storm doesn't join it to the next" {
-  var season = hourly([1_000, 1_200, 1_150] + List.filled(11, 1_170))
+  var season = season_after([1_000, 1_200, 1_150] + List.filled(11, 1_170))
   season.read_board(board(0, 13, 220), 1_170)
   season.read_sensor(hour(14), 1_270, false)
-  expect season.snowfalls() == [220, 100] and season.storms[1].started_at == hour(13)
+  expect storms_mm(season) == [220, 100] and season.storms[1].started_at == hour(13)
 }
 
 test "a dip that comes back doesn't join two storms after a board has taken a rise either" {
-  var season = hourly([1_000, 1_100, 1_100, 1_100, 1_080, 1_100])
+  var season = season_after([1_000, 1_100, 1_100, 1_100, 1_080, 1_100])
   season.read_board(board(0, 5, each(105, 150)), 1_100)
   for index, mm in [1_080] + List.filled(8, 1_100) + [1_200] {
     season.read_sensor(hour(6 + index), mm, false)
@@ -320,22 +308,22 @@ test "a dip that comes back doesn't join two storms after a board has taken a ri
 }
 
 test "a board makes its storm's layer again if that had melted away" {
-  var season = hourly([800, 900, 790], is_thawing: true)
+  var season = season_after([800, 900, 790], is_thawing: true)
   season.read_board(board(0, 2, 120), 790)
-  expect season.snowfalls() == [120] and season.thicknesses() == [770, 20]
+  expect storms_mm(season) == [120] and layers_mm(season.stack) == [20, 770]
 }
 
 test "on bare ground, a board's snowfall has no layer" {
-  var season = hourly([0, 0])
+  var season = season_after([0, 0])
   season.read_board(board(0, 1, 1), 0)
-  expect season.snowfalls() == [1] and season.stack.layers.is_empty()
+  expect storms_mm(season) == [1] and season.stack.layers.is_empty()
 }
 
 test "revising a measurement doesn't undo a board that came after it" {
-  var season = hourly([1_000])
+  var season = season_after([1_000])
   season.correct(hour(0) + 10m, 1_000)
   season.stand_in(hour(1), 1_000, false)
   season.read_board(board(0, 1, 50), 1_000)
   season.read_sensor(hour(2), 1_000, false)
-  expect season.snowfalls() == [50] and season.thicknesses() == [950, 50]
+  expect storms_mm(season) == [50] and layers_mm(season.stack) == [50, 950]
 }

@@ -1,3 +1,5 @@
+import ./helpers { layers_mm }
+
 // An old base of 1,000 mm under two storms' snow.
 fn sample_stack() -> Stack {
   var stack = Stack()
@@ -8,37 +10,35 @@ fn sample_stack() -> Stack {
   stack
 }
 
-fn Stack.thicknesses(self) -> List<Int> { @layers.map(layer => Int(layer.mm)) }
-
-expect sample_stack().thicknesses() == [1_000, 200, 300]
+expect layers_mm(sample_stack()) == [300, 200, 1_000]
 
 test "settling thins loose snow in proportion, before it touches the base" {
   var stack = sample_stack()
   for _ in 0..100 { stack.settle(1) }
-  expect stack.thicknesses() == [1_000, 160, 240]
+  expect layers_mm(stack) == [240, 160, 1_000]
 }
 
 test "new snow settles before older snow does" {
   var stack = sample_stack()
   stack.settle(250)
-  before = stack.thicknesses()
+  before = layers_mm(stack)
   stack.add_snow(2, 100)
   stack.settle(40)
-  expect stack.thicknesses() == before + [60]
+  expect layers_mm(stack) == [60] + before
 }
 
 test "snow that can settle no further is lost from the top" {
   var stack = sample_stack()
   stack.settle(800)
-  expect stack.thicknesses() == [600, 40, 60]
+  expect layers_mm(stack) == [60, 40, 600]
   stack.settle(70)
-  expect stack.thicknesses() == [600, 30]
+  expect layers_mm(stack) == [30, 600]
 }
 
 test "melting takes layers off the top" {
   var stack = sample_stack()
   stack.melt(350)
-  expect stack.thicknesses() == [1_000, 150]
+  expect layers_mm(stack) == [150, 1_000]
   stack.melt(1_150)
   expect stack.layers.is_empty()
 }
@@ -46,24 +46,24 @@ test "melting takes layers off the top" {
 test "an adjustment changes the bottom of the stack" {
   var stack = sample_stack()
   stack.adjust_bottom(50)
-  expect stack.thicknesses() == [1_050, 200, 300]
+  expect layers_mm(stack) == [300, 200, 1_050]
   stack.adjust_bottom(-1_100)
-  expect stack.thicknesses() == [150, 300]
+  expect layers_mm(stack) == [300, 150]
 }
 
 test "a layer grows into the loosest snow beneath it, and no further than that can settle" {
   var stack = sample_stack()
   stack.grow_downward(1, 50)
-  expect stack.thicknesses() == [1_000, 150, 350]
+  expect layers_mm(stack) == [350, 150, 1_000]
   stack.grow_downward(1, 5_000)
-  expect stack.thicknesses() == [600, 40, 860]
+  expect layers_mm(stack) == [860, 40, 600]
   stack.grow_downward(2, 10)
-  expect stack.thicknesses() == [600, 40, 850, 10]
+  expect layers_mm(stack) == [10, 850, 40, 600]
 }
 
 test "a storm gets no layer if nothing beneath it can settle" {
   var stack = sample_stack()
   stack.settle(800)
   stack.grow_downward(2, 10)
-  expect stack.thicknesses() == [600, 40, 60]
+  expect layers_mm(stack) == [60, 40, 600]
 }

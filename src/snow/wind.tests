@@ -1,7 +1,6 @@
 import random
+import ./helpers { hour }
 import ./reading { Wind }
-
-fn hour(number: Int) -> Moment { Moment.epoch() + 1h * (100 + number) }
 
 fn blowing(number: Int, speed_kmh: F64, from_degrees: F64) -> Reading {
   wind = Wind { speed_kmh, from_degrees }
