@@ -1,18 +1,7 @@
 import random
 import ./falls { Fall }
+import ./helpers { board, by_hand, depth_at, hour, hourly, layers_mm, minute, storms_mm, Winter }
 import ./season { Storm }
-
-fn minute(number: Int) -> Moment { Moment.epoch() + 1_000h + 1m * number }
-
-fn depth_at(number: Int, depth_mm: Int) -> Reading {
-  Reading { at: minute(number), depth_mm, temperature_c: none, wind: none }
-}
-
-fn replay_all(readings: [Reading]) -> History {
-  replay(readings, [], [], readings.last()?.at else minute(0))
-}
-
-fn History.snowfalls(self) -> List<Int> { @season.storms.map(storm => Int(storm.snowfall_mm)) }
 
 // How much of a steady change of `mm` has happened after this many minutes.
 fn ramp(minutes: Int, from_hour: Int, hours: Int, mm: Int) -> Int {
@@ -48,111 +37,21 @@ test "a noisy, spiky sensor gives the true storms, to within its noise" (seed: u
       next_spike = minutes + 240 + rng.below(1_200)
     }
 
-    readings.push(depth_at(minutes, mm))
+    readings.push(depth_at(minute(minutes), mm))
   }
 
-  history = replay_all(readings)
-  [first, second] = history.season.storms else panic("found {history.snowfalls()}")
+  history = Winter(readings).history()
+  [first, second] = history.season.storms else panic("found {storms_mm(history.season)}")
   expect (first.snowfall_mm + history.late_rise_mm(first, 34) - 400).abs() <= 20
   expect (second.snowfall_mm + history.late_rise_mm(second, 112) - 120).abs() <= 20
   expect (history.season.gauge.depth_mm - 1_360).abs() <= 10
 }
 
-// Each step is the minutes since the last reading, and the change in depth.
-test "no later reading reduces a storm's snowfall" (steps: List<(u8, i8)>) {
-  var readings = [0, 60, 120].map(number => depth_at(number, 10_000)), before = List<Int>()
-  var minutes = 120, mm = 10_000
-  for (wait, change) in steps.first_items(70) {
-    minutes += Int(wait) + 1
-    mm += change
-    readings.push(depth_at(minutes, mm))
-    after = replay_all(readings).snowfalls()
-    expect after.size >= before.size
-    for index, snowfall in before { expect after[index] >= snowfall }
-    before = after
-  }
-}
-
-// The history as it was known at this minute.
-fn replay_until(readings: [Reading], measurements: [Measurement], number: Int) -> History {
-  end = minute(number)
-  replay(readings.filter(it => it.at <= end), measurements.filter(it => it.at <= end), [], end)
-}
-
-fn hourly(first_hour: Int, depths: [Int]) -> List<Reading> {
-  List.filled_by(depths.size, index => depth_at((first_hour + index) * 60, depths[index]))
-}
-
-fn by_hand(number: Int, depth_mm: Int) -> Measurement {
-  Measurement { at: minute(number), depth_mm }
-}
-
-// The season that these believed depths and measurements make.
-fn season_from(depths: [Sample], hands: [Measurement]) -> Season {
-  season_of(Decided { depths, hands, boards: [], overtaken: [], thaws: [] })
-}
-
-test "a hand measurement stands in for a sensor that's out, and its snow is counted once" {
-  (calm, hands) = (samples_in(hourly(0, [800, 800])), [by_hand(10 * 60, 1_000)])
-  expect season_from(calm, hands).storms.map(storm => Int(storm.snowfall_mm)) == [200]
-
-  season = season_from(calm + [Sample { at: minute(12 * 60), mm: 1_050 }], hands)
-  expect season.storms.map(storm => Int(storm.snowfall_mm)) == [250]
-  expect season.gauge.depth_mm == 1_050
-}
-
-test "a measurement stands in for a sensor that hasn't started, however soon it does" {
-  (mm, snowfalls) = each((950, [150]), (700, List<Int>()))
-  season = season_from([Sample { at: minute(each(1, 60, 120, 180)), mm }], [by_hand(0, 800)])
-  expect season.storms.map(storm => Int(storm.snowfall_mm)) == snowfalls
-  expect season.gauge.depth_mm == mm and season.sensor.correction_mm == 0
-}
-
-test "a measurement that follows a held jump sets the depth, and adds no snow to take back" {
-  readings = hourly(0, List.filled(21, 1_000)) + hourly(30, [1_200, 1_200, 1_200])
-  measurements = [by_hand(30 * 60 + 30, 1_300)]
-  waiting = replay_until(readings, measurements, 31 * 60)
-  expect waiting.snowfalls().is_empty() and waiting.season.gauge.depth_mm == 1_300
-  expect waiting.unconfirmed_change_mm == 200
-
-  decided = replay_until(readings, measurements, 32 * 60)
-  expect decided.snowfalls() == [200] and decided.season.gauge.depth_mm == 1_300
-}
-
-test "a measurement stands in for a sensor that went out while its jump was held" {
-  readings = hourly(0, [1_000, 1_000, 1_000, 1_100]) + hourly(20, [1_090, 1_090, 1_090])
-  measurements = [by_hand(each(180, 210, 301), 1_090)]
-  expect replay_until(readings, measurements, 300).snowfalls().is_empty()
-
-  // The sensor's first reading when it's back is a jump too, so it's held in its turn.
-  for (number, unconfirmed_mm) in [(301, none), (20 * 60, some(0)), (22 * 60, none)] {
-    history = replay_until(readings, measurements, number)
-    expect history.snowfalls() == [90] and history.season.gauge.depth_mm == 1_090
-    expect history.screened.spike_count == 1 and history.unconfirmed_change_mm == unconfirmed_mm
-  }
-}
-
-test "with no measurement since, a jump is still judged by the reading after an outage" {
-  readings = hourly(0, [1_000, 1_000, 1_000, 1_100]) + hourly(20, [1_090])
-  expect replay_until(readings, [by_hand(179, 1_000)], 20 * 60).snowfalls() == [100]
-}
-
-// Few values, so that ties and the exact limit of two hours are common.
-test "no later report has less of a storm, whatever guides measure" (seed: u32) {
-  var rng = random.new(Int(seed)), readings = hourly(0, [5_000, 5_000, 5_000])
-  var measurements = List<Measurement>(), minutes = 120, mm = 5_000, before = List<Storm>()
-  for _ in 0..40 {
-    minutes += [1, 30, 60, 60, 120, 121, 600][rng.below(7)]
-    mm += [0, 0, 20, -20, 60, -60, 120][rng.below(7)]
-    if rng.below(4) > 0 {
-      readings.push(depth_at(minutes, mm + [0, 0, 0, 0, 100, -100, 900][rng.below(7)]))
-    }
-
-    if rng.below(4) == 0 {
-      measurements.push(by_hand(minutes, mm + 100 * (rng.below(3) - 1)))
-    }
-
-    after = replay(readings, measurements, [], minute(minutes)).season.storms
+// Each of these times has every storm of the time before, with the same start and no less snow.
+fn expect_no_storm_to_shrink(winter: Winter, times: [Moment]) {
+  var before = List<Storm>()
+  for at in times {
+    after = winter.history(at).season.storms
     expect after.size >= before.size
     for index, storm in before {
       expect after[index].started_at == storm.started_at
@@ -163,9 +62,91 @@ test "no later report has less of a storm, whatever guides measure" (seed: u32) 
   }
 }
 
+// Each step is the minutes since the last reading, and the change in depth.
+test "no later reading reduces a storm's snowfall" (steps: List<(u8, i8)>) {
+  var readings = hourly(0, [10_000, 10_000, 10_000]), minutes = 120, mm = 10_000
+  for (wait, change) in steps.first_items(70) {
+    minutes += Int(wait) + 1
+    mm += change
+    readings.push(depth_at(minute(minutes), mm))
+  }
+
+  expect_no_storm_to_shrink(Winter(readings), readings.map(it => it.at))
+}
+
+test "a hand measurement stands in for a sensor that's out, and its snow is counted once" {
+  readings = hourly(-1, [800, 800, 800]) + hourly(12, [1_050, 1_050, 1_050])
+  winter = Winter(readings, [by_hand(hour(10), 1_000)])
+  expect storms_mm(winter.history(hour(10)).season) == [200]
+
+  season = winter.history().season
+  expect storms_mm(season) == [250] and season.gauge.depth_mm == 1_050
+}
+
+test "a measurement stands in for a sensor that hasn't started, however soon it does" {
+  (mm, snowfalls) = each((950, [150]), (700, List<Int>()))
+  first = each(1, 60, 120, 180)
+  readings = [0, 60, 120].map(wait => depth_at(minute(first + wait), mm))
+  season = Winter(readings, [by_hand(hour(0), 800)]).history().season
+  expect storms_mm(season) == snowfalls and season.gauge.depth_mm == mm
+  expect season.sensor.correction_mm == 0
+}
+
+test "a measurement that follows a held jump sets the depth, and adds no snow to take back" {
+  readings = hourly(0, List.filled(21, 1_000)) + hourly(30, [1_200, 1_200, 1_200])
+  measurements = [by_hand(minute(30 * 60 + 30), 1_300)]
+  waiting = Winter(readings, measurements).history(hour(31))
+  expect storms_mm(waiting.season).is_empty() and waiting.season.gauge.depth_mm == 1_300
+  expect waiting.unconfirmed_change_mm == 200
+
+  decided = Winter(readings, measurements).history(hour(32))
+  expect storms_mm(decided.season) == [200] and decided.season.gauge.depth_mm == 1_300
+}
+
+test "a measurement stands in for a sensor that went out while its jump was held" {
+  readings = hourly(0, [1_000, 1_000, 1_000, 1_100]) + hourly(20, [1_090, 1_090, 1_090])
+  measurements = [by_hand(minute(each(180, 210, 301)), 1_090)]
+  expect storms_mm(Winter(readings, measurements).history(minute(300)).season).is_empty()
+
+  // The sensor's first reading when it's back is a jump too, so it's held in its turn.
+  for (number, unconfirmed_mm) in [(301, none), (20 * 60, some(0)), (22 * 60, none)] {
+    history = Winter(readings, measurements).history(minute(number))
+    expect storms_mm(history.season) == [90] and history.season.gauge.depth_mm == 1_090
+    expect history.screened.spike_count == 1 and history.unconfirmed_change_mm == unconfirmed_mm
+  }
+}
+
+test "with no measurement since, a jump is still judged by the reading after an outage" {
+  readings = hourly(0, [1_000, 1_000, 1_000, 1_100]) + hourly(20, [1_090])
+  history = Winter(readings, [by_hand(minute(179), 1_000)]).history()
+  expect storms_mm(history.season) == [100]
+}
+
+// Few values, so that ties and the exact limit of two hours are common.
+test "no later report has less of a storm, whatever guides measure" (seed: u32) {
+  var rng = random.new(Int(seed)), readings = hourly(0, [5_000, 5_000, 5_000])
+  var measurements = List<Measurement>(), minutes = 120, mm = 5_000, times = List<Moment>()
+  for _ in 0..40 {
+    minutes += [1, 30, 60, 60, 120, 121, 600][rng.below(7)]
+    mm += [0, 0, 20, -20, 60, -60, 120][rng.below(7)]
+    if rng.below(4) > 0 {
+      readings.push(depth_at(minute(minutes), mm + [0, 0, 0, 0, 100, -100, 900][rng.below(7)]))
+    }
+
+    if rng.below(4) == 0 {
+      measurements.push(by_hand(minute(minutes), mm + 100 * (rng.below(3) - 1)))
+    }
+
+    times.push(minute(minutes))
+  }
+
+  expect_no_storm_to_shrink(Winter(readings, measurements), times)
+}
+
 fn snowfall_in(minutes_apart: Int, depths: [Int]) -> Int {
-  readings = List.filled_by(depths.size, index => depth_at(index * minutes_apart, depths[index]))
-  replay_all(readings).snowfalls().sum()
+  readings =
+    List.filled_by(depths.size, index => depth_at(minute(index * minutes_apart), depths[index]))
+  storms_mm(Winter(readings).history().season).sum()
 }
 
 test "a peak that's within noise and settling of the next readings is believed, and no higher one" {
@@ -215,30 +196,31 @@ test "a season's first depth is believed up to 130 mm from the next, since snow 
 test "a loss melts the top layer only if it was lately above freezing" {
   depths = [0, 0, 0, 30, 60] + List.filled(12, 60) + [90, 120, 100]
   (warm_hour, temperature_c, expected) =
-    each((19, 0.1, [60, 40]), (17, 5.0, [60, 40]), (16, 5.0, [50, 50]), (19, 0.0, [50, 50]))
-  var readings = List.filled_by(depths.size, hour => depth_at(hour * 60, depths[hour]))
+    each((19, 0.1, [40, 60]), (17, 5.0, [40, 60]), (16, 5.0, [50, 50]), (19, 0.0, [50, 50]))
+  var readings = hourly(0, depths, temperature_c: none)
   readings[warm_hour].temperature_c = temperature_c
-  expect replay_all(readings).season.stack.layers.map(layer => Int(layer.mm)) == expected[..]
+  expect layers_mm(Winter(readings).history().season.stack) == expected[..]
 }
 
 // Two layers of 60 mm lose 20 between two depths, each the sensor's or a guide's. Temperatures are
 // read around both, with ties likely, and some before the loss come with a spike.
 test "a loss melts only if most of an outage was mild, or else if it lately was" (seed: u32) {
   var rng = random.new(Int(seed)), measurements = List<Measurement>()
-  var readings = hourly(-20, [0, 0, 0, 30] + List.filled(13, 60) + [90, 120, 120, 120])
+  var readings =
+    hourly(-20, [0, 0, 0, 30] + List.filled(13, 60) + [90, 120, 120, 120], temperature_c: none)
   from = [0, 90, 300][rng.below(3)]
   to = from + [60, 120, 121, 180, 6_000][rng.below(5)]
-  if from > 0 { measurements.push(by_hand(from, 120)) }
+  if from > 0 { measurements.push(by_hand(minute(from), 120)) }
   if to > 120 and rng.below(2) == 0 {
-    measurements.push(by_hand(to, 100))
+    measurements.push(by_hand(minute(to), 100))
   } else {
-    readings.append([depth_at(to, 100), depth_at(to + 60, 100)])
+    readings.append([depth_at(minute(to), 100), depth_at(minute(to + 60), 100)])
   }
 
   for number in [from - 1, from, from + 1, from + 30, to - 20, to - 1, to, to + 1] {
     if readings.all(it => it.at != minute(number)) {
       depth_mm = if rng.below(4) == 0 and number < to { some(19_000) } else { none }
-      readings.push(Reading { ..depth_at(number, 0), depth_mm })
+      readings.push(Reading { ..depth_at(minute(number), 0), depth_mm })
     }
   }
 
@@ -256,42 +238,38 @@ test "a loss melts only if most of an outage was mild, or else if it lately was"
     read.last() is some(latest) and latest > 0.0
   }
 
-  layers = replay_until(readings, measurements, to + 60).season.stack.layers
-  expect layers.map(layer => Int(layer.mm)) == if has_melted { [60, 40] } else { [50, 50] }
+  stack = Winter(readings, measurements).history(minute(to + 60)).season.stack
+  expect layers_mm(stack) == if has_melted { [40, 60] } else { [50, 50] }
 }
 
 test "a jump that's held isn't an outage, and a long run of spikes is" {
-  calm = [0, 60, 120].map(number => depth_at(number, 500))
-  held = replay(calm + [depth_at(180, 560), depth_at(240, 620)], [], [], minute(290))
+  held = Winter(hourly(0, [500, 500, 500, 560, 620])).history(minute(290))
   expect held.unconfirmed_change_mm == 120 and held.coverage.is_complete(minute(0), minute(290))
 
-  rimed = replay(calm + [depth_at(180, 5_000), depth_at(240, 5_000)], [], [], minute(290))
+  rimed = Winter(hourly(0, [500, 500, 500, 5_000, 5_000])).history(minute(290))
   expect rimed.unconfirmed_change_mm is none and rimed.screened.spike_count == 2
   expect not rimed.coverage.is_complete(minute(0), minute(290))
 }
 
 test "hand measurements are read in their place, and don't end an outage" {
-  calm = [0, 60, 120].map(number => depth_at(number, 500))
-  measurements = [(60, 540), (400, 640)].map(((number, depth_mm)) => Measurement {
-    at: minute(number),
-    depth_mm,
-  })
-
-  history = replay(calm, measurements, [], minute(400))
-  expect history.snowfalls() == [100] and history.season.gauge.depth_mm == 640
+  calm = hourly(0, [500, 500, 500])
+  measurements = [by_hand(minute(60), 540), by_hand(minute(400), 640)]
+  history = Winter(calm, measurements).history(minute(400))
+  expect storms_mm(history.season) == [100] and history.season.gauge.depth_mm == 640
   expect not history.coverage.is_complete(minute(390), minute(400))
 }
 
 test "a timeline has no tie, and nothing that's out of order or after its end" {
   expect is_timeline(hourly(0, [1, 1, 1]), it => it.at, minute(120))
   numbers = each([0, 60, 60], [0, 120, 60], [0, 60, 121], [-60_001, 0, 60])
-  expect not is_timeline(numbers.map(number => depth_at(number, 1))[..], it => it.at, minute(120))
+  readings = numbers.map(number => depth_at(minute(number), 1))
+  expect not is_timeline(readings[..], it => it.at, minute(120))
 }
 
 test "snow that a guide measures early in an outage is new snow, and isn't in the depth twice" {
   readings = hourly(0, [1_000, 1_000, 1_000]) + hourly(12, [1_150, 1_150, 1_150])
-  history = replay_until(readings, [by_hand(270, 1_150)], each(14 * 60, 270))
-  expect history.snowfalls() == [150] and history.season.gauge.depth_mm == 1_150
+  history = Winter(readings, [by_hand(minute(270), 1_150)]).history(minute(each(14 * 60, 270)))
+  expect storms_mm(history.season) == [150] and history.season.gauge.depth_mm == 1_150
 }
 
 test "a spike doesn't make a rimed sensor believable" {
@@ -407,10 +385,10 @@ test "one spike hides no more of a storm than noise could" (seed: u32) {
 }
 
 test "a measurement is compared with the averaged depths, once the later one is believed" {
-  readings =
-    hourly(0, [1_000, 1_000, 1_000]) + [130, 190, 250].map(number => depth_at(number, 1_060))
+  readings = hourly(0, [1_000, 1_000, 1_000])
+    + [130, 190, 250].map(number => depth_at(minute(number), 1_060))
   (number, correction_mm) = each((249, 15), (250, 0))
-  history = replay_until(readings, [by_hand(125, 1_015)], number)
+  history = Winter(readings, [by_hand(minute(125), 1_015)]).history(minute(number))
   expect history.season.sensor.correction_mm == correction_mm
 }
 
@@ -418,32 +396,27 @@ test "a measurement is compared with the averaged depths, once the later one is 
 // depth.
 test "snow that a guide stood in for is counted once, though an earlier measurement is revised" {
   readings = hourly(0, [1_000, 1_000, 1_000])
-    + [depth_at(150, 1_040)]
-    + [210, 270, 330].map(number => depth_at(number, 1_360))
-  history = replay_until(readings, [by_hand(130, 1_040), by_hand(180, 1_240)], 330)
-  expect history.screened.overtaken == [minute(150)] and history.snowfalls() == [360]
+    + [depth_at(minute(150), 1_040)]
+    + [210, 270, 330].map(number => depth_at(minute(number), 1_360))
+  history = Winter(readings, [by_hand(minute(130), 1_040), by_hand(minute(180), 1_240)])
+    .history(minute(330))
+  expect history.screened.overtaken == [minute(150)] and storms_mm(history.season) == [360]
   expect history.season.sensor.correction_mm == 0 and history.season.gauge.depth_mm == 1_360
-}
-
-data Winter {
-  readings: List<Reading>,
-  measurements: List<Measurement> = [],
-  boards: List<Board> = [],
 }
 
 // Has spikes, thaws and outages, and boards that overlap, tie and wait for the same depth.
 fn random_winter(seed: u32) -> Winter {
   var rng = random.new(Int(seed)), minutes = 0, mm = [0, 100, 2_000][rng.below(3)]
-  var winter = Winter { readings: [] }
+  var winter = Winter([])
   while minutes < 96 * 60 {
     mm = max(mm + [0, 0, 0, 12, 20, -20, 60, -60][rng.below(8)], 0)
     if rng.below(3) > 0 {
-      reading = depth_at(minutes, mm + [0, 0, 0, 0, 0, 100, -100][rng.below(7)])
+      reading = depth_at(minute(minutes), mm + [0, 0, 0, 0, 0, 100, -100][rng.below(7)])
       winter.readings.push(Reading { ..reading, temperature_c: F64(rng.below(4) - 2) })
     }
 
     if rng.below(5) == 0 {
-      winter.measurements.push(by_hand(minutes, mm + 25 * rng.below(3)))
+      winter.measurements.push(by_hand(minute(minutes), mm + 25 * rng.below(3)))
     }
 
     for span in [1m, 1h, 2h, 12h, 24h] {
@@ -456,16 +429,6 @@ fn random_winter(seed: u32) -> Winter {
   }
 
   winter
-}
-
-fn Winter.until(self, hour: Int) -> History {
-  end = minute(hour * 60)
-  replay(
-    @readings.filter(it => it.at <= end),
-    @measurements.filter(it => it.at <= end),
-    @boards.filter(it => it.at <= end),
-    end,
-  )
 }
 
 // When there was a believed depth, or a measurement that stood in for one.
@@ -482,7 +445,7 @@ fn depth_times(screened: Screened, measurements: [Measurement]) -> List<Moment> 
 // A slow model, from the words of NOTES.md. It's given the snow that the depths showed.
 test "each board adds just what the rules say, to the date and storm that they say" (seed: u32) {
   winter = random_winter(seed)
-  history = winter.until(96)
+  history = winter.history(hour(96))
   (falls, storms) = (history.season.falls.all, history.season.storms)
   times = depth_times(history.screened, winter.measurements)
   var added = List<Fall>(), waiting = 0
@@ -518,24 +481,14 @@ test "each board adds just what the rules say, to the date and storm that they s
 }
 
 test "no later report has less of a storm, whatever boards are read" (seed: u32) {
-  winter = random_winter(seed)
-  var before = List<Storm>()
-  for hour in 0..=96 {
-    after = winter.until(hour).season.storms
-    expect after.size >= before.size
-    for index, storm in before {
-      expect after[index].started_at == storm.started_at
-      expect after[index].snowfall_mm >= storm.snowfall_mm
-    }
-
-    before = after
-  }
+  expect_no_storm_to_shrink(random_winter(seed), List.filled_by(97, number => hour(number)))
 }
 
 test "boards end no outage, and confirm no held depth" (seed: u32) {
   winter = random_winter(seed)
-  for hour in 0..=96 by 8 {
-    (boarded, plain) = (winter.until(hour), Winter { ..winter, boards: [] }.until(hour))
+  for number in 0..=96 by 8 {
+    boarded = winter.history(hour(number))
+    plain = Winter { ..winter, boards: [] }.history(hour(number))
     expect boarded.screened == plain.screened
     (corrections_mm, correction_mm) =
       (boarded.season.corrections_mm, boarded.season.sensor.correction_mm)
@@ -556,8 +509,8 @@ test "boards end no outage, and confirm no held depth" (seed: u32) {
 }
 
 test "a hand correction doesn't keep a small rise that a board has taken" {
-  (readings, end) = (hourly(0, [100, 100, 100, 120]), minute(180))
-  boards = [Board { cleared_at: minute(0), at: end, snow_mm: 60 }]
-  expect replay(readings, [by_hand(180, 170)], [], end).season.sensor.correction_mm == 70
-  expect replay(readings, [by_hand(180, 170)], boards, end).season.sensor.correction_mm == 50
+  plain = Winter(hourly(0, [100, 100, 100, 120]), [by_hand(hour(3), 170)])
+  boarded = Winter { ..plain, boards: [board(0, 3, 60)] }
+  expect plain.history().season.sensor.correction_mm == 70
+  expect boarded.history().season.sensor.correction_mm == 50
 }
