@@ -1,6 +1,7 @@
 // What the tests in this folder share.
 import ./history { History, replay }
 import ./reading { Board, Measurement, Reading }
+import ./report { Report, report_at, Snowfall }
 import ./season { Season }
 import ./stack { Stack }
 
@@ -18,14 +19,24 @@ pub fn hourly(first_hour: Int, depths: [Int], temperature_c: F64? = -5.0) -> Lis
   })
 }
 
+// These depths from hour 1 on, after 100 calm hours.
+pub fn after_calm(calm_mm: Int, depths: [Int], first_hour: Int = 1) -> List<Reading> {
+  hourly(-99, List.filled(100, calm_mm)) + hourly(first_hour, depths)
+}
+
 pub fn by_hand(at: Moment, depth_mm: Int) -> Measurement { Measurement { at, depth_mm } }
 
 pub fn board(cleared_hour: Int, read_hour: Int, snow_mm: Int) -> Board {
   Board { cleared_at: hour(cleared_hour), at: hour(read_hour), snow_mm }
 }
 
-// All that was sent for a station.
-pub data Winter { readings: List<Reading>, measurements: List<Measurement>, boards: List<Board> }
+// All that was sent for a station. With no `season_start`, its season starts at its first reading.
+pub data Winter {
+  readings: List<Reading>,
+  measurements: List<Measurement>,
+  boards: List<Board>,
+  season_start: Moment? = none,
+}
 
 pub fn Winter.new(
   readings: [Reading],
@@ -40,6 +51,14 @@ pub fn Winter.history(self, at: Moment? = none) -> History {
   end = at else @last_read_at()
   known = @until(end)
   replay(known.readings, known.measurements, known.boards, end)
+}
+
+// The report at this time, or else at the last reading.
+pub fn Winter.report(self, at: Moment? = none) -> Report {
+  end = at else @last_read_at()
+  known = @until(end)
+  start = @season_start else @readings.first()?.at else hour(0)
+  report_at(end, known.readings, known.measurements, known.boards, 30.0, start)
 }
 
 fn Winter.last_read_at(self) -> Moment { @readings.last()?.at else hour(0) }
@@ -64,3 +83,17 @@ pub fn storms_mm(season: Season) -> List<Int> { season.storms.map(storm => Int(s
 
 // Each layer's thickness, from the top as in a report.
 pub fn layers_mm(stack: Stack) -> List<Int> { stack.layers.reversed().map(layer => Int(layer.mm)) }
+
+pub fn complete(mm: Int, board_mm: Int) -> Snowfall { Snowfall { mm, board_mm, complete: true } }
+
+// These are in a report's own order, from the latest storm or from the top.
+pub fn snowfalls(report: Report) -> List<Snowfall> {
+  report.storms.map(storm => storm.totals.value.snowfall)
+}
+
+pub fn spans(report: Report) -> List<(Moment, Moment)> {
+  report.storms.map(storm => (storm.totals.value.from, storm.totals.value.to))
+}
+
+pub fn thicknesses(report: Report) -> List<Int> { report.layers.map(layer => layer.thickness_mm) }
+pub fn surface_depths(report: Report) -> List<Int> { report.surfaces.map(it => it.depth_mm) }

@@ -1,8 +1,10 @@
 import random
 import time
+import ./helpers {
+  after_calm, board, by_hand, complete, hour, hourly, snowfalls, spans, surface_depths, thicknesses,
+  Winter,
+}
 import ./reading { Wind }
-
-fn hour(number: Int) -> Moment { Moment.epoch() + 1h * (1_000 + number) }
 
 // A base of 1,000 mm gets 200 in hours 24 to 28, which settles to 150, and 100 in hours 80 to 82.
 fn depth(number: Int) -> Int {
@@ -20,12 +22,8 @@ fn sample_readings() -> List<Reading> {
   })
 }
 
-fn report_on(readings: [Reading], end: Moment = hour(100)) -> Report {
-  report_at(end, readings, [], [], 30.0, hour(0))
-}
-
 test "a report has the storms, the layers and the depth of each old surface" {
-  report = report_on(sample_readings())
+  report = Winter(sample_readings()).report()
   expect report.depth_mm == 1_250 and report.depth_outages.is_empty()
   expect report.storms.map(storm => (storm.number, storm.totals.value.snowfall.mm))
     == [(2, 100), (1, 200)]
@@ -36,11 +34,11 @@ test "a report has the storms, the layers and the depth of each old surface" {
     Surface { buried_by_storm: 1, buried_at: hour(24), depth_mm: 250, complete: true },
   ]
   expect report.last_24h.snowfall == Snowfall { mm: 100, board_mm: 0, complete: true }
-  expect report_on(sample_readings()[..99], hour(98)).last_72h.snowfall.mm == 200
+  expect Winter(sample_readings()).report(hour(98)).last_72h.snowfall.mm == 200
 }
 
 test "the wind since the clear spell includes what blew after the snow stopped" {
-  report = report_on(sample_readings())
+  report = Winter(sample_readings()).report()
   since = report.since_clear_spell else panic("there was a storm")
   expect since.from == hour(80)
     and since.snowfall == Snowfall { mm: 100, board_mm: 0, complete: true }
@@ -51,7 +49,7 @@ test "the wind since the clear spell includes what blew after the snow stopped" 
 test "an outage marks just the totals that it touches, and only for its own sensor" {
   var readings = sample_readings()
   for number in 55..58 { readings[number].depth_mm = none }
-  report = report_on(readings)
+  report = Winter(readings).report()
   expect report.depth_outages == [OutageView { from: hour(54), to: hour(58) }]
   expect not report.last_72h.snowfall.complete and report.last_72h.strong_wind.complete
   expect report.last_24h.snowfall.complete
@@ -63,18 +61,18 @@ test "a storm is incomplete if the clear spell before or after it wasn't seen" {
   var readings = sample_readings()
   (first, last) = each((13, 15), (38, 40))
   for number in first..=last { readings[number].depth_mm = none }
-  expect not report_on(readings).storms[1].totals.value.snowfall.complete
+  expect not Winter(readings).report().storms[1].totals.value.snowfall.complete
 }
 
 test "a station that has gone quiet doesn't report a complete zero" {
-  report = report_on(sample_readings(), hour(200))
+  report = Winter(sample_readings()).report(hour(200))
   expect report.last_24h.snowfall == Snowfall { mm: 0, board_mm: 0, complete: false }
   expect report.since_clear_spell?.snowfall == Snowfall { mm: 100, board_mm: 0, complete: false }
   expect report.depth_at == hour(100) and not report.last_24h.strong_wind.complete
 }
 
 test "a station with no readings has no depth" {
-  report = report_on([])
+  report = Winter([]).report(hour(100))
   expect report.depth_mm is none and report.layers.is_empty() and report.since_clear_spell is none
   expect report.last_24h.snowfall == Snowfall { mm: 0, board_mm: 0, complete: false }
 }
@@ -93,7 +91,7 @@ test "no report rates a slope, since it has only measurements and the notice" (c
     readings[index].depth_mm = if change % 3 == 0 { none } else { depth(index) + change }
   }
 
-  strings = json.encode(report_on(readings)).split('"').list()
+  strings = json.encode(Winter(readings).report()).split('"').list()
   for index in 1..strings.size by 2 {
     text = strings[index]
     expect vocabulary.words().has(text)
@@ -117,97 +115,72 @@ test "any mix of readings and measurements gives a report that adds up" (
     }
   }
 
-  report = report_at(at, readings, measurements, [], 30.0, hour(0))
+  report = Winter { ..Winter(readings, measurements), season_start: hour(0) }.report(at)
   expect report.layers.sum(layer => layer.thickness_mm) == (report.depth_mm else 0)
   expect report.surfaces.map(surface => surface.depth_mm).is_sorted()
   expect report.surfaces.all(surface => 0 < surface.depth_mm < (report.depth_mm else 0))
 }
 
-fn steady(first_hour: Int, hours: Size, depth_mm: Int) -> List<Reading> {
-  List.filled_by(hours, number => {
-    Reading { at: hour(first_hour + number), depth_mm, temperature_c: none, wind: none }
-  })
-}
-
 test "snow that a guide measured in an outage isn't unconfirmed when the sensor comes back" {
-  readings = steady(0, 3, 1_000) + steady(20, 1, 1_300)
-  measured = Measurement { at: hour(15), depth_mm: 1_300 }
-  report = report_at(hour(20), readings, [measured], [], 30.0, hour(0))
+  readings = hourly(0, List.filled(3, 1_000)) + hourly(20, [1_300])
+  measured = by_hand(hour(15), 1_300)
+  report = Winter(readings, [measured]).report(hour(20))
   expect report.last_24h.snowfall.mm == 300 and report.unconfirmed_change_mm == 0
 }
 
 test "a guide who agrees with a held reading hasn't corrected the sensor" {
-  readings = steady(0, 3, 1_000) + steady(3, 1, 1_200)
-  measured = Measurement { at: hour(3), depth_mm: 1_200 }
-  expect report_at(hour(3), readings, [measured], [], 30.0, hour(0)).hand_correction_mm == 0
+  readings = hourly(0, List.filled(3, 1_000)) + hourly(3, [1_200])
+  measured = by_hand(hour(3), 1_200)
+  expect Winter(readings, [measured]).report(hour(3)).hand_correction_mm == 0
 }
 
 // Guides may measure while the sensor works, while it's out, and while its jump is held.
 test "what a report calls unconfirmed is what the jump adds once it's believed" (seed: u32) {
   var rng = random.new(Int(seed)), measurements = List<Measurement>()
   jump_hour = 3 + rng.below(8)
-  readings = steady(0, 3, 1_000) + steady(jump_hour, 3, 1_031 + rng.below(270))
+  readings =
+    hourly(0, List.filled(3, 1_000)) + hourly(jump_hour, List.filled(3, 1_031 + rng.below(270)))
   for number in 0..jump_hour {
     if rng.below(3) > 0 { continue }
-    measurements.push(Measurement { at: hour(number), depth_mm: 800 + rng.below(600) })
+    measurements.push(by_hand(hour(number), 800 + rng.below(600)))
   }
 
-  before = report_at(hour(jump_hour - 1), readings[..3], measurements, [], 30.0, hour(0))
-  believed = report_at(hour(jump_hour + 2), readings, measurements, [], 30.0, hour(0))
+  before = Winter(readings, measurements).report(hour(jump_hour - 1))
+  believed = Winter(readings, measurements).report(hour(jump_hour + 2))
   (some(before_mm), some(believed_mm)) = (before.depth_mm, believed.depth_mm) else panic("no depth")
-  if rng.below(2) == 0 {
-    measurements.push(Measurement { at: hour(jump_hour), depth_mm: believed_mm })
-  }
+  if rng.below(2) == 0 { measurements.push(by_hand(hour(jump_hour), believed_mm)) }
 
   // A measurement just before the jump is only compared with it once it's believed.
   revision_mm = believed.hand_correction_mm - before.hand_correction_mm
   is_compared = jump_hour <= 4 and measurements.any(it => hour(2) < it.at < hour(jump_hour))
   if not is_compared { expect revision_mm == 0 }
 
-  waiting = report_at(hour(jump_hour), readings[..4], measurements, [], 30.0, hour(0))
+  waiting = Winter(readings, measurements).report(hour(jump_hour))
   expect waiting.last_24h.snowfall.mm == before.last_24h.snowfall.mm
   expect waiting.unconfirmed_change_mm == believed_mm - before_mm - revision_mm
   expect waiting.hand_correction_mm == before.hand_correction_mm
 }
-
-fn hourly(first_hour: Int, depths: [Int], temperature_c: F64 = -5.0) -> List<Reading> {
-  List.filled_by(depths.size, index => {
-    Reading { at: hour(first_hour + index), depth_mm: depths[index], temperature_c, wind: none }
-  })
-}
-
-// These depths from hour 1 on, after 100 calm hours. All are read at -5 °C.
-fn after_calm(calm_mm: Int, depths: [Int], first_hour: Int = 1) -> List<Reading> {
-  hourly(-99, List.filled(100, calm_mm)) + hourly(first_hour, depths)
-}
-
-// The report at the last reading.
-fn latest_report(readings: [Reading], measurements: [Measurement] = []) -> Report {
-  report_at(readings[readings.size - 1].at, readings, measurements, [], 30.0, readings[0].at)
-}
-
-fn Report.snowfalls(self) -> List<Snowfall> { @storms.map(storm => storm.totals.value.snowfall) }
 
 fn slow_storm_on(ground_mm: Int) -> List<Reading> {
   after_calm(ground_mm, List.filled_by(15, index => ground_mm + 20 * (index + 1)))
 }
 
 test "a sensor that reads far below zero is out, since it can't see new snow" {
-  report = latest_report(slow_storm_on(-200))
-  expect report.snowfalls() == [Snowfall { mm: 100, board_mm: 0, complete: false }]
+  report = Winter(slow_storm_on(-200)).report()
+  expect snowfalls(report) == [Snowfall { mm: 100, board_mm: 0, complete: false }]
   expect report.last_24h.snowfall == Snowfall { mm: 100, board_mm: 0, complete: false }
   expect report.depth_outages == [OutageView { from: hour(-99), to: hour(9) }]
   expect report.spikes_removed == 0
 }
 
 test "a sensor that reads below zero by no more than noise is working" {
-  expect latest_report(slow_storm_on(-30)).snowfalls()
+  expect snowfalls(Winter(slow_storm_on(-30)).report())
     == [Snowfall { mm: 270, board_mm: 0, complete: true }]
 }
 
 test "a hand measurement puts a sensor that reads far below zero back to work" {
-  report = latest_report(slow_storm_on(-200), [Measurement { at: hour(-48), depth_mm: 0 }])
-  expect report.snowfalls() == [Snowfall { mm: 300, board_mm: 0, complete: true }]
+  report = Winter(slow_storm_on(-200), [by_hand(hour(-48), 0)]).report()
+  expect snowfalls(report) == [Snowfall { mm: 300, board_mm: 0, complete: true }]
   expect report.depth_mm == 300 and report.hand_correction_mm == 200
 }
 
@@ -216,9 +189,9 @@ test "wherever a sensor's zero is, a complete total misses no more snow than noi
   var rng = random.new(Int(seed))
   (zero_mm, gain_mm, hours) = (50 - rng.below(551), 10 + rng.below(50), 7 + rng.below(12))
   readings = after_calm(zero_mm, List.filled_by(hours + 3, i => zero_mm + gain_mm * min(i, hours)))
-  measurements = List.filled(rng.below(2), Measurement { at: hour(-48), depth_mm: 0 })
-  report = latest_report(readings, measurements)
-  for total in report.snowfalls() + [report.last_24h.snowfall] {
+  measurements = List.filled(rng.below(2), by_hand(hour(-48), 0))
+  report = Winter(readings, measurements).report()
+  for total in snowfalls(report) + [report.last_24h.snowfall] {
     expect total.complete == (zero_mm >= -30 or not measurements.is_empty())
     if total.complete { expect gain_mm * hours - 30 <= total.mm <= gain_mm * hours }
   }
@@ -235,72 +208,42 @@ test "over two hours far below zero make a total incomplete at once" (seed: u32)
     was_out = was_out or at - seen_at > 2h
     if depth_mm >= -30 { seen_at = at }
     if was_out {
-      expect not latest_report(readings).last_24h.snowfall.complete
+      expect not Winter(readings).report().last_24h.snowfall.complete
     }
   }
 }
 
-fn Report.thicknesses(self) -> List<Int> { @layers.map(layer => layer.thickness_mm) }
-
 test "a measurement in falling snow is compared with the sensor at its own minute" {
   readings = after_calm(1_000, [1_060, 1_120, 1_180, 1_240, 1_240, 1_240])
   (measured_mm, correction_mm) = each((1_115, 0), (1_215, 100))
-  report = latest_report(readings, [Measurement { at: hour(1) + 55m, depth_mm: measured_mm }])
+  report = Winter(readings, [by_hand(hour(1) + 55m, measured_mm)]).report()
   expect report.depth_mm == 1_240 + correction_mm and report.hand_correction_mm == correction_mm
-  expect report.thicknesses() == [240, 1_000 + correction_mm]
-  expect report.snowfalls() == [Snowfall { mm: 240, board_mm: 0, complete: true }]
+  expect thicknesses(report) == [240, 1_000 + correction_mm]
+  expect snowfalls(report) == [Snowfall { mm: 240, board_mm: 0, complete: true }]
 }
 
 test "measuring just what the sensor reads in that minute leaves no correction" {
   readings = after_calm(1_000, [1_025, 1_050, 1_075, 1_100])
-  report = latest_report(readings, [Measurement { at: hour(1), depth_mm: 1_025 }])
+  report = Winter(readings, [by_hand(hour(1), 1_025)]).report()
   expect report.depth_mm == 1_100 and report.hand_correction_mm == 0
-  expect report.snowfalls() == [Snowfall { mm: 100, board_mm: 0, complete: true }]
+  expect snowfalls(report) == [Snowfall { mm: 100, board_mm: 0, complete: true }]
 }
 
 test "a rimed sensor that returns from an outage makes up no storm" {
   depths = List.filled(5, 4_000) + List.filled(3, 1_000)
-  report = latest_report(after_calm(1_000, depths, first_hour: 24))
+  report = Winter(after_calm(1_000, depths, first_hour: 24)).report()
   expect report.storms.is_empty() and report.surfaces.is_empty()
   expect report.depth_mm == 1_000 and report.spikes_removed == 5
   expect report.last_24h.snowfall == Snowfall { mm: 0, board_mm: 0, complete: false }
 }
 
 test "a day's outage can hide 1,960 mm of snow, and no more" {
-  believed = latest_report(after_calm(1_000, List.filled(3, 2_960), first_hour: 24))
-  expect believed.snowfalls() == [Snowfall { mm: 1_960, board_mm: 0, complete: false }]
+  believed = Winter(after_calm(1_000, List.filled(3, 2_960), first_hour: 24)).report()
+  expect snowfalls(believed) == [Snowfall { mm: 1_960, board_mm: 0, complete: false }]
 
-  refused = latest_report(after_calm(1_000, List.filled(3, 2_961), first_hour: 24))
+  refused = Winter(after_calm(1_000, List.filled(3, 2_961), first_hour: 24)).report()
   expect refused.storms.is_empty() and refused.depth_mm == 1_000 and refused.spikes_removed == 3
 }
-
-fn board(cleared_hour: Int, read_hour: Int, snow_mm: Int) -> Board {
-  Board { cleared_at: hour(cleared_hour), at: hour(read_hour), snow_mm }
-}
-
-// The report of what was known at this hour.
-fn report_until(
-  number: Int,
-  readings: [Reading],
-  boards: [Board],
-  measurements: [Measurement] = [],
-) -> Report {
-  end = hour(number)
-  report_at(
-    end,
-    readings.filter(it => it.at <= end),
-    measurements.filter(it => it.at <= end),
-    boards.filter(it => it.at <= end),
-    30.0,
-    hour(-99),
-  )
-}
-
-fn Report.spans(self) -> List<(Moment, Moment)> {
-  @storms.map(storm => (storm.totals.value.from, storm.totals.value.to))
-}
-
-fn complete(mm: Int, board_mm: Int) -> Snowfall { Snowfall { mm, board_mm, complete: true } }
 
 // 200 mm falls in hours 1 to 10, and lies until hour 34.
 fn storm_on(base_mm: Int) -> List<Reading> {
@@ -308,31 +251,31 @@ fn storm_on(base_mm: Int) -> List<Reading> {
 }
 
 test "a board adds what the sensor missed, at the storm's last snow" {
-  (readings, boards) = (storm_on(1_000), [board(0, 24, 260)])
-  before = report_until(23, readings, boards)
-  expect before.snowfalls() == [complete(200, 0)] and before.boards_waiting == 0
+  winter = Winter(storm_on(1_000), boards: [board(0, 24, 260)])
+  before = winter.report(hour(23))
+  expect snowfalls(before) == [complete(200, 0)] and before.boards_waiting == 0
 
-  report = report_until(24, readings, boards)
-  expect report.snowfalls() == [complete(260, 60)] and report.spans() == [(hour(0), hour(10))]
+  report = winter.report(hour(24))
+  expect snowfalls(report) == [complete(260, 60)] and spans(report) == [(hour(0), hour(10))]
   expect report.since_clear_spell?.snowfall == complete(260, 60)
   expect report.last_72h.snowfall == complete(260, 60)
-  expect report.depth_mm == 1_200 and report.thicknesses() == [260, 940]
+  expect report.depth_mm == 1_200 and thicknesses(report) == [260, 940]
   expect report.surfaces.map(surface => surface.depth_mm) == [260]
-  expect report_until(33, readings, boards).last_24h.snowfall == complete(80, 60)
-  expect report_until(34, readings, boards).last_24h.snowfall == complete(0, 0)
+  expect winter.report(hour(33)).last_24h.snowfall == complete(80, 60)
+  expect winter.report(hour(34)).last_24h.snowfall == complete(0, 0)
 }
 
 test "a board with no more than the sensor saw changes nothing" {
-  report = report_until(24, storm_on(1_000), [board(0, 24, each(0, 150, 200))])
-  expect report.snowfalls() == [complete(200, 0)] and report.thicknesses() == [200, 1_000]
-  expect json.encode(report) == json.encode(report_until(24, storm_on(1_000), []))
+  report = Winter(storm_on(1_000), boards: [board(0, 24, each(0, 150, 200))]).report(hour(24))
+  expect snowfalls(report) == [complete(200, 0)] and thicknesses(report) == [200, 1_000]
+  expect json.encode(report) == json.encode(Winter(storm_on(1_000)).report(hour(24)))
 }
 
 test "boards that overlap don't add the same snow twice" {
   (storm_board_mm, snowfall) = each((260, complete(260, 60)), (240, complete(250, 50)))
   boards = [board(0, 5, 130), board(5, 24, 120), board(0, 24, storm_board_mm)]
-  expect report_until(5, storm_on(1_000), boards).snowfalls() == [complete(130, 30)]
-  expect report_until(24, storm_on(1_000), boards).snowfalls() == [snowfall]
+  expect snowfalls(Winter(storm_on(1_000), boards: boards).report(hour(5))) == [complete(130, 30)]
+  expect snowfalls(Winter(storm_on(1_000), boards: boards).report(hour(24))) == [snowfall]
 }
 
 test "a board waits for the next depth to be believed, whose snow counts against it" {
@@ -343,135 +286,133 @@ test "a board waits for the next depth to be believed, whose snow counts against
     (4, complete(150, 30), 0),
     (6, complete(270, 30), 0),
   ] {
-    report = report_until(number, readings, [read])
-    expect report.snowfalls() == [snowfall] and report.boards_waiting == waiting
+    report = Winter(readings, boards: [read]).report(hour(number))
+    expect snowfalls(report) == [snowfall] and report.boards_waiting == waiting
   }
 
-  expect report_until(6, readings, [read]).thicknesses() == [270, 970]
-  expect report_until(6, readings, [Board { ..read, snow_mm: 115 }]).snowfalls()
+  expect thicknesses(Winter(readings, boards: [read]).report(hour(6))) == [270, 970]
+  expect snowfalls(Winter(readings, boards: [Board { ..read, snow_mm: 115 }]).report(hour(6)))
     == [complete(240, 0)]
 }
 
 test "a board takes a rise that was too small to count, which isn't counted again" {
   readings = after_calm(1_000, List.filled(7, 1_025) + List.filled(3, 1_065))
-  report = report_until(6, readings, [board(0, 6, 40)])
-  expect report.snowfalls() == [complete(40, 40)] and report.spans() == [(hour(0), hour(6))]
-  expect report.depth_mm == 1_025 and report.thicknesses() == [40, 985]
+  report = Winter(readings, boards: [board(0, 6, 40)]).report(hour(6))
+  expect snowfalls(report) == [complete(40, 40)] and spans(report) == [(hour(0), hour(6))]
+  expect report.depth_mm == 1_025 and thicknesses(report) == [40, 985]
 
-  later = report_until(10, readings, [board(0, 6, 40)])
-  expect later.snowfalls() == [complete(80, 40)] and later.depth_mm == 1_065
+  later = Winter(readings, boards: [board(0, 6, 40)]).report(hour(10))
+  expect snowfalls(later) == [complete(80, 40)] and later.depth_mm == 1_065
 }
 
 test "in an outage, a board waits for the sensor or for a guide's measurement" {
   readings = after_calm(1_000, List.filled(3, 1_250), first_hour: 30)
-  (boards, measured) = ([board(0, 24, 300)], [Measurement { at: hour(24), depth_mm: 1_250 }])
-  waiting = report_until(24, readings, boards)
+  (boards, measured) = ([board(0, 24, 300)], [by_hand(hour(24), 1_250)])
+  waiting = Winter(readings, boards: boards).report(hour(24))
   expect waiting.storms.is_empty() and waiting.boards_waiting == 1
   expect waiting.depth_outages == [OutageView { from: hour(0), to: hour(24) }]
   for report in [
-    report_until(32, readings, boards),
-    report_until(24, readings, boards, measured),
-    report_until(32, readings, boards, measured),
+    Winter(readings, boards: boards).report(hour(32)),
+    Winter(readings, measured, boards).report(hour(24)),
+    Winter(readings, measured, boards).report(hour(32)),
   ] {
-    expect report.snowfalls() == [Snowfall { mm: 300, board_mm: 50, complete: false }]
-    expect report.thicknesses() == [300, 950] and report.boards_waiting == 0
+    expect snowfalls(report) == [Snowfall { mm: 300, board_mm: 50, complete: false }]
+    expect thicknesses(report) == [300, 950] and report.boards_waiting == 0
   }
 }
 
 test "a board doesn't take effect at a measurement that only corrects the depth" {
   readings = after_calm(1_000, List.filled(each(0, 1), 1_100))
-  report =
-    report_until(2, readings, [board(0, 2, 50)], [Measurement { at: hour(2), depth_mm: 1_050 }])
+  report = Winter(readings, [by_hand(hour(2), 1_050)], [board(0, 2, 50)]).report(hour(2))
   expect report.storms.is_empty() and report.boards_waiting == 1
 }
 
 test "a storm keeps a board's snow that the layers beneath have no room for" {
-  report = report_until(24, storm_on(100), [board(0, 24, 300)])
-  expect report.snowfalls() == [complete(300, 100)] and report.thicknesses() == [240, 60]
+  report = Winter(storm_on(100), boards: [board(0, 24, 300)]).report(hour(24))
+  expect snowfalls(report) == [complete(300, 100)] and thicknesses(report) == [240, 60]
 }
 
 test "boards make storms that the sensor never saw, which a clear spell divides" {
   readings = after_calm(1_000, List.filled(72, 1_000))
   boards = [board(0, 24, 50), board(24, 48, 20), board(60, 72, 30)]
-  first = report_until(48, readings, boards)
-  expect first.snowfalls() == [complete(70, 70)] and first.spans() == [(hour(0), hour(48))]
+  first = Winter(readings, boards: boards).report(hour(48))
+  expect snowfalls(first) == [complete(70, 70)] and spans(first) == [(hour(0), hour(48))]
   expect first.last_24h.snowfall == complete(20, 20)
 
-  second = report_until(72, readings, boards)
-  expect second.snowfalls() == [complete(30, 30), complete(70, 70)]
-  expect second.spans() == [(hour(60), hour(72)), (hour(0), hour(48))]
-  expect second.depth_mm == 1_000 and second.thicknesses() == [30, 40, 930]
+  second = Winter(readings, boards: boards).report(hour(72))
+  expect snowfalls(second) == [complete(30, 30), complete(70, 70)]
+  expect spans(second) == [(hour(60), hour(72)), (hour(0), hour(48))]
+  expect second.depth_mm == 1_000 and thicknesses(second) == [30, 40, 930]
 }
 
 test "snow that only an uncleared board shows goes to the storm before it, however long ago" {
-  readings = storm_on(1_000) + steady(35, 1, 1_220) + steady(36, 1, 1_240)
-  expect report_until(36, readings, []).snowfalls() == [complete(40, 0), complete(200, 0)]
+  readings = storm_on(1_000) + hourly(35, [1_220, 1_240])
+  expect snowfalls(Winter(readings).report(hour(36))) == [complete(40, 0), complete(200, 0)]
 
-  report = report_until(36, readings, [board(0, 35, 220), board(0, 36, 240)])
-  expect report.snowfalls() == [complete(240, 40)] and report.spans() == [(hour(0), hour(10))]
-  expect report.last_24h.snowfall == complete(0, 0) and report.thicknesses() == [240, 1_000]
+  report = Winter(readings, boards: [board(0, 35, 220), board(0, 36, 240)]).report(hour(36))
+  expect snowfalls(report) == [complete(240, 40)] and spans(report) == [(hour(0), hour(10))]
+  expect report.last_24h.snowfall == complete(0, 0) and thicknesses(report) == [240, 1_000]
 }
 
-fn Report.surface_depths(self) -> List<Int> { @surfaces.map(surface => surface.depth_mm) }
-
 test "a rounded report has each length at a multiple of the step" {
-  exact = latest_report(after_calm(1_002, [1_022, 1_042, 1_062] + List.filled(5, 1_079)))
+  exact = Winter(after_calm(1_002, [1_022, 1_042, 1_062] + List.filled(5, 1_079))).report()
   (step, snow_mm, depth_mm) =
     each((1, 77, 1_079), (10, 80, 1_080), (25, 75, 1_075), (100, 100, 1_100))
   report = exact.rounded(step)
   expect report.round_mm == step and report.depth_mm == depth_mm
-  expect report.snowfalls() == [complete(snow_mm, 0)]
+  expect snowfalls(report) == [complete(snow_mm, 0)]
   expect report.since_clear_spell?.snowfall == complete(snow_mm, 0)
   expect report.last_24h.snowfall == complete(snow_mm, 0)
   expect report.last_72h.snowfall == complete(snow_mm, 0)
-  expect report.thicknesses() == [snow_mm, depth_mm - snow_mm]
-  expect report.surface_depths() == [snow_mm]
+  expect thicknesses(report) == [snow_mm, depth_mm - snow_mm]
+  expect surface_depths(report) == [snow_mm]
 }
 
 test "a half is rounded up" {
-  report = latest_report(after_calm(1_000, [1_020, 1_040] + List.filled(6, 1_065))).rounded(10)
-  expect report.snowfalls() == [complete(70, 0)]
-  expect report.depth_mm == 1_070 and report.surface_depths() == [70]
+  report = Winter(after_calm(1_000, [1_020, 1_040] + List.filled(6, 1_065))).report().rounded(10)
+  expect snowfalls(report) == [complete(70, 0)]
+  expect report.depth_mm == 1_070 and surface_depths(report) == [70]
 }
 
 test "a half below zero is rounded down" {
   readings = after_calm(1_000, [1_000, 1_000, 1_000, 1_064])
-  report = latest_report(readings, [Measurement { at: hour(1), depth_mm: 975 }]).rounded(10)
+  report = Winter(readings, [by_hand(hour(1), 975)]).report().rounded(10)
   expect report.depth_mm == 980 and report.hand_correction_mm == -30
   expect report.unconfirmed_change_mm == 60
 }
 
 test "what a board added is rounded too" {
-  report = report_until(24, storm_on(1_000), [board(0, 24, 263)]).rounded(10)
-  expect report.snowfalls() == [complete(260, 60)] and report.surface_depths() == [260]
+  report = Winter(storm_on(1_000), boards: [board(0, 24, 263)]).report(hour(24)).rounded(10)
+  expect snowfalls(report) == [complete(260, 60)] and surface_depths(report) == [260]
 }
 
 test "a storm that's rounded to nothing is still listed, with its layer and its surface" {
-  report = report_until(6, after_calm(1_000, List.filled(6, 1_000)), [board(0, 6, 4)]).rounded(10)
-  expect report.snowfalls() == [complete(0, 0)] and report.spans() == [(hour(0), hour(6))]
-  expect report.thicknesses() == [0, 1_000] and report.surface_depths() == [0]
+  winter = Winter(after_calm(1_000, List.filled(6, 1_000)), boards: [board(0, 6, 4)])
+  report = winter.report(hour(6)).rounded(10)
+  expect snowfalls(report) == [complete(0, 0)] and spans(report) == [(hour(0), hour(6))]
+  expect thicknesses(report) == [0, 1_000] and surface_depths(report) == [0]
 }
 
 test "rounding hides no outage" {
-  exact = latest_report(after_calm(1_000, List.filled(3, 1_252), first_hour: 30))
+  exact = Winter(after_calm(1_000, List.filled(3, 1_252), first_hour: 30)).report()
   report = exact.rounded(10)
-  expect report.snowfalls() == [Snowfall { mm: 250, board_mm: 0, complete: false }]
+  expect snowfalls(report) == [Snowfall { mm: 250, board_mm: 0, complete: false }]
   expect report.depth_outages == [OutageView { from: hour(0), to: hour(30) }]
   expect report.depth_outages == exact.depth_outages and report.wind_outages == exact.wind_outages
 }
 
 test "rounding leaves a null as it is" {
-  report = report_on([]).rounded(10)
+  report = Winter([]).report(hour(100)).rounded(10)
   expect report.depth_mm is none and report.unconfirmed_change_mm is none
   expect report.since_clear_spell is none
 }
 
 test "rounded layers add up to the rounded depth, where their own nearest multiples wouldn't" {
-  exact = latest_report(after_calm(1_005, [1_025, 1_045] + List.filled(6, 1_070)))
-  expect exact.thicknesses() == [65, 1_005]
+  exact = Winter(after_calm(1_005, [1_025, 1_045] + List.filled(6, 1_070))).report()
+  expect thicknesses(exact) == [65, 1_005]
 
   report = exact.rounded(10)
-  expect report.depth_mm == 1_070 and report.thicknesses() == [70, 1_000]
+  expect report.depth_mm == 1_070 and thicknesses(report) == [70, 1_000]
 }
 
 // Up to four days of storms, settling, outages, measurements and boards.
@@ -482,7 +423,7 @@ fn made_up_report(edit rng: random.Rng) -> Report {
     depth_mm = max(depth_mm + if number % 20 < 4 { rng.below(60) } else { -rng.below(4) }, 0)
     reading.depth_mm = if rng.below(8) == 0 { none } else { depth_mm }
     if rng.below(40) == 0 {
-      measurements.push(Measurement { at: hour(number), depth_mm: rng.below(depth_mm + 100) })
+      measurements.push(by_hand(hour(number), rng.below(depth_mm + 100)))
     }
 
     if rng.below(20) == 0 {
@@ -490,7 +431,7 @@ fn made_up_report(edit rng: random.Rng) -> Report {
     }
   }
 
-  report_until(rng.below(104), readings, boards, measurements)
+  Winter { readings, measurements, boards, season_start: hour(-99) }.report(hour(rng.below(104)))
 }
 
 const punctuation = ascii_set(`:,{}[]`)
@@ -504,8 +445,8 @@ test "rounding changes only lengths, each by less than a step, and the layers st
   exact = made_up_report(edit rng)
   report = exact.rounded(step)
   expect json.encode(exact.rounded(1)) == json.encode(exact)
-  expect report.thicknesses().sum() == (report.depth_mm else 0)
-  for index, mm in report.surface_depths() { expect mm == report.thicknesses()[..index + 1].sum() }
+  expect thicknesses(report).sum() == (report.depth_mm else 0)
+  for index, mm in surface_depths(report) { expect mm == thicknesses(report)[..index + 1].sum() }
 
   (before, after) = (json.encode(exact), json.encode(report))
   (exact_parts, parts) = (before.split('"').list(), after.split('"').list())
@@ -532,24 +473,24 @@ fn storm_then_noise() -> List<Reading> {
 }
 
 test "measuring what the sensor reads doesn't make a storm of 1 mm of noise" {
-  report = latest_report(storm_then_noise(), [Measurement { at: hour(18) + 30m, depth_mm: 1_300 }])
-  expect report.snowfalls() == [complete(300, 0)] and report.spans() == [(hour(0), hour(6))]
-  expect report.since_clear_spell?.snowfall == complete(300, 0) and report.surface_depths() == [300]
-  expect json.encode(report) == json.encode(latest_report(storm_then_noise()))
+  report = Winter(storm_then_noise(), [by_hand(hour(18) + 30m, 1_300)]).report()
+  expect snowfalls(report) == [complete(300, 0)] and spans(report) == [(hour(0), hour(6))]
+  expect report.since_clear_spell?.snowfall == complete(300, 0) and surface_depths(report) == [300]
+  expect json.encode(report) == json.encode(Winter(storm_then_noise()).report())
 }
 
 // 100 mm falls in hours 1 and 2, and these depths follow from hour 3.
 fn after_storm(depths: [Int]) -> Report {
-  latest_report(after_calm(1_000, [1_050, 1_100] + depths))
+  Winter(after_calm(1_000, [1_050, 1_100] + depths)).report()
 }
 
 test "one reading that's a little high doesn't join two storms" {
   clear = List.filled(10, 1_100) + [each(1_101, 1_120, 1_130)] + List.filled(10, 1_100)
   report = after_storm(clear + [1_150] + List.filled(4, 1_200))
-  expect report.snowfalls() == [complete(100, 0), complete(100, 0)]
-  expect report.spans() == [(hour(23), hour(25)), (hour(0), hour(2))]
+  expect snowfalls(report) == [complete(100, 0), complete(100, 0)]
+  expect spans(report) == [(hour(23), hour(25)), (hour(0), hour(2))]
   expect report.since_clear_spell?.snowfall == complete(100, 0)
-  expect report.surface_depths() == [100, 200] and report.spikes_removed == 0
+  expect surface_depths(report) == [100, 200] and report.spikes_removed == 0
 }
 
 test "a small rise is snow for two hours after the last, and later has to pass 30 mm" {
@@ -559,21 +500,21 @@ test "a small rise is snow for two hours after the last, and later has to pass 3
     ([1_100, 1_100, 1_120] + List.filled(5, 1_140), 140, 6),
   )
   report = after_storm(depths)
-  expect report.snowfalls() == [complete(mm, 0)] and report.spans() == [(hour(0), hour(last_hour))]
+  expect snowfalls(report) == [complete(mm, 0)] and spans(report) == [(hour(0), hour(last_hour))]
   expect report.depth_mm == 1_000 + mm
 }
 
 test "a dip that comes back in a pause isn't new snow" {
   report = after_storm(List.filled(4, 1_100) + [1_080, 1_100] + List.filled(4, 1_125))
-  expect report.snowfalls() == [complete(125, 0)] and report.depth_mm == 1_125
+  expect snowfalls(report) == [complete(125, 0)] and report.depth_mm == 1_125
 }
 
 test "a dip that came back neither joins two storms, nor is counted with the second" {
   clear = List.filled(4, 1_100) + [1_080] + List.filled(each(7, 12, 40), 1_100)
   report = after_storm(clear + [1_150] + List.filled(4, 1_200))
-  expect report.snowfalls() == [complete(100, 0), complete(100, 0)]
-  expect report.spans()[0] == (hour(2 + clear.size), hour(4 + clear.size))
-  expect report.thicknesses() == [100, 100, 1_000]
+  expect snowfalls(report) == [complete(100, 0), complete(100, 0)]
+  expect spans(report)[0] == (hour(2 + clear.size), hour(4 + clear.size))
+  expect thicknesses(report) == [100, 100, 1_000]
 }
 
 // Storms of 300 and 100 mm, which lie until hour 48.
@@ -588,119 +529,117 @@ test "a loss in an outage goes by most of its temperatures, and not by the last"
   var outage = hourly(49, List.filled(95, 0), outage_c)
   for edit reading in outage { reading.depth_mm = none }
   back = hourly(144, [1_290], return_c) + hourly(145, List.filled(5, 1_290))
-  report = latest_report(two_storms() + outage + back)
-  expect report.thicknesses() == layers[..] and report.surface_depths() == surfaces[..]
+  report = Winter(two_storms() + outage + back).report()
+  expect thicknesses(report) == layers[..] and surface_depths(report) == surfaces[..]
   expect report.surfaces.all(surface => not surface.complete)
-  expect report.snowfalls().map(snowfall => snowfall.mm) == [100, 300]
+  expect snowfalls(report).map(snowfall => snowfall.mm) == [100, 300]
 }
 
 test "a loss in a silence only melts if it was above freezing at both ends" {
   (last_c, layers) = each((-5.0, [72, 218, 1_000]), (3.0, [290, 1_000]))
   var readings = two_storms()
   readings[readings.size - 1].temperature_c = last_c
-  expect latest_report(readings + hourly(144, List.filled(6, 1_290), 3.0)).thicknesses()
+  expect thicknesses(Winter(readings + hourly(144, List.filled(6, 1_290), 3.0)).report())
     == layers[..]
 }
 
 test "a sensor whose zero is low keeps that much of its correction under thin snow" {
   storm = List.filled_by(10, index => -300 + 34 * (index + 1))
   readings = after_calm(-300, storm + List.filled_by(19, index => 39 - index))
-  measurements =
-    [(-10, 0), (12, 438)].map(((number, depth_mm)) => Measurement { at: hour(number), depth_mm })
-
-  report = latest_report(readings, measurements[..each(1, 2)])
+  measurements = [by_hand(hour(-10), 0), by_hand(hour(12), 438)]
+  report = Winter(readings, measurements[..each(1, 2)]).report()
   expect report.depth_mm == 321 and report.hand_correction_mm == 300
 
   // The sensor counted as out until it was measured, which was within 12 hours of the storm.
-  expect report.snowfalls() == [Snowfall { mm: 340, board_mm: 0, complete: false }]
+  expect snowfalls(report) == [Snowfall { mm: 340, board_mm: 0, complete: false }]
 }
 
 test "a correction still ends under thin snow if the sensor wasn't below zero" {
   readings = after_calm(100, List.filled_by(15, index => 95 - 5 * index))
-  report = latest_report(readings, [Measurement { at: hour(-10), depth_mm: 300 }])
+  report = Winter(readings, [by_hand(hour(-10), 300)]).report()
   expect report.depth_mm == 25 and report.hand_correction_mm == 0
 }
 
 fn first_readings() -> List<Reading> { hourly(2, [1_100, 1_150] + List.filled(97, 1_200)) }
 
 test "a measurement just before a season's first reading stands in for the sensor" {
-  report = latest_report(first_readings(), [Measurement { at: hour(0), depth_mm: 1_000 }])
+  report = Winter(first_readings(), [by_hand(hour(0), 1_000)]).report()
   expect report.depth_mm == 1_200 and report.hand_correction_mm == 0
-  expect report.snowfalls() == [Snowfall { mm: 200, board_mm: 0, complete: false }]
-  expect report.spans() == [(hour(0), hour(4))]
+  expect snowfalls(report) == [Snowfall { mm: 200, board_mm: 0, complete: false }]
+  expect spans(report) == [(hour(0), hour(4))]
   expect report.surfaces
     == [Surface { buried_by_storm: 1, buried_at: hour(0), depth_mm: 200, complete: false }]
 }
 
 test "a measurement in the minute of a season's first reading corrects the sensor" {
-  report = latest_report(first_readings(), [Measurement { at: hour(2), depth_mm: 1_000 }])
+  report = Winter(first_readings(), [by_hand(hour(2), 1_000)]).report()
   expect report.depth_mm == 1_100 and report.hand_correction_mm == -100
 }
 
 test "a small rise that stays joins two storms, if it's enough to be a sign of snow" {
   joined = after_storm(List.filled(10, 1_100) + List.filled(11, 1_120) + List.filled(5, 1_170))
-  expect joined.snowfalls() == [complete(170, 0)] and joined.spans() == [(hour(0), hour(24))]
+  expect snowfalls(joined) == [complete(170, 0)] and spans(joined) == [(hour(0), hour(24))]
 
   apart = after_storm(List.filled(10, 1_100) + List.filled(11, 1_109) + List.filled(5, 1_170))
-  expect apart.snowfalls() == [complete(70, 0), complete(100, 0)]
-  expect apart.spans() == [(hour(23), hour(24)), (hour(0), hour(2))]
+  expect snowfalls(apart) == [complete(70, 0), complete(100, 0)]
+  expect spans(apart) == [(hour(23), hour(24)), (hour(0), hour(2))]
 }
 
 test "after a dip that came back, a small rise is a storm once the two are over 30 mm" {
   clear = List.filled(4, 1_100) + [1_080] + List.filled(42, 1_100)
   within = after_storm(clear + List.filled(5, 1_110))
-  expect within.snowfalls() == [complete(100, 0)] and within.depth_mm == 1_080
+  expect snowfalls(within) == [complete(100, 0)] and within.depth_mm == 1_080
 
   beyond = after_storm(clear + List.filled(5, 1_111))
-  expect beyond.snowfalls() == [complete(11, 0), complete(100, 0)]
-  expect beyond.spans()[0] == (hour(49), hour(50)) and beyond.thicknesses() == [11, 100, 1_000]
+  expect snowfalls(beyond) == [complete(11, 0), complete(100, 0)]
+  expect spans(beyond)[0] == (hour(49), hour(50)) and thicknesses(beyond) == [11, 100, 1_000]
 }
 
 test "a measurement corrects the sensor for two hours, and a minute later stands in for it" {
   (readings, boards) = (after_calm(1_000, []), [board(0, 2, 150)])
-  corrected = report_until(3, readings, boards, [Measurement { at: hour(2), depth_mm: 1_100 }])
+  corrected = Winter(readings, [by_hand(hour(2), 1_100)], boards).report(hour(3))
   expect corrected.depth_mm == 1_100 and corrected.hand_correction_mm == 100
   expect corrected.storms.is_empty() and corrected.boards_waiting == 1
 
-  late = report_until(3, readings, boards, [Measurement { at: hour(2) + 1m, depth_mm: 1_100 }])
+  late = Winter(readings, [by_hand(hour(2) + 1m, 1_100)], boards).report(hour(3))
   expect late.hand_correction_mm == 0 and late.boards_waiting == 0
-  expect late.snowfalls() == [Snowfall { mm: 150, board_mm: 50, complete: false }]
-  expect late.thicknesses() == [150, 950]
+  expect snowfalls(late) == [Snowfall { mm: 150, board_mm: 50, complete: false }]
+  expect thicknesses(late) == [150, 950]
 }
 
 test "a board only keeps two storms apart if it was cleared 12 hours after the first" {
   first = List.filled_by(39, index => 1_000 + 50 * min(index + 1, 6))
   readings = after_calm(1_000, first + List.filled_by(10, index => 1_320 + 20 * index))
-  joined = report_until(49, readings, [board(16, 40, 20)])
-  expect joined.snowfalls() == [complete(500, 20)] and joined.spans() == [(hour(0), hour(49))]
+  joined = Winter(readings, boards: [board(16, 40, 20)]).report(hour(49))
+  expect snowfalls(joined) == [complete(500, 20)] and spans(joined) == [(hour(0), hour(49))]
 
-  apart = report_until(49, readings, [board(18, 40, 20)])
-  expect apart.snowfalls() == [complete(200, 20), complete(300, 0)]
-  expect apart.spans() == [(hour(18), hour(49)), (hour(0), hour(6))]
+  apart = Winter(readings, boards: [board(18, 40, 20)]).report(hour(49))
+  expect snowfalls(apart) == [complete(200, 20), complete(300, 0)]
+  expect spans(apart) == [(hour(18), hour(49)), (hour(0), hour(6))]
 }
 
 test "a mistyped measurement erases a surface until it's withdrawn, though a true one follows" {
   readings = two_storms() + hourly(49, List.filled(12, 1_400))
-  mistyped = Measurement { at: hour(50), depth_mm: 140 }
-  retaken = Measurement { at: hour(53), depth_mm: 1_400 }
-  standing = latest_report(readings, [mistyped, retaken])
-  withdrawn = latest_report(readings, [retaken])
-  expect standing.thicknesses() == [100, 1_300] and withdrawn.thicknesses() == [100, 300, 1_000]
+  mistyped = by_hand(hour(50), 140)
+  retaken = by_hand(hour(53), 1_400)
+  standing = Winter(readings, [mistyped, retaken]).report()
+  withdrawn = Winter(readings, [retaken]).report()
+  expect thicknesses(standing) == [100, 1_300] and thicknesses(withdrawn) == [100, 300, 1_000]
   for report in [standing, withdrawn] {
-    expect report.snowfalls() == [complete(100, 0), complete(300, 0)]
+    expect snowfalls(report) == [complete(100, 0), complete(300, 0)]
     expect report.hand_correction_mm == 0
   }
 }
 
 test "a sudden loss in the cold is settling, even if it's more than the top layer had" {
-  report = latest_report(two_storms() + hourly(49, List.filled(6, 1_250)))
-  expect report.thicknesses() == [62, 188, 1_000]
-  expect report.snowfalls() == [complete(100, 0), complete(300, 0)]
+  report = Winter(two_storms() + hourly(49, List.filled(6, 1_250))).report()
+  expect thicknesses(report) == [62, 188, 1_000]
+  expect snowfalls(report) == [complete(100, 0), complete(300, 0)]
 }
 
 test "snow that a frozen sensor only shows after a board has added it is counted twice" {
   readings = after_calm(1_000, List.filled(12, 1_000) + List.filled(6, 1_200))
-  report = report_until(18, readings, [board(0, 10, 200)])
-  expect report.snowfalls() == [complete(400, 200)] and report.spans() == [(hour(0), hour(13))]
-  expect report.thicknesses() == [400, 800]
+  report = Winter(readings, boards: [board(0, 10, 200)]).report(hour(18))
+  expect snowfalls(report) == [complete(400, 200)] and spans(report) == [(hour(0), hour(13))]
+  expect thicknesses(report) == [400, 800]
 }
