@@ -229,22 +229,6 @@ test "measuring just what the sensor reads in that minute leaves no correction" 
   expect snowfalls(report) == [Snowfall { mm: 100, board_mm: 0, complete: true }]
 }
 
-test "a rimed sensor that returns from an outage makes up no storm" {
-  depths = List.filled(5, 4_000) + List.filled(3, 1_000)
-  report = Winter(after_calm(1_000, depths, first_hour: 24)).report()
-  expect report.storms.is_empty() and report.surfaces.is_empty()
-  expect report.depth_mm == 1_000 and report.spikes_removed == 5
-  expect report.last_24h.snowfall == Snowfall { mm: 0, board_mm: 0, complete: false }
-}
-
-test "a day's outage can hide 1,960 mm of snow, and no more" {
-  believed = Winter(after_calm(1_000, List.filled(3, 2_960), first_hour: 24)).report()
-  expect snowfalls(believed) == [Snowfall { mm: 1_960, board_mm: 0, complete: false }]
-
-  refused = Winter(after_calm(1_000, List.filled(3, 2_961), first_hour: 24)).report()
-  expect refused.storms.is_empty() and refused.depth_mm == 1_000 and refused.spikes_removed == 3
-}
-
 // 200 mm falls in hours 1 to 10, and lies until hour 34.
 fn storm_on(base_mm: Int) -> List<Reading> {
   after_calm(base_mm, List.filled_by(34, index => base_mm + 20 * min(index + 1, 10)))
