@@ -1,4 +1,5 @@
 // What the tests in this folder share.
+import random
 import ./history { History, replay }
 import ./reading { Board, Measurement, Reading }
 import ./report { Report, report_at, Snowfall }
@@ -69,6 +70,38 @@ fn Winter.until(self, end: Moment) -> Winter {
     measurements: @measurements.filter(it => it.at <= end),
     boards: @boards.filter(it => it.at <= end),
   }
+}
+
+// 200 mm falls in hours 1 to 10, and lies until hour 34.
+pub fn storm_on(base_mm: Int) -> List<Reading> {
+  after_calm(base_mm, List.filled_by(34, index => base_mm + 20 * min(index + 1, 10)))
+}
+
+// Has spikes, thaws and outages, and boards that overlap, tie and wait for the same depth.
+pub fn random_winter(seed: u32) -> Winter {
+  var rng = random.new(Int(seed)), minutes = 0, mm = [0, 100, 2_000][rng.below(3)]
+  var winter = Winter([])
+  while minutes < 96 * 60 {
+    mm = max(mm + [0, 0, 0, 12, 20, -20, 60, -60][rng.below(8)], 0)
+    if rng.below(3) > 0 {
+      reading = depth_at(minute(minutes), mm + [0, 0, 0, 0, 0, 100, -100][rng.below(7)])
+      winter.readings.push(Reading { ..reading, temperature_c: F64(rng.below(4) - 2) })
+    }
+
+    if rng.below(5) == 0 {
+      winter.measurements.push(by_hand(minute(minutes), mm + 25 * rng.below(3)))
+    }
+
+    for span in [1m, 1h, 2h, 12h, 24h] {
+      if rng.below(10) > 0 { continue }
+      (at, snow_mm) = (minute(minutes), [0, 1, 20, 60, 150][rng.below(5)])
+      winter.boards.push(Board { cleared_at: at - span, at, snow_mm })
+    }
+
+    minutes += [1, 60, 60, 60, 120, 121, 780][rng.below(7)]
+  }
+
+  winter
 }
 
 // A season that has been given a depth each hour from hour 0, with no screening or averaging.

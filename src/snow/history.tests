@@ -1,6 +1,7 @@
 import random
-import ./falls { Fall }
-import ./helpers { board, by_hand, depth_at, hour, hourly, layers_mm, minute, storms_mm, Winter }
+import ./helpers {
+  by_hand, depth_at, hour, hourly, layers_mm, minute, random_winter, storms_mm, Winter,
+}
 import ./season { Storm }
 
 // How much of a steady change of `mm` has happened after this many minutes.
@@ -242,113 +243,6 @@ test "snow that a guide stood in for is counted once, though an earlier measurem
   expect history.season.sensor.correction_mm == 0 and history.season.gauge.depth_mm == 1_360
 }
 
-// Has spikes, thaws and outages, and boards that overlap, tie and wait for the same depth.
-fn random_winter(seed: u32) -> Winter {
-  var rng = random.new(Int(seed)), minutes = 0, mm = [0, 100, 2_000][rng.below(3)]
-  var winter = Winter([])
-  while minutes < 96 * 60 {
-    mm = max(mm + [0, 0, 0, 12, 20, -20, 60, -60][rng.below(8)], 0)
-    if rng.below(3) > 0 {
-      reading = depth_at(minute(minutes), mm + [0, 0, 0, 0, 0, 100, -100][rng.below(7)])
-      winter.readings.push(Reading { ..reading, temperature_c: F64(rng.below(4) - 2) })
-    }
-
-    if rng.below(5) == 0 {
-      winter.measurements.push(by_hand(minute(minutes), mm + 25 * rng.below(3)))
-    }
-
-    for span in [1m, 1h, 2h, 12h, 24h] {
-      if rng.below(10) > 0 { continue }
-      (at, snow_mm) = (minute(minutes), [0, 1, 20, 60, 150][rng.below(5)])
-      winter.boards.push(Board { cleared_at: at - span, at, snow_mm })
-    }
-
-    minutes += [1, 60, 60, 60, 120, 121, 780][rng.below(7)]
-  }
-
-  winter
-}
-
-// When there was a believed depth, or a measurement that stood in for one.
-fn depth_times(screened: Screened, measurements: [Measurement]) -> List<Moment> {
-  stand_ins = measurements.filter(hand => {
-    if screened.held.any(it => it.at <= hand.at) { return false }
-    last = screened.kept.last_where(it => it.at <= hand.at) else return true
-    hand.at - last.at > 2h or screened.overtaken.any(at => last.at <= at <= hand.at)
-  })
-
-  (screened.kept.map(it => it.at) + stand_ins.map(it => it.at)).sorted()
-}
-
-// A slow model, from the words of NOTES.md. It's given the snow that the depths showed.
-test "each board adds just what the rules say, to the date and storm that they say" (seed: u32) {
-  winter = random_winter(seed)
-  history = winter.history(hour(96))
-  (falls, storms) = (history.season.falls.all, history.season.storms)
-  times = depth_times(history.screened, winter.measurements)
-  var added = List<Fall>(), waiting = 0
-  for board in winter.boards {
-    now = times.first_where(at => at >= board.at) else {
-      waiting += 1
-      continue
-    }
-
-    shown = falls.filter(fall => fall.board_at is none and fall.at <= now)
-    counted = shown.filter(fall => fall.at > board.cleared_at)
-      + added.filter(fall => fall.board_at is some(at) and at > board.cleared_at)
-    mm = board.snow_mm - counted.sum(fall => fall.mm)
-    if mm <= 0 { continue }
-
-    date = counted.map(fall => fall.at).filter(at => at > board.cleared_at).max()
-    if date is none {
-      storm =
-        storms.first_where(it => it.started_at < now <= it.last_snow_at) else panic("no storm")
-      if (shown + added).map(fall => fall.at).max() is some(last)
-          and board.cleared_at - last < 12h {
-        expect storm.started_at < last
-      } else {
-        expect storm.started_at == board.cleared_at
-      }
-    }
-
-    added.push(Fall { at: date else now, mm, board_at: board.at })
-  }
-
-  expect falls.filter(fall => fall.board_at is not none) == added
-  expect history.boards_waiting == waiting
-}
-
 test "no later report has less of a storm, whatever boards are read" (seed: u32) {
   expect_no_storm_to_shrink(random_winter(seed), List.filled_by(97, number => hour(number)))
-}
-
-test "boards end no outage, and confirm no held depth" (seed: u32) {
-  winter = random_winter(seed)
-  for number in 0..=96 by 8 {
-    boarded = winter.history(hour(number))
-    plain = Winter { ..winter, boards: [] }.history(hour(number))
-    expect boarded.screened == plain.screened
-    (corrections_mm, correction_mm) =
-      (boarded.season.corrections_mm, boarded.season.sensor.correction_mm)
-    if corrections_mm == plain.season.corrections_mm
-        and correction_mm == plain.season.sensor.correction_mm {
-      expect boarded.coverage.outages == plain.coverage.outages
-    }
-
-    // A board can change a hand correction, and so which depths are too far below zero.
-    var working = List<Sample>()
-    for index, sample in plain.screened.kept {
-      if sample.mm + corrections_mm[index] >= -30 { working.push(sample) }
-    }
-
-    working.append(plain.screened.held.filter(it => it.mm + max(correction_mm, 0) >= -30))
-    expect boarded.coverage.times == working.map(it => it.at)
-  }
-}
-
-test "a hand correction doesn't keep a small rise that a board has taken" {
-  plain = Winter(hourly(0, [100, 100, 100, 120]), [by_hand(hour(3), 170)])
-  boarded = Winter { ..plain, boards: [board(0, 3, 60)] }
-  expect plain.history().season.sensor.correction_mm == 70
-  expect boarded.history().season.sensor.correction_mm == 50
 }

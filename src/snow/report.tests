@@ -1,8 +1,8 @@
 import random
 import time
 import ./helpers {
-  after_calm, board, by_hand, complete, hour, hourly, snowfalls, spans, surface_depths, thicknesses,
-  Winter,
+  after_calm, board, by_hand, complete, hour, hourly, snowfalls, spans, storm_on, surface_depths,
+  thicknesses, Winter,
 }
 import ./reading { Wind }
 
@@ -227,115 +227,6 @@ test "measuring just what the sensor reads in that minute leaves no correction" 
   report = Winter(readings, [by_hand(hour(1), 1_025)]).report()
   expect report.depth_mm == 1_100 and report.hand_correction_mm == 0
   expect snowfalls(report) == [Snowfall { mm: 100, board_mm: 0, complete: true }]
-}
-
-// 200 mm falls in hours 1 to 10, and lies until hour 34.
-fn storm_on(base_mm: Int) -> List<Reading> {
-  after_calm(base_mm, List.filled_by(34, index => base_mm + 20 * min(index + 1, 10)))
-}
-
-test "a board adds what the sensor missed, at the storm's last snow" {
-  winter = Winter(storm_on(1_000), boards: [board(0, 24, 260)])
-  before = winter.report(hour(23))
-  expect snowfalls(before) == [complete(200, 0)] and before.boards_waiting == 0
-
-  report = winter.report(hour(24))
-  expect snowfalls(report) == [complete(260, 60)] and spans(report) == [(hour(0), hour(10))]
-  expect report.since_clear_spell?.snowfall == complete(260, 60)
-  expect report.last_72h.snowfall == complete(260, 60)
-  expect report.depth_mm == 1_200 and thicknesses(report) == [260, 940]
-  expect report.surfaces.map(surface => surface.depth_mm) == [260]
-  expect winter.report(hour(33)).last_24h.snowfall == complete(80, 60)
-  expect winter.report(hour(34)).last_24h.snowfall == complete(0, 0)
-}
-
-test "a board with no more than the sensor saw changes nothing" {
-  report = Winter(storm_on(1_000), boards: [board(0, 24, each(0, 150, 200))]).report(hour(24))
-  expect snowfalls(report) == [complete(200, 0)] and thicknesses(report) == [200, 1_000]
-  expect json.encode(report) == json.encode(Winter(storm_on(1_000)).report(hour(24)))
-}
-
-test "boards that overlap don't add the same snow twice" {
-  (storm_board_mm, snowfall) = each((260, complete(260, 60)), (240, complete(250, 50)))
-  boards = [board(0, 5, 130), board(5, 24, 120), board(0, 24, storm_board_mm)]
-  expect snowfalls(Winter(storm_on(1_000), boards: boards).report(hour(5))) == [complete(130, 30)]
-  expect snowfalls(Winter(storm_on(1_000), boards: boards).report(hour(24))) == [snowfall]
-}
-
-test "a board waits for the next depth to be believed, whose snow counts against it" {
-  readings = after_calm(1_000, [1_060, 1_120, 1_180, 1_240, 1_240, 1_240])
-  read = Board { cleared_at: hour(0), at: hour(1) + 55m, snow_mm: 150 }
-  for (number, snowfall, waiting) in [
-    (3, complete(60, 0), 1),
-    (4, complete(150, 30), 0),
-    (6, complete(270, 30), 0),
-  ] {
-    report = Winter(readings, boards: [read]).report(hour(number))
-    expect snowfalls(report) == [snowfall] and report.boards_waiting == waiting
-  }
-
-  expect thicknesses(Winter(readings, boards: [read]).report(hour(6))) == [270, 970]
-  expect snowfalls(Winter(readings, boards: [Board { ..read, snow_mm: 115 }]).report(hour(6)))
-    == [complete(240, 0)]
-}
-
-test "a board takes a rise that was too small to count, which isn't counted again" {
-  readings = after_calm(1_000, List.filled(7, 1_025) + List.filled(3, 1_065))
-  report = Winter(readings, boards: [board(0, 6, 40)]).report(hour(6))
-  expect snowfalls(report) == [complete(40, 40)] and spans(report) == [(hour(0), hour(6))]
-  expect report.depth_mm == 1_025 and thicknesses(report) == [40, 985]
-
-  later = Winter(readings, boards: [board(0, 6, 40)]).report(hour(10))
-  expect snowfalls(later) == [complete(80, 40)] and later.depth_mm == 1_065
-}
-
-test "in an outage, a board waits for the sensor or for a guide's measurement" {
-  readings = after_calm(1_000, List.filled(3, 1_250), first_hour: 30)
-  (boards, measured) = ([board(0, 24, 300)], [by_hand(hour(24), 1_250)])
-  waiting = Winter(readings, boards: boards).report(hour(24))
-  expect waiting.storms.is_empty() and waiting.boards_waiting == 1
-  expect waiting.depth_outages == [OutageView { from: hour(0), to: hour(24) }]
-  for report in [
-    Winter(readings, boards: boards).report(hour(32)),
-    Winter(readings, measured, boards).report(hour(24)),
-    Winter(readings, measured, boards).report(hour(32)),
-  ] {
-    expect snowfalls(report) == [Snowfall { mm: 300, board_mm: 50, complete: false }]
-    expect thicknesses(report) == [300, 950] and report.boards_waiting == 0
-  }
-}
-
-test "a board doesn't take effect at a measurement that only corrects the depth" {
-  readings = after_calm(1_000, List.filled(each(0, 1), 1_100))
-  report = Winter(readings, [by_hand(hour(2), 1_050)], [board(0, 2, 50)]).report(hour(2))
-  expect report.storms.is_empty() and report.boards_waiting == 1
-}
-
-test "a storm keeps a board's snow that the layers beneath have no room for" {
-  report = Winter(storm_on(100), boards: [board(0, 24, 300)]).report(hour(24))
-  expect snowfalls(report) == [complete(300, 100)] and thicknesses(report) == [240, 60]
-}
-
-test "boards make storms that the sensor never saw, which a clear spell divides" {
-  readings = after_calm(1_000, List.filled(72, 1_000))
-  boards = [board(0, 24, 50), board(24, 48, 20), board(60, 72, 30)]
-  first = Winter(readings, boards: boards).report(hour(48))
-  expect snowfalls(first) == [complete(70, 70)] and spans(first) == [(hour(0), hour(48))]
-  expect first.last_24h.snowfall == complete(20, 20)
-
-  second = Winter(readings, boards: boards).report(hour(72))
-  expect snowfalls(second) == [complete(30, 30), complete(70, 70)]
-  expect spans(second) == [(hour(60), hour(72)), (hour(0), hour(48))]
-  expect second.depth_mm == 1_000 and thicknesses(second) == [30, 40, 930]
-}
-
-test "snow that only an uncleared board shows goes to the storm before it, however long ago" {
-  readings = storm_on(1_000) + hourly(35, [1_220, 1_240])
-  expect snowfalls(Winter(readings).report(hour(36))) == [complete(40, 0), complete(200, 0)]
-
-  report = Winter(readings, boards: [board(0, 35, 220), board(0, 36, 240)]).report(hour(36))
-  expect snowfalls(report) == [complete(240, 40)] and spans(report) == [(hour(0), hour(10))]
-  expect report.last_24h.snowfall == complete(0, 0) and thicknesses(report) == [240, 1_000]
 }
 
 test "a rounded report has each length at a multiple of the step" {
@@ -591,17 +482,6 @@ test "a measurement corrects the sensor for two hours, and a minute later stands
   expect thicknesses(late) == [150, 950]
 }
 
-test "a board only keeps two storms apart if it was cleared 12 hours after the first" {
-  first = List.filled_by(39, index => 1_000 + 50 * min(index + 1, 6))
-  readings = after_calm(1_000, first + List.filled_by(10, index => 1_320 + 20 * index))
-  joined = Winter(readings, boards: [board(16, 40, 20)]).report(hour(49))
-  expect snowfalls(joined) == [complete(500, 20)] and spans(joined) == [(hour(0), hour(49))]
-
-  apart = Winter(readings, boards: [board(18, 40, 20)]).report(hour(49))
-  expect snowfalls(apart) == [complete(200, 20), complete(300, 0)]
-  expect spans(apart) == [(hour(18), hour(49)), (hour(0), hour(6))]
-}
-
 test "a mistyped measurement erases a surface until it's withdrawn, though a true one follows" {
   readings = two_storms() + hourly(49, List.filled(12, 1_400))
   mistyped = by_hand(hour(50), 140)
@@ -619,11 +499,4 @@ test "a sudden loss in the cold is settling, even if it's more than the top laye
   report = Winter(two_storms() + hourly(49, List.filled(6, 1_250))).report()
   expect thicknesses(report) == [62, 188, 1_000]
   expect snowfalls(report) == [complete(100, 0), complete(300, 0)]
-}
-
-test "snow that a frozen sensor only shows after a board has added it is counted twice" {
-  readings = after_calm(1_000, List.filled(12, 1_000) + List.filled(6, 1_200))
-  report = Winter(readings, boards: [board(0, 10, 200)]).report(hour(18))
-  expect snowfalls(report) == [complete(400, 200)] and spans(report) == [(hour(0), hour(13))]
-  expect thicknesses(report) == [400, 800]
 }

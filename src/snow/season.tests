@@ -1,5 +1,5 @@
 import random
-import ./helpers { board, hour, layers_mm, season_after, storms_mm }
+import ./helpers { hour, layers_mm, season_after, storms_mm }
 
 test "snow that was there at the first reading is a base, and not a storm" {
   season = season_after([800, 800])
@@ -258,72 +258,4 @@ test "a guide who finds more than the sensor's first snow has found old snow und
   season.correct(hour(0) + 55m, 155)
   season.read_sensor(hour(1), ground_mm + 60, false)
   expect storms_mm(season) == [60] and layers_mm(season.stack) == [60, 100]
-}
-
-test "a board takes no more of a small rise than it adds, and the rest is counted later" {
-  var season = season_after([1_000, 1_025])
-  season.read_board(board(0, 1, 10), 1_025)
-  expect storms_mm(season) == [10] and layers_mm(season.stack) == [10, 1_000]
-
-  season.read_sensor(hour(2), 1_040, false)
-  expect storms_mm(season) == [10]
-  season.read_sensor(hour(3), 1_041, false)
-  expect storms_mm(season) == [41] and layers_mm(season.stack) == [41, 1_000]
-}
-
-test "a rise that a board took isn't counted again after a dip" {
-  var season = season_after([1_000, 1_025])
-  season.read_board(board(0, 1, 25), 1_025)
-  season.read_sensor(hour(2), 1_000, false)
-  season.read_sensor(hour(3), 1_035, false)
-  expect storms_mm(season) == [35] and season.gauge.depth_mm == 1_035
-}
-
-test "noise after a board is never snow" (noise: List<u8>) {
-  var season = season_after([1_000, 1_005])
-  season.read_board(board(0, 1, 5), 1_005)
-  for index, mm in noise {
-    season.read_sensor(hour(2 + index), 1_000 + Int(mm) % 31, false)
-  }
-
-  expect storms_mm(season) == [5]
-}
-
-test "a rise that a board gave to one storm doesn't join it to the next" {
-  var season = season_after([1_000, 1_200, 1_150] + List.filled(11, 1_170))
-  season.read_board(board(0, 13, 220), 1_170)
-  season.read_sensor(hour(14), 1_270, false)
-  expect storms_mm(season) == [220, 100] and season.storms[1].started_at == hour(13)
-}
-
-test "a dip that comes back doesn't join two storms after a board has taken a rise either" {
-  var season = season_after([1_000, 1_100, 1_100, 1_100, 1_080, 1_100])
-  season.read_board(board(0, 5, each(105, 150)), 1_100)
-  for index, mm in [1_080] + List.filled(8, 1_100) + [1_200] {
-    season.read_sensor(hour(6 + index), mm, false)
-  }
-
-  expect season.storms.size == 2 and season.storms[1].started_at == hour(14)
-  expect season.storms[1].snowfall_mm == 100
-}
-
-test "a board makes its storm's layer again if that had melted away" {
-  var season = season_after([800, 900, 790], is_thawing: true)
-  season.read_board(board(0, 2, 120), 790)
-  expect storms_mm(season) == [120] and layers_mm(season.stack) == [20, 770]
-}
-
-test "on bare ground, a board's snowfall has no layer" {
-  var season = season_after([0, 0])
-  season.read_board(board(0, 1, 1), 0)
-  expect storms_mm(season) == [1] and season.stack.layers.is_empty()
-}
-
-test "revising a measurement doesn't undo a board that came after it" {
-  var season = season_after([1_000])
-  season.correct(hour(0) + 10m, 1_000)
-  season.stand_in(hour(1), 1_000, false)
-  season.read_board(board(0, 1, 50), 1_000)
-  season.read_sensor(hour(2), 1_000, false)
-  expect storms_mm(season) == [50] and layers_mm(season.stack) == [50, 950]
 }
