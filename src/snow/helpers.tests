@@ -104,6 +104,15 @@ pub fn random_winter(seed: u32) -> Winter {
   winter
 }
 
+// Storms of 300 and 100 mm, which lie until hour 48.
+pub fn two_storms() -> List<Reading> {
+  first = List.filled_by(30, index => 1_000 + 25 * min(index + 1, 12))
+  after_calm(1_000, first + [1_350] + List.filled(17, 1_400))
+}
+
+// A season's first readings, which begin at hour 2 in falling snow.
+pub fn first_readings() -> List<Reading> { hourly(2, [1_100, 1_150] + List.filled(97, 1_200)) }
+
 // A season that has been given a depth each hour from hour 0, with no screening or averaging.
 pub fn season_after(depths: [Int], is_thawing: Bool = false) -> Season {
   var season = Season()

@@ -223,14 +223,6 @@ test "snow that a guide measures early in an outage is new snow, and isn't in th
   expect storms_mm(history.season) == [150] and history.season.gauge.depth_mm == 1_150
 }
 
-test "a measurement is compared with the averaged depths, once the later one is believed" {
-  readings = hourly(0, [1_000, 1_000, 1_000])
-    + [130, 190, 250].map(number => depth_at(minute(number), 1_060))
-  (number, correction_mm) = each((249, 15), (250, 0))
-  history = Winter(readings, [by_hand(minute(125), 1_015)]).history(minute(number))
-  expect history.season.sensor.correction_mm == correction_mm
-}
-
 // The jump at minute 150 is thrown out, but the next is believed within two hours of the last
 // depth.
 test "snow that a guide stood in for is counted once, though an earlier measurement is revised" {

@@ -1,8 +1,8 @@
 import random
 import time
 import ./helpers {
-  after_calm, board, by_hand, complete, hour, hourly, snowfalls, spans, storm_on, surface_depths,
-  thicknesses, Winter,
+  after_calm, board, by_hand, complete, first_readings, hour, hourly, snowfalls, spans, storm_on,
+  surface_depths, thicknesses, two_storms, Winter,
 }
 import ./reading { Wind }
 
@@ -213,22 +213,6 @@ test "over two hours far below zero make a total incomplete at once" (seed: u32)
   }
 }
 
-test "a measurement in falling snow is compared with the sensor at its own minute" {
-  readings = after_calm(1_000, [1_060, 1_120, 1_180, 1_240, 1_240, 1_240])
-  (measured_mm, correction_mm) = each((1_115, 0), (1_215, 100))
-  report = Winter(readings, [by_hand(hour(1) + 55m, measured_mm)]).report()
-  expect report.depth_mm == 1_240 + correction_mm and report.hand_correction_mm == correction_mm
-  expect thicknesses(report) == [240, 1_000 + correction_mm]
-  expect snowfalls(report) == [Snowfall { mm: 240, board_mm: 0, complete: true }]
-}
-
-test "measuring just what the sensor reads in that minute leaves no correction" {
-  readings = after_calm(1_000, [1_025, 1_050, 1_075, 1_100])
-  report = Winter(readings, [by_hand(hour(1), 1_025)]).report()
-  expect report.depth_mm == 1_100 and report.hand_correction_mm == 0
-  expect snowfalls(report) == [Snowfall { mm: 100, board_mm: 0, complete: true }]
-}
-
 test "a rounded report has each length at a multiple of the step" {
   exact = Winter(after_calm(1_002, [1_022, 1_042, 1_062] + List.filled(5, 1_079))).report()
   (step, snow_mm, depth_mm) =
@@ -341,19 +325,6 @@ test "rounding changes only lengths, each by less than a step, and the layers st
   }
 }
 
-// 300 mm falls in hours 1 to 6. Hour 18 is missing, and hour 19 is 1 mm high.
-fn storm_then_noise() -> List<Reading> {
-  after_calm(1_000, List.filled_by(17, index => 1_000 + 50 * min(index + 1, 6)))
-    + hourly(19, [1_301] + List.filled(5, 1_300))
-}
-
-test "measuring what the sensor reads doesn't make a storm of 1 mm of noise" {
-  report = Winter(storm_then_noise(), [by_hand(hour(18) + 30m, 1_300)]).report()
-  expect snowfalls(report) == [complete(300, 0)] and spans(report) == [(hour(0), hour(6))]
-  expect report.since_clear_spell?.snowfall == complete(300, 0) and surface_depths(report) == [300]
-  expect json.encode(report) == json.encode(Winter(storm_then_noise()).report())
-}
-
 // 100 mm falls in hours 1 and 2, and these depths follow from hour 3.
 fn after_storm(depths: [Int]) -> Report {
   Winter(after_calm(1_000, [1_050, 1_100] + depths)).report()
@@ -392,12 +363,6 @@ test "a dip that came back neither joins two storms, nor is counted with the sec
   expect thicknesses(report) == [100, 100, 1_000]
 }
 
-// Storms of 300 and 100 mm, which lie until hour 48.
-fn two_storms() -> List<Reading> {
-  first = List.filled_by(30, index => 1_000 + 25 * min(index + 1, 12))
-  after_calm(1_000, first + [1_350] + List.filled(17, 1_400))
-}
-
 test "a loss in an outage goes by most of its temperatures, and not by the last" {
   (outage_c, return_c, layers, surfaces) =
     each((-10.0, 0.5, [72, 218, 1_000], [72, 290]), (8.0, -1.0, [290, 1_000], [290]))
@@ -418,25 +383,6 @@ test "a loss in a silence only melts if it was above freezing at both ends" {
     == layers[..]
 }
 
-test "a sensor whose zero is low keeps that much of its correction under thin snow" {
-  storm = List.filled_by(10, index => -300 + 34 * (index + 1))
-  readings = after_calm(-300, storm + List.filled_by(19, index => 39 - index))
-  measurements = [by_hand(hour(-10), 0), by_hand(hour(12), 438)]
-  report = Winter(readings, measurements[..each(1, 2)]).report()
-  expect report.depth_mm == 321 and report.hand_correction_mm == 300
-
-  // The sensor counted as out until it was measured, which was within 12 hours of the storm.
-  expect snowfalls(report) == [Snowfall { mm: 340, board_mm: 0, complete: false }]
-}
-
-test "a correction still ends under thin snow if the sensor wasn't below zero" {
-  readings = after_calm(100, List.filled_by(15, index => 95 - 5 * index))
-  report = Winter(readings, [by_hand(hour(-10), 300)]).report()
-  expect report.depth_mm == 25 and report.hand_correction_mm == 0
-}
-
-fn first_readings() -> List<Reading> { hourly(2, [1_100, 1_150] + List.filled(97, 1_200)) }
-
 test "a measurement just before a season's first reading stands in for the sensor" {
   report = Winter(first_readings(), [by_hand(hour(0), 1_000)]).report()
   expect report.depth_mm == 1_200 and report.hand_correction_mm == 0
@@ -444,11 +390,6 @@ test "a measurement just before a season's first reading stands in for the senso
   expect spans(report) == [(hour(0), hour(4))]
   expect report.surfaces
     == [Surface { buried_by_storm: 1, buried_at: hour(0), depth_mm: 200, complete: false }]
-}
-
-test "a measurement in the minute of a season's first reading corrects the sensor" {
-  report = Winter(first_readings(), [by_hand(hour(2), 1_000)]).report()
-  expect report.depth_mm == 1_100 and report.hand_correction_mm == -100
 }
 
 test "a small rise that stays joins two storms, if it's enough to be a sign of snow" {
@@ -480,19 +421,6 @@ test "a measurement corrects the sensor for two hours, and a minute later stands
   expect late.hand_correction_mm == 0 and late.boards_waiting == 0
   expect snowfalls(late) == [Snowfall { mm: 150, board_mm: 50, complete: false }]
   expect thicknesses(late) == [150, 950]
-}
-
-test "a mistyped measurement erases a surface until it's withdrawn, though a true one follows" {
-  readings = two_storms() + hourly(49, List.filled(12, 1_400))
-  mistyped = by_hand(hour(50), 140)
-  retaken = by_hand(hour(53), 1_400)
-  standing = Winter(readings, [mistyped, retaken]).report()
-  withdrawn = Winter(readings, [retaken]).report()
-  expect thicknesses(standing) == [100, 1_300] and thicknesses(withdrawn) == [100, 300, 1_000]
-  for report in [standing, withdrawn] {
-    expect snowfalls(report) == [complete(100, 0), complete(300, 0)]
-    expect report.hand_correction_mm == 0
-  }
 }
 
 test "a sudden loss in the cold is settling, even if it's more than the top layer had" {
