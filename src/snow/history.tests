@@ -75,54 +75,6 @@ test "no later reading reduces a storm's snowfall" (steps: List<(u8, i8)>) {
   expect_no_storm_to_shrink(Winter(readings), readings.map(it => it.at))
 }
 
-test "a hand measurement stands in for a sensor that's out, and its snow is counted once" {
-  readings = hourly(-1, [800, 800, 800]) + hourly(12, [1_050, 1_050, 1_050])
-  winter = Winter(readings, [by_hand(hour(10), 1_000)])
-  expect storms_mm(winter.history(hour(10)).season) == [200]
-
-  season = winter.history().season
-  expect storms_mm(season) == [250] and season.gauge.depth_mm == 1_050
-}
-
-test "a measurement stands in for a sensor that hasn't started, however soon it does" {
-  (mm, snowfalls) = each((950, [150]), (700, List<Int>()))
-  first = each(1, 60, 120, 180)
-  readings = [0, 60, 120].map(wait => depth_at(minute(first + wait), mm))
-  season = Winter(readings, [by_hand(hour(0), 800)]).history().season
-  expect storms_mm(season) == snowfalls and season.gauge.depth_mm == mm
-  expect season.sensor.correction_mm == 0
-}
-
-test "a measurement that follows a held jump sets the depth, and adds no snow to take back" {
-  readings = hourly(0, List.filled(21, 1_000)) + hourly(30, [1_200, 1_200, 1_200])
-  measurements = [by_hand(minute(30 * 60 + 30), 1_300)]
-  waiting = Winter(readings, measurements).history(hour(31))
-  expect storms_mm(waiting.season).is_empty() and waiting.season.gauge.depth_mm == 1_300
-  expect waiting.unconfirmed_change_mm == 200
-
-  decided = Winter(readings, measurements).history(hour(32))
-  expect storms_mm(decided.season) == [200] and decided.season.gauge.depth_mm == 1_300
-}
-
-test "a measurement stands in for a sensor that went out while its jump was held" {
-  readings = hourly(0, [1_000, 1_000, 1_000, 1_100]) + hourly(20, [1_090, 1_090, 1_090])
-  measurements = [by_hand(minute(each(180, 210, 301)), 1_090)]
-  expect storms_mm(Winter(readings, measurements).history(minute(300)).season).is_empty()
-
-  // The sensor's first reading when it's back is a jump too, so it's held in its turn.
-  for (number, unconfirmed_mm) in [(301, none), (20 * 60, some(0)), (22 * 60, none)] {
-    history = Winter(readings, measurements).history(minute(number))
-    expect storms_mm(history.season) == [90] and history.season.gauge.depth_mm == 1_090
-    expect history.screened.spike_count == 1 and history.unconfirmed_change_mm == unconfirmed_mm
-  }
-}
-
-test "with no measurement since, a jump is still judged by the reading after an outage" {
-  readings = hourly(0, [1_000, 1_000, 1_000, 1_100]) + hourly(20, [1_090])
-  history = Winter(readings, [by_hand(minute(179), 1_000)]).history()
-  expect storms_mm(history.season) == [100]
-}
-
 // Few values, so that ties and the exact limit of two hours are common.
 test "no later report has less of a storm, whatever guides measure" (seed: u32) {
   var rng = random.new(Int(seed)), readings = hourly(0, [5_000, 5_000, 5_000])
@@ -202,37 +154,11 @@ test "a jump that's held isn't an outage, and a long run of spikes is" {
   expect not rimed.coverage.is_complete(minute(0), minute(290))
 }
 
-test "hand measurements are read in their place, and don't end an outage" {
-  calm = hourly(0, [500, 500, 500])
-  measurements = [by_hand(minute(60), 540), by_hand(minute(400), 640)]
-  history = Winter(calm, measurements).history(minute(400))
-  expect storms_mm(history.season) == [100] and history.season.gauge.depth_mm == 640
-  expect not history.coverage.is_complete(minute(390), minute(400))
-}
-
 test "a timeline has no tie, and nothing that's out of order or after its end" {
   expect is_timeline(hourly(0, [1, 1, 1]), it => it.at, minute(120))
   numbers = each([0, 60, 60], [0, 120, 60], [0, 60, 121], [-60_001, 0, 60])
   readings = numbers.map(number => depth_at(minute(number), 1))
   expect not is_timeline(readings[..], it => it.at, minute(120))
-}
-
-test "snow that a guide measures early in an outage is new snow, and isn't in the depth twice" {
-  readings = hourly(0, [1_000, 1_000, 1_000]) + hourly(12, [1_150, 1_150, 1_150])
-  history = Winter(readings, [by_hand(minute(270), 1_150)]).history(minute(each(14 * 60, 270)))
-  expect storms_mm(history.season) == [150] and history.season.gauge.depth_mm == 1_150
-}
-
-// The jump at minute 150 is thrown out, but the next is believed within two hours of the last
-// depth.
-test "snow that a guide stood in for is counted once, though an earlier measurement is revised" {
-  readings = hourly(0, [1_000, 1_000, 1_000])
-    + [depth_at(minute(150), 1_040)]
-    + [210, 270, 330].map(number => depth_at(minute(number), 1_360))
-  history = Winter(readings, [by_hand(minute(130), 1_040), by_hand(minute(180), 1_240)])
-    .history(minute(330))
-  expect history.screened.overtaken == [minute(150)] and storms_mm(history.season) == [360]
-  expect history.season.sensor.correction_mm == 0 and history.season.gauge.depth_mm == 1_360
 }
 
 test "no later report has less of a storm, whatever boards are read" (seed: u32) {

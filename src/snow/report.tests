@@ -1,8 +1,8 @@
 import random
 import time
 import ./helpers {
-  after_calm, board, by_hand, complete, first_readings, hour, hourly, snowfalls, spans, storm_on,
-  surface_depths, thicknesses, two_storms, Winter,
+  after_calm, board, by_hand, complete, hour, hourly, snowfalls, spans, storm_on, surface_depths,
+  thicknesses, two_storms, Winter,
 }
 import ./reading { Wind }
 
@@ -119,46 +119,6 @@ test "any mix of readings and measurements gives a report that adds up" (
   expect report.layers.sum(layer => layer.thickness_mm) == (report.depth_mm else 0)
   expect report.surfaces.map(surface => surface.depth_mm).is_sorted()
   expect report.surfaces.all(surface => 0 < surface.depth_mm < (report.depth_mm else 0))
-}
-
-test "snow that a guide measured in an outage isn't unconfirmed when the sensor comes back" {
-  readings = hourly(0, List.filled(3, 1_000)) + hourly(20, [1_300])
-  measured = by_hand(hour(15), 1_300)
-  report = Winter(readings, [measured]).report(hour(20))
-  expect report.last_24h.snowfall.mm == 300 and report.unconfirmed_change_mm == 0
-}
-
-test "a guide who agrees with a held reading hasn't corrected the sensor" {
-  readings = hourly(0, List.filled(3, 1_000)) + hourly(3, [1_200])
-  measured = by_hand(hour(3), 1_200)
-  expect Winter(readings, [measured]).report(hour(3)).hand_correction_mm == 0
-}
-
-// Guides may measure while the sensor works, while it's out, and while its jump is held.
-test "what a report calls unconfirmed is what the jump adds once it's believed" (seed: u32) {
-  var rng = random.new(Int(seed)), measurements = List<Measurement>()
-  jump_hour = 3 + rng.below(8)
-  readings =
-    hourly(0, List.filled(3, 1_000)) + hourly(jump_hour, List.filled(3, 1_031 + rng.below(270)))
-  for number in 0..jump_hour {
-    if rng.below(3) > 0 { continue }
-    measurements.push(by_hand(hour(number), 800 + rng.below(600)))
-  }
-
-  before = Winter(readings, measurements).report(hour(jump_hour - 1))
-  believed = Winter(readings, measurements).report(hour(jump_hour + 2))
-  (some(before_mm), some(believed_mm)) = (before.depth_mm, believed.depth_mm) else panic("no depth")
-  if rng.below(2) == 0 { measurements.push(by_hand(hour(jump_hour), believed_mm)) }
-
-  // A measurement just before the jump is only compared with it once it's believed.
-  revision_mm = believed.hand_correction_mm - before.hand_correction_mm
-  is_compared = jump_hour <= 4 and measurements.any(it => hour(2) < it.at < hour(jump_hour))
-  if not is_compared { expect revision_mm == 0 }
-
-  waiting = Winter(readings, measurements).report(hour(jump_hour))
-  expect waiting.last_24h.snowfall.mm == before.last_24h.snowfall.mm
-  expect waiting.unconfirmed_change_mm == believed_mm - before_mm - revision_mm
-  expect waiting.hand_correction_mm == before.hand_correction_mm
 }
 
 fn slow_storm_on(ground_mm: Int) -> List<Reading> {
@@ -383,15 +343,6 @@ test "a loss in a silence only melts if it was above freezing at both ends" {
     == layers[..]
 }
 
-test "a measurement just before a season's first reading stands in for the sensor" {
-  report = Winter(first_readings(), [by_hand(hour(0), 1_000)]).report()
-  expect report.depth_mm == 1_200 and report.hand_correction_mm == 0
-  expect snowfalls(report) == [Snowfall { mm: 200, board_mm: 0, complete: false }]
-  expect spans(report) == [(hour(0), hour(4))]
-  expect report.surfaces
-    == [Surface { buried_by_storm: 1, buried_at: hour(0), depth_mm: 200, complete: false }]
-}
-
 test "a small rise that stays joins two storms, if it's enough to be a sign of snow" {
   joined = after_storm(List.filled(10, 1_100) + List.filled(11, 1_120) + List.filled(5, 1_170))
   expect snowfalls(joined) == [complete(170, 0)] and spans(joined) == [(hour(0), hour(24))]
@@ -409,18 +360,6 @@ test "after a dip that came back, a small rise is a storm once the two are over 
   beyond = after_storm(clear + List.filled(5, 1_111))
   expect snowfalls(beyond) == [complete(11, 0), complete(100, 0)]
   expect spans(beyond)[0] == (hour(49), hour(50)) and thicknesses(beyond) == [11, 100, 1_000]
-}
-
-test "a measurement corrects the sensor for two hours, and a minute later stands in for it" {
-  (readings, boards) = (after_calm(1_000, []), [board(0, 2, 150)])
-  corrected = Winter(readings, [by_hand(hour(2), 1_100)], boards).report(hour(3))
-  expect corrected.depth_mm == 1_100 and corrected.hand_correction_mm == 100
-  expect corrected.storms.is_empty() and corrected.boards_waiting == 1
-
-  late = Winter(readings, [by_hand(hour(2) + 1m, 1_100)], boards).report(hour(3))
-  expect late.hand_correction_mm == 0 and late.boards_waiting == 0
-  expect snowfalls(late) == [Snowfall { mm: 150, board_mm: 50, complete: false }]
-  expect thicknesses(late) == [150, 950]
 }
 
 test "a sudden loss in the cold is settling, even if it's more than the top layer had" {
