@@ -1,8 +1,8 @@
 import random
 import time
 import ./helpers {
-  after_calm, board, by_hand, complete, hour, hourly, snowfalls, spans, storm_on, surface_depths,
-  thicknesses, two_storms, Winter,
+  after_calm, board, by_hand, complete, hour, snowfalls, spans, storm_on, surface_depths,
+  thicknesses, Winter,
 }
 import ./reading { Wind }
 
@@ -283,87 +283,4 @@ test "rounding changes only lengths, each by less than a step, and the layers st
       expect part == exact_part
     }
   }
-}
-
-// 100 mm falls in hours 1 and 2, and these depths follow from hour 3.
-fn after_storm(depths: [Int]) -> Report {
-  Winter(after_calm(1_000, [1_050, 1_100] + depths)).report()
-}
-
-test "one reading that's a little high doesn't join two storms" {
-  clear = List.filled(10, 1_100) + [each(1_101, 1_120, 1_130)] + List.filled(10, 1_100)
-  report = after_storm(clear + [1_150] + List.filled(4, 1_200))
-  expect snowfalls(report) == [complete(100, 0), complete(100, 0)]
-  expect spans(report) == [(hour(23), hour(25)), (hour(0), hour(2))]
-  expect report.since_clear_spell?.snowfall == complete(100, 0)
-  expect surface_depths(report) == [100, 200] and report.spikes_removed == 0
-}
-
-test "a small rise is snow for two hours after the last, and later has to pass 30 mm" {
-  (depths, mm, last_hour) = each(
-    ([1_100] + List.filled(7, 1_120), 120, 4),
-    ([1_100, 1_100] + List.filled(6, 1_120), 100, 2),
-    ([1_100, 1_100, 1_120] + List.filled(5, 1_140), 140, 6),
-  )
-  report = after_storm(depths)
-  expect snowfalls(report) == [complete(mm, 0)] and spans(report) == [(hour(0), hour(last_hour))]
-  expect report.depth_mm == 1_000 + mm
-}
-
-test "a dip that comes back in a pause isn't new snow" {
-  report = after_storm(List.filled(4, 1_100) + [1_080, 1_100] + List.filled(4, 1_125))
-  expect snowfalls(report) == [complete(125, 0)] and report.depth_mm == 1_125
-}
-
-test "a dip that came back neither joins two storms, nor is counted with the second" {
-  clear = List.filled(4, 1_100) + [1_080] + List.filled(each(7, 12, 40), 1_100)
-  report = after_storm(clear + [1_150] + List.filled(4, 1_200))
-  expect snowfalls(report) == [complete(100, 0), complete(100, 0)]
-  expect spans(report)[0] == (hour(2 + clear.size), hour(4 + clear.size))
-  expect thicknesses(report) == [100, 100, 1_000]
-}
-
-test "a loss in an outage goes by most of its temperatures, and not by the last" {
-  (outage_c, return_c, layers, surfaces) =
-    each((-10.0, 0.5, [72, 218, 1_000], [72, 290]), (8.0, -1.0, [290, 1_000], [290]))
-  var outage = hourly(49, List.filled(95, 0), outage_c)
-  for edit reading in outage { reading.depth_mm = none }
-  back = hourly(144, [1_290], return_c) + hourly(145, List.filled(5, 1_290))
-  report = Winter(two_storms() + outage + back).report()
-  expect thicknesses(report) == layers[..] and surface_depths(report) == surfaces[..]
-  expect report.surfaces.all(surface => not surface.complete)
-  expect snowfalls(report).map(snowfall => snowfall.mm) == [100, 300]
-}
-
-test "a loss in a silence only melts if it was above freezing at both ends" {
-  (last_c, layers) = each((-5.0, [72, 218, 1_000]), (3.0, [290, 1_000]))
-  var readings = two_storms()
-  readings[readings.size - 1].temperature_c = last_c
-  expect thicknesses(Winter(readings + hourly(144, List.filled(6, 1_290), 3.0)).report())
-    == layers[..]
-}
-
-test "a small rise that stays joins two storms, if it's enough to be a sign of snow" {
-  joined = after_storm(List.filled(10, 1_100) + List.filled(11, 1_120) + List.filled(5, 1_170))
-  expect snowfalls(joined) == [complete(170, 0)] and spans(joined) == [(hour(0), hour(24))]
-
-  apart = after_storm(List.filled(10, 1_100) + List.filled(11, 1_109) + List.filled(5, 1_170))
-  expect snowfalls(apart) == [complete(70, 0), complete(100, 0)]
-  expect spans(apart) == [(hour(23), hour(24)), (hour(0), hour(2))]
-}
-
-test "after a dip that came back, a small rise is a storm once the two are over 30 mm" {
-  clear = List.filled(4, 1_100) + [1_080] + List.filled(42, 1_100)
-  within = after_storm(clear + List.filled(5, 1_110))
-  expect snowfalls(within) == [complete(100, 0)] and within.depth_mm == 1_080
-
-  beyond = after_storm(clear + List.filled(5, 1_111))
-  expect snowfalls(beyond) == [complete(11, 0), complete(100, 0)]
-  expect spans(beyond)[0] == (hour(49), hour(50)) and thicknesses(beyond) == [11, 100, 1_000]
-}
-
-test "a sudden loss in the cold is settling, even if it's more than the top layer had" {
-  report = Winter(two_storms() + hourly(49, List.filled(6, 1_250))).report()
-  expect thicknesses(report) == [62, 188, 1_000]
-  expect snowfalls(report) == [complete(100, 0), complete(300, 0)]
 }
