@@ -1,7 +1,7 @@
 // What the tests in this folder share.
 import random
 import ./history { History, replay }
-import ./reading { Board, Measurement, Reading }
+import ./reading { Board, Measurement, Reading, Wind }
 import ./report { Report, report_at, Snowfall }
 import ./season { Season }
 import ./stack { Stack }
@@ -112,6 +112,22 @@ pub fn two_storms() -> List<Reading> {
 
 // A season's first readings, which begin at hour 2 in falling snow.
 pub fn first_readings() -> List<Reading> { hourly(2, [1_100, 1_150] + List.filled(97, 1_200)) }
+
+// A base of 1,000 mm gets 200 in hours 24 to 28, which settles to 150, and 100 in hours 80 to 82.
+pub fn sample_depth(number: Int) -> Int {
+  1_000
+    + (number - 24).clamp(0, 4) * 50
+    - (number - 30).clamp(0, 10) * 5
+    + (number - 80).clamp(0, 2) * 50
+}
+
+// The wind is strong from the southwest in hours 80 to 86.
+pub fn sample_readings() -> List<Reading> {
+  List.filled_by(101, number => {
+    wind = Wind { speed_kmh: if 80 < number <= 86 { 45.0 } else { 5.0 }, from_degrees: 220.0 }
+    Reading { at: hour(number), depth_mm: sample_depth(number), temperature_c: -8.0, wind }
+  })
+}
 
 // A season that has been given a depth each hour from hour 0, with no screening or averaging.
 pub fn season_after(depths: [Int], is_thawing: Bool = false) -> Season {

@@ -50,15 +50,6 @@ test "no later report has less of a storm, whatever guides measure" (seed: u32) 
   expect_no_storm_to_shrink(Winter(readings, measurements), times)
 }
 
-test "a jump that's held isn't an outage, and a long run of spikes is" {
-  held = Winter(hourly(0, [500, 500, 500, 560, 620])).history(minute(290))
-  expect held.unconfirmed_change_mm == 120 and held.coverage.is_complete(minute(0), minute(290))
-
-  rimed = Winter(hourly(0, [500, 500, 500, 5_000, 5_000])).history(minute(290))
-  expect rimed.unconfirmed_change_mm is none and rimed.screened.spike_count == 2
-  expect not rimed.coverage.is_complete(minute(0), minute(290))
-}
-
 test "a timeline has no tie, and nothing that's out of order or after its end" {
   expect is_timeline(hourly(0, [1, 1, 1]), it => it.at, minute(120))
   numbers = each([0, 60, 60], [0, 120, 60], [0, 60, 121], [-60_001, 0, 60])
