@@ -1,3 +1,4 @@
+// Rule 2: newer data never takes snow from a storm.
 import random
 import ./helpers { by_hand, depth_at, hour, hourly, minute, random_winter, Winter }
 import ./season { Storm }
