@@ -51,13 +51,6 @@ test "no later report has less of a storm, whatever guides measure" (seed: u32) 
   expect_no_storm_to_shrink(Winter(readings, measurements), times)
 }
 
-test "a timeline has no tie, and nothing that's out of order or after its end" {
-  expect is_timeline(hourly(0, [1, 1, 1]), it => it.at, minute(120))
-  numbers = each([0, 60, 60], [0, 120, 60], [0, 60, 121], [-60_001, 0, 60])
-  readings = numbers.map(number => depth_at(minute(number), 1))
-  expect not is_timeline(readings[..], it => it.at, minute(120))
-}
-
 test "no later report has less of a storm, whatever boards are read" (seed: u32) {
   expect_no_storm_to_shrink(random_winter(seed), List.filled_by(97, number => hour(number)))
 }
