@@ -21,12 +21,15 @@ const confirm_time = 2h
 const max_wait = 6h
 
 // Snow can't come or go faster than this, however long the sensor says so.
-const max_step_mm = 100
+const max_sudden_mm = 100
 const max_mm_per_hour = 200
 
 // Nor can it keep that up for long, as it would have to through an outage.
 const max_burst_mm = 1_000
 const max_lasting_mm_per_hour = 40
+
+// A sensor that's stuck may still move by this much from one reading to the next.
+const max_wobble_mm = 100
 
 // A sensor that stays at an impossible depth for this long has probably been moved.
 const max_stuck_time = 48h
@@ -162,7 +165,7 @@ data Fault { since: Moment, latest: Sample }
 data Faults { all: List<Fault> = [] }
 
 fn Faults.add(edit self, sample: Sample) {
-  known = @all.find_where(fault => is_in_step(fault.latest, sample))
+  known = @all.find_where(fault => is_within_wobble(fault.latest, sample))
   since = if known is some(place) { @all.remove(place).since } else { sample.at }
   @all.push(Fault { since, latest: sample })
 }
@@ -171,29 +174,33 @@ fn Faults.add(edit self, sample: Sample) {
 // count, since real snow may reach the same depth.
 fn Faults.has_stuck_at(self, sample: Sample) -> Bool {
   @all.any(
-    fault => fault.latest.at - fault.since >= confirm_time and is_in_step(fault.latest, sample)
+    fault => fault.latest.at - fault.since >= confirm_time
+      and is_within_wobble(fault.latest, sample)
   )
 }
 
 fn may_be_stuck(last: Sample, sample: Sample) -> Bool {
-  not is_in_step(last, sample) and sample.at - last.at < max_stuck_time
+  not is_within_wobble(last, sample) and sample.at - last.at < max_stuck_time
+}
+
+fn is_stuck_again(last: Sample?, sample: Sample, faults: Faults) -> Bool {
+  last is some(before) and may_be_stuck(before, sample) and faults.has_stuck_at(sample)
 }
 
 fn is_impossible(last: Sample, sample: Sample, faults: Faults) -> Bool {
-  has_stayed = faults.all.last() is some(fault) and is_in_step(fault.latest, sample)
+  has_stayed = faults.all.last() is some(fault) and is_within_wobble(fault.latest, sample)
   (may_be_stuck(last, sample) and (has_stayed or faults.has_stuck_at(sample)))
     or distance(last, sample) > max_change_in(sample.at - last.at)
 }
 
 fn max_change_in(time: Duration) -> Int {
   min(
-    max_step_mm + change_in(time, max_mm_per_hour),
+    max_sudden_mm + change_in(time, max_mm_per_hour),
     max_burst_mm + change_in(time, max_lasting_mm_per_hour),
   )
 }
 
-// A jump is a spike if the depth comes back, or if the next reading or most of those after it
-// disagree.
+// A small change is believed at once, unless it follows a spike, and a jump is put to a vote.
 fn judge(
   evidence: Evidence,
   place: Size,
@@ -206,37 +213,49 @@ fn judge(
     is_borne_out(last, evidence.samples[place], evidence.samples.get(place + 1))
   }
 
+  if follows_spike and doubt_drop(evidence, place, last, faults) is some(verdict) { return verdict }
+  if is_near(last, evidence.samples[place]) { :real } else { vote(evidence, place, last, faults) }
+}
+
+// In heavy snow, a downward spike can pass for the depth coming back. If it were believed, the
+// storm would be measured from too low, or the real depth would seem impossible. So a small dip
+// after a spike waits for the next reading, and so does a drop that ends a rise. Returns none if
+// this reading is neither, or if the next one clears it.
+fn doubt_drop(evidence: Evidence, place: Size, last: Sample?, faults: Faults) -> Verdict? {
   sample = evidence.samples[place]
+  is_dip = is_near(last, sample) and last is some(previous) and sample.mm < previous.mm
+  top = top_of_rise(evidence.samples, place, last, faults)
+  if not is_dip and top is none { return none }
 
-  // In heavy snow, a downward spike can pass for the depth coming back. If it were believed, the
-  // storm would be measured from too low, or the real depth would seem impossible. So a dip after a
-  // spike waits for the next reading, and so does a drop that ends a rise.
-  is_small = is_near(last, sample)
-  is_dip = follows_spike and last is some(previous) and sample.mm < previous.mm
-  top = if follows_spike { top_of_rise(evidence.samples, place, last, faults) } else { none }
-  if is_small and not is_dip and top is none { return :real }
+  next = evidence.samples.get(place + 1) else return verdict_at_end(evidence, sample, sample.at)
+  if is_overtaken(sample, sample.at, next.at, evidence.measured) { return :overtaken }
+  if is_dip and not is_near(sample, next) { return :spike }
+  if top is some(high) and resumes_rise(high, sample, next) { :spike } else { none }
+}
 
-  var votes = 0, agreeing = 0, heard_at = sample.at, later_faults = Faults {}
+// A jump is a spike if the depth comes back, or if the next reading or most of those after it
+// disagree.
+fn vote(evidence: Evidence, place: Size, last: Sample?, faults: Faults) -> Verdict {
+  require place < evidence.samples.size
+  claim if result is :real {
+    is_borne_out(last, evidence.samples[place], evidence.samples.get(place + 1))
+  }
+
+  jump = evidence.samples[place]
+  var votes = 0, agreeing = 0, heard_at = jump.at, later_faults = Faults {}
   for index, witness in evidence.samples[place + 1..] {
     invariant if index == 0 {
       votes == 0
     } else {
-      is_borne_out(last, sample, evidence.samples.get(place + 1))
+      is_borne_out(last, jump, evidence.samples.get(place + 1))
     }
 
-    if is_overtaken(sample, heard_at, witness.at, evidence.measured) { return :overtaken }
-    if index == 0 and top is some(high) and resumes_rise(high, sample, witness) { return :spike }
-    if is_small {
-      return if is_dip and not is_near(sample, witness) { :spike } else { :real }
-    }
-
+    if is_overtaken(jump, heard_at, witness.at, evidence.measured) { return :overtaken }
     if is_near(last, witness) { return :spike }
-    if agrees(last, sample, witness) {
+    if agrees(last, jump, witness) {
       // One spike can't confirm another, so the jump waits for other readings.
-      is_stuck =
-        last is some(before) and may_be_stuck(before, witness) and faults.has_stuck_at(witness)
-      if is_stuck or is_impossible(sample, witness, later_faults) {
-        if witness.at - sample.at >= max_wait { return :spike }
+      if is_stuck_again(last, witness, faults) or is_impossible(jump, witness, later_faults) {
+        if witness.at - jump.at >= max_wait { return :spike }
         later_faults.add(witness)
         continue
       }
@@ -247,7 +266,7 @@ fn judge(
     }
 
     votes += 1
-    if witness.at - sample.at >= confirm_time {
+    if witness.at - jump.at >= confirm_time {
       return if agreeing * 2 > votes { :real } else { :spike }
     }
 
@@ -255,6 +274,11 @@ fn judge(
     heard_at = witness.at
   }
 
+  verdict_at_end(evidence, jump, heard_at)
+}
+
+// The verdict on a reading that needs another, when the sensor was last heard at `heard_at`.
+fn verdict_at_end(evidence: Evidence, sample: Sample, heard_at: Moment) -> Verdict {
   if is_overtaken(sample, heard_at, evidence.end, evidence.measured) {
     :overtaken
   } else {
@@ -298,7 +322,7 @@ fn is_near(last: Sample?, sample: Sample) -> Bool {
   last is some(previous) and distance(previous, sample) <= noise_mm
 }
 
-fn is_in_step(a: Sample, b: Sample) -> Bool { distance(a, b) <= max_step_mm }
+fn is_within_wobble(a: Sample, b: Sample) -> Bool { distance(a, b) <= max_wobble_mm }
 
 fn distance(a: Sample, b: Sample) -> Int { (a.mm - b.mm).abs() }
 

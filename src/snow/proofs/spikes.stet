@@ -74,26 +74,43 @@ proof fn verdict_is_final(
     again == verdict
   }
 
+  vote_is_final(earlier, later, place, last, faults)
+}
+
+proof fn vote_is_final(
+  earlier: Evidence,
+  later: Evidence,
+  place: Size,
+  last: Sample?,
+  faults: Faults,
+) {
+  require earlier.grows_into(later), place < earlier.samples.size
+  claim if vote(earlier, place, last, faults) returns verdict
+      and verdict is not :undecided
+      and vote(later, place, last, faults) returns again {
+    again == verdict
+  }
+
   // Both hear the same witnesses, for as long as the earlier one has any.
   prove every n in 0..earlier.samples.size - place {
-    if judge.given(earlier, place, last, follows_spike, faults).reaches(n) {
-      judge.given(later, place, last, follows_spike, faults).reaches(n)
-        and judge.given(earlier, place, last, follows_spike, faults).after(n).votes
-          == judge.given(later, place, last, follows_spike, faults).after(n).votes
-        and judge.given(earlier, place, last, follows_spike, faults).after(n).agreeing
-          == judge.given(later, place, last, follows_spike, faults).after(n).agreeing
-        and judge.given(earlier, place, last, follows_spike, faults).after(n).later_faults
-          == judge.given(later, place, last, follows_spike, faults).after(n).later_faults
-        and judge.given(earlier, place, last, follows_spike, faults).after(n).heard_at
-          == judge.given(later, place, last, follows_spike, faults).after(n).heard_at
+    if vote.given(earlier, place, last, faults).reaches(n) {
+      vote.given(later, place, last, faults).reaches(n)
+        and vote.given(earlier, place, last, faults).after(n).votes
+          == vote.given(later, place, last, faults).after(n).votes
+        and vote.given(earlier, place, last, faults).after(n).agreeing
+          == vote.given(later, place, last, faults).after(n).agreeing
+        and vote.given(earlier, place, last, faults).after(n).later_faults
+          == vote.given(later, place, last, faults).after(n).later_faults
+        and vote.given(earlier, place, last, faults).after(n).heard_at
+          == vote.given(later, place, last, faults).after(n).heard_at
     }
   }
 
   // If the earlier loop ran out of witnesses, the next one, if any, ends the same silence.
   spec count = earlier.samples.size - place - 1
-  prove if judge.given(earlier, place, last, follows_spike, faults).reaches(count) {
-    judge.given(later, place, last, follows_spike, faults).after(count).heard_at
-      == judge.given(earlier, place, last, follows_spike, faults).after(count).heard_at
+  prove if vote.given(earlier, place, last, faults).reaches(count) {
+    vote.given(later, place, last, faults).after(count).heard_at
+      == vote.given(earlier, place, last, faults).after(count).heard_at
   }
 
   prove every until: Moment {
@@ -103,27 +120,27 @@ proof fn verdict_is_final(
     }
   }
 
-  prove if judge(earlier, place, last, follows_spike, faults) returns verdict
+  prove if vote(earlier, place, last, faults) returns verdict
       and verdict is not :undecided
-      and judge(later, place, last, follows_spike, faults) returns again
-      and judge.given(earlier, place, last, follows_spike, faults).reaches(count) {
+      and vote(later, place, last, faults) returns again
+      and vote.given(earlier, place, last, faults).reaches(count) {
     again == verdict
   }
 
   // Otherwise both stop at the same witness.
   prove every n in 0..count {
-    if judge(earlier, place, last, follows_spike, faults) returns verdict
-        and judge(later, place, last, follows_spike, faults) returns again
-        and judge.given(earlier, place, last, follows_spike, faults).reaches(n)
-        and not judge.given(earlier, place, last, follows_spike, faults).reaches(n + 1) {
+    if vote(earlier, place, last, faults) returns verdict
+        and vote(later, place, last, faults) returns again
+        and vote.given(earlier, place, last, faults).reaches(n)
+        and not vote.given(earlier, place, last, faults).reaches(n + 1) {
       again == verdict
     }
   }
 
   prove every n in 0..count + 1 {
-    if judge(earlier, place, last, follows_spike, faults) returns verdict
-        and judge(later, place, last, follows_spike, faults) returns again
-        and not judge.given(earlier, place, last, follows_spike, faults).reaches(n) {
+    if vote(earlier, place, last, faults) returns verdict
+        and vote(later, place, last, faults) returns again
+        and not vote.given(earlier, place, last, faults).reaches(n) {
       again == verdict
     }
   }
