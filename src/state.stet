@@ -38,15 +38,18 @@ pub fn key_caller_id(key_id: Str) -> Text { key_prefix + key_id }
 
 const max_stations = 100
 const max_days = 50_000
-const max_hand_entries = 50_000
+const max_entries = 50_000  // This is for hand measurements and boards together.
+
+// The entries for hand measurements or for boards, by guide, station, time and id.
+pub type Entries<T: Owned + Copy> = store.Table<(Text, Text, Moment, Text), Private<T>>
 
 // Every key of a station's data begins with its guide's id and then its own. A grant's is its
 // caller's id.
 pub type State {
   pub stations: store.Table<(Text, Text), Private<Station>> = store.Table(),
   pub days: store.Table<(Text, Text, time.Date), Private<Day>> = store.Table(),
-  pub hand_entries: store.Table<(Text, Text, Moment, Text), Private<HandEntry>> = store.Table(),
-  pub board_entries: store.Table<(Text, Text, Moment, Text), Private<BoardEntry>> = store.Table(),
+  pub hand_entries: Entries<HandEntry> = store.Table(),
+  pub board_entries: Entries<BoardEntry> = store.Table(),
   pub grants: store.Table<Text, Grant, store.InMemory, GrantIndexes> = store.Table(),
 }
 
@@ -91,97 +94,113 @@ pub State is saved_state.Stored {
   keeps_members = true
 
   fn rules(before: State, after: State, edit tx: Tx) {
-    State { stations, days, hand_entries, board_entries, grants } = after
+    State { stations: _, days: _, hand_entries: _, board_entries: _, grants: _ } = after
     actor = before.grant_for(tx.user_id)
-
-    own_stations = stations.all_changes(before.stations, ((guide, _), _, row) => {
-      guide == tx.user_id and (row is none or row?.owner == guide)
-    })
-
-    tx.guard_rule("only its guide changes a station", own_stations)
-
-    own_days = days.all_changes(before.days, ((guide, station, _), _, row) => {
-      guide == actor.guide
-        and (actor.role is :owner or actor.role == :station(station))
-        and (row is none or row?.owner == guide)
-    })
-
-    tx.guard_rule("only a station and its owner change its readings", own_days)
-
-    readings_stay = days.all_changes(before.days, ((guide, station, _), old_row, new_row) => {
-      if not stations.has((guide, station)) { return new_row is none }
-      reader = private_rows.read_as(guide)
-      earlier = old_row?.read(reader) else return true
-      new_row?.read(reader) is some(later) and later.has_all_of(earlier)
-    })
-
-    tx.guard_rule("a reading stays as it was for as long as its station does", readings_stay)
-
-    own_entries = hand_entries.all_changes(before.hand_entries, ((guide, _, _, _), _, row) => {
-      guide == actor.guide
-        and (actor.role is :owner | :guide)
-        and (row is none or row?.owner == guide)
-    })
-
-    tx.guard_rule("only its guides add to a station's measurements", own_entries)
-
-    entries_stay = hand_entries.all_changes(
-      before.hand_entries,
-      ((guide, station, _, _), old_row, new_row) => {
-        if stations.has((guide, station)) {
-          old_row is none or old_row == new_row
-        } else {
-          new_row is none
-        }
-      },
-    )
-    kept_entries_stay =
-      tx.keeps_rule("a measurement stays as it was for as long as its station does", entries_stay)
-    proved require kept_entries_stay
-
-    own_boards = board_entries.all_changes(before.board_entries, ((guide, _, _, _), _, row) => {
-      guide == actor.guide
-        and (actor.role is :owner | :guide)
-        and (row is none or row?.owner == guide)
-    })
-
-    tx.guard_rule("only its guides add to a station's boards", own_boards)
-
-    boards_stay = board_entries.all_changes(
-      before.board_entries,
-      ((guide, station, _, _), old_row, new_row) => {
-        if stations.has((guide, station)) {
-          old_row is none or old_row == new_row
-        } else {
-          new_row is none
-        }
-      },
-    )
-    kept_boards_stay =
-      tx.keeps_rule("a board stays as it was for as long as its station does", boards_stay)
-    proved require kept_boards_stay
-
-    own_grants = grants.all_old_rows(before.grants, grant => grant.guide == tx.user_id)
-      and grants.all_new_values(before.grants, grant => grant.guide, id => id == tx.user_id)
-    tx.guard_rule("only a guide changes their own keys", own_grants)
-
-    tx.guard_rule(
-      "a guide has at most 100 stations",
-      stations.count_under(tx.user_id) <= max_stations,
-      message: "You have too many stations.",
-    )
-
-    tx.guard_rule(
-      "a guide has at most 50,000 days of readings",
-      days.count_under(actor.guide) <= max_days,
-      message: "Your stations have too many days of readings.",
-    )
-
-    tx.guard_rule(
-      "a guide has at most 50,000 hand measurements and boards",
-      hand_entries.count_under(actor.guide) + board_entries.count_under(actor.guide)
-        <= max_hand_entries,
-      message: "Your stations have too many hand measurements and boards.",
-    )
+    guard_stations(before, after, edit tx)
+    guard_readings(before, after, actor, edit tx)
+    guard_entries(before, after, actor, edit tx)
+    guard_keys(before, after, edit tx)
+    guard_quotas(after, actor, edit tx)
   }
+}
+
+fn guard_stations(before: State, after: State, edit tx: Tx) {
+  own_stations = after.stations.all_changes(before.stations, ((guide, _), _, row) => {
+    guide == tx.user_id and (row is none or row?.owner == guide)
+  })
+
+  tx.guard_rule("only its guide changes a station", own_stations)
+}
+
+fn guard_readings(before: State, after: State, actor: Grant, edit tx: Tx) {
+  own_days = after.days.all_changes(before.days, ((guide, station, _), _, row) => {
+    guide == actor.guide
+      and (actor.role is :owner or actor.role == :station(station))
+      and (row is none or row?.owner == guide)
+  })
+
+  tx.guard_rule("only a station and its owner change its readings", own_days)
+
+  readings_stay = after.days.all_changes(before.days, ((guide, station, _), old_row, new_row) => {
+    if not after.stations.has((guide, station)) { return new_row is none }
+    reader = private_rows.read_as(guide)
+    earlier = old_row?.read(reader) else return true
+    new_row?.read(reader) is some(later) and later.has_all_of(earlier)
+  })
+
+  tx.guard_rule("a reading stays as it was for as long as its station does", readings_stay)
+}
+
+fn guard_entries(before: State, after: State, actor: Grant, edit tx: Tx) {
+  own_measurements = may_change_entries(actor, before.hand_entries, after.hand_entries)
+  tx.guard_rule("only its guides add to a station's measurements", own_measurements)
+
+  measurements_stay = entries_stay(before.hand_entries, after.hand_entries, after)
+  kept_measurements_stay = tx.keeps_rule(
+    "a measurement stays as it was for as long as its station does",
+    measurements_stay,
+  )
+  proved require kept_measurements_stay
+
+  own_boards = may_change_entries(actor, before.board_entries, after.board_entries)
+  tx.guard_rule("only its guides add to a station's boards", own_boards)
+
+  boards_stay = entries_stay(before.board_entries, after.board_entries, after)
+  kept_boards_stay =
+    tx.keeps_rule("a board stays as it was for as long as its station does", boards_stay)
+  proved require kept_boards_stay
+}
+
+fn may_change_entries<T: Owned + Copy + Equal>(
+  actor: Grant,
+  before: Entries<T>,
+  after: Entries<T>,
+) -> Bool {
+  after.all_changes(before, ((guide, _, _, _), _, row) => {
+    guide == actor.guide
+      and (actor.role is :owner | :guide)
+      and (row is none or row?.owner == guide)
+  })
+}
+
+// Whether entries were only added to the stations that `state` has, and only removed from others.
+fn entries_stay<T: Owned + Copy + Equal>(
+  before: Entries<T>,
+  after: Entries<T>,
+  state: State,
+) -> Bool {
+  after.all_changes(before, ((guide, station, _, _), old_row, new_row) => {
+    if state.stations.has((guide, station)) {
+      old_row is none or old_row == new_row
+    } else {
+      new_row is none
+    }
+  })
+}
+
+fn guard_keys(before: State, after: State, edit tx: Tx) {
+  own_grants = after.grants.all_old_rows(before.grants, grant => grant.guide == tx.user_id)
+    and after.grants.all_new_values(before.grants, grant => grant.guide, id => id == tx.user_id)
+  tx.guard_rule("only a guide changes their own keys", own_grants)
+}
+
+fn guard_quotas(state: State, actor: Grant, edit tx: Tx) {
+  tx.guard_rule(
+    "a guide has at most 100 stations",
+    state.stations.count_under(tx.user_id) <= max_stations,
+    message: "You have too many stations.",
+  )
+
+  tx.guard_rule(
+    "a guide has at most 50,000 days of readings",
+    state.days.count_under(actor.guide) <= max_days,
+    message: "Your stations have too many days of readings.",
+  )
+
+  tx.guard_rule(
+    "a guide has at most 50,000 hand measurements and boards",
+    state.hand_entries.count_under(actor.guide) + state.board_entries.count_under(actor.guide)
+      <= max_entries,
+    message: "Your stations have too many hand measurements and boards.",
+  )
 }
