@@ -8,7 +8,7 @@ import server/members
 import server/private_rows { Private, Reader }
 import server/saved_state { Tx }
 import ./day { Day }
-import ./snow/reading { Board, BoardSnow, Measurement, Reading }
+import ./snow/reading { Reading }
 import ./state { database, Role, State, Station }
 
 // A guide's keys are deleted a little after their account is, and mustn't work in between.
@@ -130,42 +130,5 @@ pub fn Viewer.readings(
   }
 
   found.retain(reading => reading.at <= end)
-  found
-}
-
-// Returns a station's hand measurements in order, without those that were replaced or withdrawn.
-pub fn Viewer.measurements(
-  self,
-  state: State,
-  station: Str,
-  start: Moment,
-  end: Moment,
-) -> List<Measurement> {
-  var found = List<Measurement>()
-  for row in state.hand_entries.all()
-      .from((@guide(), station, start))
-      .through((@guide(), station, end)) {
-    (_, _, at, _) = row.key()
-    if found.last()?.at == at { _ = found.pop() }
-    if @open(row.value()).depth_mm is some(depth_mm) { found.push(Measurement { at, depth_mm }) }
-  }
-
-  found
-}
-
-// Returns the boards that were read from `start` through `end`, in the order that they take effect,
-// without those that were replaced or withdrawn.
-pub fn Viewer.boards(self, state: State, station: Str, start: Moment, end: Moment) -> List<Board> {
-  var latest = Map<(Moment, Moment), BoardSnow?>()
-  for row in state.board_entries.all()
-      .from((@guide(), station, start))
-      .through((@guide(), station, end)) {
-    (_, _, at, _) = row.key()
-    entry = @open(row.value())
-    latest[(entry.cleared_at, at)] = entry.snow_mm
-  }
-
-  var found = latest.filter_map(((cleared_at, at), mm) => Board { cleared_at, at, snow_mm: try mm })
-  found.sort_with((a, b) => a.goes_before(b))
   found
 }

@@ -1,14 +1,13 @@
-// The routes for guides' snow boards. Like hand measurements, they can only be appended, so a
-// mistake is put right by another entry for the same two minutes, and both stay on record.
+// Guides' snow boards: their routes, and which of their entries count.
 import error
 import json { Json }
 import server/http { Created, Reply, Request, Response, SignedIn }
 import server/private_rows { Private }
 import server/verbs { Verbs }
-import ./access
-import ./measurements { Wanted }
-import ./snow/reading { BoardSnow }
-import ./state { BoardEntry, database }
+import ./access { Viewer }
+import ./entries { Wanted }
+import ./snow/reading { Board, BoardSnow }
+import ./state { BoardEntry, database, State }
 import ./times
 
 const max_span = 24h * 14
@@ -70,11 +69,26 @@ fn list(caller: SignedIn<Text>, request: Request, id: Str, wanted: Wanted) -> En
   database.read(request, state => {
     viewer = access.viewer_for(state, caller, :read)
     _ = viewer.station(state, id)
-    rows = state.board_entries.all().under((viewer.guide(), id)).reversed()
-    page = rows.page(wanted.from, wanted.limit, ((_, _, at, entry_id), stored) => {
-      view(entry_id, at, viewer.open(stored))
-    })
-
+    page = entries.page(viewer, state.board_entries, id, wanted, view)
     EntryPage { boards: page.items, next: page.next }
+  })
+}
+
+// Returns the boards that were read from `start` through `end`, in the order that they take effect,
+// without those that were replaced or withdrawn.
+pub fn in_force(
+  viewer: Viewer,
+  state: State,
+  station: Str,
+  start: Moment,
+  end: Moment,
+) -> List<Board> {
+  // Of boards that were read together, the one that lay for the shortest time goes first.
+  standing = entries.standing(viewer, state.board_entries, station, start, end, (at, entry) => {
+    (at, at - entry.cleared_at)
+  })
+
+  standing.filter_map(((at, entry)) => {
+    Board { cleared_at: entry.cleared_at, at, snow_mm: try entry.snow_mm }
   })
 }

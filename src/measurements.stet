@@ -1,13 +1,13 @@
-// The routes for guides' hand measurements. They can only be appended, so a mistake is put right by
-// another entry for the same minute, and both stay on record.
+// Guides' hand measurements: their routes, and which of their entries count.
 import error
 import json { Json }
 import server/http { Created, Reply, Request, Response, SignedIn }
 import server/private_rows { Private }
 import server/verbs { Verbs }
-import ./access
-import ./snow/reading { HandDepth }
-import ./state { database, HandEntry }
+import ./access { Viewer }
+import ./entries { Wanted }
+import ./snow/reading { HandDepth, Measurement }
+import ./state { database, HandEntry, State }
 import ./times
 
 pub fn add_routes(edit router: http.Router<Text>) {
@@ -38,9 +38,6 @@ fn append(caller: SignedIn<Text>, request: Request, id: Str, new: NewEntry) -> R
   })
 }
 
-pub type PageSize = Int where 1 <= it <= 200
-pub data Wanted is http.Query { from: Text = "", limit: PageSize = 50 }
-
 data EntryPage { measurements: List<EntryView>, next: Text? }
 EntryPage is Json { writes_null = true }
 
@@ -49,11 +46,19 @@ fn list(caller: SignedIn<Text>, request: Request, id: Str, wanted: Wanted) -> En
   database.read(request, state => {
     viewer = access.viewer_for(state, caller, :read)
     _ = viewer.station(state, id)
-    rows = state.hand_entries.all().under((viewer.guide(), id)).reversed()
-    page = rows.page(wanted.from, wanted.limit, ((_, _, at, entry_id), stored) => {
-      view(entry_id, at, viewer.open(stored))
-    })
-
+    page = entries.page(viewer, state.hand_entries, id, wanted, view)
     EntryPage { measurements: page.items, next: page.next }
   })
+}
+
+// Returns a station's hand measurements in order, without those that were replaced or withdrawn.
+pub fn in_force(
+  viewer: Viewer,
+  state: State,
+  station: Str,
+  start: Moment,
+  end: Moment,
+) -> List<Measurement> {
+  standing = entries.standing(viewer, state.hand_entries, station, start, end, (at, _) => at)
+  standing.filter_map(((at, entry)) => Measurement { at, depth_mm: try entry.depth_mm })
 }

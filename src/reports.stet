@@ -2,6 +2,8 @@
 import server/http { Request, SignedIn }
 import server/verbs { Verbs }
 import ./access
+import ./boards
+import ./measurements
 import ./snow/reading { Kmh }
 import ./snow/report { Report, report_at, Step }
 import ./state { database }
@@ -21,9 +23,8 @@ fn show(caller: SignedIn<Text>, request: Request, id: Str, wanted: Wanted) -> Re
     viewer = access.viewer_for(state, caller, :read)
     start = times.season_start(end, viewer.station(state, id).season_start_month)
     readings = viewer.readings(state, id, start, end)
-    measurements = viewer.measurements(state, id, start, end)
-    boards = viewer.boards(state, id, start, end)
-    report_at(end, readings, measurements, boards, wanted.strong_kmh, start)
-      .rounded(wanted.round_mm)
+    hands = measurements.in_force(viewer, state, id, start, end)
+    read_boards = boards.in_force(viewer, state, id, start, end)
+    report_at(end, readings, hands, read_boards, wanted.strong_kmh, start).rounded(wanted.round_mm)
   })
 }
