@@ -5,7 +5,7 @@ import ./access
 import ./boards
 import ./measurements
 import ./snow/reading { Kmh }
-import ./snow/report { Report, report_at, Step }
+import ./snow/report { Report, report_at, RoundingStep }
 import ./state { database }
 import ./times
 
@@ -14,7 +14,7 @@ pub fn add_routes(edit router: http.Router<Text>) {
   router.with(http.Options { cpu: 5s }, group => group.read("GET /stations/:id/report", show))
 }
 
-data Wanted is http.Query { at: Moment?, strong_kmh: Kmh = 30.0, round_mm: Step = 1 }
+data Wanted is http.Query { at: Moment?, strong_kmh: Kmh = 30.0, round_mm: RoundingStep = 1 }
 
 fn show(caller: SignedIn<Text>, request: Request, id: Str, wanted: Wanted) -> Report {
   now = Clock.now()

@@ -6,12 +6,12 @@ test "a span is complete just when every hour of it lies between readings two ho
     working = hours.filter(number => (pattern >> number) & 1 == 1)
     coverage = Coverage(working.map(number => hour(number)), hour(7))
     for from in 0..7 {
-      var is_watched = true
+      var has_no_gap = true
       for to in (from + 1)..=7 {
         before = working.last_where(number => number < to)
         after = working.first_where(number => number >= to) else 7
-        is_watched = is_watched and before is some(number) and after - number <= 2
-        expect coverage.is_complete(hour(from), hour(to)) == is_watched
+        has_no_gap = has_no_gap and before is some(number) and after - number <= 2
+        expect coverage.is_complete(hour(from), hour(to)) == has_no_gap
       }
     }
   }

@@ -164,7 +164,7 @@ fn decided_season(
     hands: measurements[..ready_count(measurements, screened)],
     boards,
     overtaken: screened.overtaken,
-    thaws: thaws_in(readings),
+    temperatures: temperatures_in(readings),
   })
 }
 
@@ -177,8 +177,8 @@ pub fn samples_in(readings: [Reading]) -> List<Sample> {
   readings.filter_map(reading => Sample { at: reading.at, mm: try reading.depth_mm })
 }
 
-// Whether it was above freezing, at a time that a temperature was read.
-data Thaw { at: Moment, is_warm: Bool }
+// All that matters of a temperature that was read.
+data Temperature { at: Moment, is_above_freezing: Bool }
 
 // What a season is made from. Newer data can only add to the ends of these lists.
 data Decided {
@@ -186,13 +186,13 @@ data Decided {
   hands: [Measurement],
   boards: [Board],
   overtaken: [Moment],
-  thaws: [Thaw],
+  temperatures: [Temperature],
 }
 
 type Depth = sensor(SensorDepth) | correcting(HandDepth) | stand_in(HandDepth)
 
 // `boards` is all those that were read by `at`, whether or not they've taken effect.
-data Step { at: Moment, depth: Depth, is_thawing: Bool, boards: [Board] }
+data ReplayStep { at: Moment, depth: Depth, is_thawing: Bool, boards: [Board] }
 
 fn season_of(decided: Decided) -> Season {
   claim result.gauge.read_at is none
@@ -218,7 +218,7 @@ fn season_of(decided: Decided) -> Season {
 }
 
 // The next of the sensor's depths and the hand measurements. The sensor's goes first in a tie.
-fn Decided.step_after(self, depths_read: Size, hands_read: Int) -> Step {
+fn Decided.step_after(self, depths_read: Size, hands_read: Int) -> ReplayStep {
   last_at = max(
     @depths.get(depths_read - 1)?.at else Moment.epoch(),
     @hands.get(hands_read - 1)?.at else Moment.epoch(),
@@ -250,12 +250,12 @@ fn depth_by_hand(hand: Measurement, last: Sample?, overtaken: [Moment]) -> Depth
   if is_working { :correcting(hand.depth_mm) } else { :stand_in(hand.depth_mm) }
 }
 
-fn Decided.step_at(self, last_at: Moment, at: Moment, depth: Depth) -> Step {
+fn Decided.step_at(self, last_at: Moment, at: Moment, depth: Depth) -> ReplayStep {
   boards = @boards[..@boards.partition_point(board => board.at <= at)]
-  Step { at, depth, is_thawing: is_thawing(@thaws, last_at, at), boards }
+  ReplayStep { at, depth, is_thawing: is_thawing(@temperatures, last_at, at), boards }
 }
 
-fn read_step(edit season: Season, step: Step) {
+fn read_step(edit season: Season, step: ReplayStep) {
   proved require if step.depth is :correcting(_) { season.sensor.was_read_near(step.at) }
 
   claim keeps_snowfall(old season.storms, season.storms) and season.gauge.read_at == step.at
@@ -285,22 +285,23 @@ fn read_step(edit season: Season, step: Step) {
   for board in step.boards[season.boards_read..] { season.read_board(board, found_mm) }
 }
 
-fn thaws_in(readings: [Reading]) -> List<Thaw> {
-  readings.filter_map(reading => Thaw {
+fn temperatures_in(readings: [Reading]) -> List<Temperature> {
+  readings.filter_map(reading => Temperature {
     at: reading.at,
-    is_warm: (try reading.temperature_c) > 0.0,
+    is_above_freezing: (try reading.temperature_c) > 0.0,
   })
 }
 
 // Whether depth that was lost between these two depths' times melted. Where the temperatures don't
 // say, it's taken as settling, which keeps the buried surfaces.
-fn is_thawing(thaws: [Thaw], last_at: Moment, at: Moment) -> Bool {
-  known = thaws[..thaws.partition_point(thaw => thaw.at <= at)]
+fn is_thawing(temperatures: [Temperature], last_at: Moment, at: Moment) -> Bool {
+  known = temperatures[..temperatures.partition_point(it => it.at <= at)]
   if at - last_at <= max_silence {
-    return known.last() is some(thaw) and thaw.is_warm and at - thaw.at <= max_silence
+    latest = known.last() else return false
+    return latest.is_above_freezing and at - latest.at <= max_silence
   }
 
   // It may have been lost at any time in the outage.
-  between = known[known.partition_point(thaw => thaw.at < last_at)..]
-  between.count(thaw => thaw.is_warm) * 2 > between.size
+  between = known[known.partition_point(it => it.at < last_at)..]
+  between.count(it => it.is_above_freezing) * 2 > between.size
 }

@@ -42,7 +42,7 @@ pub data Report {
   notice: Text,
   at: Moment,
   season_start: Moment,
-  round_mm: Step,
+  round_mm: RoundingStep,
   depth_mm: Int?,
   depth_at: Moment?,
   unconfirmed_change_mm: Int?,
@@ -104,14 +104,19 @@ pub fn Report.new(history: History, wind: WindLog, season_start: Moment) -> Repo
     totals.from == result.storms[0].totals.value.from and totals.to == result.at
   }
 
-  claim is_true(result.last_24h, history, wind) and is_true(result.last_72h, history, wind)
-  claim if result.since_clear_spell is some(totals) { is_true(totals, history, wind) }
-  claim every storm in result.storms { is_true(storm.totals.value, history, wind) }
+  claim has_amounts_of_its_span(result.last_24h, history, wind)
+  claim has_amounts_of_its_span(result.last_72h, history, wind)
+  claim if result.since_clear_spell is some(totals) {
+    has_amounts_of_its_span(totals, history, wind)
+  }
+
+  claim every storm in result.storms { has_amounts_of_its_span(storm.totals.value, history, wind) }
 
   // Unbroken data is marked complete. For a storm, that includes the clear spells around it.
-  claim is_watched(result.last_24h, history, 0s) and is_watched(result.last_72h, history, 0s)
-  claim if result.since_clear_spell is some(totals) { is_watched(totals, history, 12h) }
-  claim every storm in result.storms { is_watched(storm.totals.value, history, 12h) }
+  claim is_complete_unless_out(result.last_24h, history, 0s)
+  claim is_complete_unless_out(result.last_72h, history, 0s)
+  claim if result.since_clear_spell is some(totals) { is_complete_unless_out(totals, history, 12h) }
+  claim every storm in result.storms { is_complete_unless_out(storm.totals.value, history, 12h) }
 
   // A surface lies under each layer but the bottom one, as deep as the layers above it are thick.
   claim result.surfaces.size == max(result.layers.size - 1, 0)
@@ -170,22 +175,24 @@ pub spec fn Totals.is_of(self, storm: Storm) -> Bool {
 
 // Whether these are the amounts between `from` and `to`, and are marked incomplete if their sensors
 // were out for any of that time.
-pub spec fn is_true(totals: Totals, history: History, wind: WindLog) -> Bool {
+pub spec fn has_amounts_of_its_span(totals: Totals, history: History, wind: WindLog) -> Bool {
   totals.snowfall.mm == snow_between(history.season.falls.all, totals.from, totals.to)
     and totals.snowfall.board_mm
       == board_snow_between(history.season.falls.all, totals.from, totals.to)
     and not (totals.snowfall.complete and history.coverage.has_silence(totals.from, totals.to))
-    and totals.strong_wind.is_true(wind, totals.from, totals.to)
+    and totals.strong_wind.has_hours_between(wind, totals.from, totals.to)
 }
 
-pub spec fn is_watched(totals: Totals, history: History, margin: Duration) -> Bool {
+// Whether the snowfall is marked incomplete if, and only if, the depth sensor was out in its span
+// or within `margin` of it.
+pub spec fn is_complete_unless_out(totals: Totals, history: History, margin: Duration) -> Bool {
   totals.snowfall.complete
     == not history.coverage.has_silence(totals.from - margin, totals.to + margin)
 }
 
 // Hours are rounded to hundredths, which are 36 seconds. So each of the eight may be 18 seconds
 // out, and a span that was all strong wind may seem to be overfilled by as much.
-pub spec fn StrongWind.is_true(self, wind: WindLog, from: Moment, to: Moment) -> Bool {
+pub spec fn StrongWind.has_hours_between(self, wind: WindLog, from: Moment, to: Moment) -> Bool {
   @complete == not wind.coverage.has_silence(from, to)
     and @hours.size == 8
     and (every direction: Direction {
@@ -197,7 +204,8 @@ pub spec fn StrongWind.is_true(self, wind: WindLog, from: Moment, to: Moment) ->
 
 fn recent_totals(history: History, wind: WindLog, length: Duration) -> Totals {
   require length >= 0s
-  claim is_true(result, history, wind) and is_watched(result, history, 0s)
+  claim has_amounts_of_its_span(result, history, wind)
+    and is_complete_unless_out(result, history, 0s)
   claim result.to == history.coverage.end and result.from == result.to - length
 
   to = history.coverage.end
@@ -218,7 +226,7 @@ fn storm_totals(history: History, wind: WindLog, storm: Storm, to: Moment) -> To
 }
 
 fn strong_wind(wind: WindLog, from: Moment, to: Moment) -> StrongWind {
-  claim result.is_true(wind, from, to)
+  claim result.has_hours_between(wind, from, to)
 
   hours = by_direction(wind.strong_time(from, to))
   StrongWind { hours, complete: wind.coverage.is_complete(from, to) }

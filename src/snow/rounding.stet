@@ -2,9 +2,9 @@
 part of report
 
 // Every length in a report is a multiple of its step, in millimeters.
-pub type Step = Int where 1 <= it <= 100
+pub type RoundingStep = Int where 1 <= it <= 100
 
-pub fn Report.rounded(self, step: Step) -> Report {
+pub fn Report.rounded(self, step: RoundingStep) -> Report {
   proved require @adds_up()
   claim result.adds_up()
   claim if step == 1 { identical(result, Report { ..self, round_mm: 1 }) }
@@ -84,31 +84,31 @@ pub spec fn thickness_of(layers: [LayerView]) -> Int { layers.sum(layer => layer
 
 // Whether `mm` is the multiple of the step that's nearest to `exact_mm`, or of two, the one that's
 // farther from zero.
-pub spec fn is_nearest(mm: Int, exact_mm: Int, step: Step) -> Bool {
+pub spec fn is_nearest(mm: Int, exact_mm: Int, step: RoundingStep) -> Bool {
   twice_error = 2 * (mm - exact_mm).abs()
   mm % step == 0 and (twice_error < step or (twice_error == step and mm.abs() > exact_mm.abs()))
 }
 
-pub spec fn is_none_or_nearest(shown: Int?, exact: Int?, step: Step) -> Bool {
+pub spec fn is_none_or_nearest(shown: Int?, exact: Int?, step: RoundingStep) -> Bool {
   exact_mm = exact else return shown is none
   shown is some(mm) and is_nearest(mm, exact_mm, step)
 }
 
-pub spec fn Totals.shows(self, exact: Totals, step: Step) -> Bool {
+pub spec fn Totals.shows(self, exact: Totals, step: RoundingStep) -> Bool {
   is_nearest(@snowfall.mm, exact.snowfall.mm, step)
     and is_nearest(@snowfall.board_mm, exact.snowfall.board_mm, step)
     and @snowfall.complete == exact.snowfall.complete
     and identical(self, Totals { ..exact, snowfall: @snowfall })
 }
 
-pub spec fn LayerView.shows(self, exact: LayerView, step: Step) -> Bool {
+pub spec fn LayerView.shows(self, exact: LayerView, step: RoundingStep) -> Bool {
   @storm == exact.storm
     and @thickness_mm >= 0
     and @thickness_mm % step == 0
     and (@thickness_mm - exact.thickness_mm).abs() < step
 }
 
-fn Totals.rounded(self, step: Step) -> Totals {
+fn Totals.rounded(self, step: RoundingStep) -> Totals {
   claim result.shows(self, step)
 
   (mm, board_mm) = (nearest(@snowfall.mm, step), nearest(@snowfall.board_mm, step))
@@ -117,7 +117,7 @@ fn Totals.rounded(self, step: Step) -> Totals {
 
 // Layers that were each rounded alone wouldn't add up to the depth. So this rounds how far down
 // each one's top and bottom are, and gives it what lies between.
-fn rounded_layers(layers: [LayerView], step: Step) -> List<LayerView> {
+fn rounded_layers(layers: [LayerView], step: RoundingStep) -> List<LayerView> {
   proved require every layer in layers { layer.thickness_mm >= 0 }
   claim result.size == layers.size
   claim every index, layer in result { layer.shows(layers[index], step) }
@@ -146,14 +146,14 @@ fn rounded_layers(layers: [LayerView], step: Step) -> List<LayerView> {
 }
 
 // A half goes away from zero.
-fn nearest(mm: Int, step: Step) -> Int {
+fn nearest(mm: Int, step: RoundingStep) -> Int {
   claim is_nearest(result, mm, step)
 
   mm.sign() * ((mm.abs() + step / 2) / step * step)
 }
 
 // So a figure has just one nearest multiple, too.
-proof fn nearest_keeps_order(step: Step) {
+proof fn nearest_keeps_order(step: RoundingStep) {
   claim every low: Int, exact_low: Int, high: Int, exact_high: Int {
     if is_nearest(low, exact_low, step)
         and is_nearest(high, exact_high, step)

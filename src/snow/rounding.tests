@@ -90,7 +90,7 @@ test "rounded layers add up to the rounded depth, where their own nearest multip
 // This goes by the JSON, so it covers any length that a report gains later.
 test "rounding changes only lengths, each by less than a step, and the layers still add up" (
   seed: u32,
-  step: Step,
+  step: RoundingStep,
 ) {
   var rng = random.new(Int(seed))
   exact = made_up_report(edit rng)

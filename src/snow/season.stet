@@ -32,14 +32,14 @@ pub type Season {
   claim if @pending is some(pending) { pending.stack.total_mm() == pending.gauge.depth_mm }
 
   // The gauge only takes it to be snowing after snow that a depth showed.
-  claim is_backed(@gauge, @falls.all)
-  claim if @pending is some(pending) { is_backed(pending.gauge, @falls.all) }
+  claim has_fall_when_it_snowed(@gauge, @falls.all)
+  claim if @pending is some(pending) { has_fall_when_it_snowed(pending.gauge, @falls.all) }
 
   // All new snow belongs to just one storm.
   claim @storms.sum(storm => storm.snowfall_mm) == @falls.all.sum(fall => fall.mm)
 
   // A storm's snowfall is the new snow between its own times.
-  claim is_dated(@storms, @falls.all, @gauge.time())
+  claim storms_match_falls(@storms, @falls.all, @gauge.time())
 
   // Nothing that happens later takes back a storm, or any of its snowfall.
   claim every method { keeps_snowfall(old @storms, @storms) }
@@ -57,7 +57,9 @@ pub spec fn board_snow_between(falls: [Fall], from: Moment, to: Moment) -> Int {
   falls.sum(fall => if from < fall.at <= to and fall.board_at is not none { fall.mm } else { 0 })
 }
 
-pub spec fn is_dated(storms: [Storm], falls: [Fall], now: Moment) -> Bool {
+// Whether each storm has just the new snow between its own times, with a clear spell after the one
+// before it, and no snow is dated after the latest.
+pub spec fn storms_match_falls(storms: [Storm], falls: [Fall], now: Moment) -> Bool {
   (every storm in storms {
     storm.started_at < storm.last_snow_at <= now
       and storm.snowfall_mm == snow_between(falls, storm.started_at, storm.last_snow_at)
@@ -69,7 +71,8 @@ pub spec fn is_dated(storms: [Storm], falls: [Fall], now: Moment) -> Bool {
     })
 }
 
-spec fn is_backed(gauge: Gauge, falls: [Fall]) -> Bool {
+// Whether a depth showed new snow at the time that the gauge says it last snowed.
+spec fn has_fall_when_it_snowed(gauge: Gauge, falls: [Fall]) -> Bool {
   at = gauge.snowed_at else return true
   any fall in falls { fall.board_at is none and fall.at == at }
 }
@@ -174,7 +177,7 @@ pub fn Season.change_if_believed(self, sample: Sample) -> Int? {
 // Undoes the pending measurements, but for what they showed of the sensor's zero.
 fn Season.undo(edit self, take pending: Pending) {
   proved require @pending is none, pending.stack.total_mm() == pending.gauge.depth_mm
-  proved require is_backed(pending.gauge, @falls.all)
+  proved require has_fall_when_it_snowed(pending.gauge, @falls.all)
   claim @storms == old @storms and @falls.all == old @falls.all
 
   now = @gauge.time()
@@ -297,7 +300,7 @@ fn apply(
   edit falls: Falls,
 ) {
   proved require stack.total_mm() + change.net_mm() >= 0
-  proved require is_dated(storms, falls.all, at)
+  proved require storms_match_falls(storms, falls.all, at)
   proved require if change is :rose(rise) {
     rise.since < at and every storm in storms { storm.last_snow_at < at }
   }
@@ -317,8 +320,8 @@ fn apply(
 
 // Adds new snow to the latest storm, or starts another if there was a clear spell before `since`.
 fn record_fall(edit storms: List<Storm>, edit falls: Falls, fall: Fall, since: Moment) {
-  proved require is_dated(storms, falls.all, fall.at), since < fall.at
-  claim is_dated(storms, falls.all, fall.at) and falls.all == old falls.all + [fall]
+  proved require storms_match_falls(storms, falls.all, fall.at), since < fall.at
+  claim storms_match_falls(storms, falls.all, fall.at) and falls.all == old falls.all + [fall]
   claim keeps_snowfall(old storms, storms) and storms.size > 0
   claim storms.sum(storm => storm.snowfall_mm)
     == (old storms).sum(storm => storm.snowfall_mm) + fall.mm

@@ -46,8 +46,8 @@ pub proof fn later_history_keeps_snowfall(
 proof fn samples_are_cut(readings: [Reading], more: [Reading], end: Moment) {
   require is_cut_at(readings, more, it => it.at, end), in_order(more, it => it.at)
   claim is_cut_at(samples_in(readings), samples_in(more), it => it.at, end)
-  claim is_cut_at(thaws_in(readings), thaws_in(more), it => it.at, end)
-  claim in_order(samples_in(more), it => it.at) and in_order(thaws_in(more), it => it.at)
+  claim is_cut_at(temperatures_in(readings), temperatures_in(more), it => it.at, end)
+  claim in_order(samples_in(more), it => it.at) and in_order(temperatures_in(more), it => it.at)
 
   prove more == readings + more[readings.size..]
 }
@@ -91,14 +91,14 @@ proof fn decided_season_grows(
       hands: measurements[..ready_count(measurements, screened)],
       boards,
       overtaken: screened.overtaken,
-      thaws: thaws_in(readings),
+      temperatures: temperatures_in(readings),
     },
     Decided {
       depths: smoothed(later.kept),
       hands: more_measurements[..ready_count(more_measurements, later)],
       boards: more_boards,
       overtaken: later.overtaken,
-      thaws: thaws_in(more_readings),
+      temperatures: temperatures_in(more_readings),
     },
     cut,
   )
@@ -119,9 +119,9 @@ spec fn Decided.grows_into(self, later: Decided, cut: Moment) -> Bool {
     and (every i in @boards.size..later.boards.size { later.boards[i].at > cut })
     and is_cut_at(@overtaken, later.overtaken, at => at, cut)
     and in_order(later.overtaken, at => at)
-    and @thaws.is_prefix_of(later.thaws)
-    and in_order(later.thaws, it => it.at)
-    and every i in @thaws.size..later.thaws.size { later.thaws[i].at > cut }
+    and @temperatures.is_prefix_of(later.temperatures)
+    and in_order(later.temperatures, it => it.at)
+    and every i in @temperatures.size..later.temperatures.size { later.temperatures[i].at > cut }
 }
 
 proof fn step_is_final(

@@ -37,7 +37,7 @@ pub proof fn later_report_keeps_snowfall(
 }
 
 // That's still so if both reports are rounded to the same step.
-pub proof fn rounding_keeps_snowfall(earlier: Report, later: Report, step: Step) {
+pub proof fn rounding_keeps_snowfall(earlier: Report, later: Report, step: RoundingStep) {
   require earlier.adds_up(), later.adds_up()
   claim every i in 0..earlier.storms.size {
     every j in 0..later.storms.size {
