@@ -40,7 +40,8 @@ const max_stations = 100
 const max_days = 50_000
 const max_entries = 50_000  // This is for hand measurements and boards together.
 
-// The entries for hand measurements or for boards, by guide, station, time and id.
+// The entries for hand measurements or for boards, by guide, station, time and id. State spells
+// this out, as the record of its saved layout does.
 pub type Entries<T: Owned + Copy> = store.Table<(Text, Text, Moment, Text), Private<T>>
 
 // Every key of a station's data begins with its guide's id and then its own. A grant's is its
@@ -48,8 +49,8 @@ pub type Entries<T: Owned + Copy> = store.Table<(Text, Text, Moment, Text), Priv
 pub type State {
   pub stations: store.Table<(Text, Text), Private<Station>> = store.Table(),
   pub days: store.Table<(Text, Text, time.Date), Private<Day>> = store.Table(),
-  pub hand_entries: Entries<HandEntry> = store.Table(),
-  pub board_entries: Entries<BoardEntry> = store.Table(),
+  pub hand_entries: store.Table<(Text, Text, Moment, Text), Private<HandEntry>> = store.Table(),
+  pub board_entries: store.Table<(Text, Text, Moment, Text), Private<BoardEntry>> = store.Table(),
   pub grants: store.Table<Text, Grant, store.InMemory, GrantIndexes> = store.Table(),
 }
 
@@ -93,12 +94,27 @@ pub fn State.remove_member(edit self, edit tx: Tx, _member_id: Str) {
 pub State is saved_state.Stored {
   keeps_members = true
 
+  // A rule that's proved of every route has to have its `proved require` here, and not in a helper.
   fn rules(before: State, after: State, edit tx: Tx) {
-    State { stations: _, days: _, hand_entries: _, board_entries: _, grants: _ } = after
+    State { stations: _, days: _, hand_entries, board_entries, grants: _ } = after
     actor = before.grant_for(tx.user_id)
     guard_stations(before, after, edit tx)
     guard_readings(before, after, actor, edit tx)
-    guard_entries(before, after, actor, edit tx)
+
+    own_hands = may_change_entries(actor, before.hand_entries, hand_entries)
+    tx.guard_rule("only its guides add to a station's measurements", own_hands)
+    hands_stay = entries_stay(before.hand_entries, hand_entries, after)
+    kept_hands_stay =
+      tx.keeps_rule("a measurement stays as it was for as long as its station does", hands_stay)
+    proved require kept_hands_stay
+
+    own_boards = may_change_entries(actor, before.board_entries, board_entries)
+    tx.guard_rule("only its guides add to a station's boards", own_boards)
+    boards_stay = entries_stay(before.board_entries, board_entries, after)
+    kept_boards_stay =
+      tx.keeps_rule("a board stays as it was for as long as its station does", boards_stay)
+    proved require kept_boards_stay
+
     guard_keys(before, after, edit tx)
     guard_quotas(after, actor, edit tx)
   }
@@ -129,26 +145,6 @@ fn guard_readings(before: State, after: State, actor: Grant, edit tx: Tx) {
   })
 
   tx.guard_rule("a reading stays as it was for as long as its station does", readings_stay)
-}
-
-fn guard_entries(before: State, after: State, actor: Grant, edit tx: Tx) {
-  own_measurements = may_change_entries(actor, before.hand_entries, after.hand_entries)
-  tx.guard_rule("only its guides add to a station's measurements", own_measurements)
-
-  measurements_stay = entries_stay(before.hand_entries, after.hand_entries, after)
-  kept_measurements_stay = tx.keeps_rule(
-    "a measurement stays as it was for as long as its station does",
-    measurements_stay,
-  )
-  proved require kept_measurements_stay
-
-  own_boards = may_change_entries(actor, before.board_entries, after.board_entries)
-  tx.guard_rule("only its guides add to a station's boards", own_boards)
-
-  boards_stay = entries_stay(before.board_entries, after.board_entries, after)
-  kept_boards_stay =
-    tx.keeps_rule("a board stays as it was for as long as its station does", boards_stay)
-  proved require kept_boards_stay
 }
 
 fn may_change_entries<T: Owned + Copy + Equal>(
