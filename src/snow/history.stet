@@ -203,6 +203,11 @@ fn season_of(decided: Decided) -> Season {
   // Only a hand measurement corrects the sensor.
   claim if decided.hands.is_empty() { result.is_uncorrected() }
 
+  // None corrects a sensor that's out, or that hasn't started.
+  claim before read_step(so_far, next) {
+    if next.depth is :correcting(_) { so_far.sensor.was_read_near(next.at) }
+  }
+
   var season = Season(), depths_read: Size = 0
   for count in 0..(decided.depths.size + decided.hands.size) {
     invariant season.corrections_mm.size == depths_read <= decided.depths.size
@@ -256,12 +261,16 @@ fn Decided.step_at(self, last_at: Moment, at: Moment, depth: Depth) -> ReplaySte
 }
 
 fn read_step(edit season: Season, step: ReplayStep) {
-  proved require if step.depth is :correcting(_) { season.sensor.was_read_near(step.at) }
+  // `season_of` proves this. With a `proved require`, no proof could compare two of its runs.
+  require if step.depth is :correcting(_) { season.sensor.was_read_near(step.at) }
 
   claim keeps_snowfall(old season.storms, season.storms) and season.gauge.read_at == step.at
   claim if step.depth is :sensor(_) and (old season).is_uncorrected() { season.is_uncorrected() }
   claim season.corrections_mm.size
     == (old season).corrections_mm.size + (if step.depth is :sensor(_) { 1 } else { 0 })
+
+  claim season.sensor.last
+    == if step.depth is :sensor(mm) { Sample { at: step.at, mm } } else { old season.sensor.last }
 
   // No board raises the depth above what the corrected sensor or a guide found.
   claim season.gauge.depth_mm <= match step.depth {

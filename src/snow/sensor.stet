@@ -18,10 +18,9 @@ pub type Sensor {
 
 pub fn Sensor.new() -> Sensor { Sensor {} }
 
-// Whether it gave a depth in the two hours up to this time.
-pub spec fn Sensor.was_read_near(self, at: Moment) -> Bool {
-  @last is some(last) and at - last.at <= 2h
-}
+// Whether it gave a depth in the two hours up to this time. Only contracts and claims ask, so it
+// has its own number.
+pub fn Sensor.was_read_near(self, at: Moment) -> Bool { @last is some(last) and at - last.at <= 2h }
 
 // Its last depth, with the correction. One below zero is taken as zero.
 pub fn Sensor.corrected_mm(self) -> Size { max(@last_mm() + @correction_mm, 0) }

@@ -166,6 +166,12 @@ proof fn season_grows(earlier: Decided, later: Decided, cut: Moment) {
     }
   }
 
+  // So each measurement that corrects the sensor finds it working.
+  prove every n in 0..later.depths.size + later.hands.size + 1 {
+    season_of.given(later).after(n).season.sensor.last
+      == later.depths.get(season_of.given(later).after(n).depths_read - 1)
+  }
+
   prove every n in steps..later.depths.size + later.hands.size + 1 {
     keeps_snowfall(season_of(earlier).storms, season_of.given(later).after(n).season.storms)
   }

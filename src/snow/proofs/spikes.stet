@@ -129,6 +129,15 @@ proof fn vote_is_final(
 
   // Otherwise both stop at the same witness.
   prove every n in 0..count {
+    earlier.samples[place + 1..][n] == later.samples[place + 1..][n]
+      and has_between(
+        earlier.measured,
+        earlier.samples[place].at,
+        earlier.samples[place + 1 + n].at,
+      ) == has_between(later.measured, earlier.samples[place].at, earlier.samples[place + 1 + n].at)
+  }
+
+  prove every n in 0..count {
     if vote(earlier, place, last, faults) returns verdict
         and vote(later, place, last, faults) returns again
         and vote.given(earlier, place, last, faults).reaches(n)
