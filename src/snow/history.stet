@@ -189,6 +189,7 @@ data Decided {
   temperatures: [Temperature],
 }
 
+// A depth is the sensor's, or a guide's that corrects the sensor or stands in for it.
 type Depth = sensor(SensorDepth) | correcting(HandDepth) | stand_in(HandDepth)
 
 // `boards` is all those that were read by `at`, whether or not they've taken effect.

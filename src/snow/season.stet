@@ -11,9 +11,9 @@ import ./stack { Stack }
 // `board_mm` is the part of `snowfall_mm` that boards added.
 pub data Storm { started_at: Moment, last_snow_at: Moment, snowfall_mm: Size, board_mm: Size = 0 }
 
-// The latest measurement that corrected the sensor since its last depth, and the snow as it was
-// before any of them. Setting the depth back wouldn't undo them, since that can't bring back a
-// layer that one removed.
+// The latest measurement that corrected the sensor since its last depth, with the correction and
+// the snow as they were before any of them. Setting the depth back wouldn't undo them, since that
+// can't bring back a layer that one removed.
 data Pending { hand: Measurement, correction_mm: Int, gauge: Gauge, stack: Stack }
 
 // `corrections_mm` has the hand correction that each of the sensor's depths was left with.
